@@ -1,0 +1,133 @@
+// Splits text into words, and says when two of them are the same word.
+import unicode
+
+// A range of bytes in a text, or of positions in a list of words.
+pub data Span { start: Size, end: Size } where start <= end
+
+pub fn Span.size(self) -> Size { @end - @start }
+
+pub data Token {
+  // The word without its case or punctuation. Two words are the same if their keys are.
+  key: Text,
+  bytes: Span,
+  starts_sentence: Bool,
+}
+
+// What a character does to the word that's being read.
+type Role =
+  | letter
+  | ideograph  // A word by itself, since Chinese and Japanese have no spaces.
+  | silent     // Neither part of a word nor the end of one, as in "don't".
+  | separator
+  | sentence_end
+
+fn role(char: Char) -> Role {
+  match char {
+    'a'..='z' | 'A'..='Z' | '0'..='9' => :letter
+    '\'' | '’' | '‘' | 'ʼ' => :silent
+    '.' | '!' | '?' | '…' | '。' | '！' | '？' | '\n' => :sentence_end
+    _ if Int(char) < 128 => :separator
+    '\u{200b}' => :separator  // A zero-width space.
+    _ if unicode.is_default_ignorable(char) => :silent
+    _ if unicode.category(char).label.get(0) is not some('L' | 'M' | 'N') => :separator
+    _ if unicode.script(char) is :han | :hiragana => :ideograph
+    else => :letter
+  }
+}
+
+// Returns true for the comma in "1,000".
+fn is_digit_comma(text: Str, at: Int) -> Bool {
+  text.get(at) == some(',')
+    and text.get(at - 1) is some('0'..='9')
+    and text.get(at + 1) is some('0'..='9')
+}
+
+fn key_of(word: Str) -> Text {
+  var letters = ""
+  for char in word.chars {
+    if role(char) is :letter | :ideograph { letters.push_char(char) }
+  }
+
+  if letters.is_ascii() { return letters.lower_ascii() }
+  unicode.nfc(unicode.fold_full(unicode.nfd(letters)))
+}
+
+// Returns where the word that starts at this byte ends.
+fn word_end(text: Str, start: Size) -> Size {
+  var end = start
+  for (offset, char) in unicode.char_indices(text[start..]) {
+    after = start + offset + char.utf8_size()
+    match role(char) {
+      :letter => end = after
+      :ideograph => return if offset == 0 { after } else { end }
+      :silent => {}
+      :separator | :sentence_end => if not is_digit_comma(text, start + offset) { break }
+    }
+  }
+
+  end
+}
+
+pub fn tokens(text: Str) -> List<Token> {
+  var found = List<Token>(), end: Size = 0, starts_sentence = true
+  for (start, char) in unicode.char_indices(text) {
+    if start < end { continue }
+    match role(char) {
+      :letter | :ideograph => {
+        end = word_end(text, start)
+        found.push(Token {
+          key: key_of(text[start..end]),
+          bytes: Span { start, end },
+          starts_sentence,
+        })
+
+        starts_sentence = false
+      }
+      :sentence_end => starts_sentence = true
+      :silent | :separator => {}
+    }
+  }
+
+  found
+}
+
+pub fn keys(text: Str) -> List<Text> { tokens(text).map(token => token.key) }
+
+// A word's number in a Vocabulary.
+pub type Word = distinct u32
+
+// A text as numbered words, which are quick to compare.
+pub data Wording {
+  words: List<Word> = [],
+  // Where each word is in the text.
+  bytes: List<Span> = [],
+  // The words of each sentence.
+  sentences: List<Span> = [],
+}
+
+pub type Vocabulary { numbers: Map<Text, Word> = Map(), spellings: List<Text> = [] }
+
+pub fn Vocabulary.new() -> Vocabulary { Vocabulary {} }
+
+pub fn Vocabulary.spelling(self, word: Word) -> Str { @spellings[Int(word)] }
+
+fn Vocabulary.number(edit self, key: Str) -> Word {
+  if @numbers.get(key) is some(known) { return known }
+  word = Word(u32(@spellings.size))
+  @numbers[key] = word
+  @spellings.push(key)
+  word
+}
+
+// Splits a text into words, and numbers those that are new.
+pub fn Vocabulary.read(edit self, text: Str) -> Wording {
+  var wording = Wording {}
+  for at, token in tokens(text) {
+    wording.words.push(@number(token.key))
+    wording.bytes.push(token.bytes)
+    if token.starts_sentence { wording.sentences.push(Span { start: at, end: at }) }
+    wording.sentences[wording.sentences.size - 1].end = at + 1
+  }
+
+  wording
+}
