@@ -1,0 +1,56 @@
+// Reads the dates that posts and their files' names have.
+import time { Date, TimeOfDay }
+
+// As the writer gave it, with any time zone left out.
+pub data Published { date: Date, ms_since_midnight: u32 = 0 }
+
+const ms_per_day = 86_400_000
+
+// A number that's smaller for an earlier post.
+pub fn Published.order(self) -> Int { @date.day_number() * ms_per_day + Int(@ms_since_midnight) }
+
+const date_size = 10
+const digits = ascii_set("0123456789")
+const clock_bytes = ascii_set("0123456789:")
+const name_separators = ascii_set(" ,")
+
+// Reads the 2015-03-04 or 2015/03/04 that starts at this byte.
+fn numeric_date(text: [u8], at: Size) -> Date? {
+  if text.get(at - 1) is some('0'..='9') or text.get(at + date_size) is some('0'..='9') {
+    return none
+  }
+
+  Date.parse((try text.slice(at, at + date_size)).replace("/", "-"))
+}
+
+fn month_number(name: Str) -> Int? {
+  prefix = name.trim_suffix(".").lower_ascii()
+  if prefix.size < 3 { return none }
+  (try time.month_names.find_where(month => month.lower_ascii().starts_with(prefix))) + 1
+}
+
+// Reads "March 4th, 2015" or "4 Mar 2015".
+fn spelled_date(text: Str) -> Date? {
+  parts = text.split_in(name_separators).filter(part => not part.is_empty())
+  [first, second, year, ..] = parts else return none
+  (month, day) = if month_number(first) is none { (second, first) } else { (first, second) }
+  if year.size != 4 { return none }
+  Date.of(try year.to_int(), try month_number(month), try day[..day.skip(0, digits)].to_int())
+}
+
+// Reads a post's date field. A date in numbers may have a time after it, on the 24-hour clock.
+pub fn from_field(text: Str) -> Published? {
+  date = numeric_date(text, 0) else return Published { date: try spelled_date(text) }
+  rest = text[date_size..].trim_prefix("T").trim()
+  clock = TimeOfDay.parse(rest[..rest.skip(0, clock_bytes)]) else return Published { date }
+  Published { date, ms_since_midnight: u32(clock.ms_since_midnight()) }
+}
+
+// Finds the last date in a path, so that a file's own date wins over its folder's.
+pub fn from_path(path: Str) -> Published? {
+  for at in reverse 0..path.size {
+    if numeric_date(path, at) is some(date) { return Published { date } }
+  }
+
+  none
+}

@@ -1,0 +1,31 @@
+const march_4 = Date { year: 2015, month: 3, day: 4 }
+
+test "a date may be in numbers or in words" {
+  text = each("2015-03-04", "2015/03/04", "2015-03-04T09:30:00Z", "March 4th, 2015", "4 mar. 2015")
+  expect from_field(text)?.date == some(march_4)
+}
+
+test "a date that's impossible or ambiguous isn't guessed at" {
+  expect from_field(
+    each("", "2015-02-30", "03/04/2015", "2015-03-041", "4 Ma 2015", "4 March 15", "été à Paris")
+  ) is none
+}
+
+test "the time orders the posts of one day" {
+  texts = [
+    "1969-12-31",
+    "2015-03-04",
+    "2015-03-04 09:30 +0100",
+    "2015-03-04T23:59:59.5Z",
+    "2015-03-05",
+    "9999-12-31",
+  ]
+  orders = texts.filter_map(text => from_field(text)?.order())
+  expect orders.is_sorted() and Set.of(orders).size == texts.size
+}
+
+test "a path may have the date" {
+  path = each("2015-03-04-jam.md", "2015/03/04/jam.html", "backup-2020-01-01/é 2015-03-04.txt")
+  expect from_path(path)?.date == some(march_4)
+  expect from_path("2015/jam.md") is none
+}
