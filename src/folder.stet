@@ -1,0 +1,70 @@
+// Reads the posts and the draft from the disk.
+import io
+import ./post { Format, Post }
+
+pub data Contents {
+  posts: List<Post> = [],
+  // What was left out or has no date. Either could hide a first appearance, so the writer is told.
+  warnings: List<Text> = [],
+}
+
+// What Windows-1252 has from 0x80 to 0x9f. The rest of it is Latin-1.
+const windows_extras: List<Char> = "€ ‚ƒ„…†‡ˆ‰Š‹Œ Ž  ‘’“”•–—˜™š›œ žŸ".char_list()
+
+// Old posts are often in Windows-1252, so that's assumed of any that aren't in UTF-8.
+fn decode(bytes: [u8]) -> Text {
+  if bytes.utf8() is some(text) { return text.trim_prefix("\u{feff}") }
+  var text = ""
+  for byte in bytes {
+    text.push_char(windows_extras.get(Int(byte) - 0x80) else Char(byte))
+  }
+
+  text
+}
+
+fn read_post(path: Path, name: Str, format: Format) -> Post {
+  bytes = io.read(path)
+  if bytes.has(0) { fail io.error(path, :not_utf8) }  // UTF-16, or a word processor's file.
+  Post.parse(name, format, decode(bytes))
+}
+
+fn read_draft(path: Path) -> Post {
+  shown = path.display()
+  name = shown.cut_last('/').1 else shown
+  read_post(path, name, post.format_of(name) else :plain).into_draft()
+}
+
+fn is_hidden(name: Str) -> Bool { name.split('/').any(part => part.starts_with(".")) }
+
+fn Contents.add(edit self, entry: io.WalkEntry, draft: Path?) {
+  format = post.format_of(entry.name) else return
+  if is_hidden(entry.name) or entry.stat.kind is :folder { return }
+
+  // A draft that's kept among the posts would otherwise repeat itself from start to finish.
+  if draft is some(path) and io.is_same_file(path, entry.path) { return }
+
+  found = read_post(entry.path, entry.name, format)
+  if found.published is none {
+    @warnings.push("{entry.name} has no date, so it can't be a first appearance")
+  }
+
+  @posts.push(found)
+}
+
+// Fails if the folder itself or the draft can't be read.
+pub fn load(folder: Path, draft: Path?) -> Contents {
+  var contents = Contents {}
+  if draft is some(path) { contents.posts.push(read_draft(path)) }
+
+  entries = io.walk(folder, below => not is_hidden(below), on_failure: (below, e) => {
+    contents.warnings.push("{below} was left out: {e.reason}")
+  })
+
+  for entry in entries {
+    contents.add(entry, draft) catch e {
+      contents.warnings.push("{entry.name} was left out: {e.reason}")
+    }
+  }
+
+  contents
+}

@@ -1,0 +1,46 @@
+import system { FakeDisk }
+
+with Fs, Disk, FileInfo, FileControl = FakeDisk.new()
+
+fn write(path: Str, bytes: [u8]) { Fs.files[path] = copy bytes }
+
+fn names(contents: Contents) -> List<Text> { contents.posts.map(found => found.name) }
+
+test "posts are found in subfolders, and other files are passed over" {
+  for name in ["2015/03/04/jam.HTML", "2016-01-01.txt", "jar.jpg", ".git/a.md", "2015/.b.md"] {
+    write("blog/{name}", "Text")
+  }
+
+  contents = load("blog", none)
+  expect names(contents) == ["2015/03/04/jam.HTML", "2016-01-01.txt"]
+    and contents.warnings.is_empty()
+}
+
+test "a draft that's in the folder is read once, as the draft" {
+  write("blog/2015-03-04.md", "Old")
+  write("blog/2027-01-01.md", "New")
+  contents = load("blog", "blog/2027-01-01.md")
+  expect contents.posts.map(found => found.date_label()) == ["draft", "2015-03-04"]
+}
+
+test "a post that can't be read, or has no date, gets a warning" {
+  write("blog/about.md", "Me")
+  write("blog/wide.txt", [0xff, 0xfe, 'a', 0])
+  contents = load("blog", none)
+  expect names(contents) == ["about.md"]
+  expect contents.warnings == [
+    "about.md has no date, so it can't be a first appearance",
+    "wide.txt was left out: it isn't UTF-8 text",
+  ]
+}
+
+test "a missing folder or draft is a failure" {
+  expect load("blog", none) fails io.Error { reason: :missing, .. }
+  write("blog/a.md", "")
+  expect load("blog", "draft.md") fails io.Error { reason: :missing, .. }
+}
+
+test "a byte-order mark and Windows-1252 are understood" {
+  expect decode("\u{feff}café") == "café"
+  expect decode([0x80, 0x93, 'I', 0x92, 'm', 0x94, 0x9f, 0xe9]) == "€“I’m”Ÿé"
+}

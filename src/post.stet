@@ -1,0 +1,65 @@
+// One post, or the draft, as it's read from its file.
+import unicode
+import ./dates { Published }
+import ./front_matter
+import ./markdown
+import ./prose
+
+pub data Post {
+  // The file's path within the folder.
+  name: Text,
+  title: Text,
+  published: Published? = none,
+  tags: List<Text> = [],
+  // Each paragraph is one line.
+  text: Text,
+  is_draft: Bool = false,
+}
+
+pub type Format = markdown | html | plain
+
+pub fn format_of(name: Str) -> Format? {
+  (_, extension) = name.cut_last('.')
+  match (try extension).lower_ascii() {
+    "md" | "markdown" | "mdx" => :markdown
+    "html" | "htm" => :html
+    "txt" => :plain
+    else => none
+  }
+}
+
+const tag_fields: [Str; 4] = ["tags", "tag", "categories", "category"]
+
+pub fn Post.parse(name: Str, format: Format, source: Str) -> Post {
+  matter = front_matter.read(source)
+  content = match format {
+    :markdown => markdown.read(matter.body)
+    :html => prose.from_html(matter.body)
+    :plain => prose.from_plain_text(matter.body)
+  }
+
+  stated = if matter.get("date") is some(field) { dates.from_field(field) } else { none }
+  tags = tag_fields.flat_map(field => matter.list(field)).map(tag => unicode.lower(tag))
+  Post {
+    name,
+    title: matter.get("title") else content.title else name,
+    published: stated else dates.from_path(name),
+    tags: Set.of(tags).keys(),
+    text: content.paragraphs.join("\n"),
+  }
+}
+
+// A draft hasn't appeared yet, whatever date its file has.
+pub fn Post.into_draft(take self) -> Post { Post { ..self, published: none, is_draft: true } }
+
+pub fn Post.year(self) -> Int? { (try @published).date.year }
+
+pub fn Post.date_label(self) -> Text {
+  if @published is some(published) {
+    "{published.date}"
+  } else if @is_draft {
+    "draft"
+  } else {
+    "undated"
+  }
+}

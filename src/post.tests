@@ -1,0 +1,21 @@
+fn parse(name: Str, source: Str) -> Post { Post.parse(name, :markdown, source) }
+
+test "front matter wins over the heading and the file's name" {
+  post = parse(
+    "2020-01-01.md",
+    "---\ntitle: Jam\ndate: 2015-03-04\ntags: Plums, food\ncategory: FOOD\n---\n# Jelly\nA\n\nB",
+  )
+  expect (post.title, post.date_label(), post.text) == ("Jam", "2015-03-04", "A\nB")
+  expect post.tags == ["plums", "food"] and post.year() == some(2015)
+}
+
+test "the heading and the file's name fill in what's missing" {
+  expect parse("a.md", "# Jelly").title == "Jelly" and parse("a.md", "").title == "a.md"
+  expect parse("2020-01-01.md", "---\ndate: soon\n---").date_label() == "2020-01-01"
+  expect parse("a.md", "").date_label() == "undated"
+}
+
+test "a draft has no date" {
+  draft = parse("2001-01-01.md", "").into_draft()
+  expect draft.published is none and draft.date_label() == "draft"
+}
