@@ -69,14 +69,17 @@ fn tally(edit counts: Map<Phrase, Int>, phrases: Set<Phrase>) {
 
 pub fn Boilerplate.has(self, run: [Word]) -> Bool { @phrases.has(run) }
 
-// Says of each word in a text whether it's part of some boilerplate.
-pub fn Boilerplate.marks(self, text: [Word]) -> List<Bool> {
-  claim result.size == text.size
-  claim every at in 0..text.size - 3 {
-    if @has(text[at..at + 4]) {
-      every word in at..at + 4 { result[word] }
+pub spec fn Boilerplate.is_marked_in(self, text: [Word], marks: [Bool]) -> Bool {
+  marks.size == text.size and every at in 0..text.size - 3 {
+    if @phrases.has(text[at..at + 4]) {
+      every word in at..at + 4 { marks[word] }
     }
   }
+}
+
+// Says of each word in a text whether it's part of some boilerplate.
+pub fn Boilerplate.marks(self, text: [Word]) -> List<Bool> {
+  claim @is_marked_in(text, result)
 
   var marks = List<Bool>(), marked_until = 0
   for at in 0..text.size {

@@ -1,0 +1,72 @@
+// All of the posts and the draft, indexed once when the program starts.
+import ./boilerplate { Boilerplate }
+import ./document { Document, PostId }
+import ./passages { Passage }
+import ./post { Post }
+import ./runs
+import ./words { Vocabulary, Word, Wording }
+
+pub type Archive {
+  // The dated posts from oldest to newest, then those with no date, and then the draft.
+  pub readonly documents: List<Document>,
+  pub readonly vocabulary: Vocabulary,
+  index: passages.Index,
+}
+  // Any four words in a row that most posts have are boilerplate, wherever they are.
+  claim every text in @documents { marks_common_text(text, @documents) }
+
+spec fn is_in_most_posts(run: [Word], documents: [Document]) -> Bool {
+  count = documents.count(text => not text.post.is_draft and runs.contains(text.words, run))
+  count >= 2 and 2 * count > documents.count(text => not text.post.is_draft)
+}
+
+spec fn marks_common_text(text: Document, documents: [Document]) -> Bool {
+  text.is_boilerplate.size == text.words.size and every at in 0..text.words.size - 3 {
+    if is_in_most_posts(text.words[at..at + 4], documents) {
+      every word in at..at + 4 { text.is_boilerplate[word] }
+    }
+  }
+}
+
+pub fn Archive.new(take posts: List<Post>) -> Archive {
+  posts.sort_by(
+    each => (each.is_draft, each.published?.order() else Int.max_value(), each.name[..])
+  )
+  var vocabulary = Vocabulary.new()
+  documents =
+    documents_of(posts.map(each => Parsed { post: each, wording: vocabulary.read(each.text) }))
+  index = passages.Index.new(documents)
+  Archive { documents, vocabulary, index }
+}
+
+data Parsed { post: Post, wording: Wording }
+
+fn documents_of(parsed: [Parsed]) -> List<Document> {
+  claim every text in result { marks_common_text(text, result) }
+
+  published = parsed.filter(each => not each.post.is_draft).map(each => each.wording)
+  common = Boilerplate.of(published)
+  documents = parsed.map(each => Document.new(each.post, each.wording, common))
+  prove published.size == documents.count(text => not text.post.is_draft)
+  prove every run: List<Word> {
+    published.count(each => runs.contains(each.words, run))
+      == documents.count(text => not text.post.is_draft and runs.contains(text.words, run))
+  }
+
+  prove every run: List<Word> {
+    if run.size == 4 and is_in_most_posts(run, documents) { common.has(run) }
+  }
+
+  documents
+}
+
+pub fn Archive.post(self, id: PostId) -> read Post { @documents[id].post }
+
+pub fn Archive.shared_passages(self, left: PostId, right: PostId) -> List<Passage> {
+  require left < @documents.size, right < @documents.size
+  claim every passage in result {
+    passages.is_reuse(@documents[left], @documents[right], passage)
+  }
+
+  @index.between(@documents, left, right)
+}

@@ -1,0 +1,39 @@
+// A post that's ready to be compared with others.
+import ./boilerplate { Boilerplate }
+import ./post { Post }
+import ./words { Span, Word, Wording }
+
+// A position in the list of documents.
+pub type PostId = Size
+
+pub type Document {
+  pub readonly post: Post,
+  pub readonly words: List<Word>,
+  pub readonly is_boilerplate: List<Bool>,
+  bytes: List<Span>,
+}
+
+pub fn Document.new(take post: Post, wording: Wording, common: Boilerplate) -> Document {
+  claim result.post.is_draft == old post.is_draft and result.words == wording.words
+  claim common.is_marked_in(result.words, result.is_boilerplate)
+
+  Document {
+    post,
+    words: wording.words,
+    is_boilerplate: common.marks(wording.words),
+    bytes: wording.bytes,
+  }
+}
+
+// Returns where a run of words is in the post's text.
+pub fn Document.bytes_of(self, run: Span) -> Span {
+  require run.start < run.end
+
+  Span { start: @bytes[run.start].start, end: @bytes[run.end - 1].end }
+}
+
+// Returns a run of words as the writer wrote it.
+pub fn Document.quote(self, run: Span) -> Text {
+  bytes = @bytes_of(run)
+  @post.text[bytes.start..bytes.end].replace("\n", " ")
+}
