@@ -4,16 +4,26 @@ import ./document { Document, PostId }
 import ./passages { Passage }
 import ./post { Post }
 import ./runs
+import ./uncommon
 import ./words { Vocabulary, Word, Wording }
 
 pub type Archive {
   // The dated posts from oldest to newest, then those with no date, and then the draft.
   pub readonly documents: List<Document>,
   pub readonly vocabulary: Vocabulary,
+  // For each document, with its rarest words first.
+  pub readonly uncommon_words: List<List<Word>>,
   index: passages.Index,
 }
   // Any four words in a row that most posts have are boilerplate, wherever they are.
   claim every text in @documents { marks_common_text(text, @documents) }
+
+  claim @uncommon_words.size == @documents.size
+  claim every id, found in @uncommon_words {
+    every word in found {
+      @documents[id].words.has(word) and not uncommon.is_in_most_posts(word, @documents)
+    }
+  }
 
 spec fn is_in_most_posts(run: [Word], documents: [Document]) -> Bool {
   count = documents.count(text => not text.post.is_draft and runs.contains(text.words, run))
@@ -36,7 +46,8 @@ pub fn Archive.new(take posts: List<Post>) -> Archive {
   documents =
     documents_of(posts.map(each => Parsed { post: each, wording: vocabulary.read(each.text) }))
   index = passages.Index.new(documents)
-  Archive { documents, vocabulary, index }
+  uncommon_words = uncommon.words_of(documents, vocabulary)
+  Archive { documents, vocabulary, uncommon_words, index }
 }
 
 data Parsed { post: Post, wording: Wording }
@@ -69,4 +80,20 @@ pub fn Archive.shared_passages(self, left: PostId, right: PostId) -> List<Passag
   }
 
   @index.between(@documents, left, right)
+}
+
+pub spec fn Archive.is_distinctive_of_both(self, word: Word, left: PostId, right: PostId) -> Bool {
+  left < @documents.size
+    and right < @documents.size
+    and @documents[left].words.has(word)
+    and @documents[right].words.has(word)
+    and not uncommon.is_in_most_posts(word, @documents)
+}
+
+// Returns the uncommon words that two posts share, with the rarest first.
+pub fn Archive.shared_words(self, left: PostId, right: PostId) -> List<Word> {
+  claim every word in result { @is_distinctive_of_both(word, left, right) }
+
+  in_right = Set.of(@uncommon_words[right])
+  @uncommon_words[left].filter(word => in_right.has(word))
 }

@@ -1,5 +1,6 @@
 // Finds the text that appears in most posts, such as a sign-off.
 import ./runs
+import ./tally
 import ./words { Word, Wording }
 
 // Every longer run is made of runs of this size, so they're the longest that have to be counted.
@@ -52,19 +53,11 @@ pub fn Boilerplate.of(posts: [Wording]) -> Boilerplate {
       }
     }
 
-    tally(edit counts, candidates(post))
+    tally.add_each(edit counts, candidates(post))
   }
 
   counts.retain((_, count) => is_most(count, posts.size))
   Boilerplate { phrases: Set.of(counts.keys()) }
-}
-
-fn tally(edit counts: Map<Phrase, Int>, phrases: Set<Phrase>) {
-  claim every run: Phrase {
-    (counts.get(run) else 0) == ((old counts).get(run) else 0) + Int(phrases.has(run))
-  }
-
-  for phrase in phrases { counts.get_or_insert(phrase, 0) += 1 }
 }
 
 pub fn Boilerplate.has(self, run: [Word]) -> Bool { @phrases.has(run) }

@@ -1,4 +1,5 @@
 // Small blogs for the other tests.
+import random
 import ./archive { Archive }
 import ./dates
 import ./post { Post }
@@ -23,3 +24,18 @@ pub fn blog(texts: [Text]) -> Archive {
 
 // Adds enough empty posts that nothing in these is in most posts.
 pub fn padded_blog(texts: [Text]) -> Archive { blog(texts + List.filled(texts.size, Text())) }
+
+// Returns posts that are pasted together from pieces of one text, so that they often overlap. That
+// text may be very repetitive.
+pub fn overlapping_texts(seed: u64) -> List<Text> {
+  var rng = random.new(seed)
+  variety = [2, 6, 40, 1000][rng.below(4)]
+  source = List.filled_by(60, _ => "w{rng.below(variety)}")
+  List.filled_by(2 + rng.below(7), _ => {
+    pieces = List.filled_by(
+      rng.below(4),
+      _ => source[rng.below(source.size)..].first_items(rng.below(20)).join(" "),
+    )
+    pieces.join(" ")
+  })
+}

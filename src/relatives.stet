@@ -1,0 +1,66 @@
+// Finds the posts that are related to one post, and says how.
+import ./archive { Archive }
+import ./document { PostId }
+import ./passages { Passage }
+import ./words { Word }
+
+// Among hundreds of posts, one or two words in common are usually chance.
+const min_shared_words = 3
+
+pub data Reuse { post: PostId, passages: List<Passage> }
+pub data Likeness { post: PostId, words: List<Word> }
+
+// Each list has the posts that share most first. No post is in both.
+pub data Relatives { reusing: List<Reuse> = [], alike: List<Likeness> = [] }
+
+// Passages can overlap, and a word that's in two of them counts once.
+pub fn Reuse.word_count(self) -> Int {
+  var count = 0, counted_until = 0
+  for passage in @passages {
+    count += passage.left.end - max(passage.left.start, counted_until)
+    counted_until = passage.left.end
+  }
+
+  count
+}
+
+spec fn reuses_passages(posts: Archive, id: PostId, reuse: Reuse) -> Bool {
+  id < posts.documents.size
+    and reuse.post < posts.documents.size
+    and reuse.post != id
+    and reuse.passages.size > 0
+    and every passage in reuse.passages {
+      passages.is_reuse(posts.documents[id], posts.documents[reuse.post], passage)
+    }
+}
+
+spec fn shares_words(posts: Archive, id: PostId, likeness: Likeness) -> Bool {
+  likeness.post != id
+    and likeness.words.size >= 3
+    and every word in likeness.words { posts.is_distinctive_of_both(word, id, likeness.post) }
+}
+
+pub fn of(posts: Archive, id: PostId) -> Relatives {
+  require id < posts.documents.size
+  claim every reuse in result.reusing { reuses_passages(posts, id, reuse) }
+  claim every likeness in result.alike { shares_words(posts, id, likeness) }
+
+  var found = Relatives {}
+  for post in 0..posts.documents.size {
+    invariant every reuse in found.reusing { reuses_passages(posts, id, reuse) }
+    invariant every likeness in found.alike { shares_words(posts, id, likeness) }
+
+    if post == id { continue }
+    reused = posts.shared_passages(id, post)
+    shared = posts.shared_words(id, post)
+    if not reused.is_empty() {
+      found.reusing.push(Reuse { post, passages: reused })
+    } else if shared.size >= min_shared_words {
+      found.alike.push(Likeness { post, words: shared })
+    }
+  }
+
+  found.reusing.sort_by(reuse => -reuse.word_count())
+  found.alike.sort_by(likeness => -likeness.words.size)
+  found
+}

@@ -1,0 +1,66 @@
+// Finds each post's uncommon words.
+import ./boilerplate
+import ./document { Document }
+import ./tally
+import ./words { Vocabulary, Word }
+
+// A word is uncommon if it's in at most one post in fifty, or in a small folder, in three posts.
+fn is_uncommon(count: Int, post_count: Size) -> Bool {
+  count <= max(3, post_count / 50) and not boilerplate.is_most(count, post_count)
+}
+
+spec fn posts_with(word: Word, documents: [Document]) -> Int {
+  documents.count(text => not text.post.is_draft and text.words.has(word))
+}
+
+pub spec fn is_in_most_posts(word: Word, documents: [Document]) -> Bool {
+  count = posts_with(word, documents)
+  count >= 2 and 2 * count > documents.count(text => not text.post.is_draft)
+}
+
+fn post_counts(documents: [Document]) -> Map<Word, Int> {
+  claim every word: Word { (result.get(word) else 0) == posts_with(word, documents) }
+
+  var counts = Map<Word, Int>()
+  for at, text in documents {
+    invariant every word: Word {
+      (counts.get(word) else 0) == posts_with(word, documents[..at])
+    }
+
+    if not text.post.is_draft { tally.add_each(edit counts, Set.of(text.words)) }
+  }
+
+  counts
+}
+
+// Returns a list for each document, with its rarest words first. Numbers are left out.
+pub fn words_of(documents: [Document], vocabulary: Vocabulary) -> List<List<Word>> {
+  claim result.size == documents.size
+  claim every found in result {
+    every word in found { not is_in_most_posts(word, documents) }
+  }
+
+  claim every id, found in result {
+    every word in found { documents[id].words.has(word) }
+  }
+
+  counts = post_counts(documents)
+  post_count = documents.count(text => not text.post.is_draft)
+  documents.map(
+    text => Set.of(text.words)
+      .keys()
+      .filter(
+        word => is_uncommon(counts.get(word) else 0, post_count)
+          and not is_number(vocabulary.spelling(word))
+      )
+      .sorted_by(word => counts.get(word) else 0)
+  )
+}
+
+fn is_number(spelling: Str) -> Bool { spelling.bytes.all(byte => byte.is_digit()) }
+
+test "how many posts an uncommon word may be in" {
+  expect is_uncommon(12, 624) and not is_uncommon(13, 624)
+  expect is_uncommon(3, 6) and not is_uncommon(4, 100)
+  expect is_uncommon(1, 1) and not is_uncommon(3, 5)
+}
