@@ -40,7 +40,12 @@ spec fn marks_common_text(text: Document, documents: [Document]) -> Bool {
 
 pub fn Archive.new(take posts: List<Post>) -> Archive {
   posts.sort_by(
-    each => (each.is_draft, each.published?.order() else Int.max_value(), each.name[..])
+    each => (
+      each.is_draft,
+      each.published is none,
+      each.published?.order() else (0, 0),
+      each.name[..],
+    )
   )
   var vocabulary = Vocabulary.new()
   documents =

@@ -4,10 +4,16 @@ import time { Date, TimeOfDay }
 // As the writer gave it, with any time zone left out.
 pub data Published { date: Date, ms_since_midnight: u32 = 0 }
 
-const ms_per_day = 86_400_000
+// A key that's smaller for an earlier post.
+pub fn Published.order(self) -> (Int, Int) { (@date.day_number(), Int(@ms_since_midnight)) }
 
-// A number that's smaller for an earlier post.
-pub fn Published.order(self) -> Int { @date.day_number() * ms_per_day + Int(@ms_since_midnight) }
+pub fn Published.is_before(self, other: Published) -> Bool {
+  claim if @date.day_number() != other.date.day_number() {
+    result == (@date.day_number() < other.date.day_number())
+  }
+
+  @order() < other.order()
+}
 
 const date_size = 10
 const digits = ascii_set("0123456789")

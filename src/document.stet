@@ -25,6 +25,8 @@ pub fn Document.new(take post: Post, wording: Wording, common: Boilerplate) -> D
   }
 }
 
+pub fn Document.words_of(self, run: Span) -> [Word] { @words[run.start..run.end] }
+
 // Returns where a run of words is in the post's text.
 pub fn Document.bytes_of(self, run: Span) -> Span {
   require run.start < run.end

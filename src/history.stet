@@ -1,0 +1,89 @@
+// Follows a passage back through the posts that have it.
+import ./archive { Archive }
+import ./document { Document, PostId }
+import ./passages
+import ./runs
+import ./words { Span, Word }
+
+// A run of words in one post.
+pub data Appearance { post: PostId, run: Span }
+
+// Both lists are in the archive's order, which is oldest first.
+pub data History {
+  // This is none if no dated post has the passage.
+  first: PostId?,
+  whole: List<Appearance>,
+  // The longest piece in each other post that has one, since a story often grows as it's retold.
+  parts: List<Appearance>,
+}
+
+spec fn is_first_appearance(first: PostId?, documents: [Document], passage: [Word]) -> Bool {
+  id = first else return every text in documents {
+    text.post.published is none or not runs.contains(text.words, passage)
+  }
+
+  id < documents.size
+    and runs.contains(documents[id].words, passage)
+    and documents[id].post.published is some(earliest)
+    and every text in documents {
+      if text.post.published is some(other) and runs.contains(text.words, passage) {
+        not other.is_before(earliest)
+      }
+    }
+}
+
+pub fn first_appearance(documents: [Document], passage: [Word]) -> PostId? {
+  claim is_first_appearance(result, documents, passage)
+
+  var first: PostId? = none
+  for id, text in documents {
+    invariant is_first_appearance(first, documents[..id], passage)
+
+    published = text.post.published else continue
+    if first is some(best)
+        and documents[best].post.published is some(earliest)
+        and not published.is_before(earliest) {
+      continue
+    }
+
+    if runs.find(text.words, passage) is not none { first = id }
+  }
+
+  first
+}
+
+fn longest_part(posts: Archive, source: Appearance, post: PostId) -> Appearance? {
+  is_boilerplate = posts.documents[source.post].is_boilerplate
+  parts = posts.shared_passages(source.post, post).filter_map(passage => {
+    (start, end) =
+      (max(passage.left.start, source.run.start), min(passage.left.end, source.run.end))
+    if end <= start
+        or is_boilerplate[start..end].count(is_marked => not is_marked) < passages.min_words {
+      return none
+    }
+
+    shift = passage.right.start - passage.left.start
+    some(Span { start: start + shift, end: end + shift })
+  })
+
+  Appearance { post, run: try parts.max_by(part => part.size()) }
+}
+
+pub fn of(posts: Archive, source: Appearance) -> History {
+  require source.post < posts.documents.size
+  require source.run.end <= posts.documents[source.post].words.size
+  spec traced = posts.documents[source.post].words[source.run.start..source.run.end]
+  claim is_first_appearance(result.first, posts.documents, traced)
+
+  passage = posts.documents[source.post].words_of(source.run)
+  var whole = List<Appearance>(), parts = List<Appearance>()
+  for post, text in posts.documents {
+    if runs.find(text.words, passage) is some(start) {
+      whole.push(Appearance { post, run: Span { start, end: start + passage.size } })
+    } else if longest_part(posts, source, post) is some(part) {
+      parts.push(part)
+    }
+  }
+
+  History { first: first_appearance(posts.documents, passage), whole, parts }
+}

@@ -1,0 +1,66 @@
+import ./post { Post }
+import ./samples { blog, overlapping_texts, padded_blog, post_on, story }
+
+// Follows all of the text of the archive's last post.
+fn first_name(written: [Post]) -> Text? {
+  posts = Archive.new(written)
+  last = posts.documents.size - 1
+  source = Appearance { post: last, run: Span { start: 0, end: posts.documents[last].words.size } }
+  posts.post(try of(posts, source).first).name
+}
+
+test "the first appearance goes by date, and not by the order of the files" {
+  written =
+    ["2019-01-01", "undated", "9999-01-01", "2014-12-31", "draft"].map(date => post_on(date, story))
+  expect first_name(written + [post_on("2001-01-01", "my grandmother")]) == "2014-12-31"
+}
+
+test "within a day it goes by the time, and then by the file's name" {
+  (morning, evening) = (post_on("2014-01-01 09:00", story), post_on("2014-01-01 21:00", story))
+  expect first_name([
+    Post { ..evening, name: "a" },
+    Post { ..morning, name: "c" },
+    Post { ..morning, name: "b" },
+  ]) == "b"
+}
+
+test "neither the draft nor an undated post is a first appearance" {
+  expect first_name([post_on("undated", story), post_on("draft", story)]) is none
+}
+
+test "a post that has only a piece of the passage is listed apart" {
+  longer = "{story} until the war"
+  posts = padded_blog([
+    "once {story} again",
+    "so {longer}",
+    "once {longer}",
+    "once my grandmother kept her bees behind the old",
+  ])
+  found = of(posts, Appearance { post: 2, run: posts.shared_passages(2, 1)[0].left })
+  expect found.first == some(1) and found.whole.map(each => each.post) == [1, 2]
+  expect found.parts.map(part => posts.documents[part.post].quote(part.run))
+    == [story, story.trim_suffix(" chapel")]
+  expect of(posts, found.parts[0]).first == some(0)
+}
+
+test "a passage is followed back to before there was a sign-off" {
+  sign_off = "Thanks as ever for reading."
+  posts = blog([story, "{story}. {sign_off}", "{story}. {sign_off}", sign_off, sign_off, sign_off])
+  expect of(posts, Appearance { post: 2, run: posts.shared_passages(2, 1)[0].left }).first
+    == some(0)
+}
+
+test "every appearance has the passage's words, or a piece of them" (seed: u64) {
+  texts = overlapping_texts(seed)
+  posts = padded_blog(texts)
+  for passage in posts.shared_passages(1, 0) {
+    quoted = " {posts.documents[1].quote(passage.left)} "
+    found = of(posts, Appearance { post: 1, run: passage.left })
+    expect found.first == texts.find_where(text => " {text} ".contains(quoted))
+    expect found.whole.size == texts.count(text => " {text} ".contains(quoted))
+    expect found.whole.all(each => quoted.trim() == posts.documents[each.post].quote(each.run))
+    expect found.parts.all(
+      each => quoted.contains(" {posts.documents[each.post].quote(each.run)} ")
+    )
+  }
+}
