@@ -111,8 +111,10 @@ pub fn Vocabulary.new() -> Vocabulary { Vocabulary {} }
 
 pub fn Vocabulary.spelling(self, word: Word) -> Str { @spellings[Int(word)] }
 
+pub fn Vocabulary.find(self, key: Str) -> Word? { @numbers.get(key) }
+
 fn Vocabulary.number(edit self, key: Str) -> Word {
-  if @numbers.get(key) is some(known) { return known }
+  if @find(key) is some(known) { return known }
   word = Word(u32(@spellings.size))
   @numbers[key] = word
   @spellings.push(key)
