@@ -111,6 +111,10 @@ pub fn Vocabulary.new() -> Vocabulary { Vocabulary {} }
 
 pub fn Vocabulary.spelling(self, word: Word) -> Str { @spellings[Int(word)] }
 
+pub fn Vocabulary.spell_all(self, words: [Word]) -> Text {
+  words.map(word => @spelling(word)).join(", ")
+}
+
 pub fn Vocabulary.find(self, key: Str) -> Word? { @numbers.get(key) }
 
 fn Vocabulary.number(edit self, key: Str) -> Word {

@@ -1,0 +1,46 @@
+// Types into the whole interface, with no terminal, for the tests of its screens.
+import extra/term_ui as ui
+import extra/tui { Frame }
+import ./app { App }
+import ./archive { Archive }
+import ./post { Post }
+import ./samples { post_on, story }
+
+pub const up = "\x1b[A"
+pub const down = "\x1b[B"
+pub const escape = "\x1b"
+
+fn signed(date: Str, title: Str, tag: Str, text: Str) -> Post {
+  Post { ..post_on(date, "{text}\nThanks as ever for reading."), title, tags: [tag] }
+}
+
+pub fn published_posts() -> List<Post> {
+  [
+    signed(
+      "2012-03-01",
+      "Beginnings",
+      "family",
+      "Once my grandmother kept her bees behind the old mill.",
+    ),
+    signed("2014-05-04", "Chapel", "bees", "It rained.\nIt poured.\nWell, {story}, in Wales."),
+    signed("2016-09-09", "Jelly", "food", "Take a quince.\nAdd one medlar and one sloe."),
+    signed("2016-11-20", "Fog", "weather", "Nothing to see."),
+    signed("2020-06-07", "Swarm", "bees", "MY GRANDMOTHER kept her bees (behind the old chapel)."),
+    signed("2021-01-01", "Snow", "weather", "White all over."),
+  ]
+}
+
+pub fn with_draft(text: Str) -> Archive {
+  Archive.new(published_posts() + [signed("draft", "Again", "new", text)])
+}
+
+pub fn frame_after(
+  posts: Archive,
+  keys: Str,
+  size: (Int, Int) = (120, 24),
+  warnings: [Text] = [],
+) -> Frame {
+  var state = App.new(posts), session = ui.Session.new(size)
+  session.send_keys(keys, uses_alt: false)
+  session.render((edit provider) => with ui.View = edit provider { state.show(posts, warnings) })
+}

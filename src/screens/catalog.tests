@@ -1,0 +1,33 @@
+import /src/keyboard { down, escape, frame_after, published_posts, up }
+
+fn screen_after(keys: Str) -> Text { frame_after(Archive.new(published_posts()), keys).text() }
+
+// Returns the titles on the screen, from top to bottom.
+fn titles_after(keys: Str) -> List<Text> {
+  titles = published_posts().map(post => post.title)
+  screen_after(keys).words().map(word => copy word).filter(word => titles.has(word))
+}
+
+test "the newest post is first, and the selected one's distinctive words are shown" {
+  expect titles_after("") == ["Snow", "Swarm", "Fog", "Jelly", "Chapel", "Beginnings"]
+  expect screen_after("").contains("white, all, over") and screen_after("").contains("6 of 6 posts")
+  expect screen_after("{down}{down}").contains("nothing, to, see")
+}
+
+test "a word filters the list, even one with the letters of shortcuts" {
+  expect titles_after("/Quince take\r") == ["Jelly"] and titles_after("/quince\r") == ["Jelly"]
+  expect screen_after("/wasp\r").contains("No post matches.")
+}
+
+test "the menus filter by tag and year, and open at the current choice" {
+  expect titles_after("t{down}\r") == ["Swarm", "Chapel"]
+  expect titles_after("y{down}{down}{down}\r") == ["Fog", "Jelly"]
+  expect titles_after("y{down}{down}\ry{up}\r") == ["Snow"]
+}
+
+test "filters add up, and Esc cancels a dialog or clears them" {
+  keys = "/grandmother\rt{down}\ry{down}\r"
+  expect screen_after(keys).contains("word: grandmother · tag: bees · year: 2020")
+  expect titles_after("{keys}/x{escape}") == ["Swarm"]
+  expect titles_after("{keys}{escape}").size == 6
+}

@@ -1,0 +1,7 @@
+// Each style differs by more than its color, so that they can be told apart under NO_COLOR.
+import extra/tui { Style }
+
+pub const heading = Style { bold: true }
+pub const muted = Style { dim: true }
+pub const warning = Style { color: :red, bold: true }
+pub const uncommon_word = Style { color: :cyan, bold: true }
