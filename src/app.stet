@@ -2,15 +2,47 @@
 import extra/term_ui as ui
 import ./archive { Archive }
 import ./screens/catalog { Catalog }
+import ./screens/destination { Destination }
+import ./screens/opened { Opened }
 import ./screens/styles
 
-pub type App { catalog: Catalog, shows_warnings: Bool = false }
+type Screen = opened(Opened)
 
-pub fn App.new(posts: Archive) -> App { App { catalog: Catalog.new(posts) } }
+pub type App {
+  catalog: Catalog,
+  // The screens that have been opened over the catalog. The last one is showing.
+  trail: List<Screen> = [],
+  shows_warnings: Bool = false,
+}
+
+pub fn App.new(posts: Archive) -> App {
+  var state = App { catalog: Catalog.new(posts) }
+  if posts.draft() is some(id) { state.go_to(posts, :post(id)) }
+  state
+}
+
+fn App.go_to(edit self, posts: Archive, next: Destination) {
+  @trail.push(match next {
+    :post(id) => :opened(Opened.new(posts, id))
+  })
+}
+
+fn App.show_screen(edit self, posts: Archive) -> Destination? {
+  edit screen = @trail.last() else return @catalog.show(posts)
+  match edit screen {
+    :opened(current) => {
+      current.show(posts)
+      none
+    }
+  }
+}
 
 pub fn App.show(edit self, posts: Archive, warnings: [Text]) {
-  @catalog.show(posts)
+  ui.component("screen {@trail.size}", () => {
+    if @show_screen(posts) is some(next) { @go_to(posts, next) }
+  })
 
+  if not @trail.is_empty() and ui.is_pressed(:escape, help: "back") { _ = @trail.pop() }
   if ui.is_pressed(:char('q'), help: "quit") { ui.quit() }
   ui.row(gap: 1, padding: (1, 0), () => {
     ui.column(width: :fill, ui.key_help)

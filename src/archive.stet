@@ -78,6 +78,8 @@ fn documents_of(parsed: [Parsed]) -> List<Document> {
 
 pub fn Archive.post(self, id: PostId) -> read Post { @documents[id].post }
 
+pub fn Archive.draft(self) -> PostId? { @documents.find_last_where(text => text.post.is_draft) }
+
 pub fn Archive.shared_passages(self, left: PostId, right: PostId) -> List<Passage> {
   require left < @documents.size, right < @documents.size
   claim every passage in result {

@@ -39,3 +39,23 @@ pub fn Document.quote(self, run: Span) -> Text {
   bytes = @bytes_of(run)
   @post.text[bytes.start..bytes.end].replace("\n", " ")
 }
+
+// Returns each place where one of these words is used.
+pub fn Document.uses_of(self, wanted: [Word]) -> List<Span> {
+  var found = List<Span>()
+  for at, word in @words {
+    if wanted.has(word) { found.push(Span { start: at, end: at + 1 }) }
+  }
+
+  found
+}
+
+pub fn Document.boilerplate_runs(self) -> List<Span> {
+  var found = List<Span>(), start: Size = 0
+  for marks in @is_boilerplate.chunks_by(is_marked => is_marked) {
+    if marks[0] { found.push(Span { start, end: start + marks.size }) }
+    start += marks.size
+  }
+
+  found
+}

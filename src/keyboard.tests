@@ -1,6 +1,6 @@
 // Types into the whole interface, with no terminal, for the tests of its screens.
 import extra/term_ui as ui
-import extra/tui { Frame }
+import extra/tui { Frame, Style }
 import ./app { App }
 import ./archive { Archive }
 import ./post { Post }
@@ -8,6 +8,8 @@ import ./samples { post_on, story }
 
 pub const up = "\x1b[A"
 pub const down = "\x1b[B"
+pub const page_up = "\x1b[5~"
+pub const page_down = "\x1b[6~"
 pub const escape = "\x1b"
 
 fn signed(date: Str, title: Str, tag: Str, text: Str) -> Post {
@@ -43,4 +45,10 @@ pub fn frame_after(
   var state = App.new(posts), session = ui.Session.new(size)
   session.send_keys(keys, uses_alt: false)
   session.render((edit provider) => with ui.View = edit provider { state.show(posts, warnings) })
+}
+
+// Returns all that's on the screen in this style, row by row.
+pub fn text_in(frame: Frame, style: Style) -> Text {
+  runs = frame.runs().flat_map(row => row.filter(run => run.style == style))
+  runs.map(run => copy run.text.trim()).join(" ")
 }

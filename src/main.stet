@@ -24,8 +24,9 @@ const time_to_stop = 5s
 fn browse(posts: Archive, warnings: [Text]) -> ui.Ending {
   var state = App.new(posts)
 
-  // No key uses Alt, so Esc and a quick second key are two keys.
-  options = ui.Options { uses_alt: false }
+  // No key uses Alt, so Esc and a quick second key are two keys. The mouse is left to the terminal,
+  // for copying text.
+  options = ui.Options { uses_alt: false, uses_mouse: false }
   (ending, received) = terminal.full_screen(time_to_stop, screen => with ScreenIo = screen.io() {
     ui.run(edit state, options, (edit current, edit provider) => with ui.View = edit provider {
       current.show(posts, warnings)

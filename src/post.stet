@@ -63,3 +63,5 @@ pub fn Post.date_label(self) -> Text {
     "undated"
   }
 }
+
+pub fn Post.caption(self) -> Text { "{@date_label()}  {@title}" }

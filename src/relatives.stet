@@ -13,6 +13,21 @@ pub data Likeness { post: PostId, words: List<Word> }
 // Each list has the posts that share most first. No post is in both.
 pub data Relatives { reusing: List<Reuse> = [], alike: List<Likeness> = [] }
 
+pub type Relative = reusing(Reuse) | alike(Likeness)
+
+// Counts through both lists, one after the other.
+pub fn Relatives.get(self, position: Size) -> Relative? {
+  if @reusing.get(position) is some(reuse) { return :reusing(reuse) }
+  :alike(try @alike.get(position - @reusing.size))
+}
+
+pub fn Relative.post(self) -> PostId {
+  match self {
+    :reusing(reuse) => reuse.post
+    :alike(likeness) => likeness.post
+  }
+}
+
 // Passages can overlap, and a word that's in two of them counts once.
 pub fn Reuse.word_count(self) -> Int {
   var count = 0, counted_until = 0

@@ -4,6 +4,7 @@ import /src/archive { Archive }
 import /src/document { PostId }
 import /src/filter { Choice, Filter }
 import /src/words
+import ./destination { Destination }
 import ./styles
 
 type Dialog = words(typed: Text) | menu(Menu)
@@ -20,7 +21,7 @@ pub fn Catalog.new(posts: Archive, filter: Filter = Filter {}) -> Catalog {
   Catalog { filter, listed: filter.apply(posts) }
 }
 
-pub fn Catalog.show(edit self, posts: Archive) {
+pub fn Catalog.show(edit self, posts: Archive) -> Destination? {
   ui.row(gap: 3, padding: (1, 0), () => {
     ui.label("Have I Written This", style: styles.heading)
     ui.label(describe(@filter), width: :fill)
@@ -36,6 +37,14 @@ pub fn Catalog.show(edit self, posts: Archive) {
     ui.label(spelled else "", style: styles.uncommon_word)
   })
 
+  var next: Destination? = none
+  if @listed.get(@selected) is some(id) and ui.is_pressed(:enter, help: "open") { next = :post(id) }
+  if posts.draft() is some(id) and ui.is_pressed(:char('d'), help: "draft") { next = :post(id) }
+  @handle_filter_keys(posts)
+  next
+}
+
+fn Catalog.handle_filter_keys(edit self, posts: Archive) {
   if ui.is_pressed(:char('/'), help: "word") { @dialog = :words(@filter.words.join(" ")) }
   if ui.is_pressed(:char('t'), help: "tag") { @open_menu("Tag", @filter.tag_choices(posts)) }
   if ui.is_pressed(:char('y'), help: "year") { @open_menu("Year", @filter.year_choices(posts)) }

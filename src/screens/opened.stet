@@ -1,0 +1,61 @@
+// An opened post: its relatives, beside its text.
+import extra/term_ui as ui
+import /src/archive { Archive }
+import /src/document { PostId }
+import /src/relatives { Likeness, Relatives, Reuse }
+import ./reader { Highlight, Page }
+import ./sections { Section }
+import ./styles
+
+pub type Opened { post: PostId, found: Frozen<Relatives>, selected: Size = 0 }
+
+pub fn Opened.new(posts: Archive, post: PostId) -> Opened {
+  Opened { post, found: Frozen.of(relatives.of(posts, post)) }
+}
+
+pub fn Opened.show(edit self, posts: Archive) {
+  lists = [
+    Section { title: "Reuse passages", count: @found.reusing.size },
+    Section { title: "Only share uncommon words", count: @found.alike.size },
+  ]
+
+  ui.label(" Relatives of {posts.post(@post).caption()}", style: styles.heading)
+  ui.row(height: :fill, () => {
+    ui.column(width: :percent(45), () => sections.show(lists, edit @selected, 2, position => {
+      relative = @found.get(position) else panic("the sections count the relatives")
+      ui.label(posts.post(relative.post()).caption())
+      ui.label("  {summary(posts, relative)}", style: styles.muted)
+    }))
+
+    ui.panel(
+      posts.post(@post).name,
+      width: :fill,
+      padding: (1, 0),
+      () => reader.show("{@selected}", [@page(posts)]),
+    )
+  })
+}
+
+fn summary(posts: Archive, relative: relatives.Relative) -> Text {
+  match relative {
+    :reusing(reuse) =>
+      "{reuse.passages.size.with_noun("passage", "passages")}, {reuse.word_count()} words"
+    :alike(likeness) => posts.vocabulary.spell_all(likeness.words)
+  }
+}
+
+// Marks all of the post's reuse, and picks out what it shares with the selected relative.
+fn Opened.page(self, posts: Archive) -> Page {
+  text = posts.documents[@post]
+  picked: List<Highlight> = match @found.get(@selected) {
+    some(:reusing(reuse)) =>
+      reuse.passages.map(passage => Highlight { run: passage.left, style: styles.reuse })
+    some(:alike(likeness)) =>
+      text.uses_of(likeness.words).map(run => Highlight { run, style: styles.uncommon_word })
+    none => []
+  }
+
+  reused = Set.of(@found.reusing.flat_map(reuse => reuse.passages.map(passage => passage.left)))
+  others = reused.map(run => Highlight { run, style: styles.other_reuse })
+  Page.whole(text, picked.first()?.run, others + picked)
+}
