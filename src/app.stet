@@ -2,11 +2,12 @@
 import extra/term_ui as ui
 import ./archive { Archive }
 import ./screens/catalog { Catalog }
+import ./screens/comparison { Comparison }
 import ./screens/destination { Destination }
 import ./screens/opened { Opened }
 import ./screens/styles
 
-type Screen = opened(Opened)
+type Screen = opened(Opened) | comparison(Comparison)
 
 pub type App {
   catalog: Catalog,
@@ -24,16 +25,15 @@ pub fn App.new(posts: Archive) -> App {
 fn App.go_to(edit self, posts: Archive, next: Destination) {
   @trail.push(match next {
     :post(id) => :opened(Opened.new(posts, id))
+    :comparison(post, relative) => :comparison(Comparison { post, relative })
   })
 }
 
 fn App.show_screen(edit self, posts: Archive) -> Destination? {
   edit screen = @trail.last() else return @catalog.show(posts)
   match edit screen {
-    :opened(current) => {
-      current.show(posts)
-      none
-    }
+    :opened(current) => current.show(posts)
+    :comparison(current) => current.show(posts)
   }
 }
 

@@ -34,6 +34,13 @@ pub fn Document.bytes_of(self, run: Span) -> Span {
   Span { start: @bytes[run.start].start, end: @bytes[run.end - 1].end }
 }
 
+// Like `bytes_of`, but widened to whole paragraphs.
+pub fn Document.paragraphs_around(self, run: Span) -> Span {
+  bytes = @bytes_of(run)
+  start = if @post.text[..bytes.start].find_last('\n') is some(at) { at + 1 } else { 0 }
+  Span { start, end: bytes.end + @post.text[bytes.end..].find_or_end('\n') }
+}
+
 // Returns a run of words as the writer wrote it.
 pub fn Document.quote(self, run: Span) -> Text {
   bytes = @bytes_of(run)

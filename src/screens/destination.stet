@@ -1,4 +1,5 @@
 import /src/document { PostId }
+import /src/relatives { Relative }
 
 // Where a screen asks to go next.
-pub type Destination = post(PostId)
+pub type Destination = post(PostId) | comparison(PostId, Relative)

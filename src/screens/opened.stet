@@ -3,6 +3,7 @@ import extra/term_ui as ui
 import /src/archive { Archive }
 import /src/document { PostId }
 import /src/relatives { Likeness, Relatives, Reuse }
+import ./destination { Destination }
 import ./reader { Highlight, Page }
 import ./sections { Section }
 import ./styles
@@ -13,7 +14,7 @@ pub fn Opened.new(posts: Archive, post: PostId) -> Opened {
   Opened { post, found: Frozen.of(relatives.of(posts, post)) }
 }
 
-pub fn Opened.show(edit self, posts: Archive) {
+pub fn Opened.show(edit self, posts: Archive) -> Destination? {
   lists = [
     Section { title: "Reuse passages", count: @found.reusing.size },
     Section { title: "Only share uncommon words", count: @found.alike.size },
@@ -34,6 +35,9 @@ pub fn Opened.show(edit self, posts: Archive) {
       () => reader.show("{@selected}", [@page(posts)]),
     )
   })
+
+  relative = try @found.get(@selected)
+  if ui.is_pressed(:enter, help: "side by side") { :comparison(@post, relative) } else { none }
 }
 
 fn summary(posts: Archive, relative: relatives.Relative) -> Text {

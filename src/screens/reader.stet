@@ -29,6 +29,11 @@ pub fn Page.whole(text: Document, focus: Span?, highlights: [Highlight]) -> Page
   Page.of(text, Span { start: 0, end: text.post.text.size }, anchor, highlights)
 }
 
+// Just the paragraphs that a run of words is in.
+pub fn Page.around(text: Document, focus: Span, highlights: [Highlight]) -> Page {
+  Page.of(text, text.paragraphs_around(focus), text.bytes_of(focus).start, highlights)
+}
+
 type Layout { rows: List<List<Run>> = [], anchor_row: Size = 0 }
 
 fn Page.lay_out(self, columns: Size) -> Layout {
@@ -43,7 +48,7 @@ fn Page.lay_out(self, columns: Size) -> Layout {
   layout
 }
 
-const gutter = 3
+pub const gutter = 3
 const rows_of_context = 4
 
 // The row at the top of the view, counted from the anchors' row.
