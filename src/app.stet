@@ -6,8 +6,9 @@ import ./screens/comparison { Comparison }
 import ./screens/destination { Destination }
 import ./screens/opened { Opened }
 import ./screens/styles
+import ./screens/timeline { Timeline }
 
-type Screen = opened(Opened) | comparison(Comparison)
+type Screen = opened(Opened) | comparison(Comparison) | timeline(Timeline)
 
 pub type App {
   catalog: Catalog,
@@ -26,6 +27,7 @@ fn App.go_to(edit self, posts: Archive, next: Destination) {
   @trail.push(match next {
     :post(id) => :opened(Opened.new(posts, id))
     :comparison(post, relative) => :comparison(Comparison { post, relative })
+    :timeline(source) => :timeline(Timeline.new(posts, source))
   })
 }
 
@@ -34,6 +36,7 @@ fn App.show_screen(edit self, posts: Archive) -> Destination? {
   match edit screen {
     :opened(current) => current.show(posts)
     :comparison(current) => current.show(posts)
+    :timeline(current) => current.show(posts)
   }
 }
 

@@ -17,6 +17,12 @@ pub data History {
   parts: List<Appearance>,
 }
 
+// Returns the oldest part, if it comes before the first appearance of the whole.
+pub fn History.older_part(self) -> Appearance? {
+  oldest = try @parts.first()
+  if oldest.post < (try @first) { oldest } else { none }
+}
+
 spec fn is_first_appearance(first: PostId?, documents: [Document], passage: [Word]) -> Bool {
   id = first else return every text in documents {
     text.post.published is none or not runs.contains(text.words, passage)

@@ -2,6 +2,7 @@
 import extra/term_ui as ui
 import /src/archive { Archive }
 import /src/document { Document, PostId }
+import /src/history { Appearance }
 import /src/relatives { Relative }
 import /src/words { Span, Word }
 import ./destination { Destination }
@@ -21,8 +22,9 @@ pub fn Comparison.show(edit self, posts: Archive) -> Destination? {
     :alike(likeness) => Section { title: "Shared uncommon words", count: likeness.words.size }
   }
 
+  sections.handle_keys([list], edit @selected)
   ui.column(height: :fixed(min(list.count, max_listed) + border_rows), () => {
-    sections.show([list], edit @selected, 1, position => ui.label(match @relative {
+    sections.show([list], @selected, 1, position => ui.label(match @relative {
       :reusing(reuse) => summary(posts.documents[left], reuse.passages[position].left)
       :alike(likeness) => copy posts.vocabulary.spelling(likeness.words[position])
     }))
@@ -50,7 +52,11 @@ pub fn Comparison.show(edit self, posts: Archive) -> Destination? {
     reader.show("{@selected}", pages)
   })
 
-  if ui.is_pressed(:char('o'), help: "open the other post") { return :post(right) }
+  if @relative is :reusing(reuse) and ui.is_pressed(:enter, help: "follow back") {
+    return :timeline(Appearance { post: left, run: reuse.passages[@selected].left })
+  }
+
+  if ui.is_pressed(:char('o'), help: "open the other") { return :post(right) }
   none
 }
 

@@ -20,9 +20,10 @@ pub fn Opened.show(edit self, posts: Archive) -> Destination? {
     Section { title: "Only share uncommon words", count: @found.alike.size },
   ]
 
+  sections.handle_keys(lists, edit @selected)
   ui.label(" Relatives of {posts.post(@post).caption()}", style: styles.heading)
   ui.row(height: :fill, () => {
-    ui.column(width: :percent(45), () => sections.show(lists, edit @selected, 2, position => {
+    ui.column(width: :percent(45), () => sections.show(lists, @selected, 2, position => {
       relative = @found.get(position) else panic("the sections count the relatives")
       ui.label(posts.post(relative.post()).caption())
       ui.label("  {summary(posts, relative)}", style: styles.muted)

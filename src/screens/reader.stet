@@ -53,7 +53,7 @@ const rows_of_context = 4
 
 // The row at the top of the view, counted from the anchors' row.
 type Scroll { top: Int }
-Scroll is Bytes
+Scroll is Bytes { is_saved = false }
 
 // Lines the pages up so that their anchors are on one row. A new `name` scrolls back to them.
 pub fn show(name: Str, pages: [Page]) {

@@ -8,10 +8,9 @@ pub data Section { title: Text, count: Size }
 
 // Positions run on from one section to the next. `item` draws the one at a position, in
 // `item_rows`.
-pub fn show(sections: [Section], edit selected: Size, item_rows: Size, item: fn(Size)) {
+pub fn show(sections: [Section], selected: Size, item_rows: Size, item: fn(Size)) {
   require item_rows > 0
 
-  handle_keys(sections, edit selected)
   var start: Size = 0
   for section in sections {
     // A longer list gets more of the room, but never crowds the others out.
@@ -49,7 +48,7 @@ fn show_page(start: Size, end: Size, selected: Size, page_size: Size, item: fn(S
   }
 }
 
-fn handle_keys(sections: [Section], edit selected: Size) {
+pub fn handle_keys(sections: [Section], edit selected: Size) {
   var starts = List<Size>(), total: Size = 0
   for section in sections {
     if section.count > 0 { starts.push(total) }
