@@ -26,9 +26,9 @@ pub fn published_posts() -> List<Post> {
     ),
     signed("2014-05-04", "Chapel", "bees", "It rained.\nIt poured.\nWell, {story}, in Wales."),
     signed("2016-09-09", "Jelly", "food", "Take a quince.\nAdd one medlar and one sloe."),
-    signed("2016-11-20", "Fog", "weather", "Nothing to see."),
+    signed("2016-11-20", "Fog", "weather", "Nothing but grey mist."),
     signed("2020-06-07", "Swarm", "bees", "MY GRANDMOTHER kept her bees (behind the old chapel)."),
-    signed("2021-01-01", "Snow", "weather", "White all over."),
+    signed("2021-01-01", "Snow", "weather", "White drifts all over."),
   ]
 }
 

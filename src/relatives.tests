@@ -20,8 +20,9 @@ test "posts that reuse passages are apart from those that share words, with the 
     == ["quince", "medlar", "damson", "sloe"]
 }
 
-test "two words aren't enough, and numbers don't count" {
-  expect ids(of(padded_blog(["quince medlar 1987 12", "12 1987 medlar quince"]), 0)) == ([], [])
+test "two words aren't enough, and numbers and everyday words don't count" {
+  expect ids(of(padded_blog(["quince medlar 1987 12 never", "never 12 1987 medlar quince"]), 0))
+    == ([], [])
 }
 
 test "a word that's in two passages counts once" {

@@ -33,7 +33,7 @@ fn post_counts(documents: [Document]) -> Map<Word, Int> {
   counts
 }
 
-// Returns a list for each document, with its rarest words first. Numbers are left out.
+// Returns a list for each document, with its rarest words first.
 pub fn words_of(documents: [Document], vocabulary: Vocabulary) -> List<List<Word>> {
   claim result.size == documents.size
   claim every found in result {
@@ -51,13 +51,19 @@ pub fn words_of(documents: [Document], vocabulary: Vocabulary) -> List<List<Word
       .keys()
       .filter(
         word => is_uncommon(counts.get(word) else 0, post_count)
-          and not is_number(vocabulary.spelling(word))
+          and not is_dull(vocabulary.spelling(word))
       )
       .sorted_by(word => counts.get(word) else 0)
   )
 }
 
-fn is_number(spelling: Str) -> Bool { spelling.bytes.all(byte => byte.is_digit()) }
+const everyday_list: Str = embed "everyday_words.txt"
+const everyday: Set<Text> = Set.of(everyday_list.words().map(word => copy word))
+
+// In a small folder even "never" may be rare, but it says nothing of a subject. Nor does a number.
+fn is_dull(spelling: Str) -> Bool {
+  everyday.has(spelling) or spelling.bytes.all(byte => byte.is_digit())
+}
 
 test "how many posts an uncommon word may be in" {
   expect is_uncommon(12, 624) and not is_uncommon(13, 624)

@@ -10,8 +10,8 @@ fn titles_after(keys: Str) -> List<Text> {
 
 test "the newest post is first, and the selected one's distinctive words are shown" {
   expect titles_after("") == ["Snow", "Swarm", "Fog", "Jelly", "Chapel", "Beginnings"]
-  expect screen_after("").contains("white, all, over") and screen_after("").contains("6 of 6 posts")
-  expect screen_after("{down}{down}").contains("nothing, to, see")
+  expect screen_after("").contains("white, drifts  ") and screen_after("").contains("6 of 6 posts")
+  expect screen_after("{down}{down}").contains("grey, mist  ")
 }
 
 test "a word filters the list, even one with the letters of shortcuts" {
