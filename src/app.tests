@@ -27,11 +27,9 @@ test "any keys can be pressed on any blog" (seed: u64, choices: [u8; 16]) {
   explore(blog(overlapping_texts(seed)), (60, 14), choices)
 }
 
-test "each screen can be drawn at any size" {
+test "each screen can be drawn at any size, and a post can't send the terminal commands" {
   size = (each(0, 1, 5, 9, 30, 300), each(0, 1, 4, 7, 90))
-  _ = frame_after(
-    with_draft("蜂 {story} \x1b[2J"),
-    each(escape, "{escape}t", "", "\r", "\r\r"),
-    size,
-  )
+  frame =
+    frame_after(with_draft("蜂 {story} \x1b[2J"), each(escape, "{escape}t", "", "\r", "\r\r"), size)
+  expect not frame.text().has('\x1b')
 }

@@ -89,6 +89,9 @@ pub fn Archive.shared_passages(self, left: PostId, right: PostId) -> List<Passag
   @index.between(@documents, left, right)
 }
 
+// Returns the oldest of the posts that share a passage with this one, even if it's newer.
+pub fn Archive.oldest_partner(self, id: PostId) -> PostId? { @index.first_partner(@documents, id) }
+
 pub spec fn Archive.is_distinctive_of_both(self, word: Word, left: PostId, right: PostId) -> Bool {
   left < @documents.size
     and right < @documents.size

@@ -148,3 +148,17 @@ pub fn Index.between(self, documents: [Document], left: PostId, right: PostId) -
 
   found
 }
+
+// Returns the lowest id of the posts that share a passage with this one. It stops as soon as it
+// can, since the list of posts asks this for every row on the screen.
+pub fn Index.first_partner(self, documents: [Document], id: PostId) -> PostId? {
+  var first: PostId? = none, tried = Set.of([id])
+  for seed in @seeds[id] {
+    for other, _ in @starts[seed.fingerprint] {
+      if first is some(best) and other >= best { break }
+      if tried.add(other) and not @between(documents, id, other).is_empty() { first = other }
+    }
+  }
+
+  first
+}

@@ -52,6 +52,9 @@ pub fn Post.parse(name: Str, format: Format, source: Str) -> Post {
 // A draft hasn't appeared yet, whatever date its file has.
 pub fn Post.into_draft(take self) -> Post { Post { ..self, published: none, is_draft: true } }
 
+// Unlike the draft, which is newer than all of them, such a post has no place among the others.
+pub fn Post.is_undated(self) -> Bool { @published is none and not @is_draft }
+
 pub fn Post.year(self) -> Int? { (try @published).date.year }
 
 pub fn Post.date_label(self) -> Text {

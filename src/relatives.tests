@@ -109,7 +109,9 @@ fn Model.shared_word_count(self, left: Size, right: Size) -> Int {
 test "the relatives are those that a slow model finds" (seed: u64) {
   texts = overlapping_texts(seed)
   model = Model { posts: texts.map(text => text.words().map(word => copy word)) }
-  found = of(blog(texts), 0)
+  posts = blog(texts)
+  found = of(posts, 0)
+  expect posts.oldest_partner(0) == found.reusing.map(reuse => reuse.post).min()
   for other in 1..texts.size {
     reused = model.reused_words(0, other)
     is_alike = reused.is_empty() and model.shared_word_count(0, other) >= 3

@@ -25,10 +25,7 @@ pub fn Catalog.show(edit self, posts: Archive) -> Destination? {
   ui.row(gap: 3, padding: (1, 0), () => {
     ui.label("Have I Written This", style: styles.heading)
     ui.label(describe(@filter), width: :fill)
-    count = @listed.count(id => not posts.post(id).is_draft)
-    ui.label(
-      "{count} of {posts.documents.count(text => not text.post.is_draft).with_noun("post", "posts")}"
-    )
+    ui.label(@count_label(posts))
   })
 
   ui.panel("Posts", height: :fill, padding: (1, 0), () => @show_table(posts))
@@ -52,6 +49,13 @@ fn Catalog.handle_filter_keys(edit self, posts: Archive) {
   if @show_dialog() is some(chosen) { self = Catalog.new(posts, chosen) }
 }
 
+fn Catalog.count_label(self, posts: Archive) -> Text {
+  count = @listed.count(id => not posts.post(id).is_draft)
+  total = posts.documents.count(text => not text.post.is_draft)
+  label = "{count} of {total.with_noun("post", "posts")}"
+  if count < @listed.size { "{label} + draft" } else { label }
+}
+
 fn describe(filter: Filter) -> Text {
   var parts = List<Text>()
   if not filter.words.is_empty() { parts.push("word: {filter.words.join(" ")}") }
@@ -64,6 +68,7 @@ const columns = [
   ui.TableColumn { title: "Date", width: :fixed(10) },
   ui.TableColumn { title: "Title", width: :weighted(2) },
   ui.TableColumn { title: "Tags" },
+  ui.TableColumn { title: "Passages", width: :fixed(12) },
 ]
 
 fn Catalog.show_table(edit self, posts: Archive) {
@@ -73,9 +78,17 @@ fn Catalog.show_table(edit self, posts: Archive) {
     ui.label(match column {
       0 => posts.post(id).date_label()
       1 => posts.post(id).title
-      else => posts.post(id).tags.join(", ")
+      2 => posts.post(id).tags.join(", ")
+      else => reuse_note(posts, id)
     })
   })
+}
+
+fn reuse_note(posts: Archive, id: PostId) -> Text {
+  partner = posts.oldest_partner(id) else return ""
+  (own, other) = (posts.post(id), posts.post(partner))
+  if own.is_undated() or other.is_undated() { return "shared" }
+  if partner < id and other.year() is some(year) { "repeats {year}" } else { "reused later" }
 }
 
 fn Catalog.open_menu(edit self, title: Str, take choices: List<Choice>) {

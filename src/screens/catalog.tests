@@ -1,4 +1,5 @@
-import /src/keyboard { down, escape, frame_after, published_posts, up }
+import /src/keyboard { down, escape, frame_after, published_posts, up, with_draft }
+import /src/samples { post_on, story }
 
 fn screen_after(keys: Str) -> Text { frame_after(Archive.new(published_posts()), keys).text() }
 
@@ -30,4 +31,19 @@ test "filters add up, and Esc cancels a dialog or clears them" {
   expect screen_after(keys).contains("word: grandmother · tag: bees · year: 2020")
   expect titles_after("{keys}/x{escape}") == ["Swarm"]
   expect titles_after("{keys}{escape}").size == 6
+}
+
+test "the list says which posts repeat an earlier one, and which were reused" {
+  posts = Archive.new(
+    published_posts()
+      + [post_on("2022-01-01", ""), post_on("undated", story), post_on("draft", story)]
+  )
+  notes = List.filled_by(posts.documents.size, id => reuse_note(posts, id))
+  expect notes
+    == ["reused later", "repeats 2012", "", "", "repeats 2012", "", "", "shared", "repeats 2012"]
+  expect screen_after("").contains("repeats 2012")
+}
+
+test "the draft isn't counted as a post" {
+  expect frame_after(with_draft(""), escape).text().contains("6 of 6 posts + draft")
 }
