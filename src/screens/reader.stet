@@ -1,5 +1,5 @@
 // Shows text from one post, or from several side by side.
-import bytes { Bytes }
+import bytes
 import extra/term_ui as ui
 import extra/tui { Run, Style, StyledRange }
 import /src/document { Document }
@@ -51,10 +51,6 @@ fn Page.lay_out(self, columns: Size) -> Layout {
 pub const gutter = 3
 const rows_of_context = 4
 
-// The row at the top of the view, counted from the anchors' row.
-type Scroll { top: Int }
-Scroll is Bytes { is_saved = false }
-
 // Lines the pages up so that their anchors are on one row. A new `name` scrolls back to them.
 pub fn show(name: Str, pages: [Page]) {
   require pages.size > 0
@@ -62,22 +58,24 @@ pub fn show(name: Str, pages: [Page]) {
   ui.with_size((columns, rows) => {
     width = max((columns + gutter) / pages.size - gutter, 1)
     layouts = pages.map(page => page.lay_out(width))
-    initial = Scroll { top: -min(rows_of_context, rows / 3) }
+    initial = -min(rows_of_context, rows / 3)
+    id = "{name} {columns}x{rows}"
     ui.with_state(
       "reader",
-      "{name} {columns}x{rows}",
+      id,
       initial,
-      bytes.try_decode<Scroll>,
-      bytes.encode_to<Scroll>,
-      (edit scroll) => {
-        scroll.handle_keys(layouts, rows)
-        ui.canvas((edit frame) => draw(edit frame, layouts, width, scroll.top))
+      bytes.try_decode<Int>,
+      bytes.encode_to<Int>,
+      (edit top) => {
+        scroll(edit top, layouts, rows)
+        ui.canvas((edit frame) => draw(edit frame, layouts, width, top))
       },
     )
   })
 }
 
-fn Scroll.handle_keys(edit self, layouts: [Layout], rows: Size) {
+// `top` is the row at the top of the view, counted from the anchors' row.
+fn scroll(edit top: Int, layouts: [Layout], rows: Size) {
   var first = 0, end = 0
   for layout in layouts {
     first = min(first, -layout.anchor_row)
@@ -86,9 +84,9 @@ fn Scroll.handle_keys(edit self, layouts: [Layout], rows: Size) {
 
   last = max(first, end - rows)
   step = max(rows - 1, 1)
-  if first < last and ui.is_pressed(:page_up) { @top -= step }
-  if first < last and ui.is_pressed(:page_down, help: "scroll") { @top += step }
-  @top = @top.clamp(first, last)
+  if first < last and ui.is_pressed(:page_up) { top -= step }
+  if first < last and ui.is_pressed(:page_down, help: "scroll") { top += step }
+  top = top.clamp(first, last)
 }
 
 fn draw(edit frame: tui.Frame, layouts: [Layout], width: Size, top: Int) {
