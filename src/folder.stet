@@ -37,8 +37,14 @@ fn read_draft(path: Path) -> Post {
 fn is_hidden(name: Str) -> Bool { name.split('/').any(part => part.starts_with(".")) }
 
 fn Contents.add(edit self, entry: io.WalkEntry, draft: Path?) {
-  format = post.format_of(entry.name) else return
   if is_hidden(entry.name) or entry.stat.kind is :folder { return }
+
+  // A link leads either out of the folder, or to posts that would then be read twice.
+  if entry.stat.kind is :link {
+    return @warnings.push("{entry.name} was left out: it's a link")
+  }
+
+  format = post.format_of(entry.name) else return
 
   // A draft that's kept among the posts would otherwise repeat itself from start to finish.
   if draft is some(path) and io.is_same_file(path, entry.path) { return }

@@ -1,3 +1,4 @@
+import file_details
 import system { FakeDisk }
 
 with Fs, Disk, FileInfo, FileControl = FakeDisk.new()
@@ -32,6 +33,14 @@ test "a post that can't be read, or has no date, gets a warning" {
     "about.md has no date, so it can't be a first appearance",
     "wide.txt was left out: it isn't UTF-8 text",
   ]
+}
+
+test "a link isn't followed, and gets a warning" {
+  write("blog/2015-03-04.md", "Jam")
+  file_details.make_symlink("blog/2015-03-04.md", "blog/latest.md")
+  contents = load("blog", none)
+  expect names(contents) == ["2015-03-04.md"]
+  expect contents.warnings == ["latest.md was left out: it's a link"]
 }
 
 test "a missing folder or draft is a failure" {
