@@ -1,17 +1,44 @@
-// Types into the built program, PROGRAM, on a terminal of its own, and checks what it draws.
-//
-// Keep this to starting, a key or two and quitting. Test whole screens with a ui.Session.
+// Browses twelve years of long weekly posts with the built program, PROGRAM, on a terminal of its
+// own. It goes from the draft to the first appearance of a story that the draft retells.
 import exec
 import io
 import net
+import random
 import settings
 import tasks
+import time { Date }
 import extra/tui
+
+const weeks = 12 * 52
+const paragraphs_per_post = 15
+const story = "My grandmother kept her bees behind the old chapel."
+const sign_off = "Thanks for reading, and mind the gate on your way out."
+const retold_in_weeks = [100, 300, 600]
+
+// As in real prose, a few words are everywhere and most are rare.
+fn paragraph(edit rng: random.Rng) -> Text {
+  List.filled_by(100, _ => "w{rng.below(1 << (1 + rng.below(15)))}").join(" ")
+}
+
+fn write_blog() {
+  io.make_folders("blog")
+  var rng = random.new(1)
+  for week in 0..weeks {
+    var paragraphs = List.filled_by(paragraphs_per_post, _ => paragraph(edit rng))
+    if retold_in_weeks.has(week) { paragraphs.push(story) }
+    paragraphs.push(sign_off)
+    date = Date { year: 2014, month: 1, day: 5 }.plus_days(7 * week) else panic("it's before 9999")
+    text = "---\ntitle: Week {week}\ndate: {date}\n---\n{paragraphs.join("\n\n")}"
+    io.save("blog/{week}.md", text, durable: false)
+  }
+
+  io.save("draft.md", "{story.upper_ascii()}\n\n{sign_off}")
+}
 
 // Plays the program's output on `screen`, which is a terminal emulator, until that shows `text`.
 fn wait_for(terminal: net.Conn, edit screen: tui.Pane, text: Str) {
   while not screen.frame(0).text().contains(text) {
-    output = tasks.limit_waits(10s, () => terminal.next()) catch _ { none }
+    output = tasks.limit_waits(60s, () => terminal.next()) catch _ { none }
     _ = screen.push(output else panic("it didn't show {text}, but {screen.frame(0).text()}"))
   }
 }
@@ -26,12 +53,15 @@ fn main() {
     input_permit: exec.any_input(),
   }
 
-  io.make_folders("blog")
-  io.save("blog/2014-05-04.md", "# Chapel bees")
-  :started(child) = exec.start("{program} blog", options) else panic("it didn't start")
+  write_blog()
+  :started(child) = exec.start("{program} blog draft.md", options) else panic("it didn't start")
   terminal = Exec.stream(child, :input) else panic("it has no terminal")
   var screen = tui.Pane.new(80, 24, 0)
-  wait_for(terminal, edit screen, "Chapel bees")
+  wait_for(terminal, edit screen, "Reuse passages (3)")
+  terminal.add("\x1b[B\r".bytes)
+  wait_for(terminal, edit screen, "Side by side")
+  terminal.add("\r".bytes)
+  wait_for(terminal, edit screen, "First appearance: 2015-12-06  Week 100")
   terminal.add("q".bytes)
 
   // Read to the end, since it can't end while the terminal's buffer is full.
