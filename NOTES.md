@@ -13,3 +13,17 @@
 4. If I've reused a passage, the other post is listed, and never among those that only share words.
 5. A filter shows all the posts that match it, and no others.
 6. My posts and my draft are never changed.
+
+## Other rules
+- Apostrophes and the comma in "1,000" are dropped, and other punctuation separates words. Accents matter. Each Chinese character or hiragana is a word.
+- A passage may run across paragraphs. Titles, link addresses, pictures and tags aren't compared.
+- Text that's in most posts doesn't interrupt a passage, but is left off its ends, and isn't among its eight words.
+- Where a relative has a passage more than once, the longest match is shown, or the first of equal ones.
+- A word is uncommon if it's in at most one post in fifty, or three posts if that's more, and isn't in most posts, a number or in src/everyday_words.txt. It takes three to relate two posts.
+- Relatives that share the most words come first, and then the oldest.
+- Posts of one day are ordered by the time in their date field, and then by path. No time counts as midnight, and time zones are ignored.
+- A date field may be 2015-03-04, 2015/03/04, "March 4, 2015" or "4 March 2015". 03/04/2015 is ambiguous, so the path's date is used, if it has one.
+- The word filter needs every typed word, whole, in a post's text or title. Categories count as tags, and a tag's case is ignored.
+- The draft has no date, whatever its file says. If it's inside the folder, it isn't also a post. With an unknown extension it's plain text.
+- Hidden files and other kinds of file are passed over. Links aren't followed, and get a warning. A file that isn't UTF-8 is read as Windows-1252, unless it has zero bytes, when it's unreadable.
+- The program exits with 1 if the folder or the draft can't be read, there are no posts, or there's no terminal.
