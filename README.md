@@ -28,7 +28,7 @@ It reads the `.md`, `.markdown`, `.mdx`, `.html`, `.htm` and `.txt` files in the
 Otherwise its title is its opening heading, and its date comes from its path, as in `2017-06-11-bees.md` or `2017/06/11/bees.html`. If a post has no date or can't be read, the bottom row says so, and `!` gives the details.
 
 ## What's proved
-These are about posts that have already been split into words.
+These are about posts that have already been split into words. "Most posts" means more than half of them, and at least two.
 - Each passage that's found is the same words, in the same order, in both posts.
 - Any four words in a row that most posts have are marked, in every post and in the draft, and a passage has at least eight unmarked words in each of its two posts.
 - A relative is another post that has such a passage, or else shares words with this one, none of which is in most posts.

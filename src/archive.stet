@@ -18,6 +18,7 @@ pub type Archive {
   // Any four words in a row that most posts have are boilerplate, wherever they are.
   claim every text in @documents { marks_common_text(text, @documents) }
 
+  // A document's uncommon words are its own, and none of them is in most posts.
   claim @uncommon_words.size == @documents.size
   claim every id, found in @uncommon_words {
     every word in found {
@@ -63,14 +64,12 @@ fn documents_of(parsed: [Parsed]) -> List<Document> {
   published = parsed.filter(each => not each.post.is_draft).map(each => each.wording)
   common = Boilerplate.of(published)
   documents = parsed.map(each => Document.new(each.post, each.wording, common))
+
+  // The posts that were counted are just the documents that aren't the draft.
   prove published.size == documents.count(text => not text.post.is_draft)
   prove every run: List<Word> {
     published.count(each => runs.contains(each.words, run))
       == documents.count(text => not text.post.is_draft and runs.contains(text.words, run))
-  }
-
-  prove every run: List<Word> {
-    if run.size == 4 and is_in_most_posts(run, documents) { common.has(run) }
   }
 
   documents

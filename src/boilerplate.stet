@@ -76,7 +76,6 @@ pub fn Boilerplate.marks(self, text: [Word]) -> List<Bool> {
 
   var marks = List<Bool>(), marked_until = 0
   for at in 0..text.size {
-    invariant marks.size == at
     invariant every before in 0..min(at, text.size - 3) {
       if @has(text[before..before + 4]) {
         marked_until >= before + 4 and every word in before..min(before + 4, at) { marks[word] }

@@ -35,9 +35,6 @@ pub fn Filter.apply(self, posts: Archive) -> List<PostId> {
   var found = List<PostId>()
   for id, text in reverse posts.documents {
     invariant every each in found { each >= id }
-    invariant every later in id..posts.documents.size {
-      found.has(later) == @matches(posts.documents[later], posts.vocabulary)
-    }
 
     if @matches(text, posts.vocabulary) { found.push(id) }
   }

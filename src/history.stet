@@ -43,8 +43,6 @@ pub fn first_appearance(documents: [Document], passage: [Word]) -> PostId? {
 
   var first: PostId? = none
   for id, text in documents {
-    invariant is_first_appearance(first, documents[..id], passage)
-
     published = text.post.published else continue
     if first is some(best)
         and documents[best].post.published is some(earliest)

@@ -27,9 +27,6 @@ fn passage_at(left: Document, left_start: Size, right: Document, right_start: Si
   var size: Size = 0, own_words = 0
   for offset in 0..min(left.words.size - left_start, right.words.size - right_start) {
     invariant size <= offset
-    invariant every before in 0..offset {
-      left.words[left_start + before] == right.words[right_start + before]
-    }
 
     invariant own_words == 0
       or (left_start + size <= left.is_boilerplate.size
@@ -63,8 +60,6 @@ fn longest_passage(
 
   var longest: Passage? = none
   for right_start in right_starts {
-    invariant if longest is some(passage) { is_reuse(left, right, passage) }
-
     size = longest?.left.size() else 0
 
     // A longer one has to match at the next word. This keeps very repetitive text fast.

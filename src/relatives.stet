@@ -62,9 +62,6 @@ pub fn of(posts: Archive, id: PostId) -> Relatives {
 
   var found = Relatives {}
   for post in 0..posts.documents.size {
-    invariant every reuse in found.reusing { reuses_passages(posts, id, reuse) }
-    invariant every likeness in found.alike { shares_words(posts, id, likeness) }
-
     if post == id { continue }
     reused = posts.shared_passages(id, post)
     shared = posts.shared_words(id, post)

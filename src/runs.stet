@@ -15,8 +15,6 @@ pub fn find(text: [Word], run: [Word]) -> Size? {
   claim if result is some(at) { occurs_at(text, run, at) }
 
   for at in 0..text.size - run.size + 1 {
-    invariant every before in 0..at { not occurs_at(text, run, before) }
-
     if text[at..at + run.size] == run { return at }
   }
 

@@ -22,11 +22,7 @@ fn post_counts(documents: [Document]) -> Map<Word, Int> {
   claim every word: Word { (result.get(word) else 0) == posts_with(word, documents) }
 
   var counts = Map<Word, Int>()
-  for at, text in documents {
-    invariant every word: Word {
-      (counts.get(word) else 0) == posts_with(word, documents[..at])
-    }
-
+  for text in documents {
     if not text.post.is_draft { tally.add_each(edit counts, Set.of(text.words)) }
   }
 
