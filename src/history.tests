@@ -50,17 +50,29 @@ test "a passage is followed back to before there was a sign-off" {
     == some(0)
 }
 
-test "every appearance has the passage's words, or a piece of them" (seed: u64) {
-  texts = overlapping_texts(seed)
+// Puts one space around each word, so that a run of words can be searched for as text.
+fn spaced(text: Str) -> Text { " {text.words().list().join(" ")} " }
+
+fn spaced_quote(posts: Archive, at: Appearance) -> Text {
+  spaced(posts.documents[at.post].quote(at.run))
+}
+
+fn check_appearances(texts: [Text]) {
   posts = padded_blog(texts)
   for passage in posts.shared_passages(1, 0) {
-    quoted = " {posts.documents[1].quote(passage.left)} "
-    found = of(posts, Appearance { post: 1, run: passage.left })
-    expect found.first == texts.find_where(text => " {text} ".contains(quoted))
-    expect found.whole.size == texts.count(text => " {text} ".contains(quoted))
-    expect found.whole.all(each => quoted.trim() == posts.documents[each.post].quote(each.run))
-    expect found.parts.all(
-      each => quoted.contains(" {posts.documents[each.post].quote(each.run)} ")
-    )
+    source = Appearance { post: 1, run: passage.left }
+    (quoted, found) = (spaced_quote(posts, source), of(posts, source))
+    expect found.first == texts.find_where(text => spaced(text).contains(quoted))
+    expect found.whole.size == texts.count(text => spaced(text).contains(quoted))
+    expect found.whole.all(each => quoted == spaced_quote(posts, each))
+    expect found.parts.all(each => quoted.contains(spaced_quote(posts, each)))
   }
+}
+
+test "every appearance has the passage's words, or a piece of them" (seed: u64) {
+  check_appearances(overlapping_texts(seed))
+}
+
+test "extra spaces don't hide an appearance" {
+  check_appearances([story.replace(" ", "  "), story])
 }
