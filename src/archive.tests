@@ -50,6 +50,12 @@ test "a pet phrase doesn't cut a passage in two" {
   expect shared(blog([text, text, "as it so happens", ""])) == [(text, text)]
 }
 
+test "a pet phrase where two passages overlap doesn't hide the second" {
+  (first, second) = ("a b c d e f g as it so happens h", "b c d e f g as it so happens h i")
+  posts = blog(["{first} i", "{first} x {second} y", "as it so happens", ""])
+  expect shared(posts) == [(first, first), (second, second)]
+}
+
 test "the draft isn't counted among most posts" {
   posts = Archive.new([post_on("2001-01-01", story), post_on("draft", story)])
   expect shared(posts) == [(story, story)]

@@ -75,6 +75,18 @@ fn longest_passage(
   longest
 }
 
+// Returns the first word from which too little of this passage is left to make another. Any that
+// starts there or later has to go past its end.
+fn first_overlapping_start(text: Document, passage: Span) -> Size {
+  var own_words = 0
+  for at in reverse passage.start..passage.end {
+    if not text.is_boilerplate[at] { own_words += 1 }
+    if own_words == min_words { return at + 1 }
+  }
+
+  panic("a passage has enough words of its own")
+}
+
 type Fingerprint = u64
 
 // A word at which a passage could start, and the fingerprint of the `min_words` from there.
@@ -132,11 +144,12 @@ pub fn Index.between(self, documents: [Document], left: PostId, right: PostId) -
   require left < documents.size, right < documents.size
   claim every passage in result { is_reuse(documents[left], documents[right], passage) }
 
-  var found = List<Passage>()
+  var found = List<Passage>(), next_start = 0
   for seed in @seeds[left] {
-    if found.last() is some(last) and seed.at + min_words <= last.left.end { continue }
+    if seed.at < next_start { continue }
     starts = @starts[seed.fingerprint].get(right) else continue
     if longest_passage(documents[left], seed.at, documents[right], starts) is some(passage) {
+      next_start = first_overlapping_start(documents[left], passage.left)
       found.push(passage)
     }
   }
