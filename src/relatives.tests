@@ -1,4 +1,6 @@
-import ./samples { blog, overlapping_texts, padded_blog, story }
+import ./generated { Known, archive_of, large_blog, small_blog }
+import ./model { Model }
+import ./samples { blog, overlapping_texts, padded_blog, post_on, story }
 
 // Returns the posts that reuse passages, and those that only share words.
 fn ids(found: Relatives) -> (List<PostId>, List<PostId>) {
@@ -54,73 +56,61 @@ test "giving most posts a sign-off relates no posts that weren't" (
   }
 }
 
-// A slow model of the rules, for posts of one sentence in lower case.
-type Model { posts: List<List<Text>> }
-
-fn has_run(text: [Text], run: [Text]) -> Bool { " {text.join(" ")} ".contains(" {run.join(" ")} ") }
-
-fn Model.is_most(self, count: Int) -> Bool { count > 1 and count * 2 > @posts.size }
-
-fn Model.own_words(self, id: Size) -> List<Bool> {
-  text = @posts[id]
-  var is_own = List.filled(text.size, true)
-  for start in 0..text.size {
-    for end in start + 1..=text.size {
-      run = text[start..end]
-      if not @is_most(@posts.count(post => has_run(post, run))) { break }
-      if run.size < 4 and not @is_most(@posts.count(post => post.last_items(run.size) == run)) {
-        continue
-      }
-
-      for at in start..end { is_own[at] = false }
-    }
+// `reused` has the positions of the words that the model finds in the other post too.
+fn check_reuse(slow: Model, id: PostId, reuse: Reuse, reused: Set<Int>) {
+  var covered = Set<Int>()
+  for passage in reuse.passages {
+    Passage { left, right } = passage
+    expect slow.words[id][left.start..left.end] == slow.words[reuse.post][right.start..right.end]
+    expect reused.has(left.start) and reused.has(left.end - 1)
+    for at in left.start..left.end { covered.add(at) }
   }
 
-  is_own
+  expect reused.all(at => covered.has(at)) and reuse.word_count() == covered.size
 }
 
-// Returns the positions of the left post's own words that are in any passage of the right one.
-fn Model.reused_words(self, left: Size, right: Size) -> Set<Int> {
-  (left_own, right_own) = (@own_words(left), @own_words(right))
-  var reused = Set<Int>()
-  for shift in -left_own.size..right_own.size {
-    var run = List<Int>()
-    for at in max(0, -shift)..min(left_own.size, right_own.size - shift) {
-      if @posts[left][at] != @posts[right][at + shift] {
-        run.clear()
-      } else if left_own[at] and right_own[at + shift] {
-        run.push(at)
-      }
+fn check_relatives(posts: Archive, slow: Model, own: [List<Bool>], id: PostId) {
+  found = of(posts, id)
+  reused = List.filled_by(own.size, other => slow.reused_words(own, id, other))
+  reusing = slow.ids_where(other => other != id and not reused[other].is_empty())
+  expect ids(found).0.sorted() == reusing and posts.oldest_partner(id) == reusing.min()
+  expect found.reusing.map(reuse => (-reuse.word_count(), reuse.post)).is_sorted()
+  for reuse in found.reusing { check_reuse(slow, id, reuse, reused[reuse.post]) }
 
-      if run.size >= 8 { reused.extend(run) }
-    }
+  uncommon = slow.uncommon_words(id)
+  shared = slow.words.map(other => uncommon.filter(word => other.has(word)))
+  alike = slow.ids_where(other => other != id and not reusing.has(other) and shared[other].size > 2)
+  expect ids(found).1 == alike.sorted_by(other => -shared[other].size)
+  for likeness in found.alike {
+    expect posts.vocabulary.spell_all(likeness.words) == shared[likeness.post].join(", ")
   }
-
-  reused
 }
 
-fn Model.shared_word_count(self, left: Size, right: Size) -> Int {
-  Set.of(@posts[left]).count(word => {
-    count = @posts.count(post => post.has(word))
-    @posts[right].has(word) and count <= 3 and not @is_most(count)
-  })
+// Opens every post, and the draft.
+fn check_against_model(written: [Known]) {
+  (posts, slow) = (archive_of(written), Model.new(written))
+  expect posts.documents.map(text => text.post) == slow.posts.map(each => each.post)
+
+  own = List.filled_by(written.size, id => slow.own_words(id))
+  for id, text in posts.documents {
+    expect posts.vocabulary.spell_all(text.words) == slow.words[id].join(", ")
+    expect text.is_boilerplate == own[id].map(is_own => not is_own)
+    check_relatives(posts, slow, own, id)
+  }
 }
 
 test "the relatives are those that a slow model finds" (seed: u64) {
-  texts = overlapping_texts(seed)
-  model = Model { posts: texts.map(text => text.words().map(word => copy word)) }
-  posts = blog(texts)
-  found = of(posts, 0)
-  expect posts.oldest_partner(0) == found.reusing.map(reuse => reuse.post).min()
-  for other in 1..texts.size {
-    reused = model.reused_words(0, other)
-    is_alike = reused.is_empty() and model.shared_word_count(0, other) >= 3
-    expect found.alike.count(likeness => likeness.post == other) == Int(is_alike)
+  check_against_model(small_blog(seed))
+}
 
-    reusing = found.reusing.filter(reuse => reuse.post == other)
-    expect reusing.size == Int(not reused.is_empty())
-    for at in reused {
-      expect reusing[0].passages.any(passage => passage.left.start <= at < passage.left.end)
-    }
-  }
+test "the model agrees on hundreds of posts, where an uncommon word may be in more" (seed: u64) {
+  check_against_model(large_blog(seed))
+}
+
+test "the model agrees on posts that have no punctuation" (seed: u64) {
+  texts = overlapping_texts(seed)
+  check_against_model(List.filled_by(texts.size, id => Known {
+    post: post_on("{2001 + id}-01-01", texts[id]),
+    sentences: [texts[id].words().map(word => copy word)],
+  }))
 }

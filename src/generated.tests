@@ -1,0 +1,149 @@
+// Generates blogs whose words are known, so that a test needn't ask the program what they are.
+import random { Rng }
+import ./archive { Archive }
+import ./post { Post }
+import ./samples { post_on }
+
+// A post, and the words that it was written from, with no case or punctuation.
+pub data Known { post: Post, title: List<Text> = [], sentences: List<List<Text>> }
+
+pub fn pick(edit rng: Rng, choices: [Str]) -> Text { choices[rng.below(choices.size)] }
+
+pub const everyday_words: [Str; 3] = ["the", "never", "dont"]
+
+pub fn word(number: Size) -> Text {
+  match number % 12 {
+    2 => "café{number}"
+    3 => "cafe{number - 1}"  // Only its accent sets this apart from the one before.
+    4 => "strasse{number}"
+    5 => "{number}000"
+    6 => everyday_words[number / 12 % 3]
+    7 => "{Char.of(u32(0x4e00 + number)) else panic("that's a Chinese character")}"
+    else => "w{number}"
+  }
+}
+
+// Returns one of the ways to write a word.
+pub fn spelled(edit rng: Rng, key: Str) -> Text {
+  match rng.below(4) {
+    0 => key.replace("nt", "n't").upper_ascii().replace("é", "É")
+    1 if key.to_u64() is some(number) => Int(number).with_commas()
+    1 => key.replace("nt", "n’t").replace("ss", "ß").replace("é", "e\u{301}")
+    else => key
+  }
+}
+
+fn written(edit rng: Rng, sentences: [List<Text>]) -> Text {
+  var text = ""
+  for number, sentence in sentences {
+    if number > 0 {
+      text.add(pick(edit rng, [". ", "! ", "?” ", "… ", ".\n", "\n"]))
+    }
+
+    for at, key in sentence {
+      if at > 0 {
+        text.add(pick(edit rng, [" ", " ", " ", ", ", "-", " — ", " (", "’ ", "; “"]))
+      }
+
+      text.add(spelled(edit rng, key))
+    }
+  }
+
+  text + pick(edit rng, ["", ".", "!)"])
+}
+
+// Ends sentences at random, so that two posts with the same words have different sentences.
+fn in_sentences(edit rng: Rng, keys: [Text]) -> List<List<Text>> {
+  var sentences = List<List<Text>>()
+  for key in keys {
+    if sentences.is_empty() or rng.below(7) == 0 { sentences.push([]) }
+    sentences[sentences.size - 1].push(key)
+  }
+
+  sentences
+}
+
+// What the posts of one blog are made from.
+data Habits {
+  stories: List<Text>,
+  // This is also in the stories, so it may be inside a passage or at either end of one.
+  pet_phrase: List<Text>,
+  sign_off: List<Text>,
+  // How likely a post is to have the phrase, and to have the sign-off.
+  strength: F64,
+}
+
+fn Habits.new(edit rng: Rng) -> Habits {
+  variety = [2, 6, 40, 1000, 1000][rng.below(5)]
+  stories = List.filled_by(60, _ => word(rng.below(variety)))
+  Habits {
+    pet_phrase: stories[rng.below(50)..].first_items(rng.between(1, 6)),
+    stories,
+    sign_off: List.filled_by([1, 2, 3, 4, 10][rng.below(5)], _ => word(rng.below(1000))),
+    strength: [0.0, 0.5, 0.7, 1.0][rng.below(4)],
+  }
+}
+
+fn Habits.sentences(self, edit rng: Rng, longest_piece: Size) -> List<List<Text>> {
+  var keys = List<Text>()
+  for _ in 0..rng.below(4) {
+    keys.extend(@stories[rng.below(@stories.size)..].first_items(rng.between(0, longest_piece)))
+  }
+
+  var sentences = in_sentences(edit rng, keys)
+  if rng.chance(@strength) {
+    sentences.insert(rng.between(0, sentences.size), @pet_phrase)
+  }
+
+  if rng.chance(@strength) {
+    if sentences.is_empty() or rng.chance(0.5) { sentences.push([]) }
+    sentences[sentences.size - 1].extend(@sign_off)
+  }
+
+  sentences
+}
+
+// There are few of these, so that posts often tie.
+fn any_date(edit rng: Rng) -> Text {
+  if rng.below(6) == 0 { return "undated" }
+  pick(edit rng, ["1969", "2014", "2015", "9999"])
+    + pick(edit rng, ["-01-01", "-12-31"])
+    + pick(edit rng, ["", " 00:00", " 09:30"])
+}
+
+fn blog_of(edit rng: Rng, post_count: Size, storytellers: Size) -> List<Known> {
+  habits = Habits.new(edit rng)
+  var posts = List.filled_by(post_count + rng.below(2), number => {
+    is_draft = number == post_count
+    sentences = habits.sentences(edit rng, if is_draft or number < storytellers { 24 } else { 0 })
+    title = rng.sample(habits.stories, 2)
+    date: Text = if is_draft { "draft" } else { any_date(edit rng) }
+    post = Post {
+      ..post_on(date, written(edit rng, sentences)),
+      name: "{number}.md",
+      title: written(edit rng, [title]),
+      tags: rng.sample(["bee", "bees", "jam"], rng.below(3)).map(tag => copy tag),
+    }
+
+    Known { post, title, sentences }
+  })
+
+  rng.shuffle(edit posts)
+  posts
+}
+
+// Returns up to a dozen posts that often overlap, in no order. Half of these blogs have a draft.
+pub fn small_blog(seed: u64) -> List<Known> {
+  var rng = random.new(seed)
+  post_count = rng.between(1, 12)
+  blog_of(edit rng, post_count, post_count)
+}
+
+// Has about as many posts as it takes for one in fifty to be four or five. Most are very short.
+pub fn large_blog(seed: u64) -> List<Known> {
+  var rng = random.new(seed)
+  post_count = [199, 200, 249, 250][rng.below(4)]
+  blog_of(edit rng, post_count, 16)
+}
+
+pub fn archive_of(posts: [Known]) -> Archive { Archive.new(posts.map(each => each.post)) }

@@ -1,0 +1,91 @@
+// A slow model of the rules in NOTES.md. It calls none of the program's functions, so that one slip
+// can't change both.
+import ./generated { Known, everyday_words }
+import ./post { Post }
+
+// Each list is in the order that an archive should have.
+pub data Model { posts: List<Known>, words: List<List<Text>> }
+
+fn place_of(post: Post) -> (List<Int>, Text) {
+  when = post.published else return ([if post.is_draft { 2 } else { 1 }], post.name)
+  ([0, when.date.year, when.date.month, when.date.day, when.ms_since_midnight], post.name)
+}
+
+pub fn Model.new(unsorted: [Known]) -> Model {
+  posts = unsorted.sorted_by(each => place_of(each.post))
+  Model { words: posts.map(each => each.sentences.flat_map(sentence => sentence)), posts }
+}
+
+pub fn Model.ids_where(self, passes: fn(Size) -> Bool) -> List<Size> {
+  List.filled_by(@posts.size, id => Size(id)).filter(passes)
+}
+
+fn Model.count_posts(self, passes: fn(Size) -> Bool) -> Int {
+  @ids_where(id => not @posts[id].post.is_draft and passes(id)).size
+}
+
+fn Model.do_most(self, passes: fn(Size) -> Bool) -> Bool {
+  count = @count_posts(passes)
+  count > 1 and count * 2 > @count_posts(_ => true)
+}
+
+pub fn has_run(text: [Text], run: [Text]) -> Bool {
+  " {text.join(" ")} ".contains(" {run.join(" ")} ")
+}
+
+// Says of each word in a post whether it's outside all of the text that most posts have.
+pub fn Model.own_words(self, id: Size) -> List<Bool> {
+  text = @words[id]
+  var is_own = List.filled(text.size, true)
+  for start in 0..text.size {
+    for end in start + 1..=text.size {
+      run = text[start..end]
+      if not @do_most(post => has_run(@words[post], run)) { break }
+      if run.size >= 4 or @do_most(post => @signs_off_with(post, run)) {
+        for at in start..end { is_own[at] = false }
+      }
+    }
+  }
+
+  is_own
+}
+
+fn Model.signs_off_with(self, id: Size, run: [Text]) -> Bool {
+  @words[id].last_items(run.size) == run or @posts[id].sentences.any(sentence => sentence == run)
+}
+
+// Returns the positions of the left post's own words that are in any passage of the right one.
+// `own` has `own_words` for each post.
+pub fn Model.reused_words(self, own: [List<Bool>], left: Size, right: Size) -> Set<Int> {
+  var reused = Set<Int>()
+  for shift in -own[left].size..own[right].size {
+    var run = List<Int>()
+    for at in max(0, -shift)..min(own[left].size, own[right].size - shift) {
+      if @words[left][at] != @words[right][at + shift] {
+        run.clear()
+      } else if own[left][at] and own[right][at + shift] {
+        run.push(at)
+      }
+
+      if run.size >= 8 { reused.extend(run) }
+    }
+  }
+
+  reused
+}
+
+pub fn Model.posts_with(self, word: Str) -> Int { @count_posts(id => @words[id].has(word)) }
+
+// Returns them with the rarest first.
+pub fn Model.uncommon_words(self, id: Size) -> List<Text> {
+  Set.of(@words[id])
+    .keys()
+    .filter(word => {
+      count = @posts_with(word)
+      (count <= 3 or count * 50 <= @count_posts(_ => true))
+        and not @do_most(post => @words[post].has(word))
+        and word.to_u64() is none
+        and not everyday_words.has(word)
+    })
+    .sorted_by(word => @posts_with(word))
+}
