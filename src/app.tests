@@ -1,5 +1,11 @@
-import ./keyboard { escape, frame_after, with_draft }
+import random
+import extra/tui { Frame, Style }
+import ./generated { archive_of, small_blog }
+import ./keyboard { down, escape, frame_after, with_draft }
+import ./model { Model }
+import ./relatives
 import ./samples { blog, overlapping_texts, story }
+import ./words { Span }
 
 fn warned_screen(keys: Str) -> Text {
   frame_after(with_draft(""), keys, warnings: ["a.md has no date"]).text()
@@ -32,4 +38,80 @@ test "each screen can be drawn at any size, and a post can't send the terminal c
   frame =
     frame_after(with_draft("蜂 {story} \x1b[2J"), each(escape, "{escape}t", "", "\r", "\r\r"), size)
   expect not frame.text().has('\x1b')
+}
+
+// Wrapping changes only the spaces.
+fn unspaced(text: Str) -> Text { text.words().list().join("") }
+
+// Returns what's lit in each pane that has any, from left to right.
+fn lit_panes(frame: Frame, is_lit: fn(Style) -> Bool) -> List<Text> {
+  var panes = Map<Int, Text>()
+  for row in frame.runs() {
+    var pane = 0
+    for run in row {
+      pane += run.text.count("│")
+      if is_lit(run.style) { panes.get_or_insert(pane, "").add(unspaced(run.text)) }
+    }
+  }
+
+  panes.entry_list().sorted_by(entry => entry.key).map(entry => entry.value)
+}
+
+// None of a generated post is scrolled out of a screen of this size.
+const roomy = (100, 80)
+
+fn lit_after(posts: Archive, keys: Str) -> List<Text> {
+  lit_panes(frame_after(posts, keys, roomy), style => style == styles.reuse)
+}
+
+// Returns the text of these runs, with any that overlap joined into one.
+fn quote_all(post: generated.Known, runs: [Span]) -> Text {
+  var joined = List<Span>()
+  for run in runs.sorted_by(run => run.start) {
+    if edit joined.last() is some(last) and run.start < last.end {
+      last.end = max(last.end, run.end)
+    } else {
+      joined.push(run)
+    }
+  }
+
+  joined.map(run => unspaced(post.quote(run))).join("")
+}
+
+test "each screen lights the same words in both posts, back to the first appearance" (seed: u64) {
+  written = small_blog(seed)
+  (posts, slow) = (archive_of(written), Model.new(written))
+  var rng = random.new(seed)
+  id = rng.choice(slow.ids_where(id => posts.oldest_partner(id) is not none)) else return
+  reusing = relatives.of(posts, id).reusing
+  row = rng.below(reusing.size)
+  relatives.Reuse { post: other, passages } = reusing[row]
+  (left, right) = (slow.posts[id], slow.posts[other])
+
+  opened = "{escape}{down.repeat(written.size - 1 - id)}\r{down.repeat(row)}"
+  all_reuse = reusing.flat_map(reuse => reuse.passages.map(each => each.left))
+  expect lit_after(posts, opened) == [quote_all(left, passages.map(each => each.left))]
+  expect lit_panes(frame_after(posts, opened, roomy), style => style.underline)
+    == [quote_all(left, all_reuse)]
+
+  position = rng.below(passages.size)
+  passage = passages[position]
+  shared = slow.words[id][passage.left.start..passage.left.end]
+  compared = "{opened}\r{down.repeat(position)}"
+  expect shared == slow.words[other][passage.right.start..passage.right.end]
+  expect lit_after(posts, compared)
+    == [unspaced(left.quote(passage.left)), unspaced(right.quote(passage.right))]
+
+  holders = slow.ids_where(post => model.has_run(slow.words[post], shared))
+  holder = rng.below(holders.size)
+  start = slow.start_of(shared, holders[holder])
+  traced = "{compared}\r{down.repeat(holder)}"
+  expect lit_after(posts, traced)
+    == [unspaced(slow.posts[holders[holder]].quote(Span { start, end: start + shared.size }))]
+
+  oldest = slow.posts[holders[0]].post
+  first = oldest.published.map(when => "{when.date}  {oldest.title}") else "unknown"
+  screen = frame_after(posts, traced, roomy).text()
+  expect screen.contains("First appearance: {first}")
+  expect screen.contains("The whole passage ({holders.size})")
 }

@@ -3,9 +3,20 @@ import random { Rng }
 import ./archive { Archive }
 import ./post { Post }
 import ./samples { post_on }
+import ./words { Span }
 
 // A post, and the words that it was written from, with no case or punctuation.
-pub data Known { post: Post, title: List<Text> = [], sentences: List<List<Text>> }
+pub data Known {
+  post: Post,
+  title: List<Text> = [],
+  sentences: List<List<Text>>,
+  // Where each word was written in the post's text.
+  places: List<Span> = [],
+}
+
+pub fn Known.quote(self, run: Span) -> Str {
+  @post.text[@places[run.start].start..@places[run.end - 1].end]
+}
 
 pub fn pick(edit rng: Rng, choices: [Str]) -> Text { choices[rng.below(choices.size)] }
 
@@ -33,8 +44,8 @@ pub fn spelled(edit rng: Rng, key: Str) -> Text {
   }
 }
 
-fn written(edit rng: Rng, sentences: [List<Text>]) -> Text {
-  var text = ""
+fn written(edit rng: Rng, sentences: [List<Text>]) -> (Text, List<Span>) {
+  var text = "", places = List<Span>()
   for number, sentence in sentences {
     if number > 0 {
       text.add(pick(edit rng, [". ", "! ", "?” ", "… ", ".\n", "\n"]))
@@ -45,11 +56,13 @@ fn written(edit rng: Rng, sentences: [List<Text>]) -> Text {
         text.add(pick(edit rng, [" ", " ", " ", ", ", "-", " — ", " (", "’ ", "; “"]))
       }
 
+      start = text.size
       text.add(spelled(edit rng, key))
+      places.push(Span { start, end: text.size })
     }
   }
 
-  text + pick(edit rng, ["", ".", "!)"])
+  (text + pick(edit rng, ["", ".", "!)"]), places)
 }
 
 // Ends sentences at random, so that two posts with the same words have different sentences.
@@ -118,14 +131,15 @@ fn blog_of(edit rng: Rng, post_count: Size, storytellers: Size) -> List<Known> {
     sentences = habits.sentences(edit rng, if is_draft or number < storytellers { 24 } else { 0 })
     title = rng.sample(habits.stories, 2)
     date: Text = if is_draft { "draft" } else { any_date(edit rng) }
+    (text, places) = written(edit rng, sentences)
     post = Post {
-      ..post_on(date, written(edit rng, sentences)),
+      ..post_on(date, text),
       name: "{number}.md",
-      title: written(edit rng, [title]),
+      title: written(edit rng, [title]).0,
       tags: rng.sample(["bee", "bees", "jam"], rng.below(3)).map(tag => copy tag),
     }
 
-    Known { post, title, sentences }
+    Known { post, title, sentences, places }
   })
 
   rng.shuffle(edit posts)

@@ -33,6 +33,14 @@ pub fn has_run(text: [Text], run: [Text]) -> Bool {
   " {text.join(" ")} ".contains(" {run.join(" ")} ")
 }
 
+pub fn Model.start_of(self, run: [Text], id: Size) -> Size {
+  for at in 0..@words[id].size {
+    if @words[id][at..].first_items(run.size) == run { return at }
+  }
+
+  panic("the post has the run")
+}
+
 // Says of each word in a post whether it's outside all of the text that most posts have.
 pub fn Model.own_words(self, id: Size) -> List<Bool> {
   text = @words[id]
