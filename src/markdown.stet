@@ -93,8 +93,8 @@ fn without_tags(source: Str) -> Text {
   for token in html.tokenizer(source[..tags_end]) {
     match token {
       :text(text) => shown.add(text)
-      :start(tag) => if prose.is_block(tag.name) { shown.push(' ') }
-      :end(name) => if prose.is_block(name) { shown.push(' ') }
+      :start(tag) => if prose.separates_words(tag.name) { shown.push(' ') }
+      :end(name) => if prose.separates_words(name) { shown.push(' ') }
       :comment(_) => {}
     }
   }

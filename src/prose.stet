@@ -34,27 +34,47 @@ pub fn from_plain_text(source: Str) -> Prose {
   found
 }
 
-// Returns true for an HTML element that separates the words on each side of it.
-pub fn is_block(element: Str) -> Bool {
-  element is "p" | "br" | "hr" | "div" | "li" | "ul" | "ol" | "dt" | "dd" | "td" | "th" | "pre"
-    | "blockquote" | "figcaption" | "article" | "section" | "header" | "footer" | "main" | "h1"
-    | "h2" | "h3" | "h4" | "h5" | "h6" | "title"
+fn is_block(element: Str) -> Bool {
+  element is "p" | "br" | "hr" | "div" | "li" | "ul" | "ol" | "dl" | "dt" | "dd" | "table" | "tr"
+    | "td" | "th" | "caption" | "pre" | "blockquote" | "figure" | "figcaption" | "article"
+    | "section" | "aside" | "header" | "footer" | "main" | "nav" | "address" | "center" | "details"
+    | "summary" | "form" | "fieldset" | "legend" | "option" | "h1" | "h2" | "h3" | "h4" | "h5"
+    | "h6" | "title"
+}
+
+pub fn separates_words(element: Str) -> Bool {
+  is_block(element) or element is "img" | "svg" | "video" | "audio" | "iframe" | "button" | "input"
 }
 
 fn is_hidden(element: Str) -> Bool { element is "script" | "style" | "nav" | "svg" | "template" }
 
-pub fn from_html(source: Str) -> Prose {
-  var found = Prose {}, pending = "", hidden_depth = 0
-  for token in html.tokenizer(source) {
+// Reads past the end of an element. One that's never closed ends with the element that it's in.
+fn skip_element(edit tokens: html.Tokenizer, element: Str) {
+  var open: List<Text> = [element]
+  while not open.is_empty() and tokens.next() is some(token) {
     match token {
-      :start(tag) if is_hidden(tag.name) and not tag.is_self_closing => hidden_depth += 1
-      :end(name) if is_hidden(name) and hidden_depth > 0 => hidden_depth -= 1
-      _ if hidden_depth > 0 => {}
+      :start(tag) if not tag.is_self_closing => open.push(tag.name)
+      :end(name) => open.truncate(open.find_last_where(each => each == name) else 0)
+      else => {}
+    }
+  }
+}
+
+pub fn from_html(source: Str) -> Prose {
+  var found = Prose {}, pending = "", tokens = html.tokenizer(source)
+  while tokens.next() is some(token) {
+    match token {
       :text(text) => pending.add(text)
       :end("title" | "h1") => found.add_heading(replace(edit pending, ""))
       :start(tag) if is_block(tag.name) => found.add_paragraph(replace(edit pending, ""))
       :end(name) if is_block(name) => found.add_paragraph(replace(edit pending, ""))
+      :start(tag) if separates_words(tag.name) => pending.push(' ')
+      :end(name) if separates_words(name) => pending.push(' ')
       else => {}
+    }
+
+    if token is :start(tag) and is_hidden(tag.name) and not tag.is_self_closing {
+      skip_element(edit tokens, tag.name)
     }
   }
 

@@ -1,3 +1,6 @@
+import ./markup { Grammar, words_in }
+import ./words
+
 test "a blank line ends a paragraph of plain text" {
   expect from_plain_text("\nOne\r\n  two\r\n \r\n\r\n# <three>\tfour")
     == Prose { paragraphs: ["One two", "# <three> four"] }
@@ -13,4 +16,66 @@ test "HTML gives its title and what a reader sees" {
 test "only a heading at the very start is the title" {
   expect from_html("<h1>One</h1><h1>Two</h1>") == Prose { title: "One", paragraphs: ["Two"] }
   expect from_html("One<h1>Two</h1>") == Prose { paragraphs: ["One", "Two"] }
+}
+
+const inline_html: List<Str> = [
+  "@",
+  "@,\n@",
+  "<em>§</em>",
+  "<SPAN class=x>§</SPAN>",
+  `<a href="/a?b>c" title='no'>§</a>`,
+  "@<br>@",
+  "@<br/>@",
+  `@<img src=a.png alt="no">@`,
+  "@&nbsp;@",
+  "&ldquo;@&#8221; &amp; @",
+  "&lt;@&gt;",
+  "@ < @ > @",
+  "@ <!-- no <p> --> @",
+  "<script>if (a<b) no('</p>')</script>@",
+  "<style>p > a</style>@",
+  "@<svg><title>no</title><path d=z /></svg>@",
+  "<svg/>@",
+  "<template><p>no</template>@",
+  "<b>@",
+  "@</i>",
+]
+
+const html_blocks: List<Str> = [
+  "<p>§</p>",
+  "<p>§\n",
+  "<h1>§</h1>",
+  "<h3>§</h3>",
+  "<div>§ ¶</div>",
+  "<main>¶</main>§\n",
+  "<blockquote>¶</blockquote>",
+  "<ul><li>§<li>§</ul>",
+  "<dl><dt>§<dd>§</dl>§\n",
+  "<pre>§</pre>",
+  "<hr>§<table><caption>§</caption><tr><th>§<td>§</table>§\n",
+  "<hr>§<aside>§</aside>§\n",
+  "<hr>§<center>§</center><address>§</address>",
+  "<details><summary>§</summary>§</details>",
+  "<figure>§<figcaption>§</figure>§\n",
+  "<hr>§<nav><ul><li>no<li>no</ul><nav>no</nav>no</nav>§\n",
+  "<div><nav><div><a href=x>no</a></div>no</div>§\n",
+]
+
+test "HTML keeps every word that a reader sees, in order, and no other" (seed: u64) {
+  sample = Grammar { inline: inline_html, blocks: html_blocks, between_blocks: "" }.sample(seed)
+  expect words_in(from_html(sample.source)) == sample.words
+}
+
+test "plain text keeps every word, whatever it looks like" (source: Text) {
+  expect words_in(from_plain_text(source)) == words.keys(source)
+}
+
+test "a menu that's never closed doesn't hide the rest of the page" {
+  page = "<header><nav><a href=/>Home</a></header><p>Jam"
+  expect from_html(page).paragraphs == ["Jam"]
+}
+
+test "the words on each side of a picture or an aside aren't run together" {
+  between = each("<img src=a.png>", "<aside>", "</summary>", "</table>", "<nav>Home</nav>")
+  expect words_in(from_html("one{between}two")) == ["one", "two"]
 }
