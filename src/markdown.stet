@@ -1,31 +1,48 @@
 // Finds the prose in Markdown. Addresses, pictures and tags are left out, since a reader doesn't
-// see them, and they would break up a passage or pass for uncommon words.
+// see them, and they would break up a passage or pass for uncommon words. What only looks like one
+// of those is kept, since a word that's dropped here can never be found.
 import html
 import ./prose { Prose }
 
-type Line = blank | underline | heading(Str) | item(Str) | continuation(Str)
+type Line = blank | link_target(Str) | underline | heading(Str) | item(Str) | continuation(Str)
 
-fn classify(source: Str) -> Line {
+// `is_in_paragraph` says that the line before was part of a paragraph, and not of a list.
+fn classify(source: Str, is_in_paragraph: Bool) -> Line {
   var line = source.trim()
   while line.strip_prefix(">") is some(quoted) { line = quoted.trim() }
 
-  (marker, rest) = line.cut(' ')
-  is_link_target =
-    marker.starts_with("[") and marker.ends_with("]:") and not marker.starts_with("[^")
-  if is_link_target or line.starts_with("```") or line.starts_with("~~~") { return :blank }
+  if target_name(line) is some(name) { return :link_target(name) }
+  if line.starts_with("```") or line.starts_with("~~~") { return :blank }
   if line.bytes.all(byte => byte is '-' | '*' | '_' | ' ') { return :blank }
   if line.bytes.all(byte => byte == '=') { return :underline }
 
-  text = rest else return :continuation(line)
+  (marker, some(text)) = line.cut(' ') else return :continuation(line)
   if marker.bytes.all(byte => byte == '#') { return :heading(text.trim_suffix(" {marker}")) }
-  if is_list_marker(marker) { :item(text) } else { :continuation(line) }
+  if is_list_marker(marker, is_in_paragraph) { :item(text) } else { :continuation(line) }
 }
 
-// A wrapped line that begins "1984. " has a year there, and not the number of an item.
-fn is_list_marker(marker: Str) -> Bool {
+// A wrapped line that begins "12. " or "1984. " has the end of a sentence there.
+fn is_list_marker(marker: Str, is_in_paragraph: Bool) -> Bool {
   if marker is "-" | "*" | "+" { return true }
-  number = marker.strip_suffix(".") else return false
-  number.size <= 2 and number.to_u64() is not none
+  number = marker.strip_suffix(".") else marker.strip_suffix(")") else return false
+  if is_in_paragraph { number == "1" } else { number.size <= 2 and number.to_u64() is not none }
+}
+
+// Returns the name in a line such as `[name]: address`.
+fn target_name(line: Str) -> Str? {
+  (name, rest) = (try line.strip_prefix("[")).cut(']')
+  address = try rest?.strip_prefix(":")
+  if is_address(address) and not address.is_blank() and not name.starts_with("^") {
+    name
+  } else {
+    none
+  }
+}
+
+// An address may have a title after it, but other words make it prose, as in "[sic](or so I say)".
+fn is_address(text: Str) -> Bool {
+  (address, some(rest)) = text.trim().cut(' ') else return true
+  address.get(0) is some('<' | '/') or rest.trim().get(0) is some('"' | '\'' | '(')
 }
 
 // Returns the size of the address in parentheses that `text` starts with.
@@ -41,29 +58,42 @@ fn address_size(text: Str) -> Int? {
 }
 
 // Reads the `[label](address)` or `[label][name]` that `text` starts with, as its label and size.
-fn link(text: Str) -> (Str, Int)? {
+// `targets` has the names that the post defines, in lower case.
+fn link(text: Str, targets: Set<Text>, is_picture: Bool) -> (Str, Int)? {
   close = 1 + (try text[1..].find_in(brackets))
   if text[close] != ']' { return none }
-  if text[1] == '^' { return ("", close + 1) }  // A footnote's mark isn't a word.
-  target = text[close + 1..]
-  size = match target.get(0) {
-    some('(') => try address_size(target)
-    some('[') => (try target.find(']')) + 1
-    else => return none
+  (label, target) = (text[1..close], text[close + 1..])
+
+  // A footnote's mark isn't a word.
+  if label.starts_with("^") and not label.has(' ') { return ("", close + 1) }
+
+  if target.starts_with("(") {
+    size = try address_size(target)
+    return if is_picture or is_address(target[1..size - 1]) {
+      (label, close + 1 + size)
+    } else {
+      none
+    }
   }
 
-  (text[1..close], close + 1 + size)
+  (name, some(after)) = (try target.strip_prefix("[")).cut(']') else return none
+  if name.is_empty() or targets.has(name.lower_ascii()) {
+    (label, text.size - after.size)
+  } else {
+    none
+  }
 }
 
 const brackets = ascii_set("[]")
 
-// Replaces each link with its label, and each picture with nothing.
-fn without_links(source: Str) -> Text {
+// Replaces each link with its label, and each picture with a space.
+fn without_links(source: Str, targets: Set<Text>) -> Text {
   var shown = "", rest = source
   while rest.find('[') is some(at) {
     before = rest[..at]
-    if link(rest[at..]) is some((label, size)) {
-      shown.add(if before.ends_with("!") { before.trim_suffix("!") } else { before + label })
+    is_picture = before.ends_with("!") and not rest[at..].starts_with("[^")
+    if link(rest[at..], targets, is_picture) is some((label, size)) {
+      shown.add(if is_picture { before.trim_suffix("!") + " " } else { before + label })
       rest = rest[at + size..]
     } else {
       shown.add(rest[..at + 1])
@@ -86,26 +116,78 @@ fn without_enclosed(source: Str, open: Str, close: Str) -> Text {
   shown + rest
 }
 
+const name_bytes =
+  ascii_set_where(byte => byte.is_letter() or byte.is_digit() or byte is '-' | '_' | ':')
+
+const value_bytes = ascii_set_where(byte => byte is not ' ' | '<' | '>')
+
+// Returns what follows the attribute that `text` starts with. MDX puts a value in braces.
+fn after_attribute(text: Str) -> Str? {
+  if not (try text.get(0)).is_letter() { return none }
+  rest = text[text.skip(0, name_bytes)..].trim_start()
+  value = (rest.strip_prefix("=") else return rest).trim_start()
+  match value.get(0) {
+    some('"') => value[1..].cut('"').1
+    some('\'') => value[1..].cut('\'').1
+    some('{') => value.cut('}').1
+    else => value[value.skip(0, value_bytes)..]
+  }
+}
+
+// Reads the tag or the address that follows a "<", as its element's name and the text after it.
+fn tag(text: Str) -> (Text, Str)? {
+  inside = text.trim_prefix("/")
+  if not (try inside.get(0)).is_letter() { return none }
+
+  word = inside[..inside.skip(0, value_bytes)]
+  if (word.has(':') or word.has('@')) and inside[word.size..].strip_prefix(">") is some(after) {
+    return ("", after)
+  }
+
+  name = inside[..inside.skip(0, name_bytes)]
+  var rest = inside[name.size..].trim_start()
+  loop {
+    if rest.trim_prefix("/").strip_prefix(">") is some(after) { return (name.lower_ascii(), after) }
+    rest = (try after_attribute(rest)).trim_start()
+  }
+}
+
+// An HTML tokenizer would take all of "x<y, but z>y" for a tag.
 fn without_tags(source: Str) -> Text {
-  // The tokenizer would drop all that follows a "<" that's never closed, as in "x<y".
-  tags_end = (source.find_last('>') else -1) + 1
-  var shown = ""
-  for token in html.tokenizer(source[..tags_end]) {
-    match token {
-      :text(text) => shown.add(text)
-      :start(tag) => if prose.separates_words(tag.name) { shown.push(' ') }
-      :end(name) => if prose.separates_words(name) { shown.push(' ') }
-      :comment(_) => {}
+  var shown = "", rest = source
+  while rest.cut('<') is (before, some(inside)) {
+    shown.add(before)
+    if tag(inside) is some((element, after)) {
+      if prose.separates_words(element) { shown.push(' ') }
+      rest = after
+    } else {
+      shown.push('<')
+      rest = inside
     }
   }
 
-  shown + html.unescape(source[tags_end..])
+  shown + rest
 }
 
-fn without_markup(source: Str) -> Text {
+// Unlike HTML, Markdown needs a reference's semicolon, so "this&not that" has none.
+fn unescaped(source: Str) -> Text {
+  (before, some(rest)) = source.cut('&') else return source
+  parts = rest.split('&').map(part => {
+    name = part.trim_prefix("#")
+    if name.get(name.skip(0, name_bytes)) == some(';') {
+      html.unescape("&{part}")
+    } else {
+      "&{part}"
+    }
+  })
+
+  before + parts.join("")
+}
+
+fn without_markup(source: Str, targets: Set<Text>) -> Text {
   // The second pass is for a link around a picture.
-  shown = without_tags(without_links(without_links(source)))
-  shown.replace("*", "").replace("`", "")
+  shown = without_tags(without_links(without_links(source, targets), targets))
+  unescaped(shown.replace("*", "").replace("`", ""))
 }
 
 // Comments, and the template tags of Jekyll and Hugo.
@@ -115,20 +197,29 @@ pub fn read(source: Str) -> Prose {
   var visible: Text = source
   for (open, close) in hidden { visible = without_enclosed(visible, open, close) }
 
-  var found = Prose {}, pending = ""
-  for source_line in visible.lines() {
-    line = classify(source_line)
+  lines = visible.lines()
+  var targets = Set<Text>()
+  for line in lines {
+    if classify(line, false) is :link_target(name) { targets.add(name.lower_ascii()) }
+  }
+
+  var found = Prose {}, pending = "", is_in_item = false
+  for source_line in lines {
+    line = classify(source_line, not pending.is_empty() and not is_in_item)
     if line is :continuation(text) {
+      // An item's later paragraphs are indented.
+      if pending.is_empty() { is_in_item = source_line.get(0) is some(' ' | '\t') }
       pending.add(" {text}")
       continue
     }
 
-    finished = without_markup(replace(edit pending, ""))
+    finished = without_markup(replace(edit pending, ""), targets)
     if line is :underline { found.add_heading(finished) } else { found.add_paragraph(finished) }
-    if line is :heading(text) { found.add_heading(without_markup(text)) }
+    if line is :heading(text) { found.add_heading(without_markup(text, targets)) }
     if line is :item(text) { pending.add(text) }
+    is_in_item = line is :item(_)
   }
 
-  found.add_paragraph(without_markup(pending))
+  found.add_paragraph(without_markup(pending, targets))
   found
 }

@@ -1,3 +1,5 @@
+import ./markup { Grammar, words_in }
+
 test "wrapped lines are joined, and headings and items are paragraphs of their own" {
   expect read("# Jam #\nOne\ntwo\n## Method\n- boil\n  hard\n2. cool\n\n---\n> > said\n> she")
     == Prose { title: "Jam", paragraphs: ["One two", "Method", "boil hard", "cool", "said she"] }
@@ -25,6 +27,12 @@ test "what only looks like markup is kept" {
     "1984. What a year",
     "#1 fan",
     "<!-- é",
+    "[Mum]: Never keep bees here.",
+    "if x<y, we stop, but if x>y we go",
+    "[laughs](he never did)",
+    "[sad][true]",
+    "[^ a long aside]",
+    "this&not that",
   )
   expect read(text).paragraphs == [text]
 }
@@ -37,4 +45,67 @@ test "any jumble of markup gives paragraphs of one line each" (choices: List<u8>
   source = choices.map(choice => pieces[choice % 16]).join("")
   expect read(source).paragraphs
     .all(paragraph => not paragraph.is_blank() and not paragraph.has('\n'))
+}
+
+test "a number that starts a wrapped line isn't an item's" {
+  expect read("I was\n12. It rained").paragraphs == ["I was 12. It rained"]
+  expect read("Do\n1. this\n\n   now\n2) that").paragraphs == ["Do", "this", "now", "that"]
+}
+
+const inline_markup: List<Str> = [
+  "@",
+  "@,\n@",
+  "@  \n@",
+  "*§*",
+  "__§__",
+  "~~@~~",
+  "[@ @](/no_(no))",
+  `[*@*](/no "no no")`,
+  "[@](<no no>)",
+  "[@ @][Named Link]",
+  "[@][]",
+  "@![no](no no.png)@",
+  "[![no](no.png)](/no) @",
+  "@![^no] @",
+  "<https://no.example/no> @",
+  "<b>§</b>",
+  "@<BR/>@",
+  `<a href="/no>no" x=no y>§</a>`,
+  "@<img src='no' alt=\{no}>@",
+  "@&nbsp;@ &#8212; &lt;@&gt;",
+  "@ <!-- no\n\nno --> @",
+  `@ {{< no >}}`,
+  `{% no %} @`,
+]
+
+// A reader sees all of the words in these.
+const lookalikes: List<Str> = [
+  "[@ @]", "[@] (@)", "[@](@ @)", "[@][@]", "[^ @ @]", "(§)", "@<@, @>@", "@ < @ > @", "@ <?@ @>",
+  "@&@", "#@", "@ [ @", "@ ] @",
+]
+
+const blocks: List<Str> = [
+  "§",
+  "§\n§",
+  "# @ @",
+  "### @ ###",
+  "§\n===",
+  "§\n---",
+  "* * *",
+  "- §\n+ §\n  §",
+  "§\n1. §\n2. §",
+  "7) §\n8) §",
+  "> §\n> > §",
+  "| @ | @ |\n|-|:-:|\n| § | @ |",
+  "[^no]: §",
+  "[@]: @ @",
+  `[unused]: https://no.example "No no"`,
+  "<div class=no>\n\n¶\n\n</div>",
+]
+
+test "Markdown keeps every word that a reader sees, in order, and no other" (seed: u64) {
+  inline = inline_markup + lookalikes
+  sample = Grammar { inline, blocks, between_blocks: "\n\n" }.sample(seed)
+  source = "{sample.source}\n\n[named link]: /no".replace("\n", each("\n", "\r\n"))
+  expect words_in(read(source)) == sample.words
 }
