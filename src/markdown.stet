@@ -3,16 +3,14 @@
 // of those is kept, since a word that's dropped here can never be found.
 import html
 import ./prose { Prose }
+import ./verbatim
 
 type Line = blank | link_target(Str) | underline | heading(Str) | item(Str) | continuation(Str)
 
 // `is_in_paragraph` says that the line before was part of a paragraph, and not of a list.
 fn classify(source: Str, is_in_paragraph: Bool) -> Line {
-  var line = source.trim()
-  while line.strip_prefix(">") is some(quoted) { line = quoted.trim() }
-
+  line = verbatim.unquoted(source)
   if target_name(line) is some(name) { return :link_target(name) }
-  if line.starts_with("```") or line.starts_with("~~~") { return :blank }
   if line.bytes.all(byte => byte is '-' | '*' | '_' | ' ') { return :blank }
   if line.bytes.all(byte => byte == '=') { return :underline }
 
@@ -104,16 +102,16 @@ fn without_links(source: Str, targets: Set<Text>) -> Text {
   shown + rest
 }
 
-// Removes everything from each `open` to the next `close`. One that's never closed is just text.
+// Removes everything from each `open` to the next `close`. One that isn't closed before the next
+// `open` is just text.
 fn without_enclosed(source: Str, open: Str, close: Str) -> Text {
-  var shown = "", rest = source
-  while rest.cut_text(open) is (before, some(inside))
-      and inside.cut_text(close) is (_, some(after)) {
-    shown.add(before)
-    rest = after
+  (before, some(rest)) = source.cut_text(open) else return source
+  var shown: Text = before
+  for part in rest.split_text(open) {
+    if part.cut_text(close) is (_, some(after)) { shown.add(after) } else { shown.add(open + part) }
   }
 
-  shown + rest
+  shown
 }
 
 const name_bytes =
@@ -190,11 +188,17 @@ fn without_markup(source: Str, targets: Set<Text>) -> Text {
   unescaped(shown.replace("*", "").replace("`", ""))
 }
 
-// Comments, and the template tags of Jekyll and Hugo.
-const hidden: [(Str, Str); 3] = [("<!--", "-->"), (`{{`, `}}`), (`{%`, `%}`)]
+// Comments, the template tags of Jekyll and Hugo, and embedded scripts and styles.
+const hidden: [(Str, Str); 5] = [
+  ("<!--", "-->"),
+  (`{{`, `}}`),
+  (`{%`, `%}`),
+  ("<script", "</script>"),
+  ("<style", "</style>"),
+]
 
 pub fn read(source: Str) -> Prose {
-  var visible: Text = source
+  var visible = verbatim.protect(source)
   for (open, close) in hidden { visible = without_enclosed(visible, open, close) }
 
   lines = visible.lines()

@@ -52,6 +52,25 @@ test "a number that starts a wrapped line isn't an item's" {
   expect read("Do\n1. this\n\n   now\n2) that").paragraphs == ["Do", "this", "now", "that"]
 }
 
+test "the start of a comment or a template doesn't hide the story if it's quoted or left open" {
+  opening = each("Type `<!--`", "```html\n<!--\n```", `Type \<!--`, "So <!--", `I drew {{ on it`)
+  expect read("{opening}\n\nMy story\n\n<!-- more -->" + `{{< picture >}}`).paragraphs.last()
+    == "My story"
+}
+
+test "a line that only starts like a fence is kept" {
+  expect read("```ls``` lists them\n\n~~~ The end ~~~").paragraphs
+    == ["ls lists them", "~~~ The end ~~~"]
+}
+
+test "a bracket that's escaped or in code is no part of a link" {
+  expect words_in(read(each(`a \[b](c)`, "[a `b](c)`"))) == ["a", "b", "c"]
+}
+
+test "links are still read after a lone row of tildes" {
+  expect read("One\n\n~~~\n\n[two](/no)").paragraphs == ["One", "two"]
+}
+
 const inline_markup: List<Str> = [
   "@",
   "@,\n@",
@@ -76,12 +95,33 @@ const inline_markup: List<Str> = [
   "@ <!-- no\n\nno --> @",
   `@ {{< no >}}`,
   `{% no %} @`,
+  "<script src=no>if (a<b) no()</script>@",
+  "<style>no</style>@",
 ]
 
 // A reader sees all of the words in these.
 const lookalikes: List<Str> = [
-  "[@ @]", "[@] (@)", "[@](@ @)", "[@][@]", "[^ @ @]", "(§)", "@<@, @>@", "@ < @ > @", "@ <?@ @>",
-  "@&@", "#@", "@ [ @", "@ ] @",
+  "[@ @]",
+  "[@] (@)",
+  "[@](@ @)",
+  "[@][@]",
+  "[^ @ @]",
+  "(§)",
+  "@<@, @>@",
+  "@ < @ > @",
+  "@ <?@ @>",
+  "@&@",
+  "#@",
+  "@ [ @",
+  "@ ] @",
+  "`<@> [@](@)`",
+  "`<!--` @ `-->`",
+  "``@ ` <@\n@>``",
+  "```@``` @",
+  `\<@\>`,
+  `\[@\](@)`,
+  "\\`[@](/no)\\`",
+  "`\{\{ @ }}`",
 ]
 
 const blocks: List<Str> = [
@@ -98,6 +138,8 @@ const blocks: List<Str> = [
   "> §\n> > §",
   "| @ | @ |\n|-|:-:|\n| § | @ |",
   "[^no]: §",
+  "```no no\n<!-- @\n\n~~~\n[@](@) -->\n```",
+  "> ~~~~\n> <@>\n> ~~~\n> <@>\n> ~~~~",
   "[@]: @ @",
   `[unused]: https://no.example "No no"`,
   "<div class=no>\n\n¶\n\n</div>",

@@ -1,0 +1,98 @@
+// Protects the parts of Markdown that are shown as they're written: code, and what follows a
+// backslash. Otherwise a "<!--" that's quoted there would hide the prose up to the next comment.
+
+// Returns a line without its indent, or the marks of a block quote.
+pub fn unquoted(source: Str) -> Str {
+  var line = source.trim()
+  while line.strip_prefix(">") is some(quoted) { line = quoted.trim() }
+  line
+}
+
+// Returns the backticks or tildes of a line that opens or closes a block of code. A line such as
+// "~~~ The end ~~~" does neither.
+fn fence_of(line: Str) -> Str? {
+  mark = try line.get(0)
+  size = line.bytes.find_where(byte => byte != mark) else line.size
+  if mark is '`' | '~' and size >= 3 and not line.bytes[size..].has(mark) {
+    line[..size]
+  } else {
+    none
+  }
+}
+
+fn closes(line: Str, opening: Str) -> Bool {
+  line.starts_with(opening) and fence_of(line) == some(line)
+}
+
+// Writes the characters that could make some markup as references, which are decoded last.
+fn inert(text: Str) -> Text {
+  var done = ""
+  for char in text.chars {
+    if char is '&' | '<' | '[' | ']' | '{' {
+      done.add("&#{Int(char)};")
+    } else {
+      done.push_char(char)
+    }
+  }
+
+  done
+}
+
+// Returns where the code that `text` starts with ends. As many backticks close it as opened it.
+fn code_end(text: Str) -> Size {
+  opening = text.skip(0, "`")
+  var at = opening
+  while text[at..].find('`') is some(distance) {
+    start = at + distance
+    at = text.skip(start, "`")
+    if at - start == opening { return at }
+  }
+
+  opening
+}
+
+const starters = ascii_set("`\\")
+
+fn protect_paragraph(source: Str) -> Text {
+  var done = "", rest = source
+  while rest.find_in(starters) is some(at) {
+    size = if rest[at] == '`' {
+      code_end(rest[at..])
+    } else if rest.get(at + 1) is some('!'..='~') {
+      2
+    } else {
+      1
+    }
+
+    done.add(rest[..at] + inert(rest[at..at + size]))
+    rest = rest[at + size..]
+  }
+
+  done + rest
+}
+
+// Also turns each fence into a blank line.
+pub fn protect(source: Str) -> Text {
+  var done = "", paragraph = "", open_fence: Str? = none
+  lines = source.lines()
+  for at, source_line in lines {
+    line = unquoted(source_line)
+    fence = fence_of(line)
+    if open_fence is some(opening) {
+      if closes(line, opening) { open_fence = none } else { done.add(inert(line)) }
+
+      done.push('\n')
+    } else if fence is none and not line.is_empty() {
+      paragraph.add("{source_line}\n")
+    } else {
+      done.add("{protect_paragraph(replace(edit paragraph, ""))}\n")
+
+      // A fence that's never closed is more likely an ornament between two parts of the post.
+      if fence is some(opening) and lines[at + 1..].any(later => closes(unquoted(later), opening)) {
+        open_fence = fence
+      }
+    }
+  }
+
+  done + protect_paragraph(paragraph)
+}
