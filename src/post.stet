@@ -4,6 +4,7 @@ import ./dates { Published }
 import ./front_matter
 import ./markdown
 import ./prose
+import ./words
 
 pub data Post {
   // The file's path within the folder.
@@ -31,18 +32,25 @@ pub fn format_of(name: Str) -> Format? {
 const tag_fields: [Str; 4] = ["tags", "tag", "categories", "category"]
 
 pub fn Post.parse(name: Str, format: Format, source: Str) -> Post {
-  matter = front_matter.read(source)
-  content = match format {
+  lines = source.replace("\r\n", "\n").replace("\r", "\n")
+  matter = front_matter.read(lines)
+  var content = match format {
     :markdown => markdown.read(matter.body)
     :html => prose.from_html(matter.body)
     :plain => prose.from_plain_text(matter.body)
+  }
+
+  // If the fields give another title, the opening heading is part of the text.
+  title: Text = matter.get("title") else content.title else name
+  if content.title is some(heading) and words.keys(heading) != words.keys(title) {
+    content.paragraphs.insert(0, heading)
   }
 
   stated = if matter.get("date") is some(field) { dates.from_field(field) } else { none }
   tags = tag_fields.flat_map(field => matter.list(field)).map(tag => unicode.lower(tag))
   Post {
     name,
-    title: matter.get("title") else content.title else name,
+    title,
     published: stated else dates.from_path(name),
     tags: Set.of(tags).keys(),
     text: content.paragraphs.join("\n"),
