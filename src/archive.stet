@@ -5,7 +5,7 @@ import ./passages { Passage }
 import ./post { Post }
 import ./runs
 import ./uncommon
-import ./words { Vocabulary, Word, Wording }
+import ./words { Span, Token, Vocabulary, Word, Wording }
 
 pub type Archive {
   // The dated posts from oldest to newest, then those with no date, and then the draft.
@@ -15,6 +15,12 @@ pub type Archive {
   pub readonly uncommon_words: List<List<Word>>,
   index: passages.Index,
 }
+  // A document has the number and the place of each word in its text.
+  claim every text in @documents { @vocabulary.gives(words.tokens(text.post.text), text.words) }
+  claim every text in @documents {
+    text.bytes == words.tokens(text.post.text).map(token => token.bytes)
+  }
+
   // Any four words in a row that most posts have are boilerplate, wherever they are.
   claim every text in @documents { marks_common_text(text, @documents) }
 
@@ -40,6 +46,9 @@ spec fn marks_common_text(text: Document, documents: [Document]) -> Bool {
 }
 
 pub fn Archive.new(take posts: List<Post>) -> Archive {
+  // No post is lost or changed.
+  claim is_permutation(result.documents.map(text => text.post), old posts)
+
   posts.sort_by(
     each => (
       each.is_draft,
@@ -49,8 +58,7 @@ pub fn Archive.new(take posts: List<Post>) -> Archive {
     )
   )
   var vocabulary = Vocabulary.new()
-  documents =
-    documents_of(posts.map(each => Parsed { post: each, wording: vocabulary.read(each.text) }))
+  documents = documents_of(parse_all(posts, edit vocabulary))
   index = passages.Index.new(documents)
   uncommon_words = uncommon.words_of(documents, vocabulary)
   Archive { documents, vocabulary, uncommon_words, index }
@@ -58,7 +66,32 @@ pub fn Archive.new(take posts: List<Post>) -> Archive {
 
 data Parsed { post: Post, wording: Wording }
 
+fn parse_all(posts: [Post], edit vocabulary: Vocabulary) -> List<Parsed> {
+  claim result.map(each => each.post) == posts
+  claim every each in result {
+    vocabulary.gives(words.tokens(each.post.text), each.wording.words)
+  }
+
+  claim every each in result {
+    each.wording.bytes == words.tokens(each.post.text).map(token => token.bytes)
+  }
+
+  var parsed = List<Parsed>()
+  for each in posts {
+    parsed.push(Parsed { post: each, wording: vocabulary.read(each.text) })
+  }
+
+  parsed
+}
+
 fn documents_of(parsed: [Parsed]) -> List<Document> {
+  claim result.size == parsed.size
+  claim every id, text in result {
+    text.post == parsed[id].post
+      and text.words == parsed[id].wording.words
+      and text.bytes == parsed[id].wording.bytes
+  }
+
   claim every text in result { marks_common_text(text, result) }
 
   published = parsed.filter(each => not each.post.is_draft).map(each => each.wording)
@@ -86,6 +119,30 @@ pub fn Archive.shared_passages(self, left: PostId, right: PostId) -> List<Passag
   }
 
   @index.between(@documents, left, right)
+}
+
+// The text that's lit for a passage has the same words in both posts. It begins with the first of
+// them, and ends with the last.
+pub proof fn lit_text_is_the_same(
+  posts: Archive,
+  left: Document,
+  right: Document,
+  passage: Passage,
+) {
+  require posts.documents.has(left), posts.documents.has(right)
+  require passages.is_reuse(left, right, passage)
+
+  spec in_left = words.tokens(left.post.text)[passage.left.start..passage.left.end]
+  spec in_right = words.tokens(right.post.text)[passage.right.start..passage.right.end]
+  claim in_left.map(token => token.key) == in_right.map(token => token.key)
+  claim holds_just(left.bytes_of(passage.left), in_left)
+  claim holds_just(right.bytes_of(passage.right), in_right)
+}
+
+spec fn holds_just(lit: Span, found: [Token]) -> Bool {
+  found.size > 0
+    and lit.start == found[0].bytes.start
+    and lit.end == found[found.size - 1].bytes.end
 }
 
 // Returns the oldest of the posts that share a passage with this one, even if it's newer.

@@ -10,11 +10,11 @@ pub type Document {
   pub readonly post: Post,
   pub readonly words: List<Word>,
   pub readonly is_boilerplate: List<Bool>,
-  bytes: List<Span>,
+  pub readonly bytes: List<Span>,
 }
 
 pub fn Document.new(take post: Post, wording: Wording, common: Boilerplate) -> Document {
-  claim result.post.is_draft == old post.is_draft and result.words == wording.words
+  claim result.post == old post and result.words == wording.words and result.bytes == wording.bytes
   claim common.is_marked_in(result.words, result.is_boilerplate)
 
   Document {

@@ -69,8 +69,17 @@ fn word_end(text: Str, start: Size) -> Size {
 }
 
 pub fn tokens(text: Str) -> List<Token> {
+  // A word's bytes hold that word, and come after those of the one before.
+  claim every token in result {
+    text.slice(token.bytes.start, token.bytes.end) is some(written) and key_of(written) == token.key
+  }
+
+  claim every at in 1..result.size { result[at - 1].bytes.end <= result[at].bytes.start }
+
   var found = List<Token>(), end: Size = 0, starts_sentence = true
   for (start, char) in unicode.char_indices(text) {
+    invariant if found.last() is some(last) { last.bytes.end == end }
+
     if start < end { continue }
     match role(char) {
       :letter | :ideograph => {
@@ -106,6 +115,18 @@ pub data Wording {
 }
 
 pub type Vocabulary { numbers: Map<Text, Word> = Map(), spellings: List<Text> = [] }
+  // No two words have the same number.
+  claim every key, word in @numbers { Int(word) < @spellings.size and @spellings[Int(word)] == key }
+
+// Says that `words` has the number of each of these tokens.
+pub spec fn Vocabulary.gives(self, found: [Token], words: [Word]) -> Bool {
+  words.size == found.size
+    and every at, token in found { @numbers.get(token.key) == some(words[at]) }
+}
+
+pub spec fn Vocabulary.extends(self, earlier: Vocabulary) -> Bool {
+  every key, word in earlier.numbers { @numbers.get(key) == some(word) }
+}
 
 pub fn Vocabulary.new() -> Vocabulary { Vocabulary {} }
 
@@ -118,6 +139,8 @@ pub fn Vocabulary.spell_all(self, words: [Word]) -> Text {
 pub fn Vocabulary.find(self, key: Str) -> Word? { @numbers.get(key) }
 
 fn Vocabulary.number(edit self, key: Str) -> Word {
+  claim @find(key) == some(result) and @extends(old self)
+
   if @find(key) is some(known) { return known }
   word = Word(u32(@spellings.size))
   @numbers[key] = word
@@ -127,6 +150,9 @@ fn Vocabulary.number(edit self, key: Str) -> Word {
 
 // Splits a text into words, and numbers those that are new.
 pub fn Vocabulary.read(edit self, text: Str) -> Wording {
+  claim @gives(tokens(text), result.words) and @extends(old self)
+  claim result.bytes == tokens(text).map(token => token.bytes)
+
   var wording = Wording {}
   for at, token in tokens(text) {
     wording.words.push(@number(token.key))

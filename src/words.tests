@@ -27,6 +27,56 @@ test "words are in order, and each one's bytes hold just that word" (text: Text)
   }
 }
 
+const pieces: List<Str> = [
+  "a",
+  "B",
+  "1",
+  "ß",
+  "É",
+  "σ",
+  "\u{301}",
+  "蜂",
+  "'",
+  "’",
+  ",",
+  ".",
+  "-",
+  " ",
+  "\n",
+  "\u{ad}",
+  "\u{200b}",
+]
+
+fn jumble(choices: [u8]) -> Text { choices.map(choice => pieces[choice % pieces.size]).join("") }
+
+test "the text from one word to another has just those words, and the rest has none" (
+  choices: [u8; 12],
+) {
+  text = jumble(choices)
+  found = tokens(text)
+  var end = 0
+  for first, token in found {
+    expect keys(text[end..token.bytes.start]).is_empty()
+    end = token.bytes.end
+    for last in first..found.size {
+      expect keys(text[token.bytes.start..found[last].bytes.end]) == keys(text)[first..last + 1]
+    }
+  }
+
+  expect keys(text[end..]).is_empty()
+}
+
+test "no letter or digit is lost" (text: Text) {
+  plain = text.bytes.filter(byte => byte < 128).utf8_lossy()
+  expect keys(plain).join("").bytes
+    == plain.lower_ascii().bytes.filter(byte => byte.is_letter() or byte.is_digit())
+}
+
+test "a word that the program shows can be typed in to find it" (choices: List<u8>) {
+  shown = keys(jumble(choices))
+  expect keys(shown.join(" ")) == shown
+}
+
 test "a word has the same number in every text" {
   var vocabulary = Vocabulary.new()
   first = vocabulary.read("Bees sting")
