@@ -29,8 +29,14 @@ pub fn Filter.apply(self, posts: Archive) -> List<PostId> {
       == ((@year is none
           or (text.post.published is some(published) and @year == some(published.date.year)))
         and (@tag is none or (@tag is some(tag) and text.post.tags.has(tag)))
-        and every key in @words { mentions(text, posts.vocabulary, key) })
+        and every key in @words {
+          words.tokens(text.post.text).any(token => token.key == key)
+            or words.tokens(text.post.title).any(token => token.key == key)
+        })
   }
+
+  claim every id in result { id < posts.documents.size }
+  claim every at in 1..result.size { result[at - 1] > result[at] }
 
   var found = List<PostId>()
   for id, text in reverse posts.documents {

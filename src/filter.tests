@@ -1,3 +1,6 @@
+import random
+import ./generated { archive_of, small_blog, spelled }
+import ./model { Model }
 import ./post { Post }
 import ./samples { post_on }
 
@@ -34,4 +37,29 @@ test "a menu offers what the rest of the filter leaves, and says how many posts 
   expect tags.map(choice => choice.label) == ["any", "family", "hives"]
   expect years.map(choice => choice.label) == ["any", "2015", "2014"]
   expect (tags + years).all(choice => choice.filter.apply(garden()).size == choice.post_count)
+}
+
+test "a filter lists the posts that were written with its words, however they're typed" (
+  seed: u64,
+) {
+  written = small_blog(seed)
+  (posts, slow) = (archive_of(written), Model.new(written))
+  var rng = random.new(seed)
+  source = rng.below(written.size)
+  wanted = rng.sample(slow.words[source] + slow.posts[source].title + ["w"], rng.below(4))
+  typed = wanted.map(key => spelled(edit rng, key)).join(", ")
+  tag: Text? = each(none, some("bee"))
+  year: Int? = each(none, some(2015))
+  current = Filter { words: words.keys(typed), tag, year }
+  matching = slow.ids_where(id => {
+    known = slow.posts[id]
+    wanted.all(key => (slow.words[id] + known.title).has(key))
+      and (tag is none or known.post.tags.has("bee"))
+      and (year is none or known.post.published?.date.year == year)
+  })
+
+  expect current.apply(posts) == matching.reversed()
+  for choice in current.tag_choices(posts) + current.year_choices(posts) {
+    expect choice.filter.apply(posts).size == choice.post_count
+  }
 }
