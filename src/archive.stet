@@ -21,6 +21,13 @@ pub type Archive {
     text.bytes == words.tokens(text.post.text).map(token => token.bytes)
   }
 
+  claim every text in @documents {
+    words.are_sentences(words.tokens(text.post.text), text.sentences)
+  }
+
+  // A word is boilerplate if it's in a phrase that most posts have, and only then.
+  claim every text in @documents { marks_just_common_phrases(text, @documents) }
+
   // Any four words in a row that most posts have are boilerplate, wherever they are.
   claim every text in @documents { marks_common_text(text, @documents) }
 
@@ -41,6 +48,23 @@ spec fn marks_common_text(text: Document, documents: [Document]) -> Bool {
   text.is_boilerplate.size == text.words.size and every at in 0..text.words.size - 3 {
     if is_in_most_posts(text.words[at..at + 4], documents) {
       every word in at..at + 4 { text.is_boilerplate[word] }
+    }
+  }
+}
+
+spec fn is_phrase_of_most(run: [Word], documents: [Document]) -> Bool {
+  count = documents.count(
+    text => not text.post.is_draft and boilerplate.has_as_phrase(text.words, text.sentences, run)
+  )
+  count >= 2 and 2 * count > documents.count(text => not text.post.is_draft)
+}
+
+spec fn marks_just_common_phrases(text: Document, documents: [Document]) -> Bool {
+  every word, is_marked in text.is_boilerplate {
+    is_marked == any start in 0..word + 1 {
+      any end in word + 1..text.words.size + 1 {
+        end - start <= 4 and is_phrase_of_most(text.words[start..end], documents)
+      }
     }
   }
 }
@@ -76,6 +100,10 @@ fn parse_all(posts: [Post], edit vocabulary: Vocabulary) -> List<Parsed> {
     each.wording.bytes == words.tokens(each.post.text).map(token => token.bytes)
   }
 
+  claim every each in result {
+    words.are_sentences(words.tokens(each.post.text), each.wording.sentences)
+  }
+
   var parsed = List<Parsed>()
   for each in posts {
     parsed.push(Parsed { post: each, wording: vocabulary.read(each.text) })
@@ -90,19 +118,37 @@ fn documents_of(parsed: [Parsed]) -> List<Document> {
     text.post == parsed[id].post
       and text.words == parsed[id].wording.words
       and text.bytes == parsed[id].wording.bytes
+      and text.sentences == parsed[id].wording.sentences
   }
 
+  claim every text in result { marks_just_common_phrases(text, result) }
   claim every text in result { marks_common_text(text, result) }
 
   published = parsed.filter(each => not each.post.is_draft).map(each => each.wording)
   common = Boilerplate.of(published)
-  documents = parsed.map(each => Document.new(each.post, each.wording, common))
+  var documents = List<Document>()
+  for each in parsed {
+    documents.push(Document.new(each.post, each.wording, common))
+  }
 
   // The posts that were counted are just the documents that aren't the draft.
   prove published.size == documents.count(text => not text.post.is_draft)
   prove every run: List<Word> {
-    published.count(each => runs.contains(each.words, run))
-      == documents.count(text => not text.post.is_draft and runs.contains(text.words, run))
+    published.count(each => boilerplate.has_as_phrase(each.words, each.sentences, run))
+      == documents.count(
+        text => not text.post.is_draft
+          and boilerplate.has_as_phrase(text.words, text.sentences, run)
+      )
+  }
+
+  prove every run: List<Word> {
+    if run.size > 0 { common.has(run) == is_phrase_of_most(run, documents) }
+  }
+
+  prove every run: List<Word> {
+    if run.size == 4 {
+      is_in_most_posts(run, documents) == is_phrase_of_most(run, documents)
+    }
   }
 
   documents

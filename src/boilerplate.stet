@@ -1,7 +1,7 @@
 // Finds the text that appears in most posts, such as a sign-off.
 import ./runs
 import ./tally
-import ./words { Word, Wording }
+import ./words { Span, Word, Wording }
 
 // Every longer run is made of runs of this size, so they're the longest that have to be counted.
 const phrase_size = 4
@@ -13,25 +13,46 @@ pub type Boilerplate { phrases: Set<Phrase> }
 // One post isn't most, or a draft could never repeat the only post in a folder.
 pub fn is_most(count: Int, post_count: Size) -> Bool { count >= 2 and count > post_count / 2 }
 
-pub spec fn is_in_most(run: [Word], posts: [Wording]) -> Bool {
-  count = posts.count(post => runs.contains(post.words, run))
+// Says that a post counts toward making a run boilerplate. Any prose has "of the", so a short run
+// counts only where it stands alone or ends the post, as "Love, Maggie" does.
+pub spec fn has_as_phrase(text: [Word], sentences: [Span], run: [Word]) -> Bool {
+  if run.size == 4 { return runs.contains(text, run) }
+  run.size < 4
+    and (runs.occurs_at(text, run, text.size - run.size) or any sentence in sentences {
+      sentence.end - sentence.start == run.size and runs.occurs_at(text, run, sentence.start)
+    })
+}
+
+pub spec fn is_phrase_of_most(run: [Word], posts: [Wording]) -> Bool {
+  count = posts.count(post => has_as_phrase(post.words, post.sentences, run))
   count >= 2 and 2 * count > posts.size
 }
 
-// Returns the parts of a post that are boilerplate if most posts have them. Any prose has "of the",
-// so a short run counts only where it stands alone or ends the post, as "Love, Maggie" does.
+// Returns the parts of a post that are boilerplate if most posts have them.
 fn candidates(post: Wording) -> Set<Phrase> {
   claim every run: Phrase {
-    if run.size == phrase_size and runs.contains(post.words, run) { result.has(run) }
+    if run.size > 0 {
+      result.has(run) == has_as_phrase(post.words, post.sentences, run)
+    }
   }
 
   var phrases = Set<Phrase>()
-  for sentence in post.sentences {
+  for at, sentence in post.sentences {
+    invariant every run in phrases { has_as_phrase(post.words, post.sentences, run) }
+    invariant every done in post.sentences[..at] {
+      if done.size() < phrase_size {
+        done.end <= post.words.size and phrases.has(post.words[done.start..done.end])
+      }
+    }
+
     if sentence.size() < phrase_size { phrases.add(post.words[sentence.start..sentence.end]) }
   }
 
   for size in 1..phrase_size { phrases.add(post.words.last_items(size)) }
+  spec short = phrases
   for at in 0..post.words.size - phrase_size + 1 {
+    invariant every run in phrases { has_as_phrase(post.words, post.sentences, run) }
+    invariant every run in short { phrases.has(run) }
     invariant every before in 0..at { phrases.has(post.words[before..before + phrase_size]) }
 
     phrases.add(post.words[at..at + phrase_size])
@@ -42,14 +63,15 @@ fn candidates(post: Wording) -> Set<Phrase> {
 
 pub fn Boilerplate.of(posts: [Wording]) -> Boilerplate {
   claim every run: Phrase {
-    if run.size == 4 and is_in_most(run, posts) { result.has(run) }
+    if run.size > 0 { result.has(run) == is_phrase_of_most(run, posts) }
   }
 
   var counts = Map<Phrase, Int>()
   for at, post in posts {
     invariant every run: Phrase {
-      if run.size == phrase_size {
-        (counts.get(run) else 0) >= posts[..at].count(each => runs.contains(each.words, run))
+      if run.size > 0 {
+        (counts.get(run) else 0)
+          == posts[..at].count(each => has_as_phrase(each.words, each.sentences, run))
       }
     }
 
@@ -62,24 +84,32 @@ pub fn Boilerplate.of(posts: [Wording]) -> Boilerplate {
 
 pub fn Boilerplate.has(self, run: [Word]) -> Bool { @phrases.has(run) }
 
-pub spec fn Boilerplate.is_marked_in(self, text: [Word], marks: [Bool]) -> Bool {
-  marks.size == text.size and every at in 0..text.size - 3 {
-    if @phrases.has(text[at..at + 4]) {
-      every word in at..at + 4 { marks[word] }
-    }
+pub spec fn Boilerplate.covers(self, text: [Word], word: Int) -> Bool {
+  any start in 0..word + 1 {
+    any end in word + 1..text.size + 1 { end - start <= 4 and @phrases.has(text[start..end]) }
   }
 }
 
 // Says of each word in a text whether it's part of some boilerplate.
 pub fn Boilerplate.marks(self, text: [Word]) -> List<Bool> {
-  claim @is_marked_in(text, result)
+  claim result.size == text.size
+  claim every word, is_marked in result { is_marked == @covers(text, word) }
 
   var marks = List<Bool>(), marked_until = 0
   for at in 0..text.size {
-    invariant every before in 0..min(at, text.size - 3) {
-      if @has(text[before..before + 4]) {
-        marked_until >= before + 4 and every word in before..min(before + 4, at) { marks[word] }
+    invariant marks.size == at
+      and every word, is_marked in marks { is_marked == @covers(text, word) }
+
+    // `marked_until` is the furthest end of a phrase that starts before this word.
+    invariant every start in 0..at {
+      every end in start + 1..text.size + 1 {
+        if end - start <= 4 and @phrases.has(text[start..end]) { end <= marked_until }
       }
+    }
+
+    invariant marked_until <= text.size
+    invariant marked_until <= at or any start in 0..at {
+      marked_until - start <= 4 and @phrases.has(text[start..marked_until])
     }
 
     marked_until = max(marked_until, at + @longest_at(text, at))
@@ -91,8 +121,10 @@ pub fn Boilerplate.marks(self, text: [Word]) -> List<Bool> {
 
 // Returns the size of the longest phrase that starts at this word, or 0.
 fn Boilerplate.longest_at(self, text: [Word], at: Size) -> Size {
-  claim if at + phrase_size <= text.size and @has(text[at..at + phrase_size]) {
-    result == phrase_size
+  claim result == 0
+    or (result <= 4 and at + result <= text.size and @phrases.has(text[at..at + result]))
+  claim every end in at + 1..text.size + 1 {
+    if end - at <= 4 and @phrases.has(text[at..end]) { end <= at + result }
   }
 
   for size in reverse 1..phrase_size + 1 {

@@ -11,17 +11,23 @@ pub type Document {
   pub readonly words: List<Word>,
   pub readonly is_boilerplate: List<Bool>,
   pub readonly bytes: List<Span>,
+  pub readonly sentences: ProofOnly<List<Span>>,
 }
+  claim @is_boilerplate.size == @words.size
 
 pub fn Document.new(take post: Post, wording: Wording, common: Boilerplate) -> Document {
   claim result.post == old post and result.words == wording.words and result.bytes == wording.bytes
-  claim common.is_marked_in(result.words, result.is_boilerplate)
+  claim result.sentences == wording.sentences
+  claim every word, is_marked in result.is_boilerplate {
+    is_marked == common.covers(result.words, word)
+  }
 
   Document {
     post,
     words: wording.words,
     is_boilerplate: common.marks(wording.words),
     bytes: wording.bytes,
+    sentences: proof_only(wording.sentences),
   }
 }
 

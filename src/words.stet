@@ -114,6 +114,20 @@ pub data Wording {
   sentences: List<Span> = [],
 }
 
+spec fn is_sentence(found: [Token], span: Span) -> Bool {
+  span.start < span.end <= found.size
+    and (span.end == found.size or found[span.end].starts_sentence)
+    and every at in span.start..span.end { found[at].starts_sentence == (at == span.start) }
+}
+
+pub spec fn are_sentences(found: [Token], spans: [Span]) -> Bool {
+  (every span in spans { is_sentence(found, span) }) and every at, token in found {
+    if token.starts_sentence {
+      any span in spans { span.start == at }
+    }
+  }
+}
+
 pub type Vocabulary { numbers: Map<Text, Word> = Map(), spellings: List<Text> = [] }
   // No two words have the same number.
   claim every key, word in @numbers { Int(word) < @spellings.size and @spellings[Int(word)] == key }
@@ -152,9 +166,22 @@ fn Vocabulary.number(edit self, key: Str) -> Word {
 pub fn Vocabulary.read(edit self, text: Str) -> Wording {
   claim @gives(tokens(text), result.words) and @extends(old self)
   claim result.bytes == tokens(text).map(token => token.bytes)
+  claim are_sentences(tokens(text), result.sentences)
 
   var wording = Wording {}
-  for at, token in tokens(text) {
+  found = tokens(text)
+  for at, token in found {
+    invariant every span in wording.sentences { is_sentence(found[..at], span) }
+    invariant every number, span in wording.sentences {
+      (span.end == at) == (number == wording.sentences.size - 1)
+    }
+
+    invariant every done in 0..at {
+      if found[done].starts_sentence {
+        any span in wording.sentences { span.start == done }
+      }
+    }
+
     wording.words.push(@number(token.key))
     wording.bytes.push(token.bytes)
     if token.starts_sentence { wording.sentences.push(Span { start: at, end: at }) }
