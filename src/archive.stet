@@ -31,6 +31,8 @@ pub type Archive {
   // Any four words in a row that most posts have are boilerplate, wherever they are.
   claim every text in @documents { marks_common_text(text, @documents) }
 
+  claim @index.is_complete(@documents)
+
   // A document's uncommon words are its own, and none of them is in most posts.
   claim @uncommon_words.size == @documents.size
   claim every id, found in @uncommon_words {

@@ -93,6 +93,8 @@ type Fingerprint = u64
 data Seed { at: Size, fingerprint: Fingerprint }
 
 fn fingerprint_of(run: [Word]) -> Fingerprint {
+  claim never panics
+
   var hash: u64 = 1
   for word in run {
     hash = (hash ^ (hash >> 29) ^ u64(u32(word))) *% 0x9e37_79b9_7f4a_7c15
@@ -101,9 +103,37 @@ fn fingerprint_of(run: [Word]) -> Fingerprint {
   hash
 }
 
+spec fn can_start_at(text: Document, at: Int) -> Bool {
+  0 <= at <= text.words.size - 8 and not text.is_boilerplate[at]
+}
+
+spec fn is_in_order(seeds: [Seed]) -> Bool {
+  every later in 0..seeds.size {
+    every earlier in 0..later { seeds[earlier].at < seeds[later].at }
+  }
+}
+
 fn seeds_of(text: Document) -> List<Seed> {
+  claim is_in_order(result)
+  claim every at in 0..text.words.size {
+    if can_start_at(text, at) {
+      any seed in result {
+        seed.at == at and seed.fingerprint == fingerprint_of(text.words[at..at + 8])
+      }
+    }
+  }
+
   var seeds = List<Seed>()
   for at in 0..text.words.size - min_words + 1 {
+    invariant is_in_order(seeds) and every seed in seeds { seed.at < at }
+    invariant every done in 0..at {
+      if can_start_at(text, done) {
+        any seed in seeds {
+          seed.at == done and seed.fingerprint == fingerprint_of(text.words[done..done + 8])
+        }
+      }
+    }
+
     if text.is_boilerplate[at] { continue }
     seeds.push(Seed { at, fingerprint: fingerprint_of(text.words[at..at + min_words]) })
   }
@@ -111,32 +141,153 @@ fn seeds_of(text: Document) -> List<Seed> {
   seeds
 }
 
-// Holds only the seeds that are in more than one post.
-pub type Index {
-  // For each post, in the order of its words.
-  seeds: List<List<Seed>>,
-  starts: Map<Fingerprint, Map<PostId, List<Size>>>,
-}
-
-pub fn Index.new(documents: [Document]) -> Index {
-  var index = Index { seeds: documents.map(seeds_of), starts: Map() }
-  var first_posts = Map<Fingerprint, PostId>()
-  for id, seeds in index.seeds {
-    for seed in seeds {
-      if first_posts.get_or_insert(seed.fingerprint, id) != id {
-        index.starts[seed.fingerprint] = Map()
+// Returns the fingerprints that more than one post has.
+fn shared_fingerprints(posts: [List<Seed>]) -> Set<Fingerprint> {
+  claim every left in 0..posts.size {
+    every right in 0..posts.size {
+      every one in posts[left] {
+        every other in posts[right] {
+          if left != right and one.fingerprint == other.fingerprint { result.has(one.fingerprint) }
+        }
       }
     }
   }
 
-  for id in 0..index.seeds.size {
-    index.seeds[id] = index.seeds[id].filter(seed => index.starts.has(seed.fingerprint))
-    for seed in index.seeds[id] {
-      index.starts[seed.fingerprint].get_or_insert(id, []).push(seed.at)
+  var shared = Set<Fingerprint>(), first_posts = Map<Fingerprint, PostId>()
+  for id, seeds in posts {
+    invariant every done in 0..id { are_noted(posts[done], done, first_posts, shared) }
+
+    for at, seed in seeds {
+      invariant every done in 0..id { are_noted(posts[done], done, first_posts, shared) }
+      invariant are_noted(seeds[..at], id, first_posts, shared)
+
+      if first_posts.get_or_insert(seed.fingerprint, id) != id { shared.add(seed.fingerprint) }
     }
   }
 
-  index
+  shared
+}
+
+spec fn are_noted(
+  seeds: [Seed],
+  id: Int,
+  first_posts: Map<Fingerprint, PostId>,
+  shared: Set<Fingerprint>,
+) -> Bool {
+  every seed in seeds {
+    shared.has(seed.fingerprint)
+      or (first_posts.get(seed.fingerprint) is some(first) and first == id)
+  }
+}
+
+// The places that have each fingerprint, in the order of the posts.
+type Starts = Map<Fingerprint, Map<PostId, List<Size>>>
+
+spec fn has_start(starts: Starts, fingerprint: Fingerprint, id: PostId, at: Size) -> Bool {
+  starts.get(fingerprint) is some(posts) and posts.get(id) is some(places) and places.has(at)
+}
+
+spec fn has_seeds(starts: Starts, id: PostId, seeds: [Seed]) -> Bool {
+  every seed in seeds { has_start(starts, seed.fingerprint, id, seed.at) }
+}
+
+spec fn rises_to(posts: Map<PostId, List<Size>>, last: Int) -> Bool {
+  entries = posts.entry_list()
+  every later in 0..entries.size {
+    entries[later].key <= last
+      and every earlier in 0..later { entries[earlier].key < entries[later].key }
+  }
+}
+
+fn add_start(edit starts: Starts, id: PostId, seed: Seed) {
+  claim has_start(starts, seed.fingerprint, id, seed.at)
+  claim every fingerprint: Fingerprint {
+    every post: PostId {
+      every at: Size {
+        if has_start(old starts, fingerprint, post, at) { has_start(starts, fingerprint, post, at) }
+      }
+    }
+  }
+
+  claim if every _, posts in old starts { rises_to(posts, id) } {
+    every _, posts in starts { rises_to(posts, id) }
+  }
+
+  starts.get_or_insert(seed.fingerprint, Map()).get_or_insert(id, []).push(seed.at)
+}
+
+fn starts_of(posts: [List<Seed>]) -> Starts {
+  claim every id, seeds in posts { has_seeds(result, id, seeds) }
+  claim every _, found in result { rises_to(found, posts.size) }
+
+  var starts: Starts = Map()
+  for id, seeds in posts {
+    invariant every done in 0..id { has_seeds(starts, done, posts[done]) }
+    invariant every _, found in starts { rises_to(found, id) }
+
+    for at, seed in seeds {
+      invariant every done in 0..id { has_seeds(starts, done, posts[done]) }
+      invariant has_seeds(starts, id, seeds[..at])
+      invariant every _, found in starts { rises_to(found, id) }
+
+      add_start(edit starts, id, seed)
+    }
+  }
+
+  starts
+}
+
+// Holds only the seeds that are in more than one post.
+pub type Index {
+  // For each post, in the order of its words.
+  seeds: List<List<Seed>>,
+  starts: Starts,
+}
+  claim every each in @seeds { is_in_order(each) }
+  claim every _, posts in @starts { rises_to(posts, @seeds.size) }
+
+spec fn starts_alike(left: Document, left_at: Int, right: Document, right_at: Int) -> Bool {
+  can_start_at(left, left_at)
+    and can_start_at(right, right_at)
+    and left.words[left_at..left_at + 8] == right.words[right_at..right_at + 8]
+}
+
+spec fn Index.proposes_all(
+  self,
+  left: PostId,
+  left_text: Document,
+  right: PostId,
+  right_text: Document,
+) -> Bool {
+  left < @seeds.size and every left_at in 0..left_text.words.size {
+    every right_at in 0..right_text.words.size {
+      if starts_alike(left_text, left_at, right_text, right_at) {
+        any seed in @seeds[left] {
+          seed.at == left_at and has_start(@starts, seed.fingerprint, right, right_at)
+        }
+      }
+    }
+  }
+}
+
+// Says that the index has each pair of places at which two posts could start a passage.
+pub spec fn Index.is_complete(self, documents: [Document]) -> Bool {
+  @seeds.size == documents.size and every left in 0..@seeds.size {
+    every right in 0..@seeds.size {
+      if left != right {
+        @proposes_all(left, documents[left], right, documents[right])
+      }
+    }
+  }
+}
+
+pub fn Index.new(documents: [Document]) -> Index {
+  claim result.is_complete(documents)
+
+  all_seeds = documents.map(seeds_of)
+  shared = shared_fingerprints(all_seeds)
+  seeds = all_seeds.map(each => each.filter(seed => shared.has(seed.fingerprint)))
+  Index { starts: starts_of(seeds), seeds }
 }
 
 // Returns the passages that two posts share, in the order that the left one has them.
