@@ -1,5 +1,7 @@
 // Finds the passages that two posts share. An index of fingerprints proposes where one may start,
 // and the words themselves decide.
+part proofs/passages
+
 import ./document { Document, PostId }
 import ./words { Span, Word }
 
@@ -9,6 +11,22 @@ pub const min_words = 8
 // The same words in two posts.
 pub data Passage { left: Span, right: Span }
 
+// Says that neither a word of the left post, nor the word of the right post that's `shift` places
+// later, is boilerplate.
+pub spec fn is_own(left: Document, right: Document, shift: Int, at: Int) -> Bool {
+  left.is_boilerplate.get(at) == some(false) and right.is_boilerplate.get(at + shift) == some(false)
+}
+
+spec fn own_count(left: Document, right: Document, shift: Int, start: Int, end: Int) -> Int {
+  decreases end - start
+  claim 0 <= result <= max(end - start, 0)
+
+  if end <= start { return 0 }
+  own_count(left, right, shift, start, end - 1) + Int(is_own(left, right, shift, end - 1))
+}
+
+pub spec fn Passage.shift(self) -> Int { @right.start - @left.start }
+
 pub spec fn is_reuse(left: Document, right: Document, passage: Passage) -> Bool {
   passage.left.end <= min(left.words.size, left.is_boilerplate.size)
     and passage.right.end <= min(right.words.size, right.is_boilerplate.size)
@@ -16,17 +34,82 @@ pub spec fn is_reuse(left: Document, right: Document, passage: Passage) -> Bool 
       == right.words[passage.right.start..passage.right.end]
     and left.is_boilerplate[passage.left.start..passage.left.end].count_of(false) >= 8
     and right.is_boilerplate[passage.right.start..passage.right.end].count_of(false) >= 8
+    and own_count(left, right, passage.shift(), passage.left.start, passage.left.end) >= 8
+}
+
+pub spec fn share_a_passage(left: Document, right: Document) -> Bool {
+  any passage: Passage { is_reuse(left, right, passage) }
+}
+
+spec fn covers(found: [Passage], left: Document, right: Document, passage: Passage) -> Bool {
+  found.size > 0 and every at in passage.left.start..passage.left.end {
+    if is_own(left, right, passage.shift(), at) {
+      any each in found { each.left.start <= at < each.left.end }
+    }
+  }
+}
+
+// Says that every word which the left post reuses, apart from boilerplate, is in one of `found`.
+pub spec fn covers_all_reuse(found: [Passage], left: Document, right: Document) -> Bool {
+  every passage: Passage {
+    if is_reuse(left, right, passage) { covers(found, left, right, passage) }
+  }
+}
+
+pub spec fn matches(left: Document, right: Document, shift: Int, start: Int, end: Int) -> Bool {
+  0 <= start <= end <= left.words.size
+    and 0 <= start + shift
+    and end + shift <= right.words.size
+    and every at in start..end { left.words[at] == right.words[at + shift] }
+}
+
+pub spec fn marks_agree_in(
+  left: Document,
+  right: Document,
+  start: Int,
+  right_start: Int,
+  end: Int,
+) -> Bool {
+  shift = right_start - start
+  if not (matches(left, right, shift, start, end)
+      and is_own(left, right, shift, start)
+      and is_own(left, right, shift, end - 1)) {
+    return true
+  }
+
+  every at in start..end { left.is_boilerplate[at] == right.is_boilerplate[at + shift] }
+}
+
+// Says that a shared run has the same boilerplate in both posts, unless there's some at an end.
+pub spec fn marks_agree(left: Document, right: Document) -> Bool {
+  every start in 0..left.words.size {
+    every right_start in 0..right.words.size {
+      every end in 0..left.words.size + 1 { marks_agree_in(left, right, start, right_start, end) }
+    }
+  }
 }
 
 // Returns the longest passage that starts at these two words. Boilerplate doesn't interrupt one,
 // but it doesn't count toward its size, and is left off its end. Otherwise a story that ends with
 // the sign-off couldn't be followed back to a post from before there was a sign-off.
 fn passage_at(left: Document, left_start: Size, right: Document, right_start: Size) -> Passage? {
-  claim if result is some(passage) { is_reuse(left, right, passage) }
+  claim if result is some(passage) {
+    is_reuse(left, right, passage) and passage.left.start == left_start
+  }
 
+  claim holds_cores(left, left_start, right, right_start, result?.left.size() else 0)
+
+  spec shift = right_start - left_start
   var size: Size = 0, own_words = 0
   for offset in 0..min(left.words.size - left_start, right.words.size - right_start) {
     invariant size <= offset
+    invariant own_words == own_count(left, right, shift, left_start, left_start + offset)
+    invariant own_words == own_count(left, right, shift, left_start, left_start + size)
+    invariant every end in 0..left_start + offset + 1 {
+      if is_core(left, right, shift, left_start, end) {
+        end <= left_start + size and own_words >= 8
+      }
+    }
 
     invariant own_words == 0
       or (left_start + size <= left.is_boilerplate.size
@@ -56,10 +139,24 @@ fn longest_passage(
   right: Document,
   right_starts: [Size],
 ) -> Passage? {
-  claim if result is some(passage) { is_reuse(left, right, passage) }
+  claim if result is some(passage) {
+    is_reuse(left, right, passage) and passage.left.start == left_start
+  }
+
+  claim every right_start in right_starts {
+    holds_cores(left, left_start, right, right_start, result?.left.size() else 0)
+  }
 
   var longest: Passage? = none
-  for right_start in right_starts {
+  for at, right_start in right_starts {
+    invariant if longest is some(passage) {
+      is_reuse(left, right, passage) and passage.left.start == left_start
+    }
+
+    invariant every tried in right_starts[..at] {
+      holds_cores(left, left_start, right, tried, longest?.left.size() else 0)
+    }
+
     size = longest?.left.size() else 0
 
     // A longer one has to match at the next word. This keeps very repetitive text fast.
@@ -78,8 +175,14 @@ fn longest_passage(
 // Returns the first word from which too little of this passage is left to make another. Any that
 // starts there or later has to go past its end.
 fn first_overlapping_start(text: Document, passage: Span) -> Size {
+  require passage.end <= text.words.size
+  claim passage.start < result <= passage.end
+  claim text.is_boilerplate[result - 1..passage.end].count_of(false) == 8
+
   var own_words = 0
   for at in reverse passage.start..passage.end {
+    invariant own_words == text.is_boilerplate[at..passage.end].count_of(false)
+
     if not text.is_boilerplate[at] { own_words += 1 }
     if own_words == min_words { return at + 1 }
   }
@@ -294,15 +397,59 @@ pub fn Index.new(documents: [Document]) -> Index {
 pub fn Index.between(self, documents: [Document], left: PostId, right: PostId) -> List<Passage> {
   require left < documents.size, right < documents.size
   claim every passage in result { is_reuse(documents[left], documents[right], passage) }
+  claim if @is_complete(documents)
+      and left != right
+      and marks_agree(documents[left], documents[right]) {
+    covers_all_reuse(result, documents[left], documents[right])
+  }
+
+  spec is_sure = @is_complete(documents) and left != right
+  prove every start in 0..documents[left].words.size {
+    every right_start in 0..documents[right].words.size {
+      every end in 0..documents[left].words.size + 1 {
+        if is_core(documents[left], documents[right], right_start - start, start, end) {
+          starts_alike(documents[left], start, documents[right], right_start)
+        }
+      }
+    }
+  } by {
+    core_starts_alike(documents[left], documents[right], start, right_start, end)
+  }
 
   var found = List<Passage>(), next_start = 0
-  for seed in @seeds[left] {
+  for number, seed in @seeds[left] {
+    invariant every passage in found { is_reuse(documents[left], documents[right], passage) }
+    invariant every at, each in @seeds[left] {
+      if is_sure and (at < number or each.at < next_start) {
+        covers_cores_at(found, documents[left], documents[right], each.at)
+      }
+    }
+
     if seed.at < next_start { continue }
     starts = @starts[seed.fingerprint].get(right) else continue
     if longest_passage(documents[left], seed.at, documents[right], starts) is some(passage) {
       next_start = first_overlapping_start(documents[left], passage.left)
       found.push(passage)
+      prove every start in seed.at..next_start {
+        covers_cores_at(found, documents[left], documents[right], start)
+      } by {
+        skipped_cores_are_covered(
+          found,
+          passage,
+          documents[left],
+          documents[right],
+          start,
+          next_start - 1,
+        )
+      }
     }
+  }
+
+  prove if is_sure { covers_cores(found, documents[left], documents[right]) }
+  prove if is_sure and marks_agree(documents[left], documents[right]) {
+    covers_all_reuse(found, documents[left], documents[right])
+  } by {
+    cores_are_enough(found, documents[left], documents[right])
   }
 
   found
