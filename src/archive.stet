@@ -41,6 +41,14 @@ pub type Archive {
     }
   }
 
+  // Each of its uncommon words is listed once.
+  claim every found in @uncommon_words { uncommon.has_no_repeats(found) }
+  claim every id, found in @uncommon_words {
+    every word in @documents[id].words {
+      found.has(word) == uncommon.is_uncommon_in(word, @documents, @vocabulary)
+    }
+  }
+
 spec fn is_in_most_posts(run: [Word], documents: [Document]) -> Bool {
   count = documents.count(text => not text.post.is_draft and runs.contains(text.words, run))
   count >= 2 and 2 * count > documents.count(text => not text.post.is_draft)
@@ -267,12 +275,16 @@ pub spec fn Archive.is_distinctive_of_both(self, word: Word, left: PostId, right
     and right < @documents.size
     and @documents[left].words.has(word)
     and @documents[right].words.has(word)
-    and not uncommon.is_in_most_posts(word, @documents)
+    and uncommon.is_uncommon_in(word, @documents, @vocabulary)
 }
 
 // Returns the uncommon words that two posts share, with the rarest first.
 pub fn Archive.shared_words(self, left: PostId, right: PostId) -> List<Word> {
-  claim every word in result { @is_distinctive_of_both(word, left, right) }
+  claim every word: Word {
+    result.has(word) == @is_distinctive_of_both(word, left, right)
+  }
+
+  claim uncommon.has_no_repeats(result)
 
   in_right = Set.of(@uncommon_words[right])
   @uncommon_words[left].filter(word => in_right.has(word))

@@ -2,6 +2,7 @@
 import ./archive { Archive }
 import ./document { PostId }
 import ./passages { Passage }
+import ./uncommon
 import ./words { Word }
 
 // Among hundreds of posts, one or two words in common are usually chance.
@@ -44,15 +45,41 @@ spec fn reuses_passages(posts: Archive, id: PostId, reuse: Reuse) -> Bool {
     and reuse.post < posts.documents.size
     and reuse.post != id
     and reuse.passages.size > 0
+    and passages.covers_all_reuse(reuse.passages, posts.documents[id], posts.documents[reuse.post])
     and every passage in reuse.passages {
       passages.is_reuse(posts.documents[id], posts.documents[reuse.post], passage)
     }
 }
 
 spec fn shares_words(posts: Archive, id: PostId, likeness: Likeness) -> Bool {
-  likeness.post != id
+  id < posts.documents.size
+    and likeness.post < posts.documents.size
+    and likeness.post != id
+    and not passages.share_a_passage(posts.documents[id], posts.documents[likeness.post])
+    and uncommon.has_no_repeats(likeness.words)
     and likeness.words.size >= 3
-    and every word in likeness.words { posts.is_distinctive_of_both(word, id, likeness.post) }
+    and every word: Word {
+      likeness.words.has(word) == posts.is_distinctive_of_both(word, id, likeness.post)
+    }
+}
+
+spec fn share_three_words(posts: Archive, id: PostId, other: PostId) -> Bool {
+  any shared: List<Word> {
+    shared.size == 3
+      and uncommon.has_no_repeats(shared)
+      and every word in shared { posts.is_distinctive_of_both(word, id, other) }
+  }
+}
+
+// Says that another post is listed if it's related.
+spec fn Relatives.accounts_for(self, posts: Archive, id: PostId, other: PostId) -> Bool {
+  require id < posts.documents.size, other < posts.documents.size
+
+  if passages.share_a_passage(posts.documents[id], posts.documents[other]) {
+    any reuse in @reusing { reuse.post == other }
+  } else {
+    not share_three_words(posts, id, other) or any likeness in @alike { likeness.post == other }
+  }
 }
 
 pub fn of(posts: Archive, id: PostId) -> Relatives {
@@ -60,11 +87,32 @@ pub fn of(posts: Archive, id: PostId) -> Relatives {
   claim every reuse in result.reusing { reuses_passages(posts, id, reuse) }
   claim every likeness in result.alike { shares_words(posts, id, likeness) }
 
+  // No relative is missed, so "None" can be trusted.
+  claim every other in 0..posts.documents.size {
+    other == id or result.accounts_for(posts, id, other)
+  }
+
   var found = Relatives {}
   for post in 0..posts.documents.size {
+    invariant every reuse in found.reusing { reuses_passages(posts, id, reuse) }
+    invariant every likeness in found.alike { shares_words(posts, id, likeness) }
+    invariant every other in 0..post { other == id or found.accounts_for(posts, id, other) }
+
     if post == id { continue }
     reused = posts.shared_passages(id, post)
     shared = posts.shared_words(id, post)
+    prove reused.is_empty() != passages.share_a_passage(posts.documents[id], posts.documents[post])
+    prove every three: List<Word> {
+      if three.size == 3
+          and uncommon.has_no_repeats(three)
+          and every word in three { shared.has(word) } {
+        shared.size >= 3
+      }
+    } by {
+      prove shared.has(three[0]) and shared.has(three[1]) and shared.has(three[2])
+    }
+
+    prove if share_three_words(posts, id, post) { shared.size >= 3 }
     if not reused.is_empty() {
       found.reusing.push(Reuse { post, passages: reused })
     } else if shared.size >= min_shared_words {

@@ -18,6 +18,21 @@ pub spec fn is_in_most_posts(word: Word, documents: [Document]) -> Bool {
   count >= 2 and 2 * count > documents.count(text => not text.post.is_draft)
 }
 
+pub spec fn is_uncommon_in(word: Word, documents: [Document], vocabulary: Vocabulary) -> Bool {
+  count = posts_with(word, documents)
+  (count <= 3 or 50 * count <= documents.count(text => not text.post.is_draft))
+    and not is_in_most_posts(word, documents)
+    and vocabulary.spellings.get(Int(word)) is some(spelling)
+    and not everyday.has(spelling)
+    and any byte in spelling.bytes { byte is not '0'..='9' }
+}
+
+pub spec fn has_no_repeats(found: [Word]) -> Bool {
+  every later in 0..found.size {
+    every earlier in 0..later { found[earlier] != found[later] }
+  }
+}
+
 fn post_counts(documents: [Document]) -> Map<Word, Int> {
   claim every word: Word { (result.get(word) else 0) == posts_with(word, documents) }
 
@@ -38,6 +53,13 @@ pub fn words_of(documents: [Document], vocabulary: Vocabulary) -> List<List<Word
 
   claim every id, found in result {
     every word in found { documents[id].words.has(word) }
+  }
+
+  claim every found in result { has_no_repeats(found) }
+  claim every id, found in result {
+    every word in documents[id].words {
+      found.has(word) == is_uncommon_in(word, documents, vocabulary)
+    }
   }
 
   counts = post_counts(documents)

@@ -128,7 +128,7 @@ pub spec fn are_sentences(found: [Token], spans: [Span]) -> Bool {
   }
 }
 
-pub type Vocabulary { numbers: Map<Text, Word> = Map(), spellings: List<Text> = [] }
+pub type Vocabulary { numbers: Map<Text, Word> = Map(), pub readonly spellings: List<Text> = [] }
   // No two words have the same number.
   claim every key, word in @numbers { Int(word) < @spellings.size and @spellings[Int(word)] == key }
 
