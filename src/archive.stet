@@ -15,6 +15,12 @@ pub type Archive {
   pub readonly uncommon_words: List<List<Word>>,
   index: passages.Index,
 }
+  claim every later in 0..@documents.size {
+    every earlier in 0..later {
+      may_precede(@documents[earlier].post, @documents[later].post)
+    }
+  }
+
   // A document has the number and the place of each word in its text.
   claim every text in @documents { @vocabulary.gives(words.tokens(text.post.text), text.words) }
   claim every text in @documents {
@@ -48,6 +54,12 @@ pub type Archive {
       found.has(word) == uncommon.is_uncommon_in(word, @documents, @vocabulary)
     }
   }
+
+spec fn may_precede(first: Post, second: Post) -> Bool {
+  if first.is_draft or second.is_draft { return second.is_draft }
+  later = second.published else return true
+  first.published is some(earlier) and not later.is_before(earlier)
+}
 
 spec fn is_in_most_posts(run: [Word], documents: [Document]) -> Bool {
   count = documents.count(text => not text.post.is_draft and runs.contains(text.words, run))
@@ -268,7 +280,16 @@ spec fn holds_just(lit: Span, found: [Token]) -> Bool {
 }
 
 // Returns the oldest of the posts that share a passage with this one, even if it's newer.
-pub fn Archive.oldest_partner(self, id: PostId) -> PostId? { @index.first_partner(@documents, id) }
+pub fn Archive.oldest_partner(self, id: PostId) -> PostId? {
+  require id < @documents.size
+  claim passages.is_first_partner(result, @documents, id)
+
+  prove every text in @documents { passages.marks_agree(@documents[id], text) } by {
+    marks_agree(@documents, @documents[id], text)
+  }
+
+  @index.first_partner(@documents, id)
+}
 
 pub spec fn Archive.is_distinctive_of_both(self, word: Word, left: PostId, right: PostId) -> Bool {
   left < @documents.size

@@ -404,18 +404,7 @@ pub fn Index.between(self, documents: [Document], left: PostId, right: PostId) -
   }
 
   spec is_sure = @is_complete(documents) and left != right
-  prove every start in 0..documents[left].words.size {
-    every right_start in 0..documents[right].words.size {
-      every end in 0..documents[left].words.size + 1 {
-        if is_core(documents[left], documents[right], right_start - start, start, end) {
-          starts_alike(documents[left], start, documents[right], right_start)
-        }
-      }
-    }
-  } by {
-    core_starts_alike(documents[left], documents[right], start, right_start, end)
-  }
-
+  proof cores_start_alike(documents[left], documents[right])
   var found = List<Passage>(), next_start = 0
   for number, seed in @seeds[left] {
     invariant every passage in found { is_reuse(documents[left], documents[right], passage) }
@@ -455,15 +444,67 @@ pub fn Index.between(self, documents: [Document], left: PostId, right: PostId) -
   found
 }
 
+pub spec fn are_partners(documents: [Document], id: PostId, other: PostId) -> Bool {
+  id < documents.size
+    and other < documents.size
+    and id != other
+    and share_a_passage(documents[id], documents[other])
+}
+
+pub spec fn is_first_partner(first: PostId?, documents: [Document], id: PostId) -> Bool {
+  (if first is some(best) { are_partners(documents, id, best) } else { true })
+    and every other: PostId { is_ruled_out(first, documents, id, other) }
+}
+
+// Says that another post isn't a partner that comes before `first`.
+spec fn is_ruled_out(first: PostId?, documents: [Document], id: PostId, other: PostId) -> Bool {
+  (first is some(best) and best <= other) or not are_partners(documents, id, other)
+}
+
 // Returns the lowest id of the posts that share a passage with this one. It stops as soon as it
 // can, since the list of posts asks this for every row on the screen.
 pub fn Index.first_partner(self, documents: [Document], id: PostId) -> PostId? {
+  require id < documents.size
+  proved require @is_complete(documents)
+  proved require every text in documents { marks_agree(documents[id], text) }
+  claim is_first_partner(result, documents, id)
+
   var first: PostId? = none, tried = Set.of([id])
-  for seed in @seeds[id] {
-    for other, _ in @starts[seed.fingerprint] {
+  for number, seed in @seeds[id] {
+    invariant tried.has(id) and every other in tried { is_ruled_out(first, documents, id, other) }
+    invariant if first is some(best) { are_partners(documents, id, best) }
+    invariant every done in 0..number {
+      every other: PostId {
+        if @starts.get(@seeds[id][done].fingerprint) is some(posts) and posts.has(other) {
+          is_ruled_out(first, documents, id, other)
+        }
+      }
+    }
+
+    spec before = first
+    holders = @starts[seed.fingerprint]
+    for other, _ in holders {
+      invariant tried.has(id) and every each in tried { is_ruled_out(first, documents, id, each) }
+      invariant if first is some(best) { are_partners(documents, id, best) }
+      invariant if before is some(earlier) { first is some(best) and best <= earlier }
+      invariant every each, _ in holders { _rest.has(each) or tried.has(each) }
+
       if first is some(best) and other >= best { break }
       if tried.add(other) and not @between(documents, id, other).is_empty() { first = other }
     }
+
+    prove every each, _ in holders { is_ruled_out(first, documents, id, each) }
+  }
+
+  prove every other: PostId {
+    if are_partners(documents, id, other) {
+      any seed in @seeds[id] {
+        @starts.get(seed.fingerprint) is some(posts) and posts.has(other)
+      }
+    }
+  } by {
+    reuse_starts_alike(documents[id], documents[other])
+    prove @proposes_all(id, documents[id], other, documents[other])
   }
 
   first

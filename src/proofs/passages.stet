@@ -40,15 +40,16 @@ spec fn covers_cores(found: [Passage], left: Document, right: Document) -> Bool 
   every start in 0..left.words.size { covers_cores_at(found, left, right, start) }
 }
 
-proof fn core_starts_alike(
-  left: Document,
-  right: Document,
-  start: Int,
-  right_start: Int,
-  end: Int,
-) {
-  require is_core(left, right, right_start - start, start, end)
-  claim starts_alike(left, start, right, right_start)
+proof fn cores_start_alike(left: Document, right: Document) {
+  claim every start in 0..left.words.size {
+    every right_start in 0..right.words.size {
+      every end in 0..left.words.size + 1 {
+        if is_core(left, right, right_start - start, start, end) {
+          starts_alike(left, start, right, right_start)
+        }
+      }
+    }
+  }
 }
 
 // A core that starts eight own words or more before the end of a passage is inside it.
@@ -154,5 +155,22 @@ proof fn cores_are_enough(found: [Passage], left: Document, right: Document) {
     } by {
       word_is_covered(found, left, right, shift, start, end, at)
     }
+  }
+}
+
+// If no two places start alike, there are no cores, so an empty list would cover all of the reuse.
+proof fn reuse_starts_alike(left: Document, right: Document) {
+  require share_a_passage(left, right), marks_agree(left, right)
+  claim start_alike_somewhere(left, right)
+
+  if not start_alike_somewhere(left, right) {
+    cores_start_alike(left, right)
+    cores_are_enough([], left, right)
+  }
+}
+
+spec fn start_alike_somewhere(left: Document, right: Document) -> Bool {
+  any start in 0..left.words.size {
+    any right_start in 0..right.words.size { starts_alike(left, start, right, right_start) }
   }
 }
