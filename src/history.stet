@@ -8,6 +8,16 @@ import ./words { Span, Word }
 // A run of words in one post.
 pub data Appearance { post: PostId, run: Span }
 
+spec fn Appearance.is_in(self, posts: Archive) -> Bool {
+  @post < posts.documents.size and @run.end <= posts.documents[@post].words.size
+}
+
+spec fn Appearance.words_in(self, posts: Archive) -> [Word] {
+  require @is_in(posts)
+
+  posts.documents[@post].words[@run.start..@run.end]
+}
+
 // Both lists are in the archive's order, which is oldest first.
 pub data History {
   // This is none if no dated post has the passage.
@@ -57,6 +67,11 @@ pub fn first_appearance(documents: [Document], passage: [Word]) -> PostId? {
 }
 
 fn longest_part(posts: Archive, source: Appearance, post: PostId) -> Appearance? {
+  proved require source.is_in(posts)
+  claim if result is some(part) {
+    part.is_in(posts) and runs.contains(source.words_in(posts), part.words_in(posts))
+  }
+
   is_boilerplate = posts.documents[source.post].is_boilerplate
   parts = posts.shared_passages(source.post, post).filter_map(passage => {
     (start, end) =
@@ -67,6 +82,11 @@ fn longest_part(posts: Archive, source: Appearance, post: PostId) -> Appearance?
     }
 
     shift = passage.right.start - passage.left.start
+    prove runs.occurs_at(
+      source.words_in(posts),
+      posts.documents[post].words[start + shift..end + shift],
+      start - source.run.start,
+    )
     some(Span { start: start + shift, end: end + shift })
   })
 
@@ -76,8 +96,18 @@ fn longest_part(posts: Archive, source: Appearance, post: PostId) -> Appearance?
 pub fn of(posts: Archive, source: Appearance) -> History {
   require source.post < posts.documents.size
   require source.run.end <= posts.documents[source.post].words.size
-  spec traced = posts.documents[source.post].words[source.run.start..source.run.end]
+  spec traced = source.words_in(posts)
   claim is_first_appearance(result.first, posts.documents, traced)
+
+  // Each post that has the passage is listed, at those very words.
+  claim every id, text in posts.documents {
+    runs.contains(text.words, traced) == any each in result.whole { each.post == id }
+  }
+
+  claim every each in result.whole { each.is_in(posts) and each.words_in(posts) == traced }
+  claim every each in result.parts {
+    each.is_in(posts) and runs.contains(traced, each.words_in(posts))
+  }
 
   passage = posts.documents[source.post].words_of(source.run)
   var whole = List<Appearance>(), parts = List<Appearance>()
