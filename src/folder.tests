@@ -43,6 +43,20 @@ test "a link isn't followed, and gets a warning" {
   expect contents.warnings == ["latest.md was left out: it's a link"]
 }
 
+test "whatever the disk does, no post is left out without a warning" {
+  written = ["2014-01-01.md", "old/2015-01-01.md", "old/2016-01-01.md"]
+  for name in written { write("blog/{name}", "Jam") }
+  write("draft.md", "Jam")
+  simulate(() => {
+    contents = load("blog", "draft.md") catch _ { return }  // The program then says why, and exits.
+    expect names(contents).has("draft.md") and contents.posts.all(found => found.text == "Jam")
+    left_out = contents.warnings.map(warning => copy warning.cut_text(" was left out: ").0)
+    for name in written {
+      expect names(contents).has(name) != left_out.any(path => "{name}/".starts_with("{path}/"))
+    }
+  })
+}
+
 test "a missing folder or draft is a failure" {
   expect load("blog", none) fails io.Error { reason: :missing, .. }
   write("blog/a.md", "")

@@ -39,6 +39,8 @@ fn browse(posts: Archive, warnings: [Text]) -> ui.Ending {
 }
 
 fn main() -> u8 {
+  claim never uses files except [files.read]
+
   options = cli.read<Options>("written") catch e { return cli.report(e) }
   contents = folder.load(options.folder.path(), options.draft?.path()) catch e {
     return io.report(1, "written: {e}")
