@@ -116,7 +116,6 @@ proof fn mark_carries_over(
       }
     }
   } by {
-    prove start < first and after < end
     prove left.words[first..after] == right.words[first + shift..after + shift]
   }
 }
@@ -136,7 +135,6 @@ proof fn marks_agree(documents: [Document], left: Document, right: Document) {
     if passages.matches(left, right, shift, start, end)
         and passages.is_own(left, right, shift, start)
         and passages.is_own(left, right, shift, end - 1) {
-      prove passages.matches(right, left, -shift, right_start, end + shift)
       prove every word in start..end {
         left.is_boilerplate[word] == right.is_boilerplate[word + shift]
       } by {

@@ -97,9 +97,6 @@ pub fn Boilerplate.marks(self, text: [Word]) -> List<Bool> {
 
   var marks = List<Bool>(), marked_until = 0
   for at in 0..text.size {
-    invariant marks.size == at
-      and every word, is_marked in marks { is_marked == @covers(text, word) }
-
     // `marked_until` is the furthest end of a phrase that starts before this word.
     invariant every start in 0..at {
       every end in start + 1..text.size + 1 {

@@ -105,11 +105,6 @@ fn passage_at(left: Document, left_start: Size, right: Document, right_start: Si
     invariant size <= offset
     invariant own_words == own_count(left, right, shift, left_start, left_start + offset)
     invariant own_words == own_count(left, right, shift, left_start, left_start + size)
-    invariant every end in 0..left_start + offset + 1 {
-      if is_core(left, right, shift, left_start, end) {
-        end <= left_start + size and own_words >= 8
-      }
-    }
 
     invariant own_words == 0
       or (left_start + size <= left.is_boilerplate.size
@@ -148,15 +143,7 @@ fn longest_passage(
   }
 
   var longest: Passage? = none
-  for at, right_start in right_starts {
-    invariant if longest is some(passage) {
-      is_reuse(left, right, passage) and passage.left.start == left_start
-    }
-
-    invariant every tried in right_starts[..at] {
-      holds_cores(left, left_start, right, tried, longest?.left.size() else 0)
-    }
-
+  for right_start in right_starts {
     size = longest?.left.size() else 0
 
     // A longer one has to match at the next word. This keeps very repetitive text fast.
@@ -228,15 +215,6 @@ fn seeds_of(text: Document) -> List<Seed> {
 
   var seeds = List<Seed>()
   for at in 0..text.words.size - min_words + 1 {
-    invariant is_in_order(seeds) and every seed in seeds { seed.at < at }
-    invariant every done in 0..at {
-      if can_start_at(text, done) {
-        any seed in seeds {
-          seed.at == done and seed.fingerprint == fingerprint_of(text.words[done..done + 8])
-        }
-      }
-    }
-
     if text.is_boilerplate[at] { continue }
     seeds.push(Seed { at, fingerprint: fingerprint_of(text.words[at..at + min_words]) })
   }
@@ -258,8 +236,6 @@ fn shared_fingerprints(posts: [List<Seed>]) -> Set<Fingerprint> {
 
   var shared = Set<Fingerprint>(), first_posts = Map<Fingerprint, PostId>()
   for id, seeds in posts {
-    invariant every done in 0..id { are_noted(posts[done], done, first_posts, shared) }
-
     for at, seed in seeds {
       invariant every done in 0..id { are_noted(posts[done], done, first_posts, shared) }
       invariant are_noted(seeds[..at], id, first_posts, shared)
@@ -294,6 +270,7 @@ spec fn has_seeds(starts: Starts, id: PostId, seeds: [Seed]) -> Bool {
   every seed in seeds { has_start(starts, seed.fingerprint, id, seed.at) }
 }
 
+// Says that the posts are in order, and none is after `last`.
 spec fn rises_to(posts: Map<PostId, List<Size>>, last: Int) -> Bool {
   entries = posts.entry_list()
   every later in 0..entries.size {
@@ -325,9 +302,6 @@ fn starts_of(posts: [List<Seed>]) -> Starts {
 
   var starts: Starts = Map()
   for id, seeds in posts {
-    invariant every done in 0..id { has_seeds(starts, done, posts[done]) }
-    invariant every _, found in starts { rises_to(found, id) }
-
     for at, seed in seeds {
       invariant every done in 0..id { has_seeds(starts, done, posts[done]) }
       invariant has_seeds(starts, id, seeds[..at])
@@ -407,7 +381,7 @@ pub fn Index.between(self, documents: [Document], left: PostId, right: PostId) -
   proof cores_start_alike(documents[left], documents[right])
   var found = List<Passage>(), next_start = 0
   for number, seed in @seeds[left] {
-    invariant every passage in found { is_reuse(documents[left], documents[right], passage) }
+    // Nothing is missed at a seed that's been tried, or at one that's going to be skipped.
     invariant every at, each in @seeds[left] {
       if is_sure and (at < number or each.at < next_start) {
         covers_cores_at(found, documents[left], documents[right], each.at)
@@ -434,7 +408,6 @@ pub fn Index.between(self, documents: [Document], left: PostId, right: PostId) -
     }
   }
 
-  prove if is_sure { covers_cores(found, documents[left], documents[right]) }
   prove if is_sure and marks_agree(documents[left], documents[right]) {
     covers_all_reuse(found, documents[left], documents[right])
   } by {
@@ -471,8 +444,6 @@ pub fn Index.first_partner(self, documents: [Document], id: PostId) -> PostId? {
 
   var first: PostId? = none, tried = Set.of([id])
   for number, seed in @seeds[id] {
-    invariant tried.has(id) and every other in tried { is_ruled_out(first, documents, id, other) }
-    invariant if first is some(best) { are_partners(documents, id, best) }
     invariant every done in 0..number {
       every other: PostId {
         if @starts.get(@seeds[id][done].fingerprint) is some(posts) and posts.has(other) {
@@ -489,13 +460,13 @@ pub fn Index.first_partner(self, documents: [Document], id: PostId) -> PostId? {
       invariant if before is some(earlier) { first is some(best) and best <= earlier }
       invariant every each, _ in holders { _rest.has(each) or tried.has(each) }
 
+      // The holders are in order, so none of the rest could come first either.
       if first is some(best) and other >= best { break }
       if tried.add(other) and not @between(documents, id, other).is_empty() { first = other }
     }
-
-    prove every each, _ in holders { is_ruled_out(first, documents, id, each) }
   }
 
+  // Each partner holds one of the seeds, so the loop has considered it.
   prove every other: PostId {
     if are_partners(documents, id, other) {
       any seed in @seeds[id] {

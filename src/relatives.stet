@@ -94,14 +94,14 @@ pub fn of(posts: Archive, id: PostId) -> Relatives {
 
   var found = Relatives {}
   for post in 0..posts.documents.size {
-    invariant every reuse in found.reusing { reuses_passages(posts, id, reuse) }
-    invariant every likeness in found.alike { shares_words(posts, id, likeness) }
     invariant every other in 0..post { other == id or found.accounts_for(posts, id, other) }
 
     if post == id { continue }
     reused = posts.shared_passages(id, post)
     shared = posts.shared_words(id, post)
     prove reused.is_empty() != passages.share_a_passage(posts.documents[id], posts.documents[post])
+
+    // A list that has three different words has at least three items.
     prove every three: List<Word> {
       if three.size == 3
           and uncommon.has_no_repeats(three)
@@ -112,7 +112,6 @@ pub fn of(posts: Archive, id: PostId) -> Relatives {
       prove shared.has(three[0]) and shared.has(three[1]) and shared.has(three[2])
     }
 
-    prove if share_three_words(posts, id, post) { shared.size >= 3 }
     if not reused.is_empty() {
       found.reusing.push(Reuse { post, passages: reused })
     } else if shared.size >= min_shared_words {

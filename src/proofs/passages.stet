@@ -122,11 +122,7 @@ proof fn word_is_covered(
   } else if start < at and own_count(left, right, shift, start + 1, end) >= 8 {
     word_is_covered(found, left, right, shift, start + 1, end, at)
   } else {
-    prove own_count(left, right, shift, start, end) == 8
-    prove marks_agree_in(left, right, start, start + shift, end)
     own_count_where_marks_agree(left, right, shift, start, end)
-    prove is_core(left, right, shift, start, end)
-    prove covers_cores_at(found, left, right, start)
   }
 }
 
@@ -146,7 +142,6 @@ proof fn cores_are_enough(found: [Passage], left: Document, right: Document) {
     if is_reuse(left, right, passage) { covers(found, left, right, passage) }
   } by {
     (shift, start, end) = (passage.shift(), passage.left.start, passage.left.end)
-    prove matches(left, right, shift, start, end)
     has_own_word(left, right, shift, start, end)
     prove every at in start..end {
       if is_own(left, right, shift, at) {
@@ -163,10 +158,7 @@ proof fn reuse_starts_alike(left: Document, right: Document) {
   require share_a_passage(left, right), marks_agree(left, right)
   claim start_alike_somewhere(left, right)
 
-  if not start_alike_somewhere(left, right) {
-    cores_start_alike(left, right)
-    cores_are_enough([], left, right)
-  }
+  if not start_alike_somewhere(left, right) { cores_are_enough([], left, right) }
 }
 
 spec fn start_alike_somewhere(left: Document, right: Document) -> Bool {
