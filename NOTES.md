@@ -4,6 +4,7 @@
 - **How long is a passage?** The spec doesn't say. It's eight words or more, since shorter runs are mostly turns of phrase.
 - **What is "most posts"?** More than half of the folder, and at least two. The draft isn't counted. So a sign-off that was used for only four years of twelve does relate its posts, and in a folder of two or three posts, nothing relates one post to another.
 - **How short can "text that appears in most posts" be?** "Of the" is in every post, and is part of any real passage. So the rule covers any run of four words or more, and a shorter one that most posts have as a whole sentence or as their last words ("Love, Maggie").
+- **Should a short ending be discounted everywhere?** It is, wherever its words turn up. So if most posts end with "on your way out", every "out" is dim, and eight reused words that include it aren't a passage. Discounting it only at the end would find those, but a sign-off with a PS after it could then relate two posts.
 - **Can a post with no date be a first appearance?** No, and nor can the draft. They're listed after the dated posts.
 
 ## Rules that must always hold
@@ -16,8 +17,10 @@
 
 ## Other rules
 - Apostrophes and the comma in "1,000" are dropped, and other punctuation separates words. Accents matter. Each Chinese character or hiragana is a word.
-- A passage may run across paragraphs. Titles, link addresses, pictures and tags aren't compared.
-- Text that's in most posts doesn't interrupt a passage, but is left off its ends, and isn't among its eight words.
+- A passage may run across paragraphs. Titles, link addresses, pictures and tags aren't compared. An opening heading is, if the post's fields give it another title.
+- Comments, scripts and styles are left out, and so are an HTML page's menus and Markdown's template tags. A menu that's never closed ends with the element that it's in.
+- In Markdown, code is compared as prose, and so is a link or a tag that isn't well formed, such as "[laughs](he never did)". Asterisks and backticks don't separate words.
+- Text that's in most posts doesn't interrupt a passage, but is left off its ends. A word isn't among its eight if it's part of such text in either post.
 - Where a relative has a passage more than once, the longest match is shown, or the first of equal ones.
 - A word is uncommon if it's in at most one post in fifty, or three posts if that's more, and isn't in most posts, a number or in src/everyday_words.txt. It takes three to relate two posts.
 - Relatives that share the most words come first, and then the oldest.

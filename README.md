@@ -28,17 +28,21 @@ It reads the `.md`, `.markdown`, `.mdx`, `.html`, `.htm` and `.txt` files in the
 Otherwise its title is its opening heading, and its date comes from its path, as in `2017-06-11-bees.md` or `2017/06/11/bees.html`. If a post has no date or can't be read, the bottom row says so, and `!` gives the details.
 
 ## What's proved
-These are about posts that have already been split into words. "Most posts" means more than half of them, and at least two.
-- Each passage that's found is the same words, in the same order, in both posts.
-- Any four words in a row that most posts have are marked, in every post and in the draft, and a passage has at least eight unmarked words in each of its two posts.
-- A relative is another post that has such a passage, or else shares words with this one, none of which is in most posts.
-- A first appearance is a dated post that contains the passage, and no post with an earlier date contains it. There's one whenever any dated post contains it.
-- The tag and year filters list the posts that match and no others.
+The proofs start from each post's text and date, once its file has been read, and stop at the lists and the places in that text which the screens are given. They take the program's word for how a text splits into words and sentences, and they don't rule out a crash. "Most posts" means more than half of them, and at least two.
+- Each passage that's found is the same words, in the same order, in both posts. The stretch of each post's text that's picked out for it runs from the first of those words to the last.
+- A word is discounted if it's among four in a row that most posts have, or in a shorter run that most posts have as a sentence or an ending. No other word is. A passage has at least eight words that aren't discounted in either post.
+- A post is listed as reusing passages if it shares one, and only then, so "None" means that there's none. Every word of every such passage is found, apart from discounted ones. This holds for the draft and for undated posts too.
+- The second list has just the posts that share no passage, but three or more uncommon words, and it gives all of those words. None of them is in most posts. Which words are too everyday to count is taken from src/everyday_words.txt.
+- The list of posts works from the oldest other post that shares a passage with each, and finds one whenever there is one.
+- A first appearance is a dated post that contains the passage, and no post with an earlier date contains it. There's one whenever any dated post contains it. Each post that has the whole passage is listed at those words, and each part that's listed is a piece of it.
+- The word, tag and year filters list each post that matches, once, and no others.
 
 ## What's only tested
-- That no relative or reused word is missed, and that no post is in both lists. These are compared with a slow model, on generated blogs.
-- Sign-offs of fewer than four words, how rare an uncommon word has to be, and the word filter.
-- Reading files, dates and markup, and splitting text into words.
-- The screens, including where the highlights fall, and the built program on twelve years of weekly posts.
+- Splitting text into words and sentences, and ignoring case and punctuation. Generated blogs are written from known words, and each of their posts is opened and compared with a slow model. They have drafts, undated posts, ties and up to 250 posts.
+- The order of the relatives and of one day's posts, the counts of reused words, the filters' menus, and that no post with part of a passage is missed.
+- That the Markdown, HTML and plain text readers keep the words that a reader would see, and no others. That's tested on generated posts, which have only the kinds of markup that the tests list.
+- Reading files, front matter and dates, and that a post which can't be read gets a warning, on a disk that fails.
+- The screens. On generated blogs, the text that's lit as reuse is compared with what was written, on each screen and on both sides.
+- The built program, on twelve years of weekly posts.
 
-It can't change your files. The limits in package.stet let it read only what the command line names, which is checked at run time.
+It can't change your files. The compiler checks that its code only reads them. The limits in package.stet let it read only what the command line names, which is checked at run time.
