@@ -29,3 +29,8 @@ test "a path may have the date" {
   expect from_path(path)?.date == some(march_4)
   expect from_path("2015/jam.md") is none
 }
+
+test "a date in a post's title isn't the day that it was published" {
+  path = each("2015-03-04-remembering-2001-09-11.md", "2015/03/04/diary-1944-06-06.html")
+  expect from_path(path)?.date == some(march_4)
+}
