@@ -34,3 +34,27 @@ test "a date in a post's title isn't the day that it was published" {
   path = each("2015-03-04-remembering-2001-09-11.md", "2015/03/04/diary-1944-06-06.html")
   expect from_path(path)?.date == some(march_4)
 }
+
+type DayOffset = Int where 0 <= it <= 50_000
+
+fn day_at(offset: DayOffset) -> Date {
+  Date { year: 1900, month: 1, day: 1 }.plus_days(offset) else panic("it's before 9999")
+}
+
+test "each way of filing a post gives its date, whatever other dates the path has" (
+  offsets: [DayOffset; 3],
+) {
+  (date, saved, subject) = (day_at(offsets[0]), day_at(offsets[1]), day_at(offsets[2]))
+  above = each("", "é/", "{saved}/", "backup-{saved}/")
+  title = each("jam", "10-jams", "on-{subject}", "on-{subject}-at-sea")
+  folders = "{date}".replace("-", "/")
+  path = each(
+    "{date}-{title}.md",
+    "{title}-{date}.md",
+    "{date}-{title}/index.md",
+    "{folders}/{title}.html",
+    "{folders}/{title}/index.html",
+    "{folders}-{title}.md",
+  )
+  expect from_path(above + path)?.date == some(date)
+}
