@@ -52,11 +52,20 @@ pub fn from_field(text: Str) -> Published? {
   Published { date, ms_since_midnight: u32(clock.ms_since_midnight()) }
 }
 
-// Finds the last date in a path, so that a file's own date wins over its folder's.
+// Finds a post's date in its path. The last one wins, so that a file's own beats its folder's,
+// unless it's part of a title, as in 2015-03-04-on-1944-06-06.md or 2015/03/04/on-1944-06-06.md.
 pub fn from_path(path: Str) -> Published? {
-  for at in reverse 0..path.size {
-    if numeric_date(path, at) is some(date) { return Published { date } }
+  var found: Date? = none, is_in_dated_folders = false, is_in_title = false
+  for at in 0..path.size {
+    starts_name = at == 0 or path[at - 1] == '/'
+    if starts_name { is_in_title = is_in_dated_folders }
+    date = numeric_date(path, at) else continue
+    if starts_name or not is_in_title { found = date }
+    if starts_name {
+      is_in_title = true
+      is_in_dated_folders = path.bytes[at..at + date_size].has('/')
+    }
   }
 
-  none
+  Published { date: try found }
 }
