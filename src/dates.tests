@@ -58,3 +58,18 @@ test "each way of filing a post gives its date, whatever other dates the path ha
   )
   expect from_path(above + path)?.date == some(date)
 }
+
+test "a morning's post comes before that evening's, however their times are written" {
+  (morning, evening) = each(
+    ("2015-03-04 11:00 AM", "2015-03-04 09:30 PM"),
+    ("2015-03-04 08:00", "2015-03-04 9:30 pm"),
+    ("March 4, 2015 08:00", "March 4, 2015 21:30"),
+  )
+  expect from_field(morning) is some(first)
+    and from_field(evening) is some(second)
+    and first.is_before(second)
+}
+
+test "a weekday, or a month with no leading zero, doesn't lose the date" {
+  expect from_field(each("2015-3-4", "Wednesday, March 4, 2015"))?.date == some(march_4)
+}
