@@ -73,3 +73,34 @@ test "a morning's post comes before that evening's, however their times are writ
 test "a weekday, or a month with no leading zero, doesn't lose the date" {
   expect from_field(each("2015-3-4", "Wednesday, March 4, 2015"))?.date == some(march_4)
 }
+
+type MinuteOfDay = Int where 0 <= it < 24 * 60
+
+test "a date field gives the day and the minute that were written" (
+  offset: DayOffset,
+  minutes: MinuteOfDay,
+) {
+  date = day_at(offset)
+  month = time.month_names[date.month - 1]
+  day = each(
+    "{date}",
+    "{date.year}-{date.month}-{date.day}",
+    "{date.year}/{date.month}/{date.day}",
+    "{month} {date.day}th, {date.year}",
+    "Sunday, {month} {date.day}, {date.year}",
+    "Wed, {date.day} {month[..3]} {date.year}",
+  )
+  zone = each("", " +01:00", " GMT", " America/Lima")
+  expect from_field(day + zone) == some(Published { date })
+
+  (hour, minute) = (minutes / 60, (minutes % 60).zero_pad(2))
+  (dial, half) = ((hour + 11) % 12 + 1, if hour < 12 { "a" } else { "p" })
+  clock = each(
+    " {hour.zero_pad(2)}:{minute}:00",
+    " {hour}:{minute}",
+    ", {dial}:{minute} {half.upper_ascii()}M",
+    " at {dial.zero_pad(2)}:{minute}{half}.m.",
+  )
+  expect from_field(day + clock + zone)
+    == some(Published { date, ms_since_midnight: u32(minutes * 60_000) })
+}
