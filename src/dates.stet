@@ -15,10 +15,67 @@ pub fn Published.is_before(self, other: Published) -> Bool {
   @order() < other.order()
 }
 
-const date_size = 10
 const digits = ascii_set("0123456789")
-const clock_bytes = ascii_set("0123456789:")
 const name_separators = ascii_set(" ,")
+
+fn month_number(name: Str) -> Int? {
+  prefix = name.trim_suffix(".").lower_ascii()
+  if prefix.size < 3 { return none }
+  (try time.month_names.find_where(month => month.lower_ascii().starts_with(prefix))) + 1
+}
+
+const weekdays: [Str; 7] = ["mon", "tue", "wed", "thu", "fri", "sat", "sun"]
+
+// Reads "March 4th, 2015" or "Wed, 4 Mar 2015", and returns the words after it too.
+fn spelled_date(text: Str) -> (Date, Text)? {
+  parts = text.split_in(name_separators).filter(part => not part.is_empty())
+  start = if weekdays.has(text.first_bytes(3).lower_ascii()) { 1 } else { 0 }
+  [first, second, year, ..] = parts[start..] else return none
+  (month, day) = if month_number(first) is none { (second, first) } else { (first, second) }
+  if year.size != 4 { return none }
+  date = try Date.of(try year.to_int(), try month_number(month), (try cut_number(day)).0)
+  (date, parts[start + 3..].join(" "))
+}
+
+// Returns the number that `text` starts with, and the rest.
+fn cut_number(text: Str) -> (Int, Str)? {
+  end = text.skip(0, digits)
+  (try text[..end].to_int(), text[end..])
+}
+
+// Reads 2015-03-04 or 2015/3/4, and returns the text after it too.
+fn date_in_numbers(text: Str) -> (Date, Text)? {
+  if text.skip(0, digits) != 4 { return none }
+  dashed = text.replace("/", "-")
+  (year, after_year) = try cut_number(dashed)
+  (month, after_month) = try cut_number(try after_year.strip_prefix("-"))
+  (day, rest) = try cut_number(try after_month.strip_prefix("-"))
+  (try Date.of(year, month, day), copy rest)
+}
+
+// Reads what follows a date, such as "T21:30:00Z" or " at 9:30 p.m.".
+fn time_of_day(text: Str) -> TimeOfDay? {
+  lower = text.lower_ascii()
+  (hour, after_hour) =
+    try cut_number(lower.trim_chars(name_separators).trim_prefix("at ").trim_prefix("t"))
+  (minute, after_minute) = try cut_number(try after_hour.strip_prefix(":"))
+  (second, rest) = cut_number(after_minute.trim_prefix(":")) else (0, after_minute)
+  suffix = rest.replace(".", "")
+  match suffix.words().first() {
+    some("am") if hour == 12 => TimeOfDay.of(0, minute, second)
+    some("pm") if hour < 12 => TimeOfDay.of(hour + 12, minute, second)
+    else => TimeOfDay.of(hour, minute, second)
+  }
+}
+
+// Reads a post's date field, which may have a time after the date.
+pub fn from_field(text: Str) -> Published? {
+  (date, rest) = date_in_numbers(text) else try spelled_date(text)
+  clock = time_of_day(rest) else return Published { date }
+  Published { date, ms_since_midnight: u32(clock.ms_since_midnight()) }
+}
+
+const date_size = 10
 
 // Reads the 2015-03-04 or 2015/03/04 that starts at this byte.
 fn numeric_date(text: [u8], at: Size) -> Date? {
@@ -27,29 +84,6 @@ fn numeric_date(text: [u8], at: Size) -> Date? {
   }
 
   Date.parse((try text.slice(at, at + date_size)).replace("/", "-"))
-}
-
-fn month_number(name: Str) -> Int? {
-  prefix = name.trim_suffix(".").lower_ascii()
-  if prefix.size < 3 { return none }
-  (try time.month_names.find_where(month => month.lower_ascii().starts_with(prefix))) + 1
-}
-
-// Reads "March 4th, 2015" or "4 Mar 2015".
-fn spelled_date(text: Str) -> Date? {
-  parts = text.split_in(name_separators).filter(part => not part.is_empty())
-  [first, second, year, ..] = parts else return none
-  (month, day) = if month_number(first) is none { (second, first) } else { (first, second) }
-  if year.size != 4 { return none }
-  Date.of(try year.to_int(), try month_number(month), try day[..day.skip(0, digits)].to_int())
-}
-
-// Reads a post's date field. A date in numbers may have a time after it, on the 24-hour clock.
-pub fn from_field(text: Str) -> Published? {
-  date = numeric_date(text, 0) else return Published { date: try spelled_date(text) }
-  rest = text[date_size..].trim_prefix("T").trim()
-  clock = TimeOfDay.parse(rest[..rest.skip(0, clock_bytes)]) else return Published { date }
-  Published { date, ms_since_midnight: u32(clock.ms_since_midnight()) }
 }
 
 // Finds a post's date in its path. The last one wins, so that a file's own beats its folder's,
