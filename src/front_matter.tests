@@ -21,3 +21,21 @@ test "text that only looks like front matter stays in the post" {
   )
   expect read(source).body == source
 }
+
+test "a comment, or a field that isn't the post's, doesn't change its date" {
+  expect read("---\ndate: \"2015-03-04\" # first\n---").get("date") == "2015-03-04"
+  expect read("+++\ntitle = 'Jam'\n[photo]\ndate = 1950-01-01\n+++").get("date") is none
+}
+
+test "what comes after the tags isn't part of the last one" {
+  source = each(
+    "---\ntags: [bees] # mine\n---",
+    "---\ntags: bees\nlast modified: 2020\n---",
+    "+++\ntags = ['bees']\n[author]\n  name = 'Maggie'\n+++",
+  )
+  expect read(source).list("tags") == ["bees"]
+}
+
+test "a tag in quotes may have a comma" {
+  expect read("---\ntags: ['food, drink']\n---").list("tags") == ["food, drink"]
+}
