@@ -1,3 +1,6 @@
+import random
+import ./generated { pick }
+
 test "YAML, TOML and bare fields say the same" {
   source = each(
     "---\ntitle: 'Jam: it''s set'\ntags: [plums, \"home made\"]\n---\nText",
@@ -38,4 +41,87 @@ test "what comes after the tags isn't part of the last one" {
 
 test "a tag in quotes may have a comma" {
   expect read("---\ntags: ['food, drink']\n---").list("tags") == ["food, drink"]
+}
+
+// Ways to write the same title, date and tags, and other lines that mustn't change them.
+data Dialect {
+  fence: Str,
+  titles: List<Str>,
+  dates: List<Str>,
+  tags: List<Str>,
+  others: List<Str>,
+  endings: List<Str>,
+}
+
+const yaml = Dialect {
+  fence: "---",
+  titles: [
+    "title: Gran's #1 jam",
+    "Title: 'Gran''s #1 jam' # it's short",
+    "title: >- # folded\n  Gran's #1\n\n  jam",
+    "title: \"Gran's\n  #1 jam\"",
+  ],
+  dates: ["date: 2015-03-04", "date: 2015-03-04 # or so", `date: "2015-03-04"  # or so`],
+  tags: [
+    `tags: [c#, "food, drink"] # a, b`,
+    "tags: c#, 'food, drink'",
+    "tags: # mine\n- c# # new\n- food, drink",
+    "tags:\n  - 'c#'\n  # - old\n  #- older\n\n  - \"food, drink\"",
+    "tags: [\n  c#, # new\n  'food, drink'\n]",
+  ],
+  others: [
+    "",
+    "# date: 1950-01-01",
+    "#tags: no",
+    "last modified: 1950-01-01",
+    "image.alt: no",
+    "catégorie: no",
+    "photo:\n  title: no\n  date: 1950-01-01\n  tags:\n  - no",
+    "comments:\n- id: 1\n  date: 1950-01-01",
+    "excerpt: 'No.\n\n  No, no.\n\n'",
+  ],
+  endings: ["---"],
+}
+
+const toml = Dialect {
+  fence: "+++",
+  titles: [`title = "Gran's #1 jam"`, `  title="Gran's #1 jam" # it's short`],
+  dates: ["date = 2015-03-04", "\tdate = '2015-03-04' # or so"],
+  tags: [
+    `tags = ["c#", "food, drink"] # a, b`,
+    "tags = [\n'c#', # new\n  # 'old',\n  'food, drink',\n]",
+  ],
+  others: [
+    "",
+    "# date = 1950-01-01",
+    "image.alt = 'no'",
+    `"last seen" = 'no'`,
+    "aliases = [\n'a:b',\n]",
+  ],
+  endings: [
+    "+++",
+    "[author]\n  name = 'no'\n+++",
+    "[[photos]]\ntitle = 'no'\ndate = 1950-01-01\ntags = ['no']\n+++",
+  ],
+}
+
+test "a post has just the title, date and tags that it was given" (seed: u64, given: [Bool; 3]) {
+  dialect = if each(true, false) { yaml } else { toml }
+  var rng = random.new(seed)
+  var lines = rng.sample(dialect.others, 3).map(line => copy line)
+  if given[0] { lines.push(pick(edit rng, dialect.titles)) }
+  if given[1] { lines.push(pick(edit rng, dialect.dates)) }
+  if given[2] { lines.push(pick(edit rng, dialect.tags)) }
+  rng.shuffle(edit lines)
+
+  matter = read("{dialect.fence}\n{lines.join("\n")}\n{pick(edit rng, dialect.endings)}\nText")
+  expect matter.get("title") == if given[0] { some("Gran's #1 jam") } else { none }
+  expect matter.get("date") == if given[1] { some("2015-03-04") } else { none }
+  expect matter.list("tags").join("|") == if given[2] { "c#|food, drink" } else { "" }
+}
+
+test "the tables in which Zola and Hugo keep a post's own fields are read" {
+  source =
+    "+++\n[photo]\ntags = ['no']\n[{each("taxonomies", "params", "extra")}]\ntags = ['bees']\n+++"
+  expect read(source).list("tags") == ["bees"]
 }
