@@ -2,7 +2,10 @@
 // or bare "Name: value" lines. It knows just enough of each for titles,
 // dates and lists of tags.
 
-pub type FrontMatter { fields: Map<Text, Text>, pub readonly body: Str }
+pub type FrontMatter { fields: Map<Text, Value>, pub readonly body: Str }
+
+// `items` has those of a YAML list that has a line for each.
+data Value { text: Text, items: List<Text> = [] }
 
 const separators = ascii_set(":=")
 const name_bytes = ascii_set_where(byte => byte is 'a'..='z' | 'A'..='Z' | '0'..='9' | '_' | '-')
@@ -14,22 +17,88 @@ fn field(line: Str) -> (Text, Str)? {
   (name.lower_ascii(), line[at + 1..].trim())
 }
 
-// A value may go on over several lines. A YAML list's items are joined by commas.
-fn fields_of(lines: [Str]) -> Map<Text, Text> {
-  var fields = Map<Text, Text>(), current = ""
+fn is_in_word(text: Str, at: Int) -> Bool { text.get(at) is some(byte) and name_bytes.has(byte) }
+
+// Returns the end of the quoted text that starts at this byte. "Gran's" and "'90s" have none.
+fn quote_end(text: Str, start: Size) -> Size? {
+  if text[start] is not '"' | '\'' or is_in_word(text, start - 1) { return none }
+  for at in start + 1..text.size {
+    if text[at] == text[start] and text[at - 1] != '\\' and not is_in_word(text, at + 1) {
+      return at + 1
+    }
+  }
+
+  none
+}
+
+// Splits at each `mark` that isn't in quotes.
+fn split_unquoted(text: Str, mark: Str) -> List<Str> {
+  var parts = List<Str>(), start: Size = 0, at: Size = 0
+  while at < text.size {
+    if text.bytes[at..].starts_with(mark) {
+      parts.push(text[start..at])
+      at += mark.size
+      start = at
+    } else {
+      at = quote_end(text, at) else (at + 1)
+    }
+  }
+
+  parts.push(text[start..])
+  parts
+}
+
+// A "#" needs a space after it, or "Issue #4" would lose its number.
+fn without_comment(line: Str) -> Str {
+  start = line.trim_start().first_bytes(2)
+  if line.starts_with("#") or start is "#" | "# " | "#-" { return "" }
+  split_unquoted(line, " # ")[0].trim_end()
+}
+
+// Unlike `field`, this takes any name, such as "last modified" or "image.alt".
+fn starts_field(line: Str) -> Bool {
+  line.get(0) is not some(' ' | '\t' | '-')
+    and [":", "="].any(mark => split_unquoted(line, mark).size > 1)
+}
+
+// A value may go on over several lines. If a name comes again, the first wins.
+fn fields_of(lines: [Str]) -> Map<Text, Value> {
+  var fields = Map<Text, Value>(), current: Text? = none
   for line in lines {
-    if line.get(0) is some('#' | '[') { continue }  // A comment, or the name of a TOML table.
-    if field(line) is some((name, value)) {
-      // A name that comes again belongs to a TOML table, and not to the post.
-      current = if fields.has(name) { "" } else { name }
-      fields[current] = if value is ">" | ">-" | "|" | "|-" { "" } else { value }
-    } else if edit fields.get(current) is some(value) {
+    if field(line) is some((name, text)) and not fields.has(name) {
+      fields[name] = Value { text: if text is ">" | ">-" | "|" | "|-" { "" } else { text } }
+      current = name
+    } else if starts_field(line) {
+      current = none
+    } else if current is some(name) and edit fields.get(name) is some(value) {
       more = line.trim()
-      value.add(if more.strip_prefix("- ") is some(item) { ",{item}" } else { " {more}" })
+      if more.is_empty() { continue }
+      if value.text.is_empty() and more.strip_prefix("- ") is some(item) {
+        value.items.push(item)
+      } else if edit value.items.last() is some(item) {
+        item.add(" {more}")
+      } else {
+        value.text.add(" {more}")
+      }
     }
   }
 
   fields
+}
+
+// Leaves out the tables that aren't about the post itself, such as a photo's or its author's.
+fn own_toml(lines: [Str]) -> List<Str> {
+  var own = List<Str>(), is_own = true
+  for indented in lines {
+    line = indented.trim()
+    if line.starts_with("[") {
+      is_own = line is "[taxonomies]" | "[params]" | "[extra]"
+    } else if is_own {
+      own.push(line)
+    }
+  }
+
+  own
 }
 
 // Returns the leading lines that pass a test, and the text after them.
@@ -48,8 +117,10 @@ fn fenced(source: Str) -> FrontMatter? {
   fence = first_line.trim()
   if fence is not "---" | "+++" { return none }
   (lines, rest) = lines_while(inside, line => not line.starts_with(fence))
-  fields = fields_of(lines)
-  if fields.is_empty() { none } else { FrontMatter { fields, body: try rest.strip_prefix(fence) } }
+  uncommented = lines.map(line => without_comment(line))
+  fields = fields_of(if fence == "+++" { own_toml(uncommented) } else { uncommented })
+  if fence == "---" and fields.is_empty() { return none }  // Then the fences are just rules.
+  FrontMatter { fields, body: try rest.strip_prefix(fence) }
 }
 
 fn bare(source: Str) -> FrontMatter? {
@@ -76,7 +147,7 @@ fn unquoted(value: Str) -> Text {
 
 // Returns none if the field is missing or empty. `name` has to be in lower case.
 pub fn FrontMatter.get(self, name: Str) -> Text? {
-  value = unquoted(try @fields.get(name))
+  value = unquoted((try @fields.get(name)).text)
   if value.is_empty() { none } else { value }
 }
 
@@ -84,5 +155,6 @@ const brackets = ascii_set("[] ")
 
 pub fn FrontMatter.list(self, name: Str) -> List<Text> {
   value = @fields.get(name) else return []
-  value.trim_chars(brackets).split(',').map(unquoted).filter(item => not item.is_empty())
+  items = split_unquoted(value.text.trim_chars(brackets), ",").map(unquoted)
+  (items + value.items.map(item => unquoted(item))).filter(item => not item.is_empty())
 }

@@ -125,3 +125,11 @@ test "the tables in which Zola and Hugo keep a post's own fields are read" {
     "+++\n[photo]\ntags = ['no']\n[{each("taxonomies", "params", "extra")}]\ntags = ['bees']\n+++"
   expect read(source).list("tags") == ["bees"]
 }
+
+test "a dash in a folded title isn't a list's" {
+  expect read("---\ntitle: Jam\n  - a sequel\n---").get("title") == "Jam - a sequel"
+}
+
+test "TOML with none of the post's fields still isn't prose" {
+  expect read("+++\n[photo]\ntitle = 'no'\n+++\nText").body.trim() == "Text"
+}
