@@ -133,3 +133,8 @@ test "a dash in a folded title isn't a list's" {
 test "TOML with none of the post's fields still isn't prose" {
   expect read("+++\n[photo]\ntitle = 'no'\n+++\nText").body.trim() == "Text"
 }
+
+test "a rule further down doesn't turn the story above it into front matter" {
+  top = each("---\ntitle: Jam\n...", "---\ntitle: Jam", "---\nNote: it rained")
+  expect read("{top}\n\nMy story.\n\n---\n\nThe end.").body.contains("My story.")
+}
