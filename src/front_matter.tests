@@ -1,5 +1,6 @@
 import random
 import ./generated { pick }
+import ./markup { Grammar }
 
 test "YAML, TOML and bare fields say the same" {
   source = each(
@@ -80,7 +81,7 @@ const yaml = Dialect {
     "comments:\n- id: 1\n  date: 1950-01-01",
     "excerpt: 'No.\n\n  No, no.\n\n'",
   ],
-  endings: ["---"],
+  endings: ["---", "..."],
 }
 
 const toml = Dialect {
@@ -137,4 +138,24 @@ test "TOML with none of the post's fields still isn't prose" {
 test "a rule further down doesn't turn the story above it into front matter" {
   top = each("---\ntitle: Jam\n...", "---\ntitle: Jam", "---\nNote: it rained")
   expect read("{top}\n\nMy story.\n\n---\n\nThe end.").body.contains("My story.")
+}
+
+const story_blocks: List<Str> = ["§", "§\n§", "---", "§\n---", "...", "@: §", "- §", "# §", "    §"]
+
+test "whatever a post opens with, all of its story is left" (seed: u64) {
+  grammar = Grammar { inline: ["@", "@: @", "@ = @"], blocks: story_blocks, between_blocks: "\n\n" }
+  story = "{each("So", "“So”", "*So*", "1984")} it began.\n\n{grammar.sample(seed).source}"
+  top = each(
+    "",
+    "---",
+    "---\nNote: it rained",
+    "---\n\n# Jam\n\nShe said: it rained",
+    "---\ndate: 2015-03-04",
+    "---\ndate: 2015-03-04\n---",
+    "---\ndate: 2015-03-04\n...",
+    "+++\ndate = 2015-03-04\n+++",
+    "Date: 2015-03-04",
+  )
+  source = "{top}\n\n{story}"
+  expect read(source).body.ends_with(story)
 }
