@@ -27,6 +27,7 @@
 - Posts of one day are ordered by the time in their date field, and then by path. No time counts as midnight, and time zones are ignored.
 - A date field may be 2015-03-04, 2015/3/4, "March 4, 2015" or "Wed, 4 Mar 2015", with a time such as 21:30 or 9:30 pm. 03/04/2015 is ambiguous, so the path's date is used, if it has one.
 - A file's own date wins over its folder's. But after a date that begins a name, or folders such as 2015/03/04, one in the middle of a name is part of the title.
+- YAML fields end at "---" or "...". If they never do, or a paragraph of prose comes first, they're just part of the text.
 - In front matter, a comment after a value begins with " # ", so "Issue #4" keeps its number. Tags are split at commas, except in quotes or in a YAML list's item. Of TOML's tables, only taxonomies, params and extra are read.
 - The word filter needs every typed word, whole, in a post's text or title. Categories count as tags, and a tag's case is ignored.
 - The draft has no date, whatever its file says. If it's inside the folder, it isn't also a post. With an unknown extension it's plain text.

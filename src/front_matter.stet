@@ -112,18 +112,37 @@ fn lines_while(source: Str, belongs: fn(Str) -> Bool) -> (List<Str>, Str) {
   (lines, rest)
 }
 
-fn fenced(source: Str) -> FrontMatter? {
+// Returns the lines from an opening fence to a closing one, and the text after that.
+fn between_fences(source: Str, opening: Str, closings: [Str]) -> (List<Str>, Str)? {
   (first_line, some(inside)) = source.cut('\n') else return none
-  fence = first_line.trim()
-  if fence is not "---" | "+++" { return none }
-  (lines, rest) = lines_while(inside, line => not line.starts_with(fence))
-  uncommented = lines.map(line => without_comment(line))
-  fields = fields_of(if fence == "+++" { own_toml(uncommented) } else { uncommented })
-  if fence == "---" and fields.is_empty() { return none }  // Then the fences are just rules.
-  FrontMatter { fields, body: try rest.strip_prefix(fence) }
+  if first_line.trim() != opening { return none }
+  (lines, rest) = lines_while(inside, line => not closings.any(fence => line.starts_with(fence)))
+  closing = try closings.first_where(fence => rest.starts_with(fence))
+  (lines, rest[closing.size..])
 }
 
-fn bare(source: Str) -> FrontMatter? {
+// After a blank line, YAML has only a field, an item, a comment, an indent or the end of a value.
+fn has_prose(lines: [Str]) -> Bool {
+  lines.split_where(line => line.is_blank()).any(paragraph => {
+    line = paragraph.first() else return false
+    line[0] is not ' ' | '\t' | '-' | '#' and line.trim().size > 1 and not starts_field(line)
+  })
+}
+
+fn yaml_fields(source: Str) -> FrontMatter? {
+  (lines, body) = try between_fences(source, "---", ["---", "..."])
+  fields = fields_of(lines.map(line => without_comment(line)))
+
+  // A line of dashes is also a rule between two parts of a story.
+  if fields.is_empty() or has_prose(lines) { none } else { FrontMatter { fields, body } }
+}
+
+fn toml_fields(source: Str) -> FrontMatter? {
+  (lines, body) = try between_fences(source, "+++", ["+++"])
+  FrontMatter { fields: fields_of(own_toml(lines.map(line => without_comment(line)))), body }
+}
+
+fn bare_fields(source: Str) -> FrontMatter? {
   (lines, body) = lines_while(source, line => field(line) is not none)
   fields = fields_of(lines)
   if fields.has("title") or fields.has("date") or fields.has("tags") {
@@ -135,7 +154,10 @@ fn bare(source: Str) -> FrontMatter? {
 
 pub fn read(source: Str) -> FrontMatter {
   top = source.trim_start()
-  fenced(top) else bare(top) else FrontMatter { fields: Map(), body: source }
+  yaml_fields(top)
+    else toml_fields(top)
+    else bare_fields(top)
+    else FrontMatter { fields: Map(), body: source }
 }
 
 fn unquoted(value: Str) -> Text {
