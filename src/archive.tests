@@ -64,3 +64,9 @@ test "the draft isn't counted among most posts" {
 test "one word over and over is one passage" {
   expect shared(padded_blog(["la ".repeat(5000), "la ".repeat(6000)])).size == 1
 }
+
+test "a passage that overlaps the one before is shown from its start" {
+  (first, second) = ("long ago {story}", "{story} until the war")
+  posts = padded_blog(["long ago {second}", "{first} x {second}"])
+  expect shared(posts) == [(first, first), (second, second)]
+}

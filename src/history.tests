@@ -76,3 +76,10 @@ test "every appearance has the passage's words, or a piece of them" (seed: u64) 
 test "extra spaces don't hide an appearance" {
   check_appearances([story.replace(" ", "  "), story])
 }
+
+test "the longer of two parts that overlap is listed" {
+  posts =
+    padded_blog(["long ago {story} x {story} until the war", "long ago {story} until the war"])
+  found = of(posts, Appearance { post: 1, run: Span { start: 0, end: 14 } })
+  expect found.parts.map(part => posts.documents[0].quote(part.run)) == ["{story} until the war"]
+}
