@@ -186,6 +186,7 @@ pub fn Archive.shared_passages(self, left: PostId, right: PostId) -> List<Passag
   require left < @documents.size, right < @documents.size
   claim every passage in result {
     passages.is_reuse(@documents[left], @documents[right], passage)
+      and passages.is_whole(@documents[left], @documents[right], passage)
   }
 
   claim if left != right {

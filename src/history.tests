@@ -1,3 +1,6 @@
+import random
+import ./generated { Known, archive_of, small_blog }
+import ./model { Model }
 import ./post { Post }
 import ./samples { blog, overlapping_texts, padded_blog, post_on, story }
 
@@ -82,4 +85,42 @@ test "the longer of two parts that overlap is listed" {
     padded_blog(["long ago {story} x {story} until the war", "long ago {story} until the war"])
   found = of(posts, Appearance { post: 1, run: Span { start: 0, end: 14 } })
   expect found.parts.map(part => posts.documents[0].quote(part.run)) == ["{story} until the war"]
+}
+
+// Follows each passage of the last post.
+fn check_parts(written: [Known]) {
+  (posts, slow) = (archive_of(written), Model.new(written))
+  own = List.filled_by(written.size, id => slow.own_words(id))
+  id = written.size - 1
+  for other in 0..id {
+    for passage in posts.shared_passages(id, other) {
+      traced = slow.words[id][passage.left.start..passage.left.end]
+      expected = slow
+        .ids_where(post => not model.has_run(slow.words[post], traced))
+        .map(post => (post, slow.longest_part(own, id, passage.left, post)))
+        .filter(((_, size)) => size > 0)
+      found = of(posts, Appearance { post: id, run: passage.left })
+      expect found.parts.map(part => (part.post, Int(part.run.size()))) == expected
+    }
+  }
+}
+
+test "each post that has only part of a passage is listed, with its longest part" (seed: u64) {
+  check_parts(small_blog(seed))
+}
+
+test "the longest part is found among several tellings of a story" (seed: u64) {
+  var rng = random.new(seed)
+  told = List.filled_by(30, at => "w{at}")
+  pieces = List.filled_by(6, _ => copy told[rng.below(15)..].first_items(rng.between(7, 20)))
+  check_parts([
+    Known {
+      post: post_on("2001-01-01", pieces.map(piece => piece.join(" ")).join(". ")),
+      sentences: pieces,
+    },
+    Known { post: post_on("2002-01-01", told.join(" ")), sentences: [told] },
+    Known { post: post_on("2003-01-01", ""), sentences: [] },
+    Known { post: post_on("2004-01-01", ""), sentences: [] },
+    Known { post: post_on("draft", told.join(" ")), sentences: [told] },
+  ])
 }

@@ -58,6 +58,7 @@ pub fn Index.new(documents: [Document]) -> Index {
 pub fn Index.between(self, documents: [Document], left: PostId, right: PostId) -> List<Passage> {
   require left < documents.size, right < documents.size
   claim every passage in result { is_reuse(documents[left], documents[right], passage) }
+  claim every passage in result { is_whole(documents[left], documents[right], passage) }
   claim if @is_complete(documents)
       and left != right
       and marks_agree(documents[left], documents[right]) {

@@ -2,6 +2,7 @@
 // can't change both.
 import ./generated { Known, everyday_words }
 import ./post { Post }
+import ./words { Span }
 
 // Each list is in the order that an archive should have.
 pub data Model { posts: List<Known>, words: List<List<Text>> }
@@ -80,6 +81,24 @@ pub fn Model.reused_words(self, own: [List<Bool>], left: Size, right: Size) -> S
   }
 
   reused
+}
+
+// Returns the size of the longest passage that the right post has from a run of the left one, or 0.
+pub fn Model.longest_part(self, own: [List<Bool>], left: Size, run: Span, right: Size) -> Int {
+  var longest = 0
+  for shift in -run.end..own[right].size {
+    var piece = List<Int>()
+    for at in max(run.start, -shift)..min(run.end, own[right].size - shift) {
+      if @words[left][at] != @words[right][at + shift] {
+        piece.clear()
+      } else if own[left][at] and own[right][at + shift] {
+        piece.push(at)
+        if piece.size >= 8 { longest = max(longest, at + 1 - piece[0]) }
+      }
+    }
+  }
+
+  longest
 }
 
 pub fn Model.posts_with(self, word: Str) -> Int { @count_posts(id => @words[id].has(word)) }

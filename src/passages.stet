@@ -37,6 +37,23 @@ pub spec fn is_reuse(left: Document, right: Document, passage: Passage) -> Bool 
     and own_count(left, right, passage.shift(), passage.left.start, passage.left.end) >= 8
 }
 
+spec fn goes_no_earlier(left: Document, right: Document, passage: Passage) -> Bool {
+  every at in 0..passage.left.start {
+    not (is_own(left, right, passage.shift(), at) and matches(left, right, passage.shift(), at, passage.left.start))
+  }
+}
+
+spec fn goes_no_later(left: Document, right: Document, passage: Passage) -> Bool {
+  every at in passage.left.end..left.words.size {
+    not (is_own(left, right, passage.shift(), at) and matches(left, right, passage.shift(), passage.left.end, at + 1))
+  }
+}
+
+// Says that the posts share nothing but boilerplate just before a passage, or just after it.
+pub spec fn is_whole(left: Document, right: Document, passage: Passage) -> Bool {
+  goes_no_earlier(left, right, passage) and goes_no_later(left, right, passage)
+}
+
 pub spec fn share_a_passage(left: Document, right: Document) -> Bool {
   any passage: Passage { is_reuse(left, right, passage) }
 }

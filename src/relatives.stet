@@ -48,6 +48,7 @@ spec fn reuses_passages(posts: Archive, id: PostId, reuse: Reuse) -> Bool {
     and passages.covers_all_reuse(reuse.passages, posts.documents[id], posts.documents[reuse.post])
     and every passage in reuse.passages {
       passages.is_reuse(posts.documents[id], posts.documents[reuse.post], passage)
+        and passages.is_whole(posts.documents[id], posts.documents[reuse.post], passage)
     }
 }
 
