@@ -29,7 +29,7 @@ Otherwise its title is its opening heading, and its date comes from its path, as
 
 ## What's proved
 The proofs start from each post's text and date, once its file has been read, and stop at the lists and the places in that text which the screens are given. They take the program's word for how a text splits into words and sentences, and they don't rule out a crash. "Most posts" means more than half of them, and at least two.
-- Each passage that's found is the same words, in the same order, in both posts. The stretch of each post's text that's picked out for it runs from the first of those words to the last.
+- Each passage that's found is the same words, in the same order, in both posts. The stretch of each post's text that's picked out for it runs from the first of those words to the last. It isn't cut short: any words that also match just before or after it are discounted ones.
 - A word is discounted if it's among four in a row that most posts have, or in a shorter run that most posts have as a sentence or an ending. No other word is. A passage has at least eight words that aren't discounted in either post.
 - A post is listed as reusing passages if it shares one, and only then, so "None" means that there's none. Every word of every such passage is found, apart from discounted ones. This holds for the draft and for undated posts too.
 - The second list has just the posts that share no passage, but three or more uncommon words, and it gives all of those words. None of them is in most posts. Which words are too everyday to count is taken from src/everyday_words.txt.
@@ -39,7 +39,7 @@ The proofs start from each post's text and date, once its file has been read, an
 
 ## What's only tested
 - Splitting text into words and sentences, and ignoring case and punctuation. Generated blogs are written from known words, and each of their posts is opened and compared with a slow model. They have drafts, undated posts, ties and up to 250 posts.
-- The order of the relatives and of one day's posts, the counts of reused words, the filters' menus, and that no post with part of a passage is missed.
+- The order of the relatives and of one day's posts, the counts of reused words, the filters' menus, and that each post with part of a passage is listed, with its longest part.
 - That the Markdown, HTML and plain text readers keep the words that a reader would see, and no others. That's tested on generated posts, which have only the kinds of markup that the tests list.
 - Reading files, front matter and dates, and that a post which can't be read gets a warning, on a disk that fails.
 - The screens. On generated blogs, the text that's lit as reuse is compared with what was written, on each screen and on both sides.

@@ -197,6 +197,15 @@ pub fn Archive.shared_passages(self, left: PostId, right: PostId) -> List<Passag
   @index.between(@documents, left, right)
 }
 
+pub fn Archive.passages_starting_in(self, left: PostId, run: Span, right: PostId) -> List<Passage> {
+  require left < @documents.size, right < @documents.size
+  claim every passage in result {
+    passages.is_reuse(@documents[left], @documents[right], passage)
+  }
+
+  @index.starting_in(@documents, left, run, right)
+}
+
 // The text that's lit for a passage has the same words in both posts. It begins with the first of
 // them, and ends with the last.
 pub proof fn lit_text_is_the_same(

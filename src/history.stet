@@ -73,7 +73,7 @@ fn longest_part(posts: Archive, source: Appearance, post: PostId) -> Appearance?
   }
 
   is_boilerplate = posts.documents[source.post].is_boilerplate
-  parts = posts.shared_passages(source.post, post).filter_map(passage => {
+  parts = posts.passages_starting_in(source.post, source.run, post).filter_map(passage => {
     (start, end) =
       (max(passage.left.start, source.run.start), min(passage.left.end, source.run.end))
     if end <= start

@@ -78,8 +78,11 @@ pub fn Index.between(self, documents: [Document], left: PostId, right: PostId) -
 
     if seed.at < next_start { continue }
     starts = @starts[seed.fingerprint].get(right) else continue
-    if longest_passage(documents[left], seed.at, documents[right], starts) is some(passage) {
-      next_start = first_overlapping_start(documents[left], passage.left)
+    if longest_passage(documents[left], seed.at, documents[right], starts) is some(rest) {
+      next_start = first_overlapping_start(documents[left], rest.left)
+
+      // One that overlaps the passage before it may start at a seed that was skipped.
+      passage = extended_back(documents[left], documents[right], rest)
       found.push(passage)
       prove every start in seed.at..next_start {
         covers_cores_at(found, documents[left], documents[right], start)
@@ -100,6 +103,28 @@ pub fn Index.between(self, documents: [Document], left: PostId, right: PostId) -
     covers_all_reuse(found, documents[left], documents[right])
   } by {
     cores_are_enough(found, documents[left], documents[right])
+  }
+
+  found
+}
+
+// Returns the longest passage from each word of a run in the left post. `between` has just enough
+// of these to cover the words, and so may leave out the longest.
+pub fn Index.starting_in(
+  self,
+  documents: [Document],
+  left: PostId,
+  run: Span,
+  right: PostId,
+) -> List<Passage> {
+  require left < documents.size, right < documents.size
+  claim every passage in result { is_reuse(documents[left], documents[right], passage) }
+
+  var found = List<Passage>()
+  for seed in @seeds[left] {
+    if seed.at < run.start or seed.at >= run.end { continue }
+    starts = @starts[seed.fingerprint].get(right) else continue
+    found.push(longest_passage(documents[left], seed.at, documents[right], starts) else continue)
   }
 
   found

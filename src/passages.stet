@@ -39,13 +39,15 @@ pub spec fn is_reuse(left: Document, right: Document, passage: Passage) -> Bool 
 
 spec fn goes_no_earlier(left: Document, right: Document, passage: Passage) -> Bool {
   every at in 0..passage.left.start {
-    not (is_own(left, right, passage.shift(), at) and matches(left, right, passage.shift(), at, passage.left.start))
+    not (is_own(left, right, passage.shift(), at)
+      and matches(left, right, passage.shift(), at, passage.left.start))
   }
 }
 
 spec fn goes_no_later(left: Document, right: Document, passage: Passage) -> Bool {
   every at in passage.left.end..left.words.size {
-    not (is_own(left, right, passage.shift(), at) and matches(left, right, passage.shift(), passage.left.end, at + 1))
+    not (is_own(left, right, passage.shift(), at)
+      and matches(left, right, passage.shift(), passage.left.end, at + 1))
   }
 }
 
@@ -114,12 +116,17 @@ fn passage_at(left: Document, left_start: Size, right: Document, right_start: Si
     is_reuse(left, right, passage) and passage.left.start == left_start
   }
 
+  claim if result is some(passage) { goes_no_later(left, right, passage) }
   claim holds_cores(left, left_start, right, right_start, result?.left.size() else 0)
 
   spec shift = right_start - left_start
   var size: Size = 0, own_words = 0
   for offset in 0..min(left.words.size - left_start, right.words.size - right_start) {
     invariant size <= offset
+    invariant every at in left_start + size..left_start + offset {
+      not is_own(left, right, shift, at)
+    }
+
     invariant own_words == own_count(left, right, shift, left_start, left_start + offset)
     invariant own_words == own_count(left, right, shift, left_start, left_start + size)
 
@@ -155,6 +162,7 @@ fn longest_passage(
     is_reuse(left, right, passage) and passage.left.start == left_start
   }
 
+  claim if result is some(passage) { goes_no_later(left, right, passage) }
   claim every right_start in right_starts {
     holds_cores(left, left_start, right, right_start, result?.left.size() else 0)
   }
@@ -174,6 +182,34 @@ fn longest_passage(
   }
 
   longest
+}
+
+// Moves a passage's start back over all else that the posts share there.
+fn extended_back(left: Document, right: Document, passage: Passage) -> Passage {
+  proved require is_reuse(left, right, passage), goes_no_later(left, right, passage)
+  claim is_reuse(left, right, result) and is_whole(left, right, result)
+  claim result.left.start <= passage.left.start and result.left.end == passage.left.end
+
+  spec shift = passage.shift()
+  (left_start, right_start) = (passage.left.start, passage.right.start)
+  var added: Size = 0
+  for distance in 1..min(left_start, right_start) + 1 {
+    invariant added < distance
+    invariant matches(left, right, shift, left_start - distance + 1, passage.left.end)
+    invariant every at in left_start - distance + 1..left_start - added {
+      not is_own(left, right, shift, at)
+    }
+
+    (left_at, right_at) = (left_start - distance, right_start - distance)
+    if left.words[left_at] != right.words[right_at] { break }
+    if not left.is_boilerplate[left_at] and not right.is_boilerplate[right_at] { added = distance }
+  }
+
+  proof own_count_grows(left, right, shift, left_start - added, left_start, passage.left.end)
+  Passage {
+    left: Span { start: left_start - added, end: passage.left.end },
+    right: Span { start: right_start - added, end: passage.right.end },
+  }
 }
 
 // Returns the first word from which too little of this passage is left to make another. Any that

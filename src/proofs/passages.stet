@@ -80,6 +80,21 @@ proof fn own_count_from_front(left: Document, right: Document, shift: Int, start
   if start + 1 < end { own_count_from_front(left, right, shift, start, end - 1) }
 }
 
+proof fn own_count_grows(
+  left: Document,
+  right: Document,
+  shift: Int,
+  earlier: Int,
+  start: Int,
+  end: Int,
+) {
+  require earlier <= start <= end
+  decreases end - start
+  claim own_count(left, right, shift, earlier, end) >= own_count(left, right, shift, start, end)
+
+  if start < end { own_count_grows(left, right, shift, earlier, start, end - 1) }
+}
+
 proof fn own_count_where_marks_agree(
   left: Document,
   right: Document,
