@@ -1,5 +1,6 @@
 import ./generated { Known, archive_of, large_blog, small_blog }
 import ./model { Model }
+import ./post
 import ./samples { blog, overlapping_texts, padded_blog, post_on, story }
 
 // Returns the posts that reuse passages, and those that only share words.
@@ -113,4 +114,22 @@ test "the model agrees on posts that have no punctuation" (seed: u64) {
     post: post_on("{2001 + id}-01-01", texts[id]),
     sentences: [texts[id].words().map(word => copy word)],
   }))
+}
+
+test "two posts don't reuse a passage by linking to or embedding the same thing" {
+  (name, markup) = each(
+    ("a.txt", "https://www.example.com/2015/03/04/telling-the-bees"),
+    ("a.md", "[the [old] chapel](/2015/03/04/telling-the-bees)"),
+    ("a.md", `[Here](/a){:target="_blank" rel="noopener noreferrer" class="external"}`),
+    ("a.html", "<video src=a.mp4>Your browser does not support the video tag.</video>"),
+    ("a.html", `<iframe src=a><a class="big blue link" href="/album/one">One</a></iframe>`),
+    (
+      "a.html",
+      `<script src="a.js"/><div class="separator" style="clear: both; text-align: center">`,
+    ),
+    ("a.mdx", "import Figure from '../components/Figure.astro'\nimport Note from './Note'"),
+  )
+  format = post.format_of(name) else panic("it's a post")
+  texts = ["Jam", "Fog"].map(subject => post.Post.parse(name, format, "{markup}\n\n{subject}").text)
+  expect ids(of(padded_blog(texts), 0)) == ([], [])
 }
