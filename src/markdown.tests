@@ -97,6 +97,17 @@ const inline_markup: List<Str> = [
   `{% no %} @`,
   "<script src=no>if (a<b) no()</script>@",
   "<style>no</style>@",
+  "<SCRIPT>no()</SCRIPT><STYLE>no</STYLE>@",
+  "@ https://no.example/no_no @",
+  "[https://no.example/no](https://no.example/no) @",
+  "[@ [@] @](/no)",
+  "@![no [no] no](no.png)@",
+  `[@](/no){:target="no"}`,
+  `@ ![no](no.png){: .no width="300"} @`,
+  `{/* no */} @`,
+  "@<video src=no><source src=no>No, no.</video>@",
+  "@<audio>no</audio>@",
+  "@<iframe src=no><a href=no>no</a></iframe>@",
 ]
 
 // A reader sees all of the words in these.
@@ -148,6 +159,7 @@ const blocks: List<Str> = [
 test "Markdown keeps every word that a reader sees, in order, and no other" (seed: u64) {
   inline = inline_markup + lookalikes
   sample = Grammar { inline, blocks, between_blocks: "\n\n" }.sample(seed)
-  source = "{sample.source}\n\n[named link]: /no".replace("\n", each("\n", "\r\n"))
+  imports = each("", "\nimport \{ No } from 'no:no';\nimport No from \"../no\"\n\n")
+  source = "{imports}{sample.source}\n\n[named link]: /no".replace("\n", each("\n", "\r\n"))
   expect words_in(read(source)) == sample.words
 }

@@ -37,6 +37,12 @@ const inline_html: List<Str> = [
   "@<svg><title>no</title><path d=z /></svg>@",
   "<svg/>@",
   "<template><p>no</template>@",
+  "@<video src=no><source src=no>No, no.</video>@",
+  "@<audio>no <a href=no>no</a></audio>@",
+  "@<iframe src=no><a href=no>no</a></iframe>@",
+  `@<iframe src="no"/><b class=no>@</b>`,
+  `<script src="no" /><b class=no>@</b>`,
+  "<a href=no>https://no.example/no?no=1&amp;no</a> @",
   "<b>@",
   "@</i>",
 ]
@@ -78,4 +84,24 @@ test "a menu that's never closed doesn't hide the rest of the page" {
 test "the words on each side of a picture or an aside aren't run together" {
   between = each("<img src=a.png>", "<aside>", "</summary>", "</table>", "<nav>Home</nav>")
   expect words_in(from_html("one{between}two")) == ["one", "two"]
+}
+
+const addresses: List<Str> = [
+  "@",
+  "https://no.example/2015/03/no-no?no=1&no#no",
+  "@ (HTTP://no.example/no_(no)), @",
+  "@:http://no.example—@",
+  `"www.no.example/no"@`,
+  "<https://no.example>@",
+  "@://@",
+]
+
+test "the words around an address are kept, and none of its own" (seed: u64) {
+  sample = Grammar { inline: addresses, blocks: ["§", "§\n§"], between_blocks: "\n\n" }.sample(seed)
+  expect words_in(from_plain_text(sample.source)) == sample.words
+}
+
+test "what only looks like an address is kept" {
+  text = each("Awww.So sweet", "It's on the www. Or was", "http: a protocol", "Type https:// first")
+  expect from_plain_text(text).paragraphs == [text]
 }
