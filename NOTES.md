@@ -17,8 +17,8 @@
 
 ## Other rules
 - Apostrophes and the comma in "1,000" are dropped, and other punctuation separates words. Accents matter. Each Chinese character or hiragana is a word.
-- A passage may run across paragraphs. Titles, link addresses, pictures and tags aren't compared. An opening heading is, if the post's fields give it another title.
-- Comments, scripts and styles are left out, and so are an HTML page's menus and Markdown's template tags. A menu that's never closed ends with the element that it's in.
+- A passage may run across paragraphs. Titles, link addresses, pictures and tags aren't compared, and nor is a pasted address that begins with http://, https:// or www. An opening heading is, if the post's fields give it another title, or its page has a <title>.
+- Comments, scripts, styles and the text inside a frame or a player are left out. So are an HTML page's menus, and Markdown's template tags, attribute lists and opening imports. A menu that's never closed ends with the element that it's in.
 - In Markdown, code is compared as prose, and so is a link or a tag that isn't well formed, such as "[laughs](he never did)". Asterisks and backticks don't separate words.
 - Text that's in most posts doesn't interrupt a passage, but is left off its ends. A word isn't among its eight if it's part of such text in either post.
 - Where a relative has a passage more than once, the longest match is shown, or the first of equal ones.

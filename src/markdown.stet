@@ -43,13 +43,17 @@ fn is_address(text: Str) -> Bool {
   address.get(0) is some('<' | '/') or rest.trim().get(0) is some('"' | '\'' | '(')
 }
 
-// Returns the size of the address in parentheses that `text` starts with.
-fn address_size(text: Str) -> Int? {
+// Without a limit, each of many unclosed brackets would be followed to the end of the paragraph.
+const max_nesting = 32
+
+// Finds the bracket that closes the one that `text` starts with, as in "[the [old] chapel]".
+fn find_closing(text: Str, close: u8) -> Size? {
   var depth = 0
   for at, byte in text.bytes {
-    if byte == '(' { depth += 1 }
-    if byte == ')' { depth -= 1 }
-    if depth == 0 { return at + 1 }
+    if byte == text[0] { depth += 1 }
+    if byte == close { depth -= 1 }
+    if depth == 0 { return at }
+    if depth > max_nesting { break }
   }
 
   none
@@ -58,15 +62,14 @@ fn address_size(text: Str) -> Int? {
 // Reads the `[label](address)` or `[label][name]` that `text` starts with, as its label and size.
 // `targets` has the names that the post defines, in lower case.
 fn link(text: Str, targets: Set<Text>, is_picture: Bool) -> (Str, Int)? {
-  close = 1 + (try text[1..].find_in(brackets))
-  if text[close] != ']' { return none }
+  close = try find_closing(text, ']')
   (label, target) = (text[1..close], text[close + 1..])
 
   // A footnote's mark isn't a word.
   if label.starts_with("^") and not label.has(' ') { return ("", close + 1) }
 
   if target.starts_with("(") {
-    size = try address_size(target)
+    size = (try find_closing(target, ')')) + 1
     return if is_picture or is_address(target[1..size - 1]) {
       (label, close + 1 + size)
     } else {
@@ -81,8 +84,6 @@ fn link(text: Str, targets: Set<Text>, is_picture: Bool) -> (Str, Int)? {
     none
   }
 }
-
-const brackets = ascii_set("[]")
 
 // Replaces each link with its label, and each picture with a space.
 fn without_links(source: Str, targets: Set<Text>) -> Text {
@@ -102,13 +103,17 @@ fn without_links(source: Str, targets: Set<Text>) -> Text {
   shown + rest
 }
 
-// Removes everything from each `open` to the next `close`. One that isn't closed before the next
-// `open` is just text.
-fn without_enclosed(source: Str, open: Str, close: Str) -> Text {
+// Puts `gap` in place of everything from each `open` to the next `close`. One that isn't closed
+// before the next `open` is just text.
+fn without_enclosed(source: Str, open: Str, close: Str, gap: Str = "") -> Text {
   (before, some(rest)) = source.cut_text(open) else return source
   var shown: Text = before
   for part in rest.split_text(open) {
-    if part.cut_text(close) is (_, some(after)) { shown.add(after) } else { shown.add(open + part) }
+    if part.cut_text(close) is (_, some(after)) {
+      shown.add(gap + after)
+    } else {
+      shown.add(open + part)
+    }
   }
 
   shown
@@ -185,21 +190,43 @@ fn unescaped(source: Str) -> Text {
 fn without_markup(source: Str, targets: Set<Text>) -> Text {
   // The second pass is for a link around a picture.
   shown = without_tags(without_links(without_links(source, targets), targets))
-  unescaped(shown.replace("*", "").replace("`", ""))
+
+  // Jekyll puts a link's or a picture's attributes after it, as in {:target="_blank"}.
+  unescaped(without_enclosed(shown, `{:`, `}`).replace("*", "").replace("`", ""))
 }
 
 // Comments, the template tags of Jekyll and Hugo, and embedded scripts and styles.
-const hidden: [(Str, Str); 5] = [
+const hidden: List<(Str, Str)> = [
   ("<!--", "-->"),
+  (`{/*`, `*/}`),
   (`{{`, `}}`),
   (`{%`, `%}`),
   ("<script", "</script>"),
+  ("<SCRIPT", "</SCRIPT>"),
   ("<style", "</style>"),
+  ("<STYLE", "</STYLE>"),
 ]
 
+const players: [Str; 3] = ["iframe", "video", "audio"]
+
+fn is_import(line: Str) -> Bool {
+  (_, some(path)) = line.cut_text(" from ") else return false
+  line.starts_with("import ") and path.get(0) is some('"' | '\'') and not path.trim().has(' ')
+}
+
+// MDX may begin with lines such as `import Figure from "./figure"`.
+fn without_imports(source: Str) -> Str {
+  var rest = source
+  while rest.trim_start().cut('\n') is (line, some(after)) and is_import(line) { rest = after }
+  rest
+}
+
 pub fn read(source: Str) -> Prose {
-  var visible = verbatim.protect(source)
+  var visible = verbatim.protect(without_imports(source))
   for (open, close) in hidden { visible = without_enclosed(visible, open, close) }
+  for name in players {
+    visible = without_enclosed(visible, "<{name}", "</{name}>", gap: " ")
+  }
 
   lines = visible.lines()
   var targets = Set<Text>()

@@ -11,14 +11,46 @@ pub data Prose {
 
 fn on_one_line(text: Str) -> Text { unicode.words(text).list().join(" ") }
 
+const address_starts: [Str; 3] = ["http://", "https://", "www."]
+
+const address_bytes =
+  ascii_set_where(byte => byte is '!'..='~' and byte is not '"' | '<' | '>' | '|')
+
+const closing_marks = ascii_set(".,;:!?)]'")
+
+fn starts_address(text: Str, at: Size) -> Bool {
+  if text.get(at - 1) is some(before) and before.is_letter() { return false }
+  address_starts.any(
+    start => text.bytes[at..].first_items(start.size).equals_no_case_ascii(start)
+      and text.get(at + start.size) is some('a'..='z' | 'A'..='Z' | '0'..='9')
+  )
+}
+
+// One web address has enough words to pass for a passage. The punctuation after it is kept.
+fn without_addresses(text: Str) -> Text {
+  var shown = "", kept_from: Size = 0
+  for at, byte in text.bytes {
+    if at < kept_from or byte is not 'h' | 'H' | 'w' | 'W' or not starts_address(text, at) {
+      continue
+    }
+
+    shown.add(text[kept_from..at])
+    kept_from = text.skip(at, address_bytes)
+    while closing_marks.has(text[kept_from - 1]) { kept_from -= 1 }
+  }
+
+  shown + text[kept_from..]
+}
+
 pub fn Prose.add_paragraph(edit self, text: Str) {
-  paragraph = on_one_line(text)
+  paragraph = on_one_line(without_addresses(text))
   if not paragraph.is_empty() { @paragraphs.push(paragraph) }
 }
 
 pub fn Prose.add_heading(edit self, text: Str) {
-  if @title is none and @paragraphs.is_empty() and not text.is_blank() {
-    @title = on_one_line(text)
+  heading = on_one_line(without_addresses(text))
+  if @title is none and @paragraphs.is_empty() and not heading.is_empty() {
+    @title = heading
   } else {
     @add_paragraph(text)
   }
@@ -46,7 +78,10 @@ pub fn separates_words(element: Str) -> Bool {
   is_block(element) or element is "img" | "svg" | "video" | "audio" | "iframe" | "button" | "input"
 }
 
-fn is_hidden(element: Str) -> Bool { element is "script" | "style" | "nav" | "svg" | "template" }
+// What's inside a frame or a player is only for browsers that can't show it.
+fn is_hidden(element: Str) -> Bool {
+  element is "script" | "style" | "nav" | "svg" | "template" | "iframe" | "video" | "audio"
+}
 
 // Reads past the end of an element. One that's never closed ends with the element that it's in.
 fn skip_element(edit tokens: html.Tokenizer, element: Str) {
@@ -61,7 +96,7 @@ fn skip_element(edit tokens: html.Tokenizer, element: Str) {
 }
 
 pub fn from_html(source: Str) -> Prose {
-  var found = Prose {}, pending = "", tokens = html.tokenizer(source)
+  var found = Prose {}, pending = "", rest = source, tokens = html.tokenizer(source)
   while tokens.next() is some(token) {
     match token {
       :text(text) => pending.add(text)
@@ -73,8 +108,14 @@ pub fn from_html(source: Str) -> Prose {
       else => {}
     }
 
-    if token is :start(tag) and is_hidden(tag.name) and not tag.is_self_closing {
-      skip_element(edit tokens, tag.name)
+    if token is :start(tag) and is_hidden(tag.name) {
+      if tag.is_self_closing {
+        // After XHTML's <script/>, the tokenizer would give the rest of the page as raw text.
+        rest = rest[tokens.position..]
+        tokens = html.tokenizer(rest)
+      } else {
+        skip_element(edit tokens, tag.name)
+      }
     }
   }
 
