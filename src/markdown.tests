@@ -163,3 +163,8 @@ test "Markdown keeps every word that a reader sees, in order, and no other" (see
   source = "{imports}{sample.source}\n\n[named link]: /no".replace("\n", each("\n", "\r\n"))
   expect words_in(read(source)) == sample.words
 }
+
+test "code that has the end of a template or a comment doesn't close a stray start" {
+  (stray, code) = each((`I drew {{ on it`, "```\nf(\{a:\{b}})\n```"), ("So <!--", "Type `-->`"))
+  expect read("{stray}\n\nMy story\n\n{code}").paragraphs.has("My story")
+}
