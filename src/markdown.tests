@@ -168,3 +168,13 @@ test "code that has the end of a template or a comment doesn't close a stray sta
   (stray, code) = each((`I drew {{ on it`, "```\nf(\{a:\{b}})\n```"), ("So <!--", "Type `-->`"))
   expect read("{stray}\n\nMy story\n\n{code}").paragraphs.has("My story")
 }
+
+test "nothing is hidden unless both of its marks are outside code" {
+  (open, close) = each(
+    hidden.map(((start, end)) => ("{start}", "{end}"))
+      + players.map(name => ("<{name}", "</{name}>"))
+  )
+  code = each("`@`", "`` @ ``", "```\n@\n```", "> ~~~\n> @\n> ~~~")
+  (before, after) = each((code.replace("@", open), close), (open, code.replace("@", close)))
+  expect read("{before}\n\nMy story\n\n{after}").paragraphs.has("My story")
+}
