@@ -28,7 +28,7 @@ fn closes(line: Str, opening: Str) -> Bool {
 fn inert(text: Str) -> Text {
   var done = ""
   for char in text.chars {
-    if char is '&' | '<' | '[' | ']' | '{' {
+    if char is '&' | '<' | '>' | '[' | ']' | '{' | '}' {
       done.add("&#{Int(char)};")
     } else {
       done.push_char(char)
