@@ -72,7 +72,7 @@ fn fields_of(lines: [Str]) -> Map<Text, Value> {
       current = none
     } else if current is some(name) and edit fields.get(name) is some(value) {
       more = line.trim()
-      if more.is_empty() { continue }
+      if more is "" | "-" { continue }
       if value.text.is_empty() and more.strip_prefix("- ") is some(item) {
         value.items.push(item)
       } else if edit value.items.last() is some(item) {

@@ -66,6 +66,7 @@ const yaml = Dialect {
   tags: [
     `tags: [c#, "food, drink"] # a, b`,
     "tags: c#, 'food, drink'",
+    "tags:\n-\n- c#\n- food, drink\n- ",
     "tags: # mine\n- c# # new\n- food, drink",
     "tags:\n  - 'c#'\n  # - old\n  #- older\n\n  - \"food, drink\"",
     "tags: [\n  c#, # new\n  'food, drink'\n]",
