@@ -2,10 +2,11 @@
 
 ## Open questions
 - **How long is a passage?** The spec doesn't say. It's eight words or more, since shorter runs are mostly turns of phrase.
-- **What is "most posts"?** More than half of the folder, and at least two. The draft isn't counted. So a sign-off that was used for only four years of twelve does relate its posts, and in a folder of two or three posts, nothing relates one post to another.
+- **What is "most posts"?** More than half of the folder, and at least two. The draft isn't counted. So a sign-off that was used for only four years of twelve does relate its posts, and in a folder of two or three posts, nothing relates one post to another. Such a sign-off gives each of its 200 posts all the others as relatives. Counting by year as well would stop that, but could discount a story that's told twice in a year of three posts.
 - **How short can "text that appears in most posts" be?** "Of the" is in every post, and is part of any real passage. So the rule covers any run of four words or more, and a shorter one that most posts have as a whole sentence or as their last words ("Love, Maggie").
-- **Should a short ending be discounted everywhere?** It is, wherever its words turn up. So if most posts end with "on your way out", every "out" is dim, and eight reused words that include it aren't a passage. Discounting it only at the end would find those, but a sign-off with a PS after it could then relate two posts.
+- **Should a short ending be discounted everywhere?** It is, wherever its words turn up. So if most posts end with "on your way out", as the sample's do, every "out" is dim, and a draft that repeats "The cat would not come out until Tuesday" gets "None". That's an exception to rule 4. Discounting it only at the end would find those, but a sign-off with a PS after it could then relate two posts.
 - **Can a post with no date be a first appearance?** No, and nor can the draft. They're listed after the dated posts.
+- **Which blog wrote the files?** Some exports would need more. A date is read only from a `date` field or the path, and not from `pubDate` or a page's <time>. `tags: bees family` is one tag, where Jekyll has two. WordPress's [caption …] is prose. A file marked `draft: true`, or a site's index page, is a post like any other.
 
 ## Rules that must always hold
 1. What's highlighted as reuse is the same words, in the same order, in both posts, whatever their case and punctuation.
@@ -21,7 +22,7 @@
 - Comments, scripts, styles and the text inside a frame or a player are left out. So are an HTML page's menus, and Markdown's template tags, attribute lists and opening imports. A menu that's never closed ends with the element that it's in.
 - In Markdown, code is compared as prose, and so is a link or a tag that isn't well formed, such as "[laughs](he never did)". Asterisks and backticks don't separate words.
 - Text that's in most posts doesn't interrupt a passage, but is left off its ends. A word isn't among its eight if it's part of such text in either post.
-- Where a relative has a passage more than once, the longest match is shown, or the first of equal ones.
+- Where a relative has a passage more than once, the match that goes on furthest is shown, or the first of equal ones. Passages may overlap, and one whose words are all in others may be left out.
 - A word is uncommon if it's in at most one post in fifty, or three posts if that's more, and isn't in most posts, a number or in src/everyday_words.txt. It takes three to relate two posts.
 - Relatives that share the most words come first, and then the oldest.
 - Posts of one day are ordered by the time in their date field, and then by path. No time counts as midnight, and time zones are ignored.

@@ -40,8 +40,9 @@ The proofs start from each post's text and date, once its file has been read, an
 ## What's only tested
 - Splitting text into words and sentences, and ignoring case and punctuation. Generated blogs are written from known words, and each of their posts is opened and compared with a slow model. They have drafts, undated posts, ties and up to 250 posts.
 - The order of the relatives and of one day's posts, the counts of reused words, the filters' menus, and that each post with part of a passage is listed, with its longest part.
-- That the Markdown, HTML and plain text readers keep the words that a reader would see, and no others. That's tested on generated posts, which have only the kinds of markup that the tests list.
-- Reading files, front matter and dates, and that a post which can't be read gets a warning, on a disk that fails.
+- That the Markdown, HTML and plain text readers keep the words that a reader would see, apart from web addresses, and no others. That's tested on generated posts, which have only the kinds of markup that the tests list.
+- Reading front matter and dates, on generated fields and paths, which have only the forms that the tests list.
+- Reading files, and that a post which can't be read gets a warning, on a disk that fails.
 - The screens. On generated blogs, the text that's lit as reuse is compared with what was written, on each screen and on both sides.
 - The built program, on twelve years of weekly posts.
 
