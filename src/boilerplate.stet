@@ -104,7 +104,6 @@ pub fn Boilerplate.marks(self, text: [Word]) -> List<Bool> {
       }
     }
 
-    invariant marked_until <= text.size
     invariant marked_until <= at or any start in 0..at {
       marked_until - start <= 4 and @phrases.has(text[start..marked_until])
     }

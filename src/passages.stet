@@ -128,7 +128,6 @@ fn passage_at(left: Document, left_start: Size, right: Document, right_start: Si
     }
 
     invariant own_words == own_count(left, right, shift, left_start, left_start + offset)
-    invariant own_words == own_count(left, right, shift, left_start, left_start + size)
 
     invariant own_words == 0
       or (left_start + size <= left.is_boilerplate.size
@@ -195,7 +194,6 @@ fn extended_back(left: Document, right: Document, passage: Passage) -> Passage {
   var added: Size = 0
   for distance in 1..min(left_start, right_start) + 1 {
     invariant added < distance
-    invariant matches(left, right, shift, left_start - distance + 1, passage.left.end)
     invariant every at in left_start - distance + 1..left_start - added {
       not is_own(left, right, shift, at)
     }
