@@ -1,12 +1,8 @@
 # Notes
 
 ## Open questions
-- **How long is a passage?** The spec doesn't say. It's eight words or more, since shorter runs are mostly turns of phrase.
-- **What is "most posts"?** More than half of the folder, and at least two. The draft isn't counted. So a sign-off that was used for only four years of twelve does relate its posts, and in a folder of two or three posts, nothing relates one post to another. Such a sign-off gives each of its 200 posts all the others as relatives. Counting by year as well would stop that, but could discount a story that's told twice in a year of three posts.
-- **How short can "text that appears in most posts" be?** "Of the" is in every post, and is part of any real passage. So the rule covers any run of four words or more, and a shorter one that most posts have as a whole sentence or as their last words ("Love, Maggie").
 - **Should a short ending be discounted everywhere?** It is, wherever its words turn up. So if most posts end with "on your way out", as the sample's do, every "out" is dim, and a draft that repeats "The cat would not come out until Tuesday" gets "None". That's an exception to rule 4. Discounting it only at the end would find those, but a sign-off with a PS after it could then relate two posts.
-- **Can a post with no date be a first appearance?** No, and nor can the draft. They're listed after the dated posts.
-- **Which blog wrote the files?** Some exports would need more. A date is read only from a `date` field or the path, and not from `pubDate` or a page's <time>. `tags: bees family` is one tag, where Jekyll has two. WordPress's [caption …] is prose. A file marked `draft: true`, or a site's index page, is a post like any other.
+- **Which blog wrote the files?** Some exports would need more. A date is read only from a `date` field or the path, and not from `pubDate` or a page's <time>. WordPress's [caption …] is prose. A file marked `draft: true` is a post like any other.
 
 ## Rules that must always hold
 1. What's highlighted as reuse is the same words, in the same order, in both posts, whatever their case and punctuation.
@@ -17,6 +13,12 @@
 6. My posts and my draft are never changed.
 
 ## Other rules
+- A passage is eight words or more.
+- "Most posts" is more than half of the folder, and at least two. The draft isn't counted. So a sign-off that was used for only four years of twelve does relate its posts.
+- Any run of four words that most posts have is discounted. So is a shorter one that most posts have as a whole sentence or as their last words ("Love, Maggie").
+- An undated post is never a first appearance, and nor is the draft. They're listed after the dated posts.
+- `tags: bees family` is one tag.
+- A site's index page is a post like any other.
 - Apostrophes and the comma in "1,000" are dropped, and other punctuation separates words. Accents matter. Each Chinese character or hiragana is a word.
 - A passage may run across paragraphs. Titles, link addresses, pictures and tags aren't compared, and nor is a pasted address that begins with http://, https:// or www. An opening heading is, if the post's fields give it another title, or its page has a <title>.
 - Comments, scripts, styles and the text inside a frame or a player are left out. So are an HTML page's menus, and Markdown's template tags, attribute lists and opening imports. A menu that's never closed ends with the element that it's in.

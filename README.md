@@ -27,6 +27,10 @@ It reads the `.md`, `.markdown`, `.mdx`, `.html`, `.htm` and `.txt` files in the
 
 Otherwise its title is its opening heading, and its date comes from its path, as in `2017-06-11-bees.md` or `2017/06/11/bees.html`. If a post has no date or can't be read, the bottom row says so, and `!` gives the details.
 
+It has these limits:
+- Spaces don't separate tags, so `tags: bees family` is one tag, where Jekyll has two.
+- A site's index page is read as a post, so it's a relative of each post that it quotes.
+
 ## What's proved
 The proofs start from each post's text and date, once its file has been read, and stop at the lists and the places in that text which the screens are given. They take the program's word for how a text splits into words and sentences, and they don't rule out a crash. "Most posts" means more than half of them, and at least two.
 - Each passage that's found is the same words, in the same order, in both posts. The stretch of each post's text that's picked out for it runs from the first of those words to the last. It isn't cut short: any words that also match just before or after it are discounted ones.
