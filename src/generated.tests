@@ -81,6 +81,7 @@ data Habits {
   stories: List<Text>,
   // This is also in the stories, so it may be inside a passage or at either end of one.
   pet_phrase: List<Text>,
+  // Its last words may be in the stories too. A post may have just those, or a PS after it.
   sign_off: List<Text>,
   // How likely a post is to have the phrase, and to have the sign-off.
   strength: F64,
@@ -89,10 +90,17 @@ data Habits {
 fn Habits.new(edit rng: Rng) -> Habits {
   variety = [2, 6, 40, 1000, 1000][rng.below(5)]
   stories = List.filled_by(60, _ => word(rng.below(variety)))
+  var sign_off = List.filled_by([1, 2, 3, 4, 10][rng.below(5)], _ => word(rng.below(1000)))
+  if rng.chance(0.5) {
+    size = rng.between(1, min(sign_off.size, 3))
+    sign_off.truncate(sign_off.size - size)
+    sign_off.extend(stories[rng.below(50)..].first_items(size))
+  }
+
   Habits {
     pet_phrase: stories[rng.below(50)..].first_items(rng.between(1, 6)),
     stories,
-    sign_off: List.filled_by([1, 2, 3, 4, 10][rng.below(5)], _ => word(rng.below(1000))),
+    sign_off,
     strength: [0.0, 0.5, 0.7, 1.0][rng.below(4)],
   }
 }
@@ -110,7 +118,9 @@ fn Habits.sentences(self, edit rng: Rng, longest_piece: Size) -> List<List<Text>
 
   if rng.chance(@strength) {
     if sentences.is_empty() or rng.chance(0.5) { sentences.push([]) }
-    sentences[sentences.size - 1].extend(@sign_off)
+    size = if rng.chance(0.2) { rng.between(1, 3) } else { @sign_off.size }
+    sentences[sentences.size - 1].extend(@sign_off.last_items(size))
+    if rng.chance(0.2) { sentences.push(@stories[rng.below(50)..].first_items(2)) }
   }
 
   sentences

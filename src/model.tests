@@ -45,12 +45,21 @@ pub fn Model.start_of(self, run: [Text], id: Size) -> Size {
 // Says of each word in a post whether it's outside all of the text that most posts have.
 pub fn Model.own_words(self, id: Size) -> List<Bool> {
   text = @words[id]
+  ending = @common_ending()
   var is_own = List.filled(text.size, true)
   for start in 0..text.size {
     for end in start + 1..=text.size {
       run = text[start..end]
       if not @do_most(post => has_run(@words[post], run)) { break }
-      if run.size >= 4 or @do_most(post => @signs_off_with(post, run)) {
+      is_discounted = if run.size >= 4 or @do_most(post => @has_sentence(post, run)) {
+        true
+      } else if run.size < ending.size and ending.last_items(run.size) == run {
+        end == text.size
+      } else {
+        @do_most(post => @ends_with(post, run) or @has_sentence(post, run))
+      }
+
+      if is_discounted {
         for at in start..end { is_own[at] = false }
       }
     }
@@ -59,8 +68,24 @@ pub fn Model.own_words(self, id: Size) -> List<Bool> {
   is_own
 }
 
-fn Model.signs_off_with(self, id: Size, run: [Text]) -> Bool {
-  @words[id].last_items(run.size) == run or @posts[id].sentences.any(sentence => sentence == run)
+// Returns the longest run of words that most posts end with.
+fn Model.common_ending(self) -> List<Text> {
+  var longest = List<Text>()
+  for text in @words {
+    while longest.size < text.size {
+      longer = text.last_items(longest.size + 1)
+      if not @do_most(post => @ends_with(post, longer)) { break }
+      longest = longer
+    }
+  }
+
+  longest
+}
+
+fn Model.ends_with(self, id: Size, run: [Text]) -> Bool { @words[id].last_items(run.size) == run }
+
+fn Model.has_sentence(self, id: Size, run: [Text]) -> Bool {
+  @posts[id].sentences.any(sentence => sentence == run)
 }
 
 // Returns the positions of the left post's own words that are in any passage of the right one.
