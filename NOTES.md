@@ -1,12 +1,11 @@
 # Notes
 
 ## Open questions
-- **Should a short ending be discounted everywhere?** It is, wherever its words turn up. So if most posts end with "on your way out", as the sample's do, every "out" is dim, and a draft that repeats "The cat would not come out until Tuesday" gets "None". That's an exception to rule 4. Discounting it only at the end would find those, but a sign-off with a PS after it could then relate two posts.
 - **Which blog wrote the files?** Some exports would need more. A date is read only from a `date` field or the path, and not from `pubDate` or a page's <time>. WordPress's [caption …] is prose. A file marked `draft: true` is a post like any other.
 
 ## Rules that must always hold
 1. What's highlighted as reuse is the same words, in the same order, in both posts, whatever their case and punctuation.
-2. Text that's in most of my posts, such as my sign-off, never makes two posts related.
+2. Text that's in most of my posts, such as my sign-off, never makes two posts related, even with a PS after it.
 3. A passage's first appearance is the earliest dated post that contains it.
 4. If I've reused a passage, the other post is listed, and never among those that only share words.
 5. A filter shows all the posts that match it, and no others.
@@ -15,7 +14,8 @@
 ## Other rules
 - A passage is eight words or more.
 - "Most posts" is more than half of the folder, and at least two. The draft isn't counted. So a sign-off that was used for only four years of twelve does relate its posts.
-- Any run of four words that most posts have is discounted. So is a shorter one that most posts have as a whole sentence or as their last words ("Love, Maggie").
+- Any run of four words that most posts have is discounted. So is a shorter one that most posts have as a whole sentence or as their last words ("Love, Maggie"), counting the posts of both kinds together.
+- But of the longest run that most posts end with, a tail of under four words ("way out") is discounted only as the last words of a post or the draft, unless most posts have it as a sentence.
 - An undated post is never a first appearance, and nor is the draft. They're listed after the dated posts.
 - `tags: bees family` is one tag.
 - A site's index page is a post like any other.

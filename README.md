@@ -34,7 +34,7 @@ It has these limits:
 ## What's proved
 The proofs start from each post's text and date, once its file has been read, and stop at the lists and the places in that text which the screens are given. They take the program's word for how a text splits into words and sentences, and they don't rule out a crash. "Most posts" means more than half of them, and at least two.
 - Each passage that's found is the same words, in the same order, in both posts. The stretch of each post's text that's picked out for it runs from the first of those words to the last. It isn't cut short: any words that also match just before or after it are discounted ones.
-- A word is discounted if it's among four in a row that most posts have, or in a shorter run that most posts have as a sentence or an ending. No other word is. A passage has at least eight words that aren't discounted in either post.
+- A word is discounted if it's among four in a row that most posts have, or in a shorter run that most posts have as a sentence or an ending. But a short tail of a longer such ending, like "way out", is discounted only at the end of a post or the draft, unless most posts have it as a sentence. No other word is. A passage has at least eight words that aren't discounted in either post.
 - A post is listed as reusing passages if it shares one, and only then, so "None" means that there's none. Every word of every such passage is found, apart from discounted ones. This holds for the draft and for undated posts too.
 - The second list has just the posts that share no passage, but three or more uncommon words, and it gives all of those words. None of them is in most posts. Which words are too everyday to count is taken from src/everyday_words.txt.
 - The list of posts works from the oldest other post that shares a passage with each, and finds one whenever there is one.

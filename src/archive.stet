@@ -33,7 +33,8 @@ pub type Archive {
     words.are_sentences(words.tokens(text.post.text), text.sentences)
   }
 
-  // A word is boilerplate if it's in a phrase that most posts have, and only then.
+  // A word is boilerplate if it's in a phrase that most posts have, or its text ends as they do
+  // from that word on, and only then.
   claim every text in @documents { marks_just_common_phrases(text, @documents) }
 
   // Any four words in a row that most posts have are boilerplate, wherever they are.
@@ -65,7 +66,7 @@ spec fn may_precede(first: Post, second: Post) -> Bool {
 
 spec fn is_in_most_posts(run: [Word], documents: [Document]) -> Bool {
   count = documents.count(text => not text.post.is_draft and runs.contains(text.words, run))
-  count >= 2 and 2 * count > documents.count(text => not text.post.is_draft)
+  are_most(count, documents)
 }
 
 spec fn marks_common_text(text: Document, documents: [Document]) -> Bool {
@@ -76,18 +77,43 @@ spec fn marks_common_text(text: Document, documents: [Document]) -> Bool {
   }
 }
 
+spec fn are_most(count: Int, documents: [Document]) -> Bool {
+  count >= 2 and 2 * count > documents.count(text => not text.post.is_draft)
+}
+
+spec fn is_ending_of_most(run: [Word], documents: [Document]) -> Bool {
+  count = documents.count(text => not text.post.is_draft and boilerplate.ends_with(text.words, run))
+  1 <= run.size <= 4 and are_most(count, documents)
+}
+
+spec fn is_mere_tail(run: [Word], documents: [Document]) -> Bool {
+  count = documents.count(
+    text => not text.post.is_draft and boilerplate.has_as_sentence(text.words, text.sentences, run)
+  )
+  not are_most(count, documents) and any longer: List<Word> {
+    is_ending_of_most(longer, documents) and boilerplate.is_tail_of(longer, run)
+  }
+}
+
 spec fn is_phrase_of_most(run: [Word], documents: [Document]) -> Bool {
   count = documents.count(
     text => not text.post.is_draft and boilerplate.has_as_phrase(text.words, text.sentences, run)
   )
-  count >= 2 and 2 * count > documents.count(text => not text.post.is_draft)
+  are_most(count, documents) and not is_mere_tail(run, documents)
+}
+
+spec fn is_discounted(text: [Word], start: Int, end: Int, documents: [Document]) -> Bool {
+  require 0 <= start <= end <= text.size
+
+  is_phrase_of_most(text[start..end], documents)
+    or (end == text.size and is_ending_of_most(text[start..end], documents))
 }
 
 spec fn marks_just_common_phrases(text: Document, documents: [Document]) -> Bool {
   every word, is_marked in text.is_boilerplate {
     is_marked == any start in 0..word + 1 {
       any end in word + 1..text.words.size + 1 {
-        end - start <= 4 and is_phrase_of_most(text.words[start..end], documents)
+        end - start <= 4 and is_discounted(text.words, start, end, documents)
       }
     }
   }
@@ -156,23 +182,10 @@ fn documents_of(parsed: [Parsed]) -> List<Document> {
   }
 
   // The posts that were counted are just the documents that aren't the draft.
-  prove published.size == documents.count(text => not text.post.is_draft)
-  prove every run: List<Word> {
-    published.count(each => boilerplate.has_as_phrase(each.words, each.sentences, run))
-      == documents.count(
-        text => not text.post.is_draft
-          and boilerplate.has_as_phrase(text.words, text.sentences, run)
-      )
-  }
-
-  prove every run: List<Word> {
-    if run.size > 0 { common.has(run) == is_phrase_of_most(run, documents) }
-  }
-
-  prove every run: List<Word> {
-    if run.size == 4 {
-      is_in_most_posts(run, documents) == is_phrase_of_most(run, documents)
-    }
+  proof counts_agree(parsed, documents)
+  proof marks_are_right(common, published, documents)
+  prove every text in documents { marks_common_text(text, documents) } by {
+    common_text_is_marked(text, documents)
   }
 
   documents

@@ -31,3 +31,18 @@ test "a short sign-off is marked if it's a sentence or ends the post" {
 test "everyday words aren't marked" {
   expect marked(["it was one of the plums", "so one of the bees", "one of the best"]) == ""
 }
+
+test "the whole of a short ending is marked anywhere, and its tails only at the end" {
+  text = "maggie said love maggie and dear maggie"
+  expect marked([text, "jam love maggie", "bees love maggie"]) == "love maggie maggie"
+  expect marked(["way out we went out", "on your way out", "on your way out"]) == "out"
+}
+
+test "a tail that most posts have as a sentence is marked anywhere" {
+  expect marked(["so maggie said", "With love.\nMaggie", "With love.\nMaggie"]) == "maggie"
+}
+
+test "a sign-off is marked if some posts end with it, and others have it before a PS" {
+  texts = ["so love maggie PS", "jam love maggie", "Fog. Love, Maggie. PS", "a love maggie", ""]
+  expect marked(texts) == "love maggie"
+}

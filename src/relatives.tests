@@ -42,8 +42,9 @@ test "giving most posts a sign-off relates no posts that weren't" (
   texts = overlapping_texts(seed)
   sign_off = List.filled_by(1 + size % 12, at => "bye{at}").join(" ")
   signed_count = texts.size - unsigned % texts.size.ceil_div(2)
+  has_postscripts = each(false, true)
   signed = List.filled_by(texts.size, id => if id < signed_count {
-    "{texts[id]} {sign_off}"
+    if has_postscripts { "{texts[id]}. {sign_off}. {id}" } else { "{texts[id]} {sign_off}" }
   } else {
     "{texts[id]} {id}"
   })

@@ -1,7 +1,86 @@
 part of archive
 
+// Says that counting `posts` is the same as counting the documents that aren't the draft.
+spec fn count_alike(posts: [Wording], documents: [Document]) -> Bool {
+  posts.size == documents.count(text => not text.post.is_draft)
+    and every run: List<Word> { count_run_alike(posts, documents, run) }
+}
+
+spec fn count_run_alike(posts: [Wording], documents: [Document], run: [Word]) -> Bool {
+  posts.count(each => boilerplate.has_as_phrase(each.words, each.sentences, run))
+      == documents.count(
+        text => not text.post.is_draft
+          and boilerplate.has_as_phrase(text.words, text.sentences, run)
+      )
+    and posts.count(each => boilerplate.has_as_sentence(each.words, each.sentences, run))
+      == documents.count(
+        text => not text.post.is_draft
+          and boilerplate.has_as_sentence(text.words, text.sentences, run)
+      )
+    and posts.count(each => boilerplate.ends_with(each.words, run))
+      == documents.count(text => not text.post.is_draft and boilerplate.ends_with(text.words, run))
+}
+
+proof fn counts_agree(parsed: [Parsed], documents: [Document]) {
+  require documents.size == parsed.size
+  require every id, text in documents {
+    text.post == parsed[id].post
+      and text.words == parsed[id].wording.words
+      and text.sentences == parsed[id].wording.sentences
+  }
+
+  claim count_alike(
+    parsed.filter(each => not each.post.is_draft).map(each => each.wording),
+    documents,
+  )
+}
+
+proof fn marks_are_right(common: Boilerplate, posts: [Wording], documents: [Document]) {
+  require count_alike(posts, documents)
+  require every run: List<Word> {
+    if run.size > 0 { common.has(run) == boilerplate.is_phrase_of_most(run, posts) }
+  }
+
+  require every run: List<Word> {
+    common.has_ending(run) == boilerplate.is_ending_of_most(run, posts)
+  }
+
+  require every text in documents {
+    every word, is_marked in text.is_boilerplate { is_marked == common.covers(text.words, word) }
+  }
+
+  claim every text in documents { marks_just_common_phrases(text, documents) }
+
+  prove every run: List<Word> {
+    boilerplate.is_ending_of_most(run, posts) == is_ending_of_most(run, documents)
+  }
+
+  prove every run: List<Word> {
+    boilerplate.is_mere_tail(run, posts) == is_mere_tail(run, documents)
+  }
+
+  prove every run: List<Word> {
+    if run.size > 0 { common.has(run) == is_phrase_of_most(run, documents) }
+  }
+}
+
+// A run of four words is never taken for a mere tail, since no longer ending is counted.
+proof fn common_text_is_marked(text: Document, documents: [Document]) {
+  require marks_just_common_phrases(text, documents)
+  claim marks_common_text(text, documents)
+
+  prove every at in 0..text.words.size - 3 {
+    if is_in_most_posts(text.words[at..at + 4], documents) {
+      every word in at..at + 4 { text.is_boilerplate[word] }
+    }
+  } by {
+    prove is_phrase_of_most(text.words[at..at + 4], documents)
+    prove is_discounted(text.words, at, at + 4, documents)
+  }
+}
+
 // A phrase that marks a word inside a shared run can't reach past the run's unmarked ends, so it
-// marks that word in the other post too.
+// marks that word in the other post too. An ending would reach past them.
 proof fn mark_carries_over(
   documents: [Document],
   left: Document,
@@ -20,12 +99,14 @@ proof fn mark_carries_over(
 
   prove every first in 0..word + 1 {
     every after in word + 1..left.words.size + 1 {
-      if after - first <= 4 and is_phrase_of_most(left.words[first..after], documents) {
+      if after - first <= 4 and is_discounted(left.words, first, after, documents) {
         right.is_boilerplate[word + shift]
       }
     }
   } by {
+    prove start < first and after < end
     prove left.words[first..after] == right.words[first + shift..after + shift]
+    prove is_discounted(right.words, first + shift, after + shift, documents)
   }
 }
 
