@@ -2,6 +2,7 @@
 import system { FakeDisk }
 import ./archive { Archive }
 import ./folder
+import ./history { Appearance }
 import ./keyboard { frame_after, text_in }
 import ./relatives
 import ./screens/styles
@@ -33,6 +34,17 @@ fn Blog.relatives(self) -> List<Text> {
 
 fn Blog.reuses_anything(self) -> Bool {
   List.filled_by(@posts.documents.size, id => @posts.oldest_partner(id)).any(id => id is not none)
+}
+
+// Follows the draft's first passage back, and lists the posts that have it.
+fn Blog.timeline(self) -> List<Text> {
+  draft = @posts.draft() else panic("there's a draft")
+  run = relatives.of(@posts, draft).reusing[0].passages[0].left
+  found = history.of(@posts, Appearance { post: draft, run })
+  found.whole.map(each => {
+    post = @posts.post(each.post)
+    "{post.name} {post.date_label()}{if found.first == some(each.post) { " first" } else { "" }}"
+  })
 }
 
 const gate = "Thanks for reading, and mind the gate on your way out."
@@ -68,4 +80,27 @@ test "the sign-off's last word is discounted where it ends a post" {
   text = "Seven jars of quince jelly set overnight, Maggie"
   write("a.md", text)
   expect not open_with(text, "Love, Maggie").reuses_anything()
+}
+
+const will = "She didn’t know the bees weren’t hers until Gran’s will was read."
+
+// Checks that `old_post` is read as the story of the will, and its cost.
+fn warnings_about(old_post: [u8]) -> List<Text> {
+  write("2015-03-04.md", old_post)
+  write("2018-03-04.md", will)
+  blog = open_with(will)
+  expect blog.relatives() == ["2015-03-04.md: 1 of 12 words", "2018-03-04.md: 1 of 12 words"]
+  expect blog.timeline()[0] == "2015-03-04.md 2015-03-04 first"
+  expect blog.posts.post(0).text == "{will}\nIt cost £5."
+  blog.warnings
+}
+
+test "one Windows-1252 byte in a UTF-8 post gets a warning, and doesn't hide its passage" {
+  expect warnings_about(concat([will, "\n\nIt cost ", [0xa3], "5."]))
+    == ["2015-03-04.md mixes UTF-8 with Windows-1252, so some of it may be misread"]
+}
+
+test "a post that's wholly in Windows-1252 gets no warning" {
+  story = will.bytes.replace("’", [0x92])
+  expect warnings_about(concat([story, "\n\nIt cost ", [0xa3], "5."])).is_empty()
 }
