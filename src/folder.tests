@@ -67,3 +67,42 @@ test "a byte-order mark and Windows-1252 are understood" {
   expect decode("\u{feff}café") == "café"
   expect decode([0x80, 0x93, 'I', 0x92, 'm', 0x94, 0x9f, 0xe9]) == "€“I’m”Ÿé"
 }
+
+// Bytes that aren't UTF-8, and how Windows-1252 reads them. After the first few come a character
+// that's cut off, one that's too long, half of a surrogate pair and one that's past Unicode's end.
+const strays: List<(List<u8>, Str)> = [
+  ([0xa3], "£"),
+  ([0x92], "’"),
+  ([0xe9], "é"),
+  ([0xff], "ÿ"),
+  ([0xe2, 0x80], "â€"),
+  ([0xc0, 0xaf], "À¯"),
+  ([0xed, 0xb0, 0x80], "í°€"),
+  ([0xf4, 0x91, 0x80, 0x80], "ô‘€€"),
+]
+
+const well_formed: [Str; 6] = ["a", "£", "’", "蜂", "\u{fffd}", "🐝"]
+
+test "each character of a post or the draft is read as it was written, and a mix gets a warning" (
+  choices: List<(u8, u8?)>,
+  has_order_mark: Bool,
+) {
+  var bytes = concat([if has_order_mark { "\u{feff}" } else { "" }]), text = ""
+  for (char, stray) in choices {
+    bytes.extend(well_formed[char % 6])
+    text.add(well_formed[char % 6])
+    (written, meant) = strays[(stray else continue) % 8]
+    bytes.extend(written)
+    text.add(meant)
+  }
+
+  write("blog/2015-03-04.txt", bytes)
+  write(each("blog/new.txt", "new.txt"), bytes)
+  contents = load("blog", if Fs.files.has("new.txt") { "new.txt" } else { "blog/new.txt" })
+  expect contents.posts.map(found => found.text) == [text, text]
+
+  is_mixed = choices.any(((_, stray)) => stray is not none)
+    and (has_order_mark or choices.any(((char, _)) => char % 6 != 0))
+  expect contents.warnings.map(warning => copy warning.cut_text(" mixes ").0).join(", ")
+    == if is_mixed { "new.txt, 2015-03-04.txt" } else { "" }
+}
