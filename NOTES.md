@@ -34,5 +34,6 @@
 - In front matter, a comment after a value begins with " # ", so "Issue #4" keeps its number. Tags are split at commas, except in quotes or in a YAML list's item. Of TOML's tables, only taxonomies, params and extra are read.
 - The word filter needs every typed word, whole, in a post's text or title. Categories count as tags, and a tag's case is ignored.
 - The draft has no date, whatever its file says. If it's inside the folder, it isn't also a post. With an unknown extension it's plain text.
-- Hidden files and other kinds of file are passed over. Links aren't followed, and get a warning. A file that isn't UTF-8 is read as Windows-1252, unless it has zero bytes, when it's unreadable.
+- Hidden files and other kinds of file are passed over. Links aren't followed, and get a warning. A file with zero bytes in it is unreadable.
+- A post or draft that mixes UTF-8 with Windows-1252 gets one warning for that, besides any about its date. A byte-order mark counts as UTF-8.
 - The program exits with 1 if the folder or the draft can't be read, there are no posts, or there's no terminal.

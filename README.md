@@ -25,9 +25,12 @@ It reads the `.md`, `.markdown`, `.mdx`, `.html`, `.htm` and `.txt` files in the
     tags: [bees, family]
     ---
 
-Otherwise its title is its opening heading, and its date comes from its path, as in `2017-06-11-bees.md` or `2017/06/11/bees.html`. If a post has no date or can't be read, the bottom row says so, and `!` gives the details.
+Otherwise its title is its opening heading, and its date comes from its path, as in `2017-06-11-bees.md` or `2017/06/11/bees.html`.
+
+Each well-formed UTF-8 character is read as UTF-8, and each other byte as Windows-1252. If a post has no date, mixes those two or can't be read, the bottom row says so, and `!` gives the details.
 
 It has these limits:
+- A Windows-1252 file is misread wherever its bytes happen to form UTF-8, as those of "É”" do. It then gets the warning about a mix, unless all of it forms UTF-8.
 - Spaces don't separate tags, so `tags: bees family` is one tag, where Jekyll has two.
 - A site's index page is read as a post, so it's a relative of each post that it quotes.
 
@@ -46,7 +49,7 @@ The proofs start from each post's text and date, once its file has been read, an
 - The order of the relatives and of one day's posts, the counts of reused words, the filters' menus, and that each post with part of a passage is listed, with its longest part.
 - That the Markdown, HTML and plain text readers keep the words that a reader would see, apart from web addresses, and no others. That's tested on generated posts, which have only the kinds of markup that the tests list.
 - Reading front matter and dates, on generated fields and paths, which have only the forms that the tests list.
-- Reading files, and that a post which can't be read gets a warning, on a disk that fails.
+- Reading files, and that a post which can't be read gets a warning, on a disk that fails. Telling the two encodings apart is tested on generated mixes of them.
 - The screens. On generated blogs, the text that's lit as reuse is compared with what was written, on each screen and on both sides.
 - The built program, on twelve years of weekly posts.
 

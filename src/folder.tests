@@ -64,8 +64,8 @@ test "a missing folder or draft is a failure" {
 }
 
 test "a byte-order mark and Windows-1252 are understood" {
-  expect decode("\u{feff}café") == "café"
-  expect decode([0x80, 0x93, 'I', 0x92, 'm', 0x94, 0x9f, 0xe9]) == "€“I’m”Ÿé"
+  expect decode("\u{feff}café").text == "café"
+  expect decode([0x80, 0x93, 'I', 0x92, 'm', 0x94, 0x9f, 0xe9]).text == "€“I’m”Ÿé"
 }
 
 // Bytes that aren't UTF-8, and how Windows-1252 reads them. After the first few come a character
