@@ -1,6 +1,7 @@
 // Goes from a folder of files to what the screens show.
 import system { FakeDisk }
 import ./archive { Archive }
+import ./filter { Filter }
 import ./folder
 import ./history { Appearance }
 import ./keyboard { frame_after, text_in }
@@ -101,6 +102,28 @@ test "one Windows-1252 byte in a UTF-8 post gets a warning, and doesn't hide its
 }
 
 test "a post that's wholly in Windows-1252 gets no warning" {
-  story = will.bytes.replace("’", [0x92])
-  expect warnings_about(concat([story, "\n\nIt cost ", [0xa3], "5."])).is_empty()
+  encoded = will.bytes.replace("’", [0x92])
+  expect warnings_about(concat([encoded, "\n\nIt cost ", [0xa3], "5."])).is_empty()
+}
+
+const story = "My grandmother kept her bees behind the old chapel at Llanfair until the war"
+
+fn write_story(name: Str, fields: Str) { write(name, "---\n{fields}\n---\n{story}") }
+
+test "a file that was never published is listed as undated, and isn't the first appearance" {
+  write_story("early.md", "date: 2012-01-01\ndraft: true")
+  write_story("2013-01-01-bees.md", "published: false")
+  write_story("real.md", "date: 2016-03-04\ndraft: false")
+  blog = open_with(each("", "---\ndraft: true\n---\n") + story)
+  expect blog.timeline() == [
+    "real.md 2016-03-04 first",
+    "2013-01-01-bees.md undated",
+    "early.md undated",
+    "draft.md draft",
+  ]
+  expect blog.warnings == [
+    "2013-01-01-bees.md is unpublished, so it can't be a first appearance",
+    "early.md is unpublished, so it can't be a first appearance",
+  ]
+  expect Filter {}.year_choices(blog.posts).map(choice => choice.label) == ["any", "2020", "2016"]
 }
