@@ -1,12 +1,12 @@
 # Notes
 
 ## Open questions
-- **Which blog wrote the files?** Some exports would need more. A date is read only from a `date` field or the path, and not from `pubDate` or a page's <time>. WordPress's [caption …] is prose. A file marked `draft: true` is a post like any other.
+- **Which blog wrote the files?** Some exports would need more. A date is read only from a `date` field or the path, and not from `pubDate` or a page's <time>. WordPress's [caption …] is prose.
 
 ## Rules that must always hold
 1. What's highlighted as reuse is the same words, in the same order, in both posts, whatever their case and punctuation.
 2. Text that's in most of my posts, such as my sign-off, never makes two posts related, even with a PS after it.
-3. A passage's first appearance is the earliest dated post that contains it.
+3. A passage's first appearance is the earliest dated post that contains it, and never a file marked unpublished.
 4. If I've reused a passage, the other post is listed, and never among those that only share words.
 5. A filter shows all the posts that match it, and no others.
 6. My posts and my draft are never changed.
@@ -33,6 +33,7 @@
 - YAML fields end at "---" or "...". If they never do, or a paragraph of prose comes first, they're just part of the text.
 - In front matter, a comment after a value begins with " # ", so "Issue #4" keeps its number. Tags are split at commas, except in quotes or in a YAML list's item. Of TOML's tables, only taxonomies, params and extra are read.
 - The word filter needs every typed word, whole, in a post's text or title. Categories count as tags, and a tag's case is ignored.
+- An unpublished post counts among "most posts". Its mark may be in quotes, but `draft: yes` isn't one. A bare `Draft: true` or `Published: false` line at the top is a field even with no other.
 - The draft has no date, whatever its file says. If it's inside the folder, it isn't also a post. With an unknown extension it's plain text.
 - Hidden files and other kinds of file are passed over. Links aren't followed, and get a warning. A file with zero bytes in it is unreadable.
 - A post or draft that mixes UTF-8 with Windows-1252 gets one warning for that, besides any about its date. A byte-order mark counts as UTF-8.

@@ -27,7 +27,9 @@ It reads the `.md`, `.markdown`, `.mdx`, `.html`, `.htm` and `.txt` files in the
 
 Otherwise its title is its opening heading, and its date comes from its path, as in `2017-06-11-bees.md` or `2017/06/11/bees.html`.
 
-Each well-formed UTF-8 character is read as UTF-8, and each other byte as Windows-1252. If a post has no date, mixes those two or can't be read, the bottom row says so, and `!` gives the details.
+A post whose fields say `draft: true` or `published: false`, in any letter case, is unpublished. It's compared and listed, but it's undated whatever else its file says, and it isn't "the draft".
+
+Each well-formed UTF-8 character is read as UTF-8, and each other byte as Windows-1252. If a post has no date, is unpublished, mixes those two or can't be read, the bottom row says so, and `!` gives the details.
 
 It has these limits:
 - A Windows-1252 file is misread wherever its bytes happen to form UTF-8, as those of "É”" do. It then gets the warning about a mix, unless all of it forms UTF-8.
@@ -41,14 +43,14 @@ The proofs start from each post's text and date, once its file has been read, an
 - A post is listed as reusing passages if it shares one, and only then, so "None" means that there's none. Every word of every such passage is found, apart from discounted ones. This holds for the draft and for undated posts too.
 - The second list has just the posts that share no passage, but three or more uncommon words, and it gives all of those words. None of them is in most posts. Which words are too everyday to count is taken from src/everyday_words.txt.
 - The list of posts works from the oldest other post that shares a passage with each, and finds one whenever there is one.
-- A first appearance is a dated post that contains the passage, and no post with an earlier date contains it. There's one whenever any dated post contains it. Each post that has the whole passage is listed at those words, and each part that's listed is a piece of it.
+- A first appearance is a dated post that contains the passage, and no post with an earlier date contains it. There's one whenever any dated post contains it. It's never a post that was read as unpublished. Each post that has the whole passage is listed at those words, and each part that's listed is a piece of it.
 - The word, tag and year filters list each post that matches, once, and no others.
 
 ## What's only tested
 - Splitting text into words and sentences, and ignoring case and punctuation. Generated blogs are written from known words, and each of their posts is opened and compared with a slow model. They have drafts, undated posts, ties and up to 250 posts.
 - The order of the relatives and of one day's posts, the counts of reused words, the filters' menus, and that each post with part of a passage is listed, with its longest part.
 - That the Markdown, HTML and plain text readers keep the words that a reader would see, apart from web addresses, and no others. That's tested on generated posts, which have only the kinds of markup that the tests list.
-- Reading front matter and dates, on generated fields and paths, which have only the forms that the tests list.
+- Reading front matter, dates and the marks of an unpublished post, on generated fields and paths, which have only the forms that the tests list.
 - Reading files, and that a post which can't be read gets a warning, on a disk that fails. Telling the two encodings apart is tested on generated mixes of them.
 - The screens. On generated blogs, the text that's lit as reuse is compared with what was written, on each screen and on both sides.
 - The built program, on twelve years of weekly posts.

@@ -69,7 +69,8 @@ fn Contents.add(edit self, entry: io.WalkEntry, draft: Path?) {
 
   found = @read_post(entry.path, entry.name, format)
   if found.published is none {
-    @warnings.push("{entry.name} has no date, so it can't be a first appearance")
+    reason = if found.is_unpublished { "is unpublished" } else { "has no date" }
+    @warnings.push("{entry.name} {reason}, so it can't be a first appearance")
   }
 
   @posts.push(found)

@@ -1,6 +1,6 @@
 // Reads the fields at the top of a post: YAML between lines of "---", TOML between lines of "+++",
-// or bare "Name: value" lines. It knows just enough of each for titles,
-// dates and lists of tags.
+// or bare "Name: value" lines. It knows just enough of each for titles, dates, flags and lists of
+// tags.
 
 pub type FrontMatter { fields: Map<Text, Value>, pub readonly body: Str }
 
@@ -142,11 +142,14 @@ fn toml_fields(source: Str) -> FrontMatter? {
   FrontMatter { fields: fields_of(own_toml(lines.map(line => without_comment(line)))), body }
 }
 
+// With no fences, it takes one of these to tell fields from prose such as "Note: it rained".
+const telling_names: List<Str> = ["title", "date", "tags"]
+
 fn bare_fields(source: Str) -> FrontMatter? {
   (lines, body) = lines_while(source, line => field(line) is not none)
-  fields = fields_of(lines)
-  if fields.has("title") or fields.has("date") or fields.has("tags") {
-    FrontMatter { fields, body }
+  matter = FrontMatter { fields: fields_of(lines), body }
+  if telling_names.any(name => matter.fields.has(name)) or matter.is_unpublished() {
+    matter
   } else {
     none
   }
@@ -171,6 +174,15 @@ fn unquoted(value: Str) -> Text {
 pub fn FrontMatter.get(self, name: Str) -> Text? {
   value = unquoted((try @fields.get(name)).text)
   if value.is_empty() { none } else { value }
+}
+
+// Here a comment needs no space after its "#", which can't be part of "true" or "false".
+fn FrontMatter.says(self, name: Str, flag: Str) -> Bool {
+  @fields.get(name) is some(value) and unquoted(value.text.cut('#').0).equals_no_case_ascii(flag)
+}
+
+pub fn FrontMatter.is_unpublished(self) -> Bool {
+  @says("draft", "true") or @says("published", "false")
 }
 
 const brackets = ascii_set("[] ")

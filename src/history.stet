@@ -98,6 +98,7 @@ pub fn of(posts: Archive, source: Appearance) -> History {
   require source.run.end <= posts.documents[source.post].words.size
   spec traced = source.words_in(posts)
   claim is_first_appearance(result.first, posts.documents, traced)
+  claim if result.first is some(id) { not posts.documents[id].post.is_unpublished }
 
   // Each post that has the passage is listed, at those very words.
   claim every id, text in posts.documents {

@@ -15,7 +15,9 @@ pub data Post {
   // Each paragraph is one line.
   text: Text,
   is_draft: Bool = false,
-}
+  // Its fields say that readers never saw it.
+  is_unpublished: Bool = false,
+} where not is_unpublished or published is none
 
 pub type Format = markdown | html | plain
 
@@ -47,13 +49,15 @@ pub fn Post.parse(name: Str, format: Format, source: Str) -> Post {
   }
 
   stated = if matter.get("date") is some(field) { dates.from_field(field) } else { none }
+  is_unpublished = matter.is_unpublished()
   tags = tag_fields.flat_map(field => matter.list(field)).map(tag => unicode.lower(tag))
   Post {
     name,
     title,
-    published: stated else dates.from_path(name),
+    published: if is_unpublished { none } else { stated else dates.from_path(name) },
     tags: Set.of(tags).keys(),
     text: content.paragraphs.join("\n"),
+    is_unpublished,
   }
 }
 
