@@ -127,3 +127,21 @@ test "a file that was never published is listed as undated, and isn't the first 
   ]
   expect Filter {}.year_choices(blog.posts).map(choice => choice.label) == ["any", "2020", "2016"]
 }
+
+test "a post may state its date in a pubDate field, a meta tag or a time element" {
+  write_story("a.md", "pubDate: 2015-03-04")
+  write_story("b.md", "date: 2018-03-04\npubDate: 2010-01-01")
+  meta = `<meta property="article:published_time" content="2014-03-04T10:00:00+00:00">`
+  write("c.html", meta + `<time datetime="2001-01-01"></time><p>` + story)
+  menu = `<nav><time datetime="2002-01-01"></time></nav>`
+  write("d.html", menu + `<time datetime="2013-03-04"></time><p>` + story)
+  blog = open_with(story)
+  expect blog.timeline() == [
+    "d.html 2013-03-04 first",
+    "c.html 2014-03-04",
+    "a.md 2015-03-04",
+    "b.md 2018-03-04",
+    "draft.md draft",
+  ]
+  expect blog.warnings.is_empty()
+}
