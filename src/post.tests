@@ -70,3 +70,51 @@ test "an opening line that only looks like such a mark is prose" {
   text = each("Draft: the first of many", "Published: at last")
   expect parse("2013-01-01.md", "{text}\n\nJam").text == "{text}\nJam"
 }
+
+type Statement = missing | unreadable | readable
+
+// The six places are the date field, the path, pubDate, publishDate, the meta tag and <time>.
+test "a post has the first readable date that it states" (seed: u64, stated: [Statement; 6]) {
+  var rng = random.new(seed)
+  given = List.filled_by(6, at => match stated[at] {
+    :missing => Text()
+    :unreadable => "03/04/2015"
+    :readable if at == 1 => "2011-03-04"
+    :readable =>
+      pick(edit rng, ["@-03-04", "March 4, @", "@-03-04T10:00:00+00:00"]).replace("@", "201{at}")
+  })
+
+  var fields = List<(Str, Str)>()
+  for (name, at) in [("date", 0), ("pubDate", 2), ("publishDate", 3)] {
+    if given[at] != "" { fields.push((name, given[at])) }
+  }
+
+  is_unpublished = rng.chance(0.2)
+  if is_unpublished { fields.push(("draft", "true")) }
+
+  // The dates in 1999 aren't the post's.
+  var page: List<Text> = [
+    `<meta property="article:modified_time" content="1999-01-01">`,
+    `<nav><p><time datetime="1999-01-01">Then</time></nav>`,
+    `<!-- <time datetime="1999-01-01"> --><script>"<time datetime='1999-01-01'>"</script>`,
+    `<time>1999-01-01</time><ins datetime="1999-01-01">Jam</ins>`,
+  ]
+  if given[4] != "" {
+    page.push(
+      "<META content='{given[4]}' {pick(edit rng, ["property", "name"])}=article:published_time />"
+    )
+  }
+
+  if given[5] != "" {
+    page.push("<time class=x DATETIME=' {given[5]}'><time datetime=1999-01-01>")
+  }
+
+  rng.shuffle(edit page)
+
+  // A comment would be part of a date that's spelled out, so it has a space after its "#".
+  source = written_fields(edit rng, fields).replace("#", "# ") + page.join("\n")
+  format = each(Format.all)
+  first = stated[..if format is :html { 6 } else { 4 }].find(:readable)
+  expect Post.parse("{given[1]}-jam", format, source).date_label()
+    == if first is some(at) and not is_unpublished { "201{at}-03-04" } else { "undated" }
+}
