@@ -1,7 +1,7 @@
 # Notes
 
 ## Open questions
-- **Which blog wrote the files?** Some exports would need more. A date is read only from a `date` field or the path, and not from `pubDate` or a page's <time>. WordPress's [caption …] is prose.
+- **Which blog wrote the files?** Some exports would need more. WordPress's [caption …] is prose.
 
 ## Rules that must always hold
 1. What's highlighted as reuse is the same words, in the same order, in both posts, whatever their case and punctuation.
@@ -28,7 +28,8 @@
 - A word is uncommon if it's in at most one post in fifty, or three posts if that's more, and isn't in most posts, a number or in src/everyday_words.txt. It takes three to relate two posts.
 - Relatives that share the most words come first, and then the oldest.
 - Posts of one day are ordered by the time in their date field, and then by path. No time counts as midnight, and time zones are ignored.
-- A date field may be 2015-03-04, 2015/3/4, "March 4, 2015" or "Wed, 4 Mar 2015", with a time such as 21:30 or 9:30 pm. 03/04/2015 is ambiguous, so the path's date is used, if it has one.
+- A date field may be 2015-03-04, 2015/3/4, "March 4, 2015" or "Wed, 4 Mar 2015", with a time such as 21:30 or 9:30 pm. 03/04/2015 is ambiguous, so the next place that has a date is used.
+- A page's meta tag may be named by `property` or `name`, and only the first is read. If its first <time datetime> isn't a date, later ones aren't tried. Neither is read in Markdown.
 - A file's own date wins over its folder's. But after a date that begins a name, or folders such as 2015/03/04, one in the middle of a name is part of the title.
 - YAML fields end at "---" or "...". If they never do, or a paragraph of prose comes first, they're just part of the text.
 - In front matter, a comment after a value begins with " # ", so "Issue #4" keeps its number. Tags are split at commas, except in quotes or in a YAML list's item. Of TOML's tables, only taxonomies, params and extra are read.

@@ -25,7 +25,13 @@ It reads the `.md`, `.markdown`, `.mdx`, `.html`, `.htm` and `.txt` files in the
     tags: [bees, family]
     ---
 
-Otherwise its title is its opening heading, and its date comes from its path, as in `2017-06-11-bees.md` or `2017/06/11/bees.html`.
+Otherwise its title is its opening heading. Its date is the first of these that can be read:
+1. Its `date` field.
+2. Its path, as in `2017-06-11-bees.md` or `2017/06/11/bees.html`.
+3. Its `pubDate` field.
+4. Its `publishDate` field.
+5. An HTML page's `article:published_time` meta tag.
+6. The `datetime` of that page's first `<time>` that has one, outside menus and the other parts that are left out. This may be some other date on the page, such as a comment's.
 
 A post whose fields say `draft: true` or `published: false`, in any letter case, is unpublished. It's compared and listed, but it's undated whatever else its file says, and it isn't "the draft".
 
@@ -50,7 +56,7 @@ The proofs start from each post's text and date, once its file has been read, an
 - Splitting text into words and sentences, and ignoring case and punctuation. Generated blogs are written from known words, and each of their posts is opened and compared with a slow model. They have drafts, undated posts, ties and up to 250 posts.
 - The order of the relatives and of one day's posts, the counts of reused words, the filters' menus, and that each post with part of a passage is listed, with its longest part.
 - That the Markdown, HTML and plain text readers keep the words that a reader would see, apart from web addresses, and no others. That's tested on generated posts, which have only the kinds of markup that the tests list.
-- Reading front matter, dates and the marks of an unpublished post, on generated fields and paths, which have only the forms that the tests list.
+- Reading front matter, dates and the marks of an unpublished post, on generated fields, paths and pages, which have only the forms that the tests list.
 - Reading files, and that a post which can't be read gets a warning, on a disk that fails. Telling the two encodings apart is tested on generated mixes of them.
 - The screens. On generated blogs, the text that's lit as reuse is compared with what was written, on each screen and on both sides.
 - The built program, on twelve years of weekly posts.

@@ -143,7 +143,7 @@ fn toml_fields(source: Str) -> FrontMatter? {
 }
 
 // With no fences, it takes one of these to tell fields from prose such as "Note: it rained".
-const telling_names: List<Str> = ["title", "date", "tags"]
+const telling_names: List<Str> = ["title", "date", "pubdate", "publishdate", "tags"]
 
 fn bare_fields(source: Str) -> FrontMatter? {
   (lines, body) = lines_while(source, line => field(line) is not none)

@@ -1,9 +1,9 @@
 // One post, or the draft, as it's read from its file.
 import unicode
 import ./dates { Published }
-import ./front_matter
+import ./front_matter { FrontMatter }
 import ./markdown
-import ./prose
+import ./prose { Prose }
 import ./words
 
 pub data Post {
@@ -33,6 +33,17 @@ pub fn format_of(name: Str) -> Format? {
 
 const tag_fields: [Str; 4] = ["tags", "tag", "categories", "category"]
 
+fn date_of(name: Str, matter: FrontMatter, content: Prose) -> Published? {
+  date_in(matter.get("date"))
+    else dates.from_path(name)
+    else date_in(matter.get("pubdate"))
+    else date_in(matter.get("publishdate"))
+    else date_in(content.published_time)
+    else date_in(content.first_datetime)
+}
+
+fn date_in(field: Text?) -> Published? { dates.from_field(try field) }
+
 pub fn Post.parse(name: Str, format: Format, source: Str) -> Post {
   lines = source.replace("\r\n", "\n").replace("\r", "\n")
   matter = front_matter.read(lines)
@@ -48,13 +59,12 @@ pub fn Post.parse(name: Str, format: Format, source: Str) -> Post {
     content.paragraphs.insert(0, heading)
   }
 
-  stated = if matter.get("date") is some(field) { dates.from_field(field) } else { none }
   is_unpublished = matter.is_unpublished()
   tags = tag_fields.flat_map(field => matter.list(field)).map(tag => unicode.lower(tag))
   Post {
     name,
     title,
-    published: if is_unpublished { none } else { stated else dates.from_path(name) },
+    published: if is_unpublished { none } else { date_of(name, matter, content) },
     tags: Set.of(tags).keys(),
     text: content.paragraphs.join("\n"),
     is_unpublished,

@@ -111,7 +111,7 @@ test "a post has the first readable date that it states" (seed: u64, stated: [St
 
   rng.shuffle(edit page)
 
-  // A comment would be part of a date that's spelled out, so it has a space after its "#".
+  // Except after a flag, a comment has a space after its "#".
   source = written_fields(edit rng, fields).replace("#", "# ") + page.join("\n")
   format = each(Format.all)
   first = stated[..if format is :html { 6 } else { 4 }].find(:readable)

@@ -7,6 +7,9 @@ pub data Prose {
   title: Text? = none,
   // None of these is empty or has a line break.
   paragraphs: List<Text> = [],
+  // What an HTML page has in its article:published_time tag, and in its first <time datetime>.
+  published_time: Text? = none,
+  first_datetime: Text? = none,
 }
 
 fn on_one_line(text: Str) -> Text { unicode.words(text).list().join(" ") }
@@ -95,6 +98,19 @@ fn skip_element(edit tokens: html.Tokenizer, element: Str) {
   }
 }
 
+fn Prose.note_date(edit self, tag: html.Tag) {
+  if tag.name == "time" and @first_datetime is none and tag.get("datetime") is some(value) {
+    @first_datetime = value.trim()
+  }
+
+  if tag.name == "meta"
+      and @published_time is none
+      and ["property", "name"].any(key => tag.get(key) is some("article:published_time"))
+      and tag.get("content") is some(value) {
+    @published_time = value.trim()
+  }
+}
+
 pub fn from_html(source: Str) -> Prose {
   var found = Prose {}, pending = "", rest = source, tokens = html.tokenizer(source)
   while tokens.next() is some(token) {
@@ -105,6 +121,7 @@ pub fn from_html(source: Str) -> Prose {
       :end(name) if is_block(name) => found.add_paragraph(replace(edit pending, ""))
       :start(tag) if separates_words(tag.name) => pending.push(' ')
       :end(name) if separates_words(name) => pending.push(' ')
+      :start(tag) => found.note_date(tag)
       else => {}
     }
 
