@@ -145,3 +145,16 @@ test "a post may state its date in a pubDate field, a meta tag or a time element
   ]
   expect blog.warnings.is_empty()
 }
+
+fn gallery(ids: Str) -> Text {
+  `[gallery type="rectangular" size="medium" link="file" columns="2" ids="@"]`.replace("@", ids)
+}
+
+test "WordPress's picture markup isn't the writer's, but a caption's words are" {
+  write("a.html", "Jam. {gallery("1,2")}")
+  write("b.md", `[caption id="attachment_2" width="640"]` + "{story}[/caption] [laughs]")
+  write("c.md", "[caption this one yourself]")
+  blog = open_with("Toast.\n\n{gallery("7,9")}\n\n{story}\n\n[laughs]")
+  expect blog.relatives() == ["b.md: 1 of 15 words"]
+  expect blog.posts.documents.any(text => text.post.text == "[caption this one yourself]")
+}
