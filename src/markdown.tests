@@ -1,4 +1,4 @@
-import ./markup { Grammar, words_in }
+import ./markup { Grammar, like_picture_markup, picture_markup, words_in }
 
 test "wrapped lines are joined, and headings and items are paragraphs of their own" {
   expect read("# Jam #\nOne\ntwo\n## Method\n- boil\n  hard\n2. cool\n\n---\n> > said\n> she")
@@ -107,6 +107,7 @@ const inline_markup: List<Str> = [
   `{/* no */} @`,
   "@<video src=no><source src=no>No, no.</video>@",
   "@<audio>no</audio>@",
+  "@[caption id=no][![no](no.png)](/no)@[/caption]@",
   "@<iframe src=no><a href=no>no</a></iframe>@",
 ]
 
@@ -157,7 +158,7 @@ const blocks: List<Str> = [
 ]
 
 test "Markdown keeps every word that a reader sees, in order, and no other" (seed: u64) {
-  inline = inline_markup + lookalikes
+  inline = inline_markup + picture_markup + lookalikes
   sample = Grammar { inline, blocks, between_blocks: "\n\n" }.sample(seed)
   imports = each("", "\nimport \{ No } from 'no:no';\nimport No from \"../no\"\n\n")
   source = "{imports}{sample.source}\n\n[named link]: /no".replace("\n", each("\n", "\r\n"))
@@ -177,4 +178,22 @@ test "nothing is hidden unless both of its marks are outside code" {
   code = each("`@`", "`` @ ``", "```\n@\n```", "> ~~~\n> @\n> ~~~")
   (before, after) = each((code.replace("@", open), close), (open, code.replace("@", close)))
   expect read("{before}\n\nMy story\n\n{after}").paragraphs.has("My story")
+}
+
+test "what only looks like WordPress's picture markup is kept" {
+  text = each(like_picture_markup)
+  expect read("{text}\n\nJam]").paragraphs == [text, "Jam]"]
+}
+
+test "picture markup is kept in code, and after a backslash" {
+  markup = each("[gallery a=b]", "[caption a=b]c[/caption]")
+  code =
+    each("`@`", "```\n@\n```", "    @", "- x\n\ny\n\n\tz\n\t@", "# x\n    @", "> ~~~\n> @\n> ~~~")
+  source = each(code.replace("@", markup), markup.replace("[", `\[`))
+  expect read(source).paragraphs.any(paragraph => paragraph.replace(`\`, "").ends_with(markup))
+}
+
+test "picture markup is left out where it's indented, but isn't code" {
+  around = each("x\n    @", "- x\n\n    @", "- x\n\n  \n    ~\n\n    @", "    x\n@", "x\n\n  @")
+  expect words_in(read(around.replace("@", "[gallery a=b]"))) == ["x"]
 }

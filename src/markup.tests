@@ -8,6 +8,33 @@ import ./words
 // markup, and "¶" for some blocks. A reader sees no other word.
 pub data Grammar { inline: [Str], blocks: [Str], between_blocks: Str }
 
+// WordPress's picture markup, and what only looks like it, for both Markdown and HTML.
+pub const picture_markup: List<Str> = [
+  `@[gallery ids="1,2" link=no]@`,
+  "@ [gallery\n  size='no no'\n  columns=2 /] @",
+  "@[gallery\u{a0}data-no=“no”]@",
+  `@[caption id="no" alt="no [no] no"]§[/caption]@`,
+  `[caption width=640]<a href="/no"><img src="no.png"></a>@[/caption](@)`,
+  "@[/caption][@ @]",
+  "[@ @=@]",
+]
+
+// A reader sees all of the words in these.
+pub const like_picture_markup: List<Str> = [
+  "[caption this one yourself]",
+  "[gallery]",
+  "[gallery of a=b]",
+  "[gallery a = b]",
+  "[gallery a=]",
+  "[gallery =b]",
+  "[captions a=b]",
+  "[galleryids=1]",
+  "[/gallery]",
+  "[/caption too]",
+  "[gallery a=b and so on",
+  "[gallery a=b and so [laughs] on",
+]
+
 pub data Sample { source: Text = "", words: List<Text> = [] }
 
 const max_nesting = 4

@@ -1,4 +1,4 @@
-import ./markup { Grammar, words_in }
+import ./markup { Grammar, like_picture_markup, picture_markup, words_in }
 import ./words
 
 test "a blank line ends a paragraph of plain text" {
@@ -68,7 +68,8 @@ const html_blocks: List<Str> = [
 ]
 
 test "HTML keeps every word that a reader sees, in order, and no other" (seed: u64) {
-  sample = Grammar { inline: inline_html, blocks: html_blocks, between_blocks: "" }.sample(seed)
+  inline = inline_html + picture_markup
+  sample = Grammar { inline, blocks: html_blocks, between_blocks: "" }.sample(seed)
   expect words_in(from_html(sample.source)) == sample.words
 }
 
@@ -105,4 +106,10 @@ test "the words around an address are kept, and none of its own" (seed: u64) {
 test "what only looks like an address is kept" {
   text = each("Awww.So sweet", "It's on the www. Or was", "http: a protocol", "Type https:// first")
   expect from_plain_text(text).paragraphs == [text]
+}
+
+test "what only looks like WordPress's picture markup is kept, and so is any in plain text" {
+  text = each(like_picture_markup)
+  expect from_html("<p>{text}<p>Jam]").paragraphs == [text, "Jam]"]
+  expect from_plain_text("[gallery a=b][/caption]").paragraphs == ["[gallery a=b][/caption]"]
 }
