@@ -1,7 +1,7 @@
 # Notes
 
 ## Open questions
-- **Which blog wrote the files?** Some exports would need more. WordPress's [caption …] is prose.
+None.
 
 ## Rules that must always hold
 1. What's highlighted as reuse is the same words, in the same order, in both posts, whatever their case and punctuation.
@@ -22,6 +22,7 @@
 - Apostrophes and the comma in "1,000" are dropped, and other punctuation separates words. Accents matter. Each Chinese character or hiragana is a word.
 - A passage may run across paragraphs. Titles, link addresses, pictures and tags aren't compared, and nor is a pasted address that begins with http://, https:// or www. An opening heading is, if the post's fields give it another title, or its page has a <title>.
 - Comments, scripts, styles and the text inside a frame or a player are left out. So are an HTML page's menus, and Markdown's template tags, attribute lists and opening imports. A menu that's never closed ends with the element that it's in.
+- In Markdown and HTML, `[gallery …]` and `[caption …]` are left out if a `name=value` setting comes straight after the name and the bracket closes in the same paragraph, and so is `[/caption]`. Each separates words. They have to be in lower case, with no space beside the "=". They're kept in Markdown's code, even an indented block, and after a backslash.
 - In Markdown, code is compared as prose, and so is a link or a tag that isn't well formed, such as "[laughs](he never did)". Asterisks and backticks don't separate words.
 - Text that's in most posts doesn't interrupt a passage, but is left off its ends. A word isn't among its eight if it's part of such text in either post.
 - Where a relative has a passage more than once, the match that goes on furthest is shown, or the first of equal ones. Passages may overlap, and one whose words are all in others may be left out.

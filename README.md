@@ -35,6 +35,8 @@ Otherwise its title is its opening heading. Its date is the first of these that 
 
 A post whose fields say `draft: true` or `published: false`, in any letter case, is unpublished. It's compared and listed, but it's undated whatever else its file says, and it isn't "the draft".
 
+In Markdown and HTML, WordPress's `[gallery …]`, `[caption …]` and `[/caption]` are left out, and a caption's own words are kept.
+
 Each well-formed UTF-8 character is read as UTF-8, and each other byte as Windows-1252. If a post has no date, is unpublished, mixes those two or can't be read, the bottom row says so, and `!` gives the details.
 
 It has these limits:
@@ -55,7 +57,7 @@ The proofs start from each post's text and date, once its file has been read, an
 ## What's only tested
 - Splitting text into words and sentences, and ignoring case and punctuation. Generated blogs are written from known words, and each of their posts is opened and compared with a slow model. They have drafts, undated posts, ties and up to 250 posts.
 - The order of the relatives and of one day's posts, the counts of reused words, the filters' menus, and that each post with part of a passage is listed, with its longest part.
-- That the Markdown, HTML and plain text readers keep the words that a reader would see, apart from web addresses, and no others. That's tested on generated posts, which have only the kinds of markup that the tests list.
+- That the Markdown, HTML and plain text readers keep the words that a reader would see, apart from web addresses and WordPress's picture markup, and no others. That's tested on generated posts, which have only the kinds of markup that the tests list.
 - Reading front matter, dates and the marks of an unpublished post, on generated fields, paths and pages, which have only the forms that the tests list.
 - Reading files, and that a post which can't be read gets a warning, on a disk that fails. Telling the two encodings apart is tested on generated mixes of them.
 - The screens. On generated blogs, the text that's lit as reuse is compared with what was written, on each screen and on both sides.

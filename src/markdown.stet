@@ -2,8 +2,10 @@
 // see them, and they would break up a passage or pass for uncommon words. What only looks like one
 // of those is kept, since a word that's dropped here can never be found.
 import html
+import ./brackets { find_closing }
 import ./prose { Prose }
 import ./verbatim
+import ./wordpress
 
 type Line = blank | link_target(Str) | underline | heading(Str) | item(Str) | continuation(Str)
 
@@ -41,22 +43,6 @@ fn target_name(line: Str) -> Str? {
 fn is_address(text: Str) -> Bool {
   (address, some(rest)) = text.trim().cut(' ') else return true
   address.get(0) is some('<' | '/') or rest.trim().get(0) is some('"' | '\'' | '(')
-}
-
-// Without a limit, each of many unclosed brackets would be followed to the end of the paragraph.
-const max_nesting = 32
-
-// Finds the bracket that closes the one that `text` starts with, as in "[the [old] chapel]".
-fn find_closing(text: Str, close: u8) -> Size? {
-  var depth = 0
-  for at, byte in text.bytes {
-    if byte == text[0] { depth += 1 }
-    if byte == close { depth -= 1 }
-    if depth == 0 { return at }
-    if depth > max_nesting { break }
-  }
-
-  none
 }
 
 // Reads the `[label](address)` or `[label][name]` that `text` starts with, as its label and size.
@@ -187,7 +173,10 @@ fn unescaped(source: Str) -> Text {
   before + parts.join("")
 }
 
-fn without_markup(source: Str, targets: Set<Text>) -> Text {
+// `code_size` is how much of the paragraph's start is an indented block of code.
+fn without_markup(paragraph: Str, targets: Set<Text>, code_size: Size = 0) -> Text {
+  source = paragraph[..code_size] + wordpress.without_pictures(paragraph[code_size..])
+
   // The second pass is for a link around a picture.
   shown = without_tags(without_links(without_links(source, targets), targets))
 
@@ -221,6 +210,8 @@ fn without_imports(source: Str) -> Str {
   rest
 }
 
+fn has_code_indent(line: Str) -> Bool { line.starts_with("    ") or line.starts_with("\t") }
+
 pub fn read(source: Str) -> Prose {
   var visible = verbatim.protect(without_imports(source))
   for (open, close) in hidden { visible = without_enclosed(visible, open, close) }
@@ -235,22 +226,31 @@ pub fn read(source: Str) -> Prose {
   }
 
   var found = Prose {}, pending = "", is_in_item = false
+  var is_in_list = false, code_size: Size = 0
   for source_line in lines {
     line = classify(source_line, not pending.is_empty() and not is_in_item)
+    if line is :item(_) {
+      is_in_list = true
+    } else if pending.is_empty() and source_line.get(0) is some(first) and not first.is_space() {
+      is_in_list = false
+    }
+
     if line is :continuation(text) {
       // An item's later paragraphs are indented.
       if pending.is_empty() { is_in_item = source_line.get(0) is some(' ' | '\t') }
+      is_code = code_size == pending.size and has_code_indent(source_line) and not is_in_list
       pending.add(" {text}")
+      if is_code { code_size = pending.size }
       continue
     }
 
-    finished = without_markup(replace(edit pending, ""), targets)
+    finished = without_markup(replace(edit pending, ""), targets, replace(edit code_size, 0))
     if line is :underline { found.add_heading(finished) } else { found.add_paragraph(finished) }
     if line is :heading(text) { found.add_heading(without_markup(text, targets)) }
     if line is :item(text) { pending.add(text) }
     is_in_item = line is :item(_)
   }
 
-  found.add_paragraph(without_markup(pending, targets))
+  found.add_paragraph(without_markup(pending, targets, code_size))
   found
 }

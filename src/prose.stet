@@ -1,6 +1,7 @@
 // The text that a post's readers see, whatever format it was written in.
 import html
 import unicode
+import ./wordpress
 
 pub data Prose {
   // The heading that the text begins with.
@@ -111,14 +112,17 @@ fn Prose.note_date(edit self, tag: html.Tag) {
   }
 }
 
+// Returns the paragraph that's been gathered, and starts the next.
+fn finish(edit pending: Text) -> Text { wordpress.without_pictures(replace(edit pending, "")) }
+
 pub fn from_html(source: Str) -> Prose {
   var found = Prose {}, pending = "", rest = source, tokens = html.tokenizer(source)
   while tokens.next() is some(token) {
     match token {
       :text(text) => pending.add(text)
-      :end("title" | "h1") => found.add_heading(replace(edit pending, ""))
-      :start(tag) if is_block(tag.name) => found.add_paragraph(replace(edit pending, ""))
-      :end(name) if is_block(name) => found.add_paragraph(replace(edit pending, ""))
+      :end("title" | "h1") => found.add_heading(finish(edit pending))
+      :start(tag) if is_block(tag.name) => found.add_paragraph(finish(edit pending))
+      :end(name) if is_block(name) => found.add_paragraph(finish(edit pending))
       :start(tag) if separates_words(tag.name) => pending.push(' ')
       :end(name) if separates_words(name) => pending.push(' ')
       :start(tag) => found.note_date(tag)
@@ -136,6 +140,6 @@ pub fn from_html(source: Str) -> Prose {
     }
   }
 
-  found.add_paragraph(pending)
+  found.add_paragraph(finish(edit pending))
   found
 }
