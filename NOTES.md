@@ -1,7 +1,8 @@
 # Notes
 
 ## Open questions
-None.
+- **Should a caption that's written as a setting be compared?** Older WordPress has `[caption id="1" caption="My first hive"]`. Those words are inside the bracket, so they're left out with it.
+- **Should `\[gallery ids="1"\]` be left out of Markdown?** Some converters escape every bracket. It's kept, since a backslash asks for the bracket to be shown, so the same gallery could still relate two such posts.
 
 ## Rules that must always hold
 1. What's highlighted as reuse is the same words, in the same order, in both posts, whatever their case and punctuation.
