@@ -74,7 +74,6 @@ proof fn common_text_is_marked(text: Document, documents: [Document]) {
       every word in at..at + 4 { text.is_boilerplate[word] }
     }
   } by {
-    prove is_phrase_of_most(text.words[at..at + 4], documents)
     prove is_discounted(text.words, at, at + 4, documents)
   }
 }
@@ -104,8 +103,6 @@ proof fn mark_carries_over(
       }
     }
   } by {
-    prove start < first and after < end
-    prove left.words[first..after] == right.words[first + shift..after + shift]
     prove is_discounted(right.words, first + shift, after + shift, documents)
   }
 }
