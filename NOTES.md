@@ -29,7 +29,7 @@
 - Where a relative has a passage more than once, the match that goes on furthest is shown, or the first of equal ones. Passages may overlap, and one whose words are all in others may be left out.
 - A word is uncommon if it's in at most one post in fifty, or three posts if that's more, and isn't in most posts, a number or in src/everyday_words.txt. It takes three to relate two posts.
 - Relatives that share the most words come first, and then the oldest.
-- Posts of one day are ordered by the time in their date field, and then by path. No time counts as midnight, and time zones are ignored.
+- Posts of one day are ordered by the time that their date gives, and then by path. No time counts as midnight, and time zones are ignored.
 - A date field may be 2015-03-04, 2015/3/4, "March 4, 2015" or "Wed, 4 Mar 2015", with a time such as 21:30 or 9:30 pm. 03/04/2015 is ambiguous, so the next place that has a date is used.
 - A page's meta tag may be named by `property` or `name`, and only the first is read. If its first <time datetime> isn't a date, later ones aren't tried. Neither is read in Markdown.
 - A file's own date wins over its folder's. But after a date that begins a name, or folders such as 2015/03/04, one in the middle of a name is part of the title.
@@ -38,6 +38,6 @@
 - The word filter needs every typed word, whole, in a post's text or title. Categories count as tags, and a tag's case is ignored.
 - An unpublished post counts among "most posts". Its mark may be in quotes, but `draft: yes` isn't one. A bare `Draft: true` or `Published: false` line at the top is a field even with no other.
 - The draft has no date, whatever its file says. If it's inside the folder, it isn't also a post. With an unknown extension it's plain text.
-- Hidden files and other kinds of file are passed over. Links aren't followed, and get a warning. A file with zero bytes in it is unreadable.
+- Hidden files and other kinds of file are passed over. Links aren't followed, and get a warning. A file that has a zero byte is unreadable.
 - A post or draft that mixes UTF-8 with Windows-1252 gets one warning for that, besides any about its date. A byte-order mark counts as UTF-8.
 - The program exits with 1 if the folder or the draft can't be read, there are no posts, or there's no terminal.
