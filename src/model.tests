@@ -4,8 +4,8 @@ import ./generated { Known, everyday_words }
 import ./post { Post }
 import ./words { Span }
 
-// Each list is in the order that an archive should have.
-pub data Model { posts: List<Known>, words: List<List<Text>> }
+// `posts` and `words` are in the order that an archive should have.
+pub data Model { posts: List<Known>, words: List<List<Text>>, ending: List<Text> = [] }
 
 fn place_of(post: Post) -> (List<Int>, Text) {
   when = post.published else return ([if post.is_draft { 2 } else { 1 }], post.name)
@@ -14,7 +14,8 @@ fn place_of(post: Post) -> (List<Int>, Text) {
 
 pub fn Model.new(unsorted: [Known]) -> Model {
   posts = unsorted.sorted_by(each => place_of(each.post))
-  Model { words: posts.map(each => each.sentences.flat_map(sentence => sentence)), posts }
+  model = Model { words: posts.map(each => each.sentences.flat_map(sentence => sentence)), posts }
+  Model { ..model, ending: model.common_ending() }
 }
 
 pub fn Model.ids_where(self, passes: fn(Size) -> Bool) -> List<Size> {
@@ -45,7 +46,6 @@ pub fn Model.start_of(self, run: [Text], id: Size) -> Size {
 // Says of each word in a post whether it's outside all of the text that most posts have.
 pub fn Model.own_words(self, id: Size) -> List<Bool> {
   text = @words[id]
-  ending = @common_ending()
   var is_own = List.filled(text.size, true)
   for start in 0..text.size {
     for end in start + 1..=text.size {
@@ -53,7 +53,7 @@ pub fn Model.own_words(self, id: Size) -> List<Bool> {
       if not @do_most(post => has_run(@words[post], run)) { break }
       is_discounted = if run.size >= 4 or @do_most(post => @has_sentence(post, run)) {
         true
-      } else if run.size < ending.size and ending.last_items(run.size) == run {
+      } else if run.size < @ending.size and @ending.last_items(run.size) == run {
         end == text.size
       } else {
         @do_most(post => @ends_with(post, run) or @has_sentence(post, run))
