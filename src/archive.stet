@@ -133,6 +133,10 @@ pub fn Archive.new(take posts: List<Post>) -> Archive {
   )
   var vocabulary = Vocabulary.new()
   documents = documents_of(parse_all(posts, edit vocabulary))
+
+  // The sort is all that moved the posts.
+  prove documents.map(text => text.post) == posts
+
   index = passages.Index.new(documents)
   uncommon_words = uncommon.words_of(documents, vocabulary)
   Archive { documents, vocabulary, uncommon_words, index }

@@ -42,6 +42,13 @@ pub fn Filter.apply(self, posts: Archive) -> List<PostId> {
   for id, text in reverse posts.documents {
     invariant every each in found { each >= id }
 
+    // The vocabulary has a number for each word of the text, and no two words share one.
+    prove every key in @words {
+      mentions(text, posts.vocabulary, key)
+        == (words.tokens(text.post.text).any(token => token.key == key)
+          or words.tokens(text.post.title).any(token => token.key == key))
+    }
+
     if @matches(text, posts.vocabulary) { found.push(id) }
   }
 
