@@ -1,8 +1,7 @@
 # Notes
 
 ## Open questions
-- **Should a caption that's written as a setting be compared?** Older WordPress has `[caption id="1" caption="My first hive"]`. Those words are inside the bracket, so they're left out with it.
-- **Should `\[gallery ids="1"\]` be left out of Markdown?** Some converters escape every bracket. It's kept, since a backslash asks for the bracket to be shown, so the same gallery could still relate two such posts.
+None.
 
 ## Rules that must always hold
 1. What's highlighted as reuse is the same words, in the same order, in both posts, whatever their case and punctuation.
@@ -11,6 +10,8 @@
 4. If I've reused a passage, the other post is listed, and never among those that only share words.
 5. A filter shows all the posts that match it, and no others.
 6. My posts and my draft are never changed.
+7. A retelling's key words are the same words, in the same order, in both posts, and none is in most posts.
+8. If I've retold a story, the other post is listed, once, and never among those that only share words.
 
 ## Other rules
 - A passage is eight words or more.
@@ -24,11 +25,16 @@
 - A passage may run across paragraphs. Titles, link addresses, pictures and tags aren't compared, and nor is a pasted address that begins with http://, https:// or www. An opening heading is, if the post's fields give it another title, or its page has a <title>.
 - Comments, scripts, styles and the text inside a frame or a player are left out. So are an HTML page's menus, and Markdown's template tags, attribute lists and opening imports. A menu that's never closed ends with the element that it's in.
 - In Markdown and HTML, `[gallery …]` and `[caption …]` are left out if a `name=value` setting comes straight after the name and the bracket closes in the same paragraph, and so is `[/caption]`. Each separates words. They have to be in lower case, with no space beside the "=". They're kept in Markdown's code, even an indented block, and after a backslash.
+- A caption that's written as a setting, as in `[caption id="1" caption="My first hive"]`, is left out with its bracket.
+- `\[gallery ids="1"\]` is kept in Markdown, since a backslash asks for the bracket to be shown. So the same gallery can relate two such posts.
 - In Markdown, code is compared as prose, and so is a link or a tag that isn't well formed, such as "[laughs](he never did)". Asterisks and backticks don't separate words.
 - Text that's in most posts doesn't interrupt a passage, but is left off its ends. A word isn't among its eight if it's part of such text in either post.
 - Where a relative has a passage more than once, the match that goes on furthest is shown, or the first of equal ones. Passages may overlap, and one whose words are all in others may be left out.
 - A word is uncommon if it's in at most one post in fifty, or three posts if that's more, and isn't in most posts, a number or in src/everyday_words.txt. It takes three to relate two posts.
-- Relatives that share the most words come first, and then the oldest.
+- Key words go by the same everyday words, numbers and "most posts". A number is all digits, so "3rd" can be a key word. The fifty uses are counted over a whole post, even when only a stretch of it is followed back.
+- Relatives that share the most words come first, and then the oldest. Retellings don't affect the order of the first list.
+- On the relatives screen, a passage that's shared with any post hides the key words in it. Side by side, all of the selected retelling's key words are picked out, even inside a passage, whose other words stay underlined.
+- When a retelling is followed back, the opened post is shown at that retelling's key words, and may itself be the earliest telling. An undated or unpublished post never is, and nor is the draft.
 - Posts of one day are ordered by the time that their date gives, and then by path. No time counts as midnight, and time zones are ignored.
 - A date field may be 2015-03-04, 2015/3/4, "March 4, 2015" or "Wed, 4 Mar 2015", with a time such as 21:30 or 9:30 pm. 03/04/2015 is ambiguous, so the next place that has a date is used.
 - A page's meta tag may be named by `property` or `name`, and only the first is read. If its first <time datetime> isn't a date, later ones aren't tried. Neither is read in Markdown.
