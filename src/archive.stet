@@ -3,6 +3,7 @@ part proofs/archive
 
 import ./boilerplate { Boilerplate }
 import ./document { Document, PostId }
+import ./key_words { KeyWords }
 import ./passages { Passage }
 import ./post { Post }
 import ./runs
@@ -15,6 +16,7 @@ pub type Archive {
   pub readonly vocabulary: Vocabulary,
   // For each document, with its rarest words first.
   pub readonly uncommon_words: List<List<Word>>,
+  pub readonly key_words: List<KeyWords>,
   index: passages.Index,
 }
   claim every later in 0..@documents.size {
@@ -139,7 +141,8 @@ pub fn Archive.new(take posts: List<Post>) -> Archive {
 
   index = passages.Index.new(documents)
   uncommon_words = uncommon.words_of(documents, vocabulary)
-  Archive { documents, vocabulary, uncommon_words, index }
+  keys = key_words.of_each(documents, vocabulary)
+  Archive { documents, vocabulary, uncommon_words, key_words: keys, index }
 }
 
 data Parsed { post: Post, wording: Wording }

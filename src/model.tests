@@ -141,3 +141,14 @@ pub fn Model.uncommon_words(self, id: Size) -> List<Text> {
     })
     .sorted_by(word => @posts_with(word))
 }
+
+// Returns each word of a post, or none for one that this post rules out as a key word.
+pub fn Model.key_words(self, id: Size) -> List<Text?> {
+  @words[id].map(word => {
+    is_key = not everyday_words.has(word)
+      and word.to_u64() is none
+      and not @do_most(post => @words[post].has(word))
+      and @words[id].count(other => other == word) <= 50
+    if is_key { some(word) } else { none }
+  })
+}

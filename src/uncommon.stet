@@ -33,7 +33,7 @@ pub spec fn has_no_repeats(found: [Word]) -> Bool {
   }
 }
 
-fn post_counts(documents: [Document]) -> Map<Word, Int> {
+pub fn post_counts(documents: [Document]) -> Map<Word, Int> {
   claim every word: Word { (result.get(word) else 0) == posts_with(word, documents) }
 
   var counts = Map<Word, Int>()
@@ -79,7 +79,7 @@ const everyday_list: Str = embed "everyday_words.txt"
 const everyday: Set<Text> = Set.of(everyday_list.words().map(word => copy word))
 
 // In a small folder even "never" may be rare, but it says nothing of a subject. Nor does a number.
-fn is_dull(spelling: Str) -> Bool {
+pub fn is_dull(spelling: Str) -> Bool {
   everyday.has(spelling) or spelling.bytes.all(byte => byte.is_digit())
 }
 

@@ -1,0 +1,39 @@
+// Finds the words of each post that a retelling can be made of.
+import ./boilerplate
+import ./document { Document }
+import ./uncommon
+import ./words { Vocabulary, Word }
+
+const max_uses = 50
+
+// A word is a key word of two posts if each of them has it here.
+pub type KeyWords {
+  // Each word of the post, or none in place of one that can't be a key word.
+  pub readonly words: List<Word?>,
+  // Where each of them is used, in order.
+  pub readonly places: Map<Word, List<Size>>,
+}
+
+fn KeyWords.new(text: [Word], ignored: Set<Word>) -> KeyWords {
+  var places = Map<Word, List<Size>>()
+  for at, word in text {
+    if not ignored.has(word) { places.get_or_insert(word, []).push(at) }
+  }
+
+  places.retain((_, found) => found.size <= max_uses)
+  KeyWords { words: text.map(word => if places.has(word) { some(word) } else { none }), places }
+}
+
+pub fn of_each(documents: [Document], vocabulary: Vocabulary) -> List<KeyWords> {
+  counts = uncommon.post_counts(documents)
+  post_count = documents.count(text => not text.post.is_draft)
+  var ignored = Set<Word>()
+  for number, spelling in vocabulary.spellings {
+    word = Word(u32(number))
+    if uncommon.is_dull(spelling) or boilerplate.is_most(counts.get(word) else 0, post_count) {
+      ignored.add(word)
+    }
+  }
+
+  documents.map(text => KeyWords.new(text.words, ignored))
+}
