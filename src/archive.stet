@@ -2,6 +2,7 @@
 part proofs/archive
 
 import ./boilerplate { Boilerplate }
+import ./chains { Chain }
 import ./document { Document, PostId }
 import ./key_words { KeyWords }
 import ./passages { Passage }
@@ -280,4 +281,8 @@ pub fn Archive.shared_words(self, left: PostId, right: PostId) -> List<Word> {
 
   in_right = Set.of(@uncommon_words[right])
   @uncommon_words[left].filter(word => in_right.has(word))
+}
+
+pub fn Archive.chains(self, left: PostId, right: PostId) -> List<Chain> {
+  chains.all_in(@key_words[left], @key_words[left].whole(), @key_words[right])
 }

@@ -170,4 +170,48 @@ pub fn large_blog(seed: u64) -> List<Known> {
   blog_of(edit rng, post_count, 16)
 }
 
+// Tells part of a story from memory. Words are dropped, changed and added, and some gaps are about
+// as long as a chain allows.
+fn from_memory(edit rng: Rng, story: [Text]) -> List<Text> {
+  var keys = List<Text>()
+  slips = [0.0, 0.15, 0.4][rng.below(3)]
+  for key in story[rng.below(story.size / 2)..].first_items(rng.between(8, 24)) {
+    if not rng.chance(slips) {
+      keys.push(key)
+      continue
+    }
+
+    match rng.below(5) {
+      0 => {}
+      1 => keys.push(story[rng.below(story.size)])
+      2 => keys.append(List.filled(rng.between(9, 11), pick(edit rng, everyday_words)) + [key])
+      else => keys.extend([word(rng.below(1000)), key])
+    }
+  }
+
+  keys
+}
+
+// Returns a few posts that retell one story, among about as many that don't, so that some of its
+// words may be in most posts. Half of these blogs have a draft, and half have a long sign-off.
+pub fn retold_blog(seed: u64) -> List<Known> {
+  var rng = random.new(seed)
+  variety = [4, 12, 40, 1000][rng.below(4)]
+  story = List.filled_by(30, _ => word(rng.below(variety)))
+  sign_off = List.filled_by(12 * rng.below(2), _ => word(rng.below(1000)))
+  storytellers = rng.between(2, 4)
+  List.filled_by(2 * storytellers - rng.below(2), number => {
+    var keys = List<Text>()
+    if number < storytellers {
+      for _ in 0..rng.between(1, 3) { keys.append(from_memory(edit rng, story)) }
+    }
+
+    sentences = in_sentences(edit rng, keys + sign_off)
+    date: Text = if number == 0 and rng.chance(0.5) { "draft" } else { any_date(edit rng) }
+    (text, places) = written(edit rng, sentences)
+    post = Post { ..post_on(date, text), name: "{number}.md", title: "Post {number}" }
+    Known { post, sentences, places }
+  })
+}
+
 pub fn archive_of(posts: [Known]) -> Archive { Archive.new(posts.map(each => each.post)) }

@@ -2,7 +2,7 @@
 import ./boilerplate
 import ./document { Document }
 import ./uncommon
-import ./words { Vocabulary, Word }
+import ./words { Span, Vocabulary, Word }
 
 const max_uses = 50
 
@@ -23,6 +23,8 @@ fn KeyWords.new(text: [Word], ignored: Set<Word>) -> KeyWords {
   places.retain((_, found) => found.size <= max_uses)
   KeyWords { words: text.map(word => if places.has(word) { some(word) } else { none }), places }
 }
+
+pub fn KeyWords.whole(self) -> Span { Span { start: 0, end: @words.size } }
 
 pub fn of_each(documents: [Document], vocabulary: Vocabulary) -> List<KeyWords> {
   counts = uncommon.post_counts(documents)

@@ -152,3 +152,38 @@ pub fn Model.key_words(self, id: Size) -> List<Text?> {
     if is_key { some(word) } else { none }
   })
 }
+
+// A chain's places in the left post, and in the right one.
+pub type Places = (List<Size>, List<Size>)
+
+fn better(one: Places, other: Places) -> Places {
+  if (-one.0.size, one) < (-other.0.size, other) { one } else { other }
+}
+
+// Returns the best chain in `start..end` of the left post. Both are given by their `key_words`.
+pub fn best_chain(left: [Text?], start: Size, end: Size, right: [Text?]) -> Places? {
+  var best: Places = ([], []), best_from = List<Places>()
+  for at in reverse start..end {
+    best_from.retain(rest => rest.0[0] - at - 1 <= 10)
+    for place, word in right {
+      if word is none or word != left[at] { continue }
+      var tail: Places = ([], [])
+      for rest in best_from {
+        if rest.0[0] > at and 0 <= rest.1[0] - place - 1 <= 10 { tail = better(tail, rest) }
+      }
+
+      chain: Places = ([at] + tail.0, [place] + tail.1)
+      best = better(best, chain)
+      best_from.push(chain)
+    }
+  }
+
+  if best.0.size >= 8 { best } else { none }
+}
+
+pub fn chains(left: [Text?], start: Size, end: Size, right: [Text?]) -> List<Places> {
+  best = best_chain(left, start, end, right) else return []
+  chains(left, start, best.0[0], right)
+    + [best]
+    + chains(left, best.0[best.0.size - 1] + 1, end, right)
+}
