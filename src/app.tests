@@ -85,7 +85,7 @@ test "each screen lights the same words in both posts, back to the first appeara
   id = rng.choice(slow.ids_where(id => posts.oldest_partner(id) is not none)) else return
   reusing = relatives.of(posts, id).reusing
   row = rng.below(reusing.size)
-  relatives.Reuse { post: other, passages } = reusing[row]
+  relatives.Reuse { post: other, passages, retellings: _ } = reusing[row]
   (left, right) = (slow.posts[id], slow.posts[other])
 
   opened = "{escape}{down.repeat(written.size - 1 - id)}\r{down.repeat(row)}"

@@ -187,3 +187,8 @@ pub fn chains(left: [Text?], start: Size, end: Size, right: [Text?]) -> List<Pla
     + [best]
     + chains(left, best.0[best.0.size - 1] + 1, end, right)
 }
+
+// `reused` has the left post's `reused_words`.
+pub fn retellings(left: [Text?], right: [Text?], reused: Set<Int>) -> List<Places> {
+  chains(left, 0, left.size, right).filter(chain => chain.0.count(at => not reused.has(at)) >= 4)
+}

@@ -1,5 +1,7 @@
 // Finds the posts that are related to one post, and says how.
+import parallel
 import ./archive { Archive }
+import ./chains { Chain }
 import ./document { PostId }
 import ./passages { Passage }
 import ./uncommon
@@ -8,7 +10,10 @@ import ./words { Word }
 // Among hundreds of posts, one or two words in common are usually chance.
 const min_shared_words = 3
 
-pub data Reuse { post: PostId, passages: List<Passage> }
+// A chain with fewer words outside the shared passages says little that they don't.
+const min_retold_words = 4
+
+pub data Reuse { post: PostId, passages: List<Passage>, retellings: List<Chain> }
 pub data Likeness { post: PostId, words: List<Word> }
 
 // Each list has the posts that share most first. No post is in both.
@@ -27,6 +32,22 @@ pub fn Relative.post(self) -> PostId {
     :reusing(reuse) => reuse.post
     :alike(likeness) => likeness.post
   }
+}
+
+pub fn Relative.passages(self) -> [Passage] {
+  if self is :reusing(reuse) { reuse.passages } else { [] }
+}
+
+pub fn Relative.retellings(self) -> [Chain] {
+  match self {
+    :reusing(reuse) => reuse.retellings
+    :alike(_) => []
+  }
+}
+
+fn is_retelling(chain: Chain, reused: [Passage]) -> Bool {
+  chain.left.count(at => not reused.any(passage => passage.left.start <= at < passage.left.end))
+    >= min_retold_words
 }
 
 // Passages can overlap, and a word that's in two of them counts once.
@@ -93,12 +114,14 @@ pub fn of(posts: Archive, id: PostId) -> Relatives {
     other == id or result.accounts_for(posts, id, other)
   }
 
+  taken = parallel.filled_by(posts.documents.size, post => posts.chains(id, post))
   var found = Relatives {}
   for post in 0..posts.documents.size {
     invariant every other in 0..post { other == id or found.accounts_for(posts, id, other) }
 
     if post == id { continue }
     reused = posts.shared_passages(id, post)
+    retellings = taken[post].filter(chain => is_retelling(chain, reused))
     shared = posts.shared_words(id, post)
     prove reused.is_empty() != passages.share_a_passage(posts.documents[id], posts.documents[post])
 
@@ -114,7 +137,7 @@ pub fn of(posts: Archive, id: PostId) -> Relatives {
     }
 
     if not reused.is_empty() {
-      found.reusing.push(Reuse { post, passages: reused })
+      found.reusing.push(Reuse { post, passages: reused, retellings })
     } else if shared.size >= min_shared_words {
       found.alike.push(Likeness { post, words: shared })
     }

@@ -1,4 +1,4 @@
-import ./generated { Known, archive_of, large_blog, small_blog }
+import ./generated { Known, archive_of, large_blog, retold_blog, small_blog }
 import ./model { Model }
 import ./post
 import ./samples { blog, overlapping_texts, padded_blog, post_on, story }
@@ -71,13 +71,24 @@ fn check_reuse(slow: Model, id: PostId, reuse: Reuse, reused: Set<Int>) {
   expect reused.all(at => covered.has(at)) and reuse.word_count() == covered.size
 }
 
-fn check_relatives(posts: Archive, slow: Model, own: [List<Bool>], id: PostId) {
+fn places(found: [Chain]) -> List<model.Places> { found.map(chain => (chain.left, chain.right)) }
+
+fn check_relatives(
+  posts: Archive,
+  slow: Model,
+  own: [List<Bool>],
+  keys: [List<Text?>],
+  id: PostId,
+) {
   found = of(posts, id)
   reused = List.filled_by(own.size, other => slow.reused_words(own, id, other))
   reusing = slow.ids_where(other => other != id and not reused[other].is_empty())
   expect ids(found).0.sorted() == reusing and posts.oldest_partner(id) == reusing.min()
   expect found.reusing.map(reuse => (-reuse.word_count(), reuse.post)).is_sorted()
   for reuse in found.reusing { check_reuse(slow, id, reuse, reused[reuse.post]) }
+
+  retold = List.filled_by(own.size, other => model.retellings(keys[id], keys[other], reused[other]))
+  for reuse in found.reusing { expect places(reuse.retellings) == retold[reuse.post] }
 
   uncommon = slow.uncommon_words(id)
   shared = slow.words.map(other => uncommon.filter(word => other.has(word)))
@@ -94,15 +105,20 @@ fn check_against_model(written: [Known]) {
   expect posts.documents.map(text => text.post) == slow.posts.map(each => each.post)
 
   own = List.filled_by(written.size, id => slow.own_words(id))
+  keys = List.filled_by(written.size, id => slow.key_words(id))
   for id, text in posts.documents {
     expect posts.vocabulary.spell_all(text.words) == slow.words[id].join(", ")
     expect text.is_boilerplate == own[id].map(is_own => not is_own)
-    check_relatives(posts, slow, own, id)
+    check_relatives(posts, slow, own, keys, id)
   }
 }
 
 test "the relatives are those that a slow model finds" (seed: u64) {
   check_against_model(small_blog(seed))
+}
+
+test "the model agrees on posts that retell a story" (seed: u64) {
+  check_against_model(retold_blog(seed))
 }
 
 test "the model agrees on hundreds of posts, where an uncommon word may be in more" (seed: u64) {

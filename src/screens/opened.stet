@@ -23,7 +23,10 @@ pub fn Opened.show(edit self, posts: Archive) -> Destination? {
   sections.handle_keys(lists, edit @selected)
   ui.label(" Relatives of {posts.post(@post).caption()}", style: styles.heading)
   ui.row(height: :fill, () => {
-    ui.column(width: :percent(45), () => sections.show(lists, @selected, 2, position => {
+    // A row that counts both passages and retellings needs more room.
+    has_long_rows = @found.reusing.any(reuse => not reuse.retellings.is_empty())
+    width: ui.Length = :percent(if has_long_rows { 55 } else { 45 })
+    ui.column(width: width, () => sections.show(lists, @selected, 2, position => {
       relative = @found.get(position) else panic("the sections count the relatives")
       ui.label(posts.post(relative.post()).caption())
       ui.label("  {summary(posts, relative)}", style: styles.muted)
@@ -42,9 +45,12 @@ pub fn Opened.show(edit self, posts: Archive) -> Destination? {
 }
 
 fn summary(posts: Archive, relative: relatives.Relative) -> Text {
+  retellings = relative.retellings().size.with_noun("retelling", "retellings")
   match relative {
-    :reusing(reuse) =>
-      "{reuse.passages.size.with_noun("passage", "passages")}, {reuse.word_count()} words"
+    :reusing(reuse) => {
+      reused = "{reuse.passages.size.with_noun("passage", "passages")}, {reuse.word_count()} words"
+      if reuse.retellings.is_empty() { reused } else { "{reused}, {retellings}" }
+    }
     :alike(likeness) => posts.vocabulary.spell_all(likeness.words)
   }
 }
@@ -52,7 +58,8 @@ fn summary(posts: Archive, relative: relatives.Relative) -> Text {
 // Marks all of the post's reuse, and picks out what it shares with the selected relative.
 fn Opened.page(self, posts: Archive) -> Page {
   text = posts.documents[@post]
-  picked: List<Highlight> = match @found.get(@selected) {
+  selected = @found.get(@selected)
+  picked: List<Highlight> = match selected {
     some(:reusing(reuse)) =>
       reuse.passages.map(passage => Highlight { run: passage.left, style: styles.reuse })
     some(:alike(likeness)) =>
@@ -62,5 +69,8 @@ fn Opened.page(self, posts: Archive) -> Page {
 
   reused = Set.of(@found.reusing.flat_map(reuse => reuse.passages.map(passage => passage.left)))
   others = reused.map(run => Highlight { run, style: styles.other_reuse })
-  Page.whole(text, picked.first()?.run, others + picked)
+  retold = selected.map(
+    relative => relative.retellings().flat_map(chain => reader.key_words_at(chain.left))
+  ) else []
+  Page.whole(text, (picked.first() else retold.first())?.run, retold + others + picked)
 }

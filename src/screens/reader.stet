@@ -12,6 +12,10 @@ pub type Page { runs: List<Run>, anchor: Size }
 // A style for a run of words. Later ones win.
 pub data Highlight { run: Span, style: Style }
 
+pub fn key_words_at(places: [Size]) -> List<Highlight> {
+  places.map(at => Highlight { run: Span { start: at, end: at + 1 }, style: styles.key_word })
+}
+
 fn Page.of(text: Document, shown: Span, anchor: Size, highlights: [Highlight]) -> Page {
   dimmed = text.boilerplate_runs().map(run => Highlight { run, style: styles.muted })
   ranges = (dimmed + highlights).map(highlight => {

@@ -15,3 +15,11 @@ pub const reuse = Style {
 }
 
 pub const other_reuse = Style { color: :yellow, underline: true }
+
+// A retelling's key words. They're never underlined, since that means a passage.
+pub const key_word = Style {
+  color: :numbered(16),
+  background: :numbered(151),
+  bold: true,
+  italic: true,
+}
