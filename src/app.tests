@@ -1,7 +1,6 @@
 import random
-import extra/tui { Frame, Style }
 import ./generated { archive_of, small_blog }
-import ./keyboard { down, escape, frame_after, with_draft }
+import ./keyboard { down, escape, frame_after, lit_panes, unspaced, with_draft }
 import ./model { Model }
 import ./relatives
 import ./samples { blog, overlapping_texts, story }
@@ -38,23 +37,6 @@ test "each screen can be drawn at any size, and a post can't send the terminal c
   frame =
     frame_after(with_draft("蜂 {story} \x1b[2J"), each(escape, "{escape}t", "", "\r", "\r\r"), size)
   expect not frame.text().has('\x1b')
-}
-
-// Wrapping changes only the spaces.
-fn unspaced(text: Str) -> Text { text.words().list().join("") }
-
-// Returns what's lit in each pane that has any, from left to right.
-fn lit_panes(frame: Frame, is_lit: fn(Style) -> Bool) -> List<Text> {
-  var panes = Map<Int, Text>()
-  for row in frame.runs() {
-    var pane = 0
-    for run in row {
-      pane += run.text.count("│")
-      if is_lit(run.style) { panes.get_or_insert(pane, "").add(unspaced(run.text)) }
-    }
-  }
-
-  panes.entry_list().sorted_by(entry => entry.key).map(entry => entry.value)
 }
 
 // None of a generated post is scrolled out of a screen of this size.

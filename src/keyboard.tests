@@ -52,3 +52,20 @@ pub fn text_in(frame: Frame, style: Style) -> Text {
   runs = frame.runs().flat_map(row => row.filter(run => run.style == style))
   runs.map(run => copy run.text.trim()).join(" ")
 }
+
+// Wrapping changes only the spaces.
+pub fn unspaced(text: Str) -> Text { text.words().list().join("") }
+
+// Returns what's lit in each pane that has any, from left to right.
+pub fn lit_panes(frame: Frame, is_lit: fn(Style) -> Bool) -> List<Text> {
+  var panes = Map<Int, Text>()
+  for row in frame.runs() {
+    var pane = 0
+    for run in row {
+      pane += run.text.count("│")
+      if is_lit(run.style) { panes.get_or_insert(pane, "").add(unspaced(run.text)) }
+    }
+  }
+
+  panes.entry_list().sorted_by(entry => entry.key).map(entry => entry.value)
+}

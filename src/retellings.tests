@@ -1,7 +1,7 @@
 // Goes from posts that retell a story to what the screens show, at 80x24.
 import extra/tui { Frame }
 import ./archive { Archive }
-import ./keyboard { frame_after, text_in }
+import ./keyboard { down, frame_after, lit_panes, text_in, unspaced }
 import ./post { Post }
 import ./samples { post_on }
 import ./screens/styles
@@ -35,6 +35,8 @@ fn check_shows(frame: Frame, parts: [Str]) {
   }
 }
 
+fn picked_out(frame: Frame) -> List<Text> { lit_panes(frame, style => style == styles.key_word) }
+
 fn with_passage_and_retelling() -> Archive {
   blog("{bees} Quince, medlar, damson, sloe.", "{bees} And quince and medlar and damson and sloe.")
 }
@@ -50,4 +52,16 @@ test "with four it is, and those that aren't lit as a passage are picked out" {
   check_shows(frame, ["Reuse passages (1)", "1 passage, 32 words, 1 retelling "])
   expect text_in(frame, styles.key_word) == "quince medlar damson sloe"
   expect text_in(frame, styles.reuse) == bees.trim_suffix(".")
+}
+
+test "side by side, a retelling comes after the passages, with all of its key words picked out" {
+  posts = with_passage_and_retelling()
+  expect picked_out(screen(posts, "\r")).is_empty()
+
+  frame = screen(posts, "\r{down}")
+  check_shows(frame, ["32 words  My grandmother", "19 key words  grandmother kept", "2 of 2"])
+  told = "grandmother kept bees behind chapel Llanfair morning grandfather died walked slippers "
+    + "knocked hive door key quince medlar damson sloe"
+  expect picked_out(frame) == [unspaced(told), unspaced(told.replace("quince", "Quince"))]
+  expect text_in(frame, styles.reuse).is_empty()
 }

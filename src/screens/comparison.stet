@@ -1,8 +1,10 @@
 // Two related posts: what they share, and the paragraphs that have it, side by side.
 import extra/term_ui as ui
 import /src/archive { Archive }
+import /src/chains { Chain }
 import /src/document { Document, PostId }
 import /src/history { Appearance }
+import /src/passages { Passage }
 import /src/relatives { Relative }
 import /src/words { Span, Word }
 import ./destination { Destination }
@@ -15,30 +17,56 @@ pub data Comparison { post: PostId, relative: Relative, selected: Size = 0 }
 const max_listed = 5
 const border_rows = 2
 
+// One row of the list.
+type Shared = passage(Passage) | retelling(Chain) | word(Word)
+
+fn shared_with(relative: Relative) -> List<Shared> {
+  if relative is :alike(likeness) { return likeness.words.map(word => Shared.word(word)) }
+  relative.passages().map(passage => Shared.passage(passage))
+    + relative.retellings().map(chain => Shared.retelling(chain))
+}
+
+fn list_title(relative: Relative) -> Text {
+  match relative {
+    :reusing(reuse) if reuse.retellings.is_empty() => "Shared passages"
+    :reusing(_) => "Shared passages and retellings"
+    :alike(_) => "Shared uncommon words"
+  }
+}
+
 pub fn Comparison.show(edit self, posts: Archive) -> Destination? {
   (left, right) = (@post, @relative.post())
-  list = match @relative {
-    :reusing(reuse) => Section { title: "Shared passages", count: reuse.passages.size }
-    :alike(likeness) => Section { title: "Shared uncommon words", count: likeness.words.size }
+  rows = shared_with(@relative)
+  list = Section { title: list_title(@relative), count: rows.size }
+  size_width = if @relative.retellings().is_empty() {
+    "999 words".size
+  } else {
+    "999 key words".size
   }
 
   sections.handle_keys([list], edit @selected)
   ui.column(height: :fixed(min(list.count, max_listed) + border_rows), () => {
-    sections.show([list], @selected, 1, position => ui.label(match @relative {
-      :reusing(reuse) => summary(posts.documents[left], reuse.passages[position].left)
-      :alike(likeness) => copy posts.vocabulary.spelling(likeness.words[position])
+    text = posts.documents[left]
+    sections.show([list], @selected, 1, position => ui.label(match rows[position] {
+      :passage(passage) => summary("{passage.left.size()} words", size_width, text, passage.left)
+      :retelling(chain) =>
+        summary("{chain.size()} key words", size_width, text, chains.stretch(chain.left))
+      :word(word) => copy posts.vocabulary.spelling(word)
     }))
   })
 
-  pages = match @relative {
-    :reusing(reuse) => [
-      passage_page(posts.documents[left], reuse.passages.map(passage => passage.left), @selected),
-      passage_page(posts.documents[right], reuse.passages.map(passage => passage.right), @selected),
+  reused = @relative.passages()
+  (in_left, in_right) = (reused.map(passage => passage.left), reused.map(passage => passage.right))
+  pages = match rows[@selected] {
+    :passage(passage) => [
+      passage_page(posts.documents[left], in_left, passage.left),
+      passage_page(posts.documents[right], in_right, passage.right),
     ]
-    :alike(likeness) => [
-      word_page(posts.documents[left], likeness.words[@selected]),
-      word_page(posts.documents[right], likeness.words[@selected]),
+    :retelling(chain) => [
+      retelling_page(posts.documents[left], in_left, chain.left),
+      retelling_page(posts.documents[right], in_right, chain.right),
     ]
+    :word(word) => [word_page(posts.documents[left], word), word_page(posts.documents[right], word)]
   }
 
   ui.panel("Side by side: {@selected + 1} of {list.count}", height: :fill, padding: (1, 0), () => {
@@ -52,26 +80,28 @@ pub fn Comparison.show(edit self, posts: Archive) -> Destination? {
     reader.show("{@selected}", pages)
   })
 
-  if @relative is :reusing(reuse) and ui.is_pressed(:enter, help: "follow back") {
-    return :timeline(Appearance { post: left, run: reuse.passages[@selected].left })
+  if rows[@selected] is :passage(passage) and ui.is_pressed(:enter, help: "follow back") {
+    return :timeline(Appearance { post: left, run: passage.left })
   }
 
   if ui.is_pressed(:char('o'), help: "open the other") { return :post(right) }
   none
 }
 
-fn summary(text: Document, run: Span) -> Text {
-  size = "{run.size()} words"
-  "{size.pad_start(9)}  {text.quote(run)}"
+fn summary(size: Str, size_width: Size, text: Document, run: Span) -> Text {
+  "{size.pad_start(size_width)}  {text.quote(run)}"
 }
 
-fn passage_page(text: Document, runs: [Span], selected: Size) -> Page {
-  others = runs.map(run => Highlight { run, style: styles.other_reuse })
-  Page.around(
-    text,
-    runs[selected],
-    others + [Highlight { run: runs[selected], style: styles.reuse }],
-  )
+fn other_reuse(reused: [Span]) -> List<Highlight> {
+  reused.map(run => Highlight { run, style: styles.other_reuse })
+}
+
+fn passage_page(text: Document, reused: [Span], run: Span) -> Page {
+  Page.around(text, run, other_reuse(reused) + [Highlight { run, style: styles.reuse }])
+}
+
+fn retelling_page(text: Document, reused: [Span], places: [Size]) -> Page {
+  Page.around(text, chains.stretch(places), other_reuse(reused) + reader.key_words_at(places))
 }
 
 fn word_page(text: Document, word: Word) -> Page {
