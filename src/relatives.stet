@@ -14,22 +14,29 @@ const min_shared_words = 3
 const min_retold_words = 4
 
 pub data Reuse { post: PostId, passages: List<Passage>, retellings: List<Chain> }
+pub data Retold { post: PostId, retellings: List<Chain> }
 pub data Likeness { post: PostId, words: List<Word> }
 
-// Each list has the posts that share most first. No post is in both.
-pub data Relatives { reusing: List<Reuse> = [], alike: List<Likeness> = [] }
+// Each list has the posts that share most first. No post is in two.
+pub data Relatives {
+  reusing: List<Reuse> = [],
+  retelling: List<Retold> = [],
+  alike: List<Likeness> = [],
+}
 
-pub type Relative = reusing(Reuse) | alike(Likeness)
+pub type Relative = reusing(Reuse) | retelling(Retold) | alike(Likeness)
 
-// Counts through both lists, one after the other.
+// Counts through the lists, one after another.
 pub fn Relatives.get(self, position: Size) -> Relative? {
   if @reusing.get(position) is some(reuse) { return :reusing(reuse) }
-  :alike(try @alike.get(position - @reusing.size))
+  if @retelling.get(position - @reusing.size) is some(retold) { return :retelling(retold) }
+  :alike(try @alike.get(position - @reusing.size - @retelling.size))
 }
 
 pub fn Relative.post(self) -> PostId {
   match self {
     :reusing(reuse) => reuse.post
+    :retelling(retold) => retold.post
     :alike(likeness) => likeness.post
   }
 }
@@ -41,6 +48,7 @@ pub fn Relative.passages(self) -> [Passage] {
 pub fn Relative.retellings(self) -> [Chain] {
   match self {
     :reusing(reuse) => reuse.retellings
+    :retelling(retold) => retold.retellings
     :alike(_) => []
   }
 }
@@ -60,6 +68,8 @@ pub fn Reuse.word_count(self) -> Int {
 
   count
 }
+
+pub fn Retold.key_word_count(self) -> Int { @retellings.sum(chain => chain.size()) }
 
 spec fn reuses_passages(posts: Archive, id: PostId, reuse: Reuse) -> Bool {
   id < posts.documents.size
@@ -138,12 +148,15 @@ pub fn of(posts: Archive, id: PostId) -> Relatives {
 
     if not reused.is_empty() {
       found.reusing.push(Reuse { post, passages: reused, retellings })
+    } else if not retellings.is_empty() {
+      found.retelling.push(Retold { post, retellings })
     } else if shared.size >= min_shared_words {
       found.alike.push(Likeness { post, words: shared })
     }
   }
 
   found.reusing.sort_by(reuse => -reuse.word_count())
+  found.retelling.sort_by(retold => -retold.key_word_count())
   found.alike.sort_by(likeness => -likeness.words.size)
   found
 }

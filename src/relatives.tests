@@ -54,6 +54,8 @@ test "giving most posts a sign-off relates no posts that weren't" (
     (reusing, alike) = ids(of(before, id))
     found = of(after, id)
     expect found.reusing.all(reuse => reusing.has(reuse.post))
+    retelling = of(before, id).retelling.map(retold => retold.post)
+    expect found.retelling.all(retold => (reusing + retelling).has(retold.post))
     expect found.alike.all(likeness => (reusing + alike).has(likeness.post))
   }
 }
@@ -90,9 +92,16 @@ fn check_relatives(
   retold = List.filled_by(own.size, other => model.retellings(keys[id], keys[other], reused[other]))
   for reuse in found.reusing { expect places(reuse.retellings) == retold[reuse.post] }
 
+  retelling =
+    slow.ids_where(other => other != id and not reusing.has(other) and not retold[other].is_empty())
+  expect found.retelling.map(each => each.post)
+    == retelling.sorted_by(other => -retold[other].sum(chain => chain.0.size))
+  for each in found.retelling { expect places(each.retellings) == retold[each.post] }
+
+  listed = reusing + retelling
   uncommon = slow.uncommon_words(id)
   shared = slow.words.map(other => uncommon.filter(word => other.has(word)))
-  alike = slow.ids_where(other => other != id and not reusing.has(other) and shared[other].size > 2)
+  alike = slow.ids_where(other => other != id and not listed.has(other) and shared[other].size > 2)
   expect ids(found).1 == alike.sorted_by(other => -shared[other].size)
   for likeness in found.alike {
     expect posts.vocabulary.spell_all(likeness.words) == shared[likeness.post].join(", ")

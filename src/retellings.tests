@@ -1,4 +1,5 @@
 // Goes from posts that retell a story to what the screens show, at 80x24.
+import extra/term_ui as ui
 import extra/tui { Frame }
 import ./archive { Archive }
 import ./keyboard { down, frame_after, lit_panes, text_in, unspaced }
@@ -12,6 +13,14 @@ const bees: Text =
 
 const again: Text = "My gran kept her bees behind the chapel in Llanfair, and on the morning my "
   + "grandad died she walked up in her old slippers and knocked on every hive with the door key."
+
+const fruit = "Quince, medlar, damson, sloe, rowan, elder, hazel, walnut."
+const more = "Quince and medlar and damson and sloe and rowan and elder and hazel and walnut."
+
+const bees_words =
+  "kept bees behind chapel Llanfair morning died walked slippers knocked hive door key"
+
+const fruit_words = "Quince medlar damson sloe rowan elder hazel walnut"
 
 fn titled(title: Str, date: Str, text: Str) -> Post { Post { ..post_on(date, text), title } }
 
@@ -27,12 +36,20 @@ fn blog(a: Str, draft: Str, others: [Post] = [], sign_off: Str = "") -> Archive 
 fn screen(posts: Archive, keys: Str = "") -> Frame { frame_after(posts, keys, (80, 24)) }
 
 // Checks that the screen has each of these, in this order.
-fn check_shows(frame: Frame, parts: [Str]) {
+fn check_shows(frame: Frame, parts: [Text]) {
   var rest = frame.text()
   for part in parts {
     expect rest.contains(part)
     rest = copy (rest.cut_text(part).1 else panic("it's there"))
   }
+}
+
+fn check_counts(frame: Frame, reusing: Int, retelling: Int, alike: Int) {
+  check_shows(frame, [
+    "Reuse passages ({reusing})",
+    "Retell it ({retelling})",
+    "Only share uncommon words ({alike})",
+  ])
 }
 
 fn picked_out(frame: Frame) -> List<Text> { lit_panes(frame, style => style == styles.key_word) }
@@ -49,7 +66,8 @@ test "a chain with three words outside a passage isn't a retelling" {
 
 test "with four it is, and those that aren't lit as a passage are picked out" {
   frame = screen(with_passage_and_retelling())
-  check_shows(frame, ["Reuse passages (1)", "1 passage, 32 words, 1 retelling "])
+  check_counts(frame, 1, 0, 0)
+  check_shows(frame, ["1 passage, 32 words, 1 retelling "])
   expect text_in(frame, styles.key_word) == "quince medlar damson sloe"
   expect text_in(frame, styles.reuse) == bees.trim_suffix(".")
 }
@@ -64,4 +82,96 @@ test "side by side, a retelling comes after the passages, with all of its key wo
     + "knocked hive door key quince medlar damson sloe"
   expect picked_out(frame) == [unspaced(told), unspaced(told.replace("quince", "Quince"))]
   expect text_in(frame, styles.reuse).is_empty()
+}
+
+test "a story that's told again from memory is under Retell it, and isn't underlined" {
+  posts = blog(bees, again)
+  (opened, compared) = (screen(posts), screen(posts, "\r"))
+  check_counts(opened, 0, 1, 0)
+  check_shows(opened, ["Retell it", "2015-03-04  A", "1 retelling, 13 key words"])
+  expect text_in(opened, styles.key_word) == bees_words
+  expect picked_out(compared) == [unspaced(bees_words), unspaced(bees_words)]
+  expect lit_panes(each(opened, compared), style => style.underline).is_empty()
+}
+
+test "it takes eight key words in order, and a number isn't one" {
+  check_shows(screen(blog(fruit, more)), ["Retell it (1)", "1 retelling, 8 key words"])
+  (a, draft) = each(
+    (copy fruit, more.replace("walnut", "pecan")),
+    (copy fruit, more.replace("Quince and medlar", "Medlar and quince")),
+    (fruit.replace("walnut", "1947"), more.replace("walnut", "1947")),
+  )
+  check_counts(screen(blog(a, draft)), 0, 0, 1)
+}
+
+test "ten words may come between two key words, in either post" {
+  gap = each(10, 11)
+  apart = fruit.replace("sloe", "sloe{" so".repeat(gap)}")
+  check_counts(
+    screen(each(blog(apart, more), blog(fruit, apart))),
+    0,
+    Int(gap == 10),
+    Int(gap == 11),
+  )
+}
+
+test "a word that's used over fifty times in either post isn't a key word" {
+  extra = each(49, 50)
+  nuts = "{fruit}{" walnut".repeat(extra)}"
+  frame = screen(each(blog(nuts, more), blog(more, nuts)))
+  check_counts(frame, 0, Int(extra == 49), Int(extra == 50))
+}
+
+test "text that's in most posts isn't retold" {
+  check_counts(screen(blog("Jam.\n{fruit}", more, sign_off: fruit)), 0, 0, 0)
+}
+
+fn with_two_stories() -> Archive {
+  blog("{bees}\n{fruit}", "{more}\n{again}", [
+    titled("B", "2014-03-04", "{fruit} {fruit.upper_ascii()}"),
+  ])
+}
+
+test "the most key words come first, and retellings are in the opened post's order" {
+  posts = with_two_stories()
+  check_shows(screen(posts), [
+    "Retell it (2)",
+    "2015-03-04  A",
+    "2 retellings, 21 key words",
+    "2014-03-04  B",
+    "1 retelling, 8 key words",
+  ])
+  check_shows(screen(posts, "\r"), ["Retellings (2)", "8 key words  Quince", "13 key words  kept"])
+  expect picked_out(screen(posts, "\r{down}")) == [unspaced(bees_words), unspaced(bees_words)]
+  expect picked_out(screen(posts, each("\r", "{down}\r")))
+    == [unspaced(fruit_words), unspaced(fruit_words)]
+}
+
+test "a long post opens at its retelling, and the paragraphs are lined up there" {
+  posts = blog("Jam.\n{fruit}", "{"Filler.\n".repeat(30)}{"Far too many words. ".repeat(99)}{more}")
+  expect text_in(screen(posts), styles.key_word) == fruit_words
+
+  compared = screen(posts, "\r").text()
+  expect compared.lines().any(row => row.count("Quince") == 2)
+  expect not compared.contains("Jam") and not compared.contains("Filler")
+}
+
+test "each list has room for a whole row, however long the others are, and Tab visits all three" {
+  kinds = [
+    (each(1, 2, 6), "so it is as it was to be", "1 passage, 8 words"),
+    (each(1, 2, 6), fruit, "1 retelling, 8 key words"),
+    (each(1, 2, 6), "@ash @oak @elm", "0ash, 0oak, 0elm"),
+  ]
+  var others = List.filled(9, post_on("2021-01-01", "")), draft = "{kinds[0].1}. {more}"
+  for (count, text, _) in kinds {
+    for number in 0..count {
+      others.push(post_on("200{number}-01-01", text.replace("@", "{number}")))
+    }
+  }
+
+  for number in 0..6 { draft.add(" {number}ash {number}oak {number}elm") }
+  posts = blog("", draft, others)
+  for tabs in 0..4 {
+    expect ui.highlighted_text(screen(posts, "\t".repeat(tabs))).contains(kinds[tabs % 3].2)
+  }
 }

@@ -30,6 +30,7 @@ fn list_title(relative: Relative) -> Text {
   match relative {
     :reusing(reuse) if reuse.retellings.is_empty() => "Shared passages"
     :reusing(_) => "Shared passages and retellings"
+    :retelling(_) => "Retellings"
     :alike(_) => "Shared uncommon words"
   }
 }

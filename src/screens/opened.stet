@@ -17,6 +17,7 @@ pub fn Opened.new(posts: Archive, post: PostId) -> Opened {
 pub fn Opened.show(edit self, posts: Archive) -> Destination? {
   lists = [
     Section { title: "Reuse passages", count: @found.reusing.size },
+    Section { title: "Retell it", count: @found.retelling.size },
     Section { title: "Only share uncommon words", count: @found.alike.size },
   ]
 
@@ -51,6 +52,7 @@ fn summary(posts: Archive, relative: relatives.Relative) -> Text {
       reused = "{reuse.passages.size.with_noun("passage", "passages")}, {reuse.word_count()} words"
       if reuse.retellings.is_empty() { reused } else { "{reused}, {retellings}" }
     }
+    :retelling(retold) => "{retellings}, {retold.key_word_count()} key words"
     :alike(likeness) => posts.vocabulary.spell_all(likeness.words)
   }
 }
@@ -64,7 +66,7 @@ fn Opened.page(self, posts: Archive) -> Page {
       reuse.passages.map(passage => Highlight { run: passage.left, style: styles.reuse })
     some(:alike(likeness)) =>
       text.uses_of(likeness.words).map(run => Highlight { run, style: styles.uncommon_word })
-    none => []
+    some(:retelling(_)) | none => []
   }
 
   reused = Set.of(@found.reusing.flat_map(reuse => reuse.passages.map(passage => passage.left)))

@@ -17,7 +17,7 @@ pub fn show(sections: [Section], selected: Size, item_rows: Size, item: fn(Size)
     height: ui.Length = if section.count == 0 {
       :fixed(3)
     } else {
-      :weighted(u16(2 + min(section.count, 5)))
+      :weighted(u16(3 + min(section.count, 5)))
     }
 
     ui.component(
