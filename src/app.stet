@@ -5,10 +5,11 @@ import ./screens/catalog { Catalog }
 import ./screens/comparison { Comparison }
 import ./screens/destination { Destination }
 import ./screens/opened { Opened }
+import ./screens/story { Story }
 import ./screens/styles
 import ./screens/timeline { Timeline }
 
-type Screen = opened(Opened) | comparison(Comparison) | timeline(Timeline)
+type Screen = opened(Opened) | comparison(Comparison) | timeline(Timeline) | story(Story)
 
 pub type App {
   catalog: Catalog,
@@ -28,6 +29,7 @@ fn App.go_to(edit self, posts: Archive, next: Destination) {
     :post(id) => :opened(Opened.new(posts, id))
     :comparison(post, relative) => :comparison(Comparison { post, relative })
     :timeline(source) => :timeline(Timeline.new(posts, source))
+    :story(source) => :story(Story.new(posts, source))
   })
 }
 
@@ -37,6 +39,7 @@ fn App.show_screen(edit self, posts: Archive) -> Destination? {
     :opened(current) => current.show(posts)
     :comparison(current) => current.show(posts)
     :timeline(current) => current.show(posts)
+    :story(current) => current.show(posts)
   }
 }
 

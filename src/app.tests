@@ -1,5 +1,5 @@
 import random
-import ./generated { archive_of, small_blog }
+import ./generated { archive_of, retold_blog, small_blog }
 import ./keyboard { down, escape, frame_after, lit_panes, unspaced, with_draft }
 import ./model { Model }
 import ./relatives
@@ -96,4 +96,60 @@ test "each screen lights the same words in both posts, back to the first appeara
   screen = frame_after(posts, traced, roomy).text()
   expect screen.contains("First appearance: {first}")
   expect screen.contains("The whole passage ({holders.size})")
+}
+
+fn key_words_after(posts: Archive, keys: Str) -> Text {
+  lit_panes(frame_after(posts, keys, (100, 160)), style => style == styles.key_word).join("|")
+}
+
+fn quote_each(post: generated.Known, places: [Size]) -> Text {
+  quote_all(post, places.map(at => Span { start: at, end: at + 1 }))
+}
+
+test "each screen picks out a retelling's key words, back to the earliest telling" (seed: u64) {
+  written = retold_blog(seed)
+  (posts, slow) = (archive_of(written), Model.new(written))
+  var rng = random.new(seed), retold = List<(Size, Size, relatives.Relative)>()
+  for id in 0..written.size {
+    found = relatives.of(posts, id)
+    for row in 0..written.size {
+      if found.get(row) is some(each) and each.retellings().size > 0 {
+        retold.push((id, row, each))
+      }
+    }
+  }
+
+  (id, row, relative) = rng.choice(retold) else return
+  left = slow.posts[id]
+  opened = "{escape}{down.repeat(written.size - 1 - id)}\r{down.repeat(row)}"
+  reused = relatives.of(posts, id).reusing.flat_map(reuse => reuse.passages.map(each => each.left))
+  unlit = relative.retellings()
+    .flat_map(chain => chain.left)
+    .filter(at => not reused.any(run => run.start <= at < run.end))
+  expect key_words_after(posts, opened) == quote_each(left, unlit)
+
+  position = rng.below(relative.retellings().size)
+  chain = relative.retellings()[position]
+  compared = "{opened}\r{down.repeat(relative.passages().size + position)}"
+  expect key_words_after(posts, compared)
+    == "{quote_each(left, chain.left)}|{quote_each(slow.posts[relative.post()], chain.right)}"
+
+  (start, end) = (chain.left[0], chain.left[chain.left.size - 1] + 1)
+  places = List.filled_by(written.size, post => if post == id {
+    chain.left
+  } else {
+    model.best_chain(slow.key_words(id), start, end, slow.key_words(post))?.1 else []
+  })
+
+  tellers = slow.ids_where(post => not places[post].is_empty())
+  teller = rng.below(tellers.size)
+  traced = "{compared}\r{down.repeat(teller)}"
+  expect key_words_after(posts, traced)
+    == quote_each(slow.posts[tellers[teller]], places[tellers[teller]])
+
+  oldest = slow.posts[tellers[0]].post
+  earliest = oldest.published.map(when => "{when.date}  {oldest.title}") else "unknown"
+  screen = frame_after(posts, traced, roomy).text()
+  expect screen.contains("Earliest telling: {earliest}")
+  expect screen.contains("Tellings ({tellers.size})")
 }

@@ -286,3 +286,7 @@ pub fn Archive.shared_words(self, left: PostId, right: PostId) -> List<Word> {
 pub fn Archive.chains(self, left: PostId, right: PostId) -> List<Chain> {
   chains.all_in(@key_words[left], @key_words[left].whole(), @key_words[right])
 }
+
+pub fn Archive.best_chain(self, left: PostId, run: Span, right: PostId) -> Chain? {
+  chains.best(@key_words[left], run, @key_words[right])
+}

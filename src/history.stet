@@ -1,5 +1,7 @@
-// Follows a passage back through the posts that have it.
+// Follows a passage or a retelling back through the posts that have it.
+import parallel
 import ./archive { Archive }
+import ./chains
 import ./document { Document, PostId }
 import ./passages
 import ./runs
@@ -121,4 +123,33 @@ pub fn of(posts: Archive, source: Appearance) -> History {
   }
 
   History { first: first_appearance(posts.documents, passage), whole, parts }
+}
+
+// Where a story's key words are in one post.
+pub data Telling { post: PostId, places: List<Size> }
+
+pub data Tellings {
+  // This is none if no dated post tells the story.
+  earliest: PostId?,
+  // In the archive's order, which is oldest first.
+  all: List<Telling>,
+}
+
+// Returns the source, and the best chain that each other post has within its stretch.
+pub fn tellings_of(posts: Archive, source: Telling) -> Tellings {
+  run = chains.stretch(source.places)
+  best = parallel.filled_by(posts.documents.size, post => posts.best_chain(source.post, run, post))
+  var all = List<Telling>()
+  for post, found in best {
+    if post == source.post {
+      all.push(source)
+    } else if found is some(chain) {
+      all.push(Telling { post, places: chain.right })
+    }
+  }
+
+  Tellings {
+    earliest: all.first_where(each => posts.post(each.post).published is not none)?.post,
+    all,
+  }
 }

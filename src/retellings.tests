@@ -175,3 +175,51 @@ test "each list has room for a whole row, however long the others are, and Tab v
     expect ui.highlighted_text(screen(posts, "\t".repeat(tabs))).contains(kinds[tabs % 3].2)
   }
 }
+
+fn with_many_tellings() -> Archive {
+  blog(bees, again, [
+    titled("B", "2013-03-04", again),
+    Post.parse("c.md", :markdown, "---\ntitle: C\ndate: 2010-03-04\ndraft: true\n---\n{bees}"),
+    titled("D", "2011-03-04", "Bees, chapel, slippers."),
+  ])
+}
+
+test "a word-for-word copy isn't a retelling, and its passage stays lit over another post's" {
+  frame = screen(with_many_tellings(), down)
+  check_shows(frame, [
+    "2013-03-04  B",
+    "1 passage, 33 words  ",
+    "Retell it (2)",
+    "2015-03-04  A",
+    "undated  C",
+  ])
+  expect text_in(frame, styles.other_reuse) == again.trim_suffix(".")
+}
+
+test "a retelling is followed back through copies too, and an unpublished post isn't the earliest" {
+  (posts, keys) = (with_many_tellings(), "{down}\r\r")
+  check_shows(screen(posts, keys), [
+    "Earliest telling: 2013-03-04  B",
+    "Tellings (4)",
+    "2013-03-04  B",
+    "14 key words",
+    "2015-03-04  A",
+    "13 key words",
+    "undated  C",
+    "13 key words",
+    "draft  Draft",
+  ])
+  expect not screen(posts, keys).text().lower_ascii().contains("first appearance")
+  expect text_in(screen(posts, keys), styles.key_word) == bees_words.replace("died", "grandad died")
+  expect text_in(screen(posts, "{keys}{down}"), styles.key_word) == bees_words
+  check_shows(screen(posts, "{keys}{down}o"), ["Relatives of 2015-03-04  A"])
+}
+
+test "the opened post may be the earliest telling" {
+  check_shows(screen(blog(bees, again), "\ro\r\r"), ["Earliest telling: 2015-03-04  A", "this one"])
+}
+
+test "the earliest telling is unknown if no dated post has the story" {
+  posts = blog("", again, [post_on("undated", bees)])
+  check_shows(screen(posts, "\r\r"), ["Earliest telling: unknown", "Tellings (2)"])
+}

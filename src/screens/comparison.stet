@@ -3,7 +3,7 @@ import extra/term_ui as ui
 import /src/archive { Archive }
 import /src/chains { Chain }
 import /src/document { Document, PostId }
-import /src/history { Appearance }
+import /src/history { Appearance, Telling }
 import /src/passages { Passage }
 import /src/relatives { Relative }
 import /src/words { Span, Word }
@@ -83,6 +83,10 @@ pub fn Comparison.show(edit self, posts: Archive) -> Destination? {
 
   if rows[@selected] is :passage(passage) and ui.is_pressed(:enter, help: "follow back") {
     return :timeline(Appearance { post: left, run: passage.left })
+  }
+
+  if rows[@selected] is :retelling(chain) and ui.is_pressed(:enter, help: "follow back") {
+    return :story(Telling { post: left, places: chain.left })
   }
 
   if ui.is_pressed(:char('o'), help: "open the other") { return :post(right) }

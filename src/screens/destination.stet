@@ -1,6 +1,10 @@
 import /src/document { PostId }
-import /src/history { Appearance }
+import /src/history { Appearance, Telling }
 import /src/relatives { Relative }
 
 // Where a screen asks to go next.
-pub type Destination = post(PostId) | comparison(PostId, Relative) | timeline(Appearance)
+pub type Destination =
+  | post(PostId)
+  | comparison(PostId, Relative)
+  | timeline(Appearance)
+  | story(Telling)
