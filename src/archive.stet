@@ -1,6 +1,7 @@
 // All of the posts and the draft, indexed once when the program starts.
 part proofs/archive
 
+import parallel
 import ./boilerplate { Boilerplate }
 import ./chains { Chain }
 import ./document { Document, PostId }
@@ -289,4 +290,15 @@ pub fn Archive.chains(self, left: PostId, right: PostId) -> List<Chain> {
 
 pub fn Archive.best_chain(self, left: PostId, run: Span, right: PostId) -> Chain? {
   chains.best(@key_words[left], run, @key_words[right])
+}
+
+// Returns the oldest of the posts that have a chain with this one, even if it's newer.
+pub fn Archive.oldest_chained(self, id: PostId) -> PostId? {
+  // It's about three times as fast with this post on the right, where its places stay in the cache.
+  ids = List.filled_by(@documents.size, other => PostId(other))
+  first = try parallel.find_where(
+    ids,
+    other => other != id and @best_chain(other, @key_words[other].whole(), id) is not none,
+  )
+  ids[first]
 }

@@ -97,6 +97,7 @@ fn check_relatives(
   expect found.retelling.map(each => each.post)
     == retelling.sorted_by(other => -retold[other].sum(chain => chain.0.size))
   for each in found.retelling { expect places(each.retellings) == retold[each.post] }
+  if reusing.is_empty() { expect posts.oldest_chained(id) == retelling.min() }
 
   listed = reusing + retelling
   uncommon = slow.uncommon_words(id)

@@ -2,7 +2,7 @@
 import extra/term_ui as ui
 import extra/tui { Frame }
 import ./archive { Archive }
-import ./keyboard { down, frame_after, lit_panes, text_in, unspaced }
+import ./keyboard { down, escape, frame_after, lit_panes, text_in, unspaced }
 import ./post { Post }
 import ./samples { post_on }
 import ./screens/styles
@@ -222,4 +222,24 @@ test "the opened post may be the earliest telling" {
 test "the earliest telling is unknown if no dated post has the story" {
   posts = blog("", again, [post_on("undated", bees)])
   check_shows(screen(posts, "\r\r"), ["Earliest telling: unknown", "Tellings (2)"])
+}
+
+// Returns the last column of a post's row in the list of posts.
+fn note_of(posts: Archive, title: Str) -> Text {
+  (_, rest) = screen(posts, escape).text().cut_text(" {title}  ")
+  (rest else panic("it's listed")).cut_text("│").0.trim()
+}
+
+test "the list of posts says which retell an earlier one, and which were retold" {
+  expect note_of(blog(bees, again), "Draft") == "retells 2015"
+  expect note_of(blog(bees, again), "A") == "retold later"
+
+  undated = blog("", again, [titled("C", "undated", bees)])
+  expect ["Draft", "C", "A"].map(title => note_of(undated, title)) == ["retold", "retold", ""]
+}
+
+test "it goes by the oldest post that's retold, unless there's a passage" {
+  expect note_of(with_two_stories(), "Draft") == "retells 2014"
+  expect note_of(with_two_stories(), "A") == "repeats 2014"
+  expect note_of(blog(again, again, [titled("B", "2013-03-04", bees)]), "Draft") == "repeats 2015"
 }

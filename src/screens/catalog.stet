@@ -15,6 +15,8 @@ pub type Catalog {
   listed: List<PostId>,
   selected: Size = 0,
   dialog: Dialog? = none,
+  // The last column of each row that's been shown, since it can take a search of every post.
+  notes: Map<PostId, Text> = Map(),
 }
 
 pub fn Catalog.new(posts: Archive, filter: Filter = Filter {}) -> Catalog {
@@ -79,16 +81,27 @@ fn Catalog.show_table(edit self, posts: Archive) {
       0 => posts.post(id).date_label()
       1 => posts.post(id).title
       2 => posts.post(id).tags.join(", ")
-      else => reuse_note(posts, id)
+      else => @notes.get_or_insert_by(id, () => reuse_note(posts, id))
     })
   })
 }
 
+table Tie   | to_older: Str | to_newer: Str  | undated: Str {
+  passage   | "repeats"     | "reused later" | "shared"
+  retelling | "retells"     | "retold later" | "retold"
+}
+
 fn reuse_note(posts: Archive, id: PostId) -> Text {
-  partner = posts.oldest_partner(id) else return ""
+  if posts.oldest_partner(id) is some(partner) { return note(:passage, posts, id, partner) }
+
+  // This post shares no passage, so each of its chains is a retelling.
+  if posts.oldest_chained(id) is some(partner) { note(:retelling, posts, id, partner) } else { "" }
+}
+
+fn note(tie: Tie, posts: Archive, id: PostId, partner: PostId) -> Text {
   (own, other) = (posts.post(id), posts.post(partner))
-  if own.is_undated() or other.is_undated() { return "shared" }
-  if partner < id and other.year() is some(year) { "repeats {year}" } else { "reused later" }
+  if own.is_undated() or other.is_undated() { return tie.undated }
+  if partner < id and other.year() is some(year) { "{tie.to_older} {year}" } else { tie.to_newer }
 }
 
 fn Catalog.open_menu(edit self, title: Str, take choices: List<Choice>) {
