@@ -1,7 +1,6 @@
 // All of the posts and the draft, indexed once when the program starts.
 part proofs/archive
 
-import parallel
 import ./boilerplate { Boilerplate }
 import ./chains { Chain }
 import ./document { Document, PostId }
@@ -295,10 +294,9 @@ pub fn Archive.best_chain(self, left: PostId, run: Span, right: PostId) -> Chain
 // Returns the oldest of the posts that have a chain with this one, even if it's newer.
 pub fn Archive.oldest_chained(self, id: PostId) -> PostId? {
   // It's about three times as fast with this post on the right, where its places stay in the cache.
-  ids = List.filled_by(@documents.size, other => PostId(other))
-  first = try parallel.find_where(
-    ids,
-    other => other != id and @best_chain(other, @key_words[other].whole(), id) is not none,
-  )
-  ids[first]
+  for other, keys in @key_words {
+    if other != id and @best_chain(other, keys.whole(), id) is not none { return other }
+  }
+
+  none
 }

@@ -1,5 +1,4 @@
 // Follows a passage or a retelling back through the posts that have it.
-import parallel
 import ./archive { Archive }
 import ./chains
 import ./document { Document, PostId }
@@ -138,12 +137,11 @@ pub data Tellings {
 // Returns the source, and the best chain that each other post has within its stretch.
 pub fn tellings_of(posts: Archive, source: Telling) -> Tellings {
   run = chains.stretch(source.places)
-  best = parallel.filled_by(posts.documents.size, post => posts.best_chain(source.post, run, post))
   var all = List<Telling>()
-  for post, found in best {
+  for post in 0..posts.documents.size {
     if post == source.post {
       all.push(source)
-    } else if found is some(chain) {
+    } else if posts.best_chain(source.post, run, post) is some(chain) {
       all.push(Telling { post, places: chain.right })
     }
   }

@@ -1,5 +1,5 @@
 // Finds the posts that are related to one post, and says how.
-import parallel
+import cores
 import ./archive { Archive }
 import ./chains { Chain }
 import ./document { PostId }
@@ -124,7 +124,10 @@ pub fn of(posts: Archive, id: PostId) -> Relatives {
     other == id or result.accounts_for(posts, id, other)
   }
 
-  taken = parallel.filled_by(posts.documents.size, post => posts.chains(id, post))
+  taken = cores.map(
+    List.filled_by(posts.documents.size, post => PostId(post)),
+    post => posts.chains(id, post),
+  )
   var found = Relatives {}
   for post in 0..posts.documents.size {
     invariant every other in 0..post { other == id or found.accounts_for(posts, id, other) }

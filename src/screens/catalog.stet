@@ -1,4 +1,5 @@
 // The first screen, which lists the posts.
+import cores
 import extra/term_ui as ui
 import /src/archive { Archive }
 import /src/document { PostId }
@@ -15,8 +16,8 @@ pub type Catalog {
   listed: List<PostId>,
   selected: Size = 0,
   dialog: Dialog? = none,
-  // The last column of each row that's been shown, since it can take a search of every post.
-  notes: Map<PostId, Text> = Map(),
+  // The last column, for each batch of rows that's been shown.
+  notes: Map<Size, List<Text>> = Map(),
 }
 
 pub fn Catalog.new(posts: Archive, filter: Filter = Filter {}) -> Catalog {
@@ -81,9 +82,18 @@ fn Catalog.show_table(edit self, posts: Archive) {
       0 => posts.post(id).date_label()
       1 => posts.post(id).title
       2 => posts.post(id).tags.join(", ")
-      else => @notes.get_or_insert_by(id, () => reuse_note(posts, id))
+      else => @note_at(posts, row)
     })
   })
+}
+
+const batch_rows = 8
+
+// A note can take a search of every post, so several are found at once, and they're kept.
+fn Catalog.note_at(edit self, posts: Archive, row: Size) -> Text {
+  offset = row % batch_rows
+  batch = @listed[row - offset..].first_items(batch_rows)
+  @notes.get_or_insert_by(row - offset, () => cores.map(batch, id => reuse_note(posts, id)))[offset]
 }
 
 table Tie   | to_older: Str | to_newer: Str  | undated: Str {
