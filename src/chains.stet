@@ -19,6 +19,24 @@ pub fn stretch(places: [Size]) -> Span {
   Span { start: places[0], end: places[places.size - 1] + 1 }
 }
 
+// Returns where a run of the left post has key words of both. It leaves out any group of them
+// that's too small to hold a chain, which for unrelated posts is nearly all.
+fn candidates(left: KeyWords, run: Span, right: KeyWords) -> List<Size> {
+  var found = List<Size>(), group_start: Size = 0
+  for at in run.start..run.end {
+    if not (right.has(left.words[at]) and left.has(left.words[at])) { continue }
+    if found.size > group_start and at > found[found.size - 1] + max_step {
+      if found.size - group_start < min_words { found.truncate(group_start) }
+      group_start = found.size
+    }
+
+    found.push(at)
+  }
+
+  if found.size - group_start < min_words { found.truncate(group_start) }
+  found
+}
+
 // One key word in both posts, and the most words that a chain could have from there on.
 data Link { left: Size, right: Size, length: u32 }
 
@@ -32,19 +50,21 @@ const window = max_step + 1
 
 fn cell(left: Size, right: Size) -> Size { right * window + left % window }
 
-// Returns every link in a run of the left post, from its last word to its first.
+// Returns the links of the candidates, from the last of those to the first.
 simd fn links_in(left: KeyWords, run: Span, right: KeyWords) -> List<Link> {
+  shared = candidates(left, run, right)
+  if shared.is_empty() { return [] }
+
   var links = List<Link>(), expired: Size = 0
   var lengths = List.filled((right.words.size + window) * window, u32(0))
-  for at in reverse run.start..run.end {
-    places = right.places.get(left.words[at] else continue) else continue
+  for at in reverse shared {
     while links.get(expired) is some(link) and link.left > at + max_step {
       lengths[cell(link.left, link.right)] = 0
       expired += 1
     }
 
     // The places rise, so none of them sees the cell of another.
-    for place in places {
+    for place in right.places[left.words[at]] {
       var longest: u32 = 0
       for length in lengths[cell(0, place + 1)..][..max_step * window] {
         longest = max(longest, length)

@@ -1,4 +1,5 @@
 // Finds the words of each post that a retelling can be made of.
+import bitset { BitSet }
 import ./boilerplate
 import ./document { Document }
 import ./uncommon
@@ -8,10 +9,12 @@ const max_uses = 50
 
 // A word is a key word of two posts if each of them has it here.
 pub type KeyWords {
-  // Each word of the post, or none in place of one that can't be a key word.
-  pub readonly words: List<Word?>,
-  // Where each of them is used, in order.
+  // All of the post's words.
+  pub readonly words: List<Word>,
+  // Where each key word is used, in order.
   pub readonly places: Map<Word, List<Size>>,
+  // The keys of `places`, which are several times quicker to look up here.
+  numbers: BitSet,
 }
 
 fn KeyWords.new(text: [Word], ignored: Set<Word>) -> KeyWords {
@@ -21,8 +24,12 @@ fn KeyWords.new(text: [Word], ignored: Set<Word>) -> KeyWords {
   }
 
   places.retain((_, found) => found.size <= max_uses)
-  KeyWords { words: text.map(word => if places.has(word) { some(word) } else { none }), places }
+  var numbers = BitSet.new()
+  for word, _ in places { numbers.add(u32(word)) }
+  KeyWords { words: text, places, numbers }
 }
+
+pub fn KeyWords.has(self, word: Word) -> Bool { @numbers.has(Int(word)) }
 
 pub fn KeyWords.whole(self) -> Span { Span { start: 0, end: @words.size } }
 

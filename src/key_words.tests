@@ -4,7 +4,12 @@ import ./model { Model }
 import ./samples { blog, padded_blog, post_on }
 
 fn spelled(posts: Archive, id: Size) -> List<Text?> {
-  posts.key_words[id].words.map(key => key.map(word => copy posts.vocabulary.spelling(word)))
+  keys = posts.key_words[id]
+  keys.words.map(word => if keys.has(word) {
+    some(copy posts.vocabulary.spelling(word))
+  } else {
+    none
+  })
 }
 
 fn in_first(posts: Archive) -> Text { spelled(posts, 0).filter_map(word => word).join(" ") }
