@@ -8,6 +8,8 @@ She taught me jelly too: quince for the pectin, medlars for the colour. Hang the
 
 And she showed me how to take a swarm with nothing but a skep and a feather, though I have never had her nerve.
 
+She would not have believed, as I did, that the river stops at the second gate. One morning there it was in our kitchen, with the cat up on the dresser looking as though I had arranged the whole thing.
+
 Thanks for reading, and mind the gate on your way out.
 
 Love, Maggie

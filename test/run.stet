@@ -1,5 +1,6 @@
 // Browses twelve years of long weekly posts with the built program, PROGRAM, on a terminal of its
-// own. It goes from the draft to the first appearance of a story that the draft retells.
+// own. It goes from the draft to the first appearance of a story that the draft reuses, and to the
+// earliest telling of one that it retells.
 import exec
 import io
 import net
@@ -13,7 +14,9 @@ const weeks = 12 * 52
 const paragraphs_per_post = 15
 const story = "My grandmother kept her bees behind the old chapel."
 const sign_off = "Thanks for reading, and mind the gate on your way out."
-const retold_in_weeks = [100, 300, 600]
+const reused_in_weeks = [100, 300, 600]
+const fruit = "Quince, medlar, damson, sloe, rowan, elder, hazel, walnut."
+const retold_in_weeks = [50, 620]
 
 // As in real prose, a few words are everywhere and most are rare.
 fn paragraph(edit rng: random.Rng) -> Text {
@@ -25,14 +28,15 @@ fn write_blog() {
   var rng = random.new(1)
   for week in 0..weeks {
     var paragraphs = List.filled_by(paragraphs_per_post, _ => paragraph(edit rng))
-    if retold_in_weeks.has(week) { paragraphs.push(story) }
+    if reused_in_weeks.has(week) { paragraphs.push(story) }
+    if retold_in_weeks.has(week) { paragraphs.push(fruit.replace(",", " {week}")) }
     paragraphs.push(sign_off)
     date = Date { year: 2014, month: 1, day: 5 }.plus_days(7 * week) else panic("it's before 9999")
     text = "---\ntitle: Week {week}\ndate: {date}\n---\n{paragraphs.join("\n\n")}"
     io.save("blog/{week}.md", text, durable: false)
   }
 
-  io.save("draft.md", "{story.upper_ascii()}\n\n{sign_off}")
+  io.save("draft.md", "{story.upper_ascii()}\n\n{fruit}\n\n{sign_off}")
 }
 
 // Plays the program's output on `screen`, which is a terminal emulator, until that shows `text`.
@@ -62,6 +66,10 @@ fn main() {
   wait_for(terminal, edit screen, "Side by side")
   terminal.add("\r".bytes)
   wait_for(terminal, edit screen, "First appearance: 2015-12-06  Week 100")
+  terminal.add("\x1b\x1b\t\r\r".bytes)
+  wait_for(terminal, edit screen, "Earliest telling: 2014-12-21  Week 50")
+  terminal.add("\x1b\x1b\x1b".bytes)
+  wait_for(terminal, edit screen, "retells 2014")
   terminal.add("q".bytes)
 
   // Read to the end, since it can't end while the terminal's buffer is full.
