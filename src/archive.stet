@@ -61,6 +61,9 @@ pub type Archive {
     }
   }
 
+  claim @key_words.size == @documents.size
+  claim every id, keys in @key_words { keys.are_of(@documents[id], @documents, @vocabulary) }
+
 spec fn may_precede(first: Post, second: Post) -> Bool {
   if first.is_draft or second.is_draft { return second.is_draft }
   later = second.published else return true
@@ -283,18 +286,61 @@ pub fn Archive.shared_words(self, left: PostId, right: PostId) -> List<Word> {
   @uncommon_words[left].filter(word => in_right.has(word))
 }
 
+pub spec fn Archive.is_chain(self, left: PostId, right: PostId, chain: Chain) -> Bool {
+  left < @key_words.size
+    and right < @key_words.size
+    and chains.is_chain(@key_words[left], @key_words[right], chain)
+}
+
+pub spec fn Archive.are_chained(self, left: PostId, right: PostId) -> Bool {
+  left != right and any chain: Chain { @is_chain(left, right, chain) }
+}
+
+// A chain has the same words in both posts' texts, in the same order, and none is in most posts.
+pub proof fn key_words_are_the_same(posts: Archive, left: PostId, right: PostId, chain: Chain) {
+  require posts.is_chain(left, right, chain)
+
+  spec in_left = words.tokens(posts.documents[left].post.text)
+  spec in_right = words.tokens(posts.documents[right].post.text)
+  claim every number, at in chain.left { in_left[at].key == in_right[chain.right[number]].key }
+  claim every at in 1..chain.left.size {
+    chain.left[at - 1] < chain.left[at] and chain.right[at - 1] < chain.right[at]
+  }
+
+  claim every at in chain.left {
+    not uncommon.is_in_most_posts(posts.documents[left].words[at], posts.documents)
+  }
+}
+
 pub fn Archive.chains(self, left: PostId, right: PostId) -> List<Chain> {
+  claim every chain in result { @is_chain(left, right, chain) }
+  claim every chain: Chain {
+    if @is_chain(left, right, chain) {
+      any each in result { each.left.size >= chain.left.size }
+    }
+  }
+
   chains.all_in(@key_words[left], @key_words[left].whole(), @key_words[right])
 }
 
 pub fn Archive.best_chain(self, left: PostId, run: Span, right: PostId) -> Chain? {
+  require left < @documents.size, right < @documents.size
+  claim chains.is_longest(result, @key_words[left], run, @key_words[right])
+
   chains.best(@key_words[left], run, @key_words[right])
 }
 
 // Returns the oldest of the posts that have a chain with this one, even if it's newer.
 pub fn Archive.oldest_chained(self, id: PostId) -> PostId? {
-  // It's about three times as fast with this post on the right, where its places stay in the cache.
+  claim if result is some(oldest) { @are_chained(id, oldest) }
+  claim every other in 0..(result else @documents.size) { not @are_chained(id, other) }
+
+  // It's up to three times as fast with this post on the right, where its places stay in the cache.
   for other, keys in @key_words {
+    invariant every done in 0..other { not @are_chained(id, done) }
+
+    proof chains_go_both_ways(self, id, other)
+    proof chains_go_both_ways(self, other, id)
     if other != id and @best_chain(other, keys.whole(), id) is not none { return other }
   }
 

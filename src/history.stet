@@ -1,6 +1,7 @@
 // Follows a passage or a retelling back through the posts that have it.
 import ./archive { Archive }
-import ./chains
+import ./chains { Chain }
+import ./dates { Published }
 import ./document { Document, PostId }
 import ./passages
 import ./runs
@@ -134,8 +135,74 @@ pub data Tellings {
   all: List<Telling>,
 }
 
+spec fn tells(posts: Archive, source: PostId, run: Span, other: PostId) -> Bool {
+  any chain: Chain {
+    posts.is_chain(source, other, chain) and chain.is_within(run)
+  }
+}
+
+spec fn is_in_order(all: [Telling]) -> Bool {
+  every later in 0..all.size {
+    every earlier in 0..later { all[earlier].post < all[later].post }
+  }
+}
+
+spec fn is_earliest(first: PostId?, all: [Telling], documents: [Document]) -> Bool {
+  id = first else return every each in all {
+    documents.get(each.post) is some(text) and text.post.published is none
+  }
+
+  id < documents.size
+    and (any each in all { each.post == id })
+    and not documents[id].post.is_unpublished
+    and documents[id].post.published is some(earliest)
+    and every each in all {
+      if documents.get(each.post) is some(text) and text.post.published is some(other) {
+        not other.is_before(earliest)
+      }
+    }
+}
+
+fn earliest_of(all: [Telling], documents: [Document]) -> PostId? {
+  claim is_earliest(result, all, documents)
+
+  var first: (PostId, Published)? = none
+  for at, each in all {
+    invariant is_earliest(first?.0, all[..at], documents)
+    invariant if first is some((id, earliest)) { documents[id].post.published == some(earliest) }
+
+    published = documents[each.post].post.published else continue
+    if first is some((_, earliest)) and not published.is_before(earliest) { continue }
+    first = (each.post, published)
+  }
+
+  first?.0
+}
+
 // Returns the source, and the best chain that each other post has within its stretch.
 pub fn tellings_of(posts: Archive, source: Telling) -> Tellings {
+  require source.post < posts.documents.size, source.places.size > 0
+  spec traced = chains.stretch(source.places)
+  claim every id in 0..posts.documents.size {
+    (id == source.post or tells(posts, source.post, traced, id))
+      == any each in result.all { each.post == id }
+  }
+
+  claim every each in result.all {
+    each.post < posts.documents.size
+      and (each == source or any chain: Chain {
+        chain.right == each.places
+          and chains.is_longest(
+            chain,
+            posts.key_words[source.post],
+            traced,
+            posts.key_words[each.post],
+          )
+      })
+  }
+
+  claim is_in_order(result.all) and is_earliest(result.earliest, result.all, posts.documents)
+
   run = chains.stretch(source.places)
   var all = List<Telling>()
   for post in 0..posts.documents.size {
@@ -146,8 +213,5 @@ pub fn tellings_of(posts: Archive, source: Telling) -> Tellings {
     }
   }
 
-  Tellings {
-    earliest: all.first_where(each => posts.post(each.post).published is not none)?.post,
-    all,
-  }
+  Tellings { earliest: earliest_of(all, posts.documents), all }
 }

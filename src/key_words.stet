@@ -16,10 +16,61 @@ pub type KeyWords {
   // The keys of `places`, which are several times quicker to look up here.
   numbers: BitSet,
 }
+  claim every word: Word { @numbers.has(Int(word)) == @places.has(word) }
+  claim every word, found in @places {
+    rises(found) and every at in found { at < @words.size and @words[at] == word }
+  }
+
+  claim every at, word in @words {
+    if @places.get(word) is some(found) { found.has(at) }
+  }
+
+pub spec fn rises(places: [Size]) -> Bool {
+  every later in 0..places.size {
+    every earlier in 0..later { places[earlier] < places[later] }
+  }
+}
+
+spec fn is_ignored(word: Word, documents: [Document], vocabulary: Vocabulary) -> Bool {
+  vocabulary.spellings.get(Int(word)) is some(spelling)
+    and (uncommon.is_in_most_posts(word, documents)
+      or uncommon.everyday.has(spelling)
+      or every byte in spelling.bytes { byte is '0'..='9' })
+}
+
+pub spec fn KeyWords.are_of(
+  self,
+  text: Document,
+  documents: [Document],
+  vocabulary: Vocabulary,
+) -> Bool {
+  @words == text.words and every word in text.words {
+    @has(word) == (text.words.count_of(word) <= 50 and not is_ignored(word, documents, vocabulary))
+  }
+}
 
 fn KeyWords.new(text: [Word], ignored: Set<Word>) -> KeyWords {
+  claim result.words == text
+  claim every word in text {
+    result.has(word) == (text.count_of(word) <= 50 and not ignored.has(word))
+  }
+
   var places = Map<Word, List<Size>>()
   for at, word in text {
+    invariant every each, found in places {
+      not ignored.has(each)
+        and rises(found)
+        and every place in found { place < at and text[place] == each }
+    }
+
+    invariant every each: Word {
+      ignored.has(each) or (places.get(each)?.size else 0) == text[..at].count_of(each)
+    }
+
+    invariant every done in 0..at {
+      ignored.has(text[done]) or (places.get(text[done]) is some(found) and found.has(done))
+    }
+
     if not ignored.has(word) { places.get_or_insert(word, []).push(at) }
   }
 
@@ -34,10 +85,17 @@ pub fn KeyWords.has(self, word: Word) -> Bool { @numbers.has(Int(word)) }
 pub fn KeyWords.whole(self) -> Span { Span { start: 0, end: @words.size } }
 
 pub fn of_each(documents: [Document], vocabulary: Vocabulary) -> List<KeyWords> {
+  claim result.size == documents.size
+  claim every id, keys in result { keys.are_of(documents[id], documents, vocabulary) }
+
   counts = uncommon.post_counts(documents)
   post_count = documents.count(text => not text.post.is_draft)
   var ignored = Set<Word>()
   for number, spelling in vocabulary.spellings {
+    invariant every each: Word {
+      ignored.has(each) == (Int(each) < number and is_ignored(each, documents, vocabulary))
+    }
+
     word = Word(u32(number))
     if uncommon.is_dull(spelling) or boilerplate.is_most(counts.get(word) else 0, post_count) {
       ignored.add(word)

@@ -71,11 +71,35 @@ pub fn Reuse.word_count(self) -> Int {
 
 pub fn Retold.key_word_count(self) -> Int { @retellings.sum(chain => chain.size()) }
 
+spec fn are_retellings(
+  posts: Archive,
+  id: PostId,
+  other: PostId,
+  found: [Chain],
+  reused: [Passage],
+) -> Bool {
+  every chain in found {
+    posts.is_chain(id, other, chain)
+      and chain.left.count(at => reused.all(each => at < each.left.start or each.left.end <= at))
+        >= 4
+  }
+}
+
+spec fn retells(posts: Archive, id: PostId, retold: Retold) -> Bool {
+  id < posts.documents.size
+    and retold.post < posts.documents.size
+    and retold.post != id
+    and not passages.share_a_passage(posts.documents[id], posts.documents[retold.post])
+    and retold.retellings.size > 0
+    and are_retellings(posts, id, retold.post, retold.retellings, [])
+}
+
 spec fn reuses_passages(posts: Archive, id: PostId, reuse: Reuse) -> Bool {
   id < posts.documents.size
     and reuse.post < posts.documents.size
     and reuse.post != id
     and reuse.passages.size > 0
+    and are_retellings(posts, id, reuse.post, reuse.retellings, reuse.passages)
     and passages.covers_all_reuse(reuse.passages, posts.documents[id], posts.documents[reuse.post])
     and every passage in reuse.passages {
       passages.is_reuse(posts.documents[id], posts.documents[reuse.post], passage)
@@ -88,6 +112,7 @@ spec fn shares_words(posts: Archive, id: PostId, likeness: Likeness) -> Bool {
     and likeness.post < posts.documents.size
     and likeness.post != id
     and not passages.share_a_passage(posts.documents[id], posts.documents[likeness.post])
+    and not posts.are_chained(id, likeness.post)
     and uncommon.has_no_repeats(likeness.words)
     and likeness.words.size >= 3
     and every word: Word {
@@ -109,15 +134,25 @@ spec fn Relatives.accounts_for(self, posts: Archive, id: PostId, other: PostId) 
 
   if passages.share_a_passage(posts.documents[id], posts.documents[other]) {
     any reuse in @reusing { reuse.post == other }
+  } else if posts.are_chained(id, other) {
+    any retold in @retelling { retold.post == other }
   } else {
     not share_three_words(posts, id, other) or any likeness in @alike { likeness.post == other }
   }
 }
 
+spec fn Relatives.times_listed(self, post: PostId) -> Int {
+  @reusing.count(each => each.post == post)
+    + @retelling.count(each => each.post == post)
+    + @alike.count(each => each.post == post)
+}
+
 pub fn of(posts: Archive, id: PostId) -> Relatives {
   require id < posts.documents.size
   claim every reuse in result.reusing { reuses_passages(posts, id, reuse) }
+  claim every retold in result.retelling { retells(posts, id, retold) }
   claim every likeness in result.alike { shares_words(posts, id, likeness) }
+  claim every other: PostId { result.times_listed(other) <= 1 }
 
   // No relative is missed, so "None" can be trusted.
   claim every other in 0..posts.documents.size {
@@ -131,12 +166,15 @@ pub fn of(posts: Archive, id: PostId) -> Relatives {
   var found = Relatives {}
   for post in 0..posts.documents.size {
     invariant every other in 0..post { other == id or found.accounts_for(posts, id, other) }
+    invariant every other: PostId { found.times_listed(other) <= Int(other < post) }
 
     if post == id { continue }
     reused = posts.shared_passages(id, post)
     retellings = taken[post].filter(chain => is_retelling(chain, reused))
     shared = posts.shared_words(id, post)
     prove reused.is_empty() != passages.share_a_passage(posts.documents[id], posts.documents[post])
+    prove are_retellings(posts, id, post, retellings, reused)
+    prove if reused.is_empty() { retellings.is_empty() != posts.are_chained(id, post) }
 
     // A list that has three different words has at least three items.
     prove every three: List<Word> {

@@ -76,7 +76,7 @@ pub fn words_of(documents: [Document], vocabulary: Vocabulary) -> List<List<Word
 }
 
 const everyday_list: Str = embed "everyday_words.txt"
-const everyday: Set<Text> = Set.of(everyday_list.words().map(word => copy word))
+pub const everyday: Set<Text> = Set.of(everyday_list.words().map(word => copy word))
 
 // In a small folder even "never" may be rare, but it says nothing of a subject. Nor does a number.
 pub fn is_dull(spelling: Str) -> Bool {

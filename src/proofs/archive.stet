@@ -136,3 +136,13 @@ proof fn marks_agree(documents: [Document], left: Document, right: Document) {
     }
   }
 }
+
+proof fn chains_go_both_ways(posts: Archive, left: PostId, right: PostId) {
+  claim if posts.are_chained(left, right) { posts.are_chained(right, left) }
+
+  prove every chain: Chain {
+    if posts.is_chain(left, right, chain) {
+      posts.is_chain(right, left, Chain { left: chain.right, right: chain.left })
+    }
+  }
+}
