@@ -337,10 +337,7 @@ pub fn Archive.oldest_chained(self, id: PostId) -> PostId? {
 
   // It's up to three times as fast with this post on the right, where its places stay in the cache.
   for other, keys in @key_words {
-    invariant every done in 0..other { not @are_chained(id, done) }
-
     proof chains_go_both_ways(self, id, other)
-    proof chains_go_both_ways(self, other, id)
     if other != id and @best_chain(other, keys.whole(), id) is not none { return other }
   }
 

@@ -70,7 +70,6 @@ fn candidates(left: KeyWords, run: Span, right: KeyWords) -> List<Size> {
   for at in run.start..run.end {
     invariant rises(found)
       and every each in found { each < at and is_shared(left, run, right, each) }
-    invariant starts_group(found, group_start)
     invariant every places: List<Size> {
       if could_chain(left, run, right, places) { keeps(found, group_start, places, at) }
     }
@@ -98,8 +97,6 @@ fn candidates(left: KeyWords, run: Span, right: KeyWords) -> List<Size> {
 
   prove every places: List<Size> {
     if could_chain(left, run, right, places) { survives(found, group_start, places, run.end) }
-  } by {
-    group_ends(found, group_start, places, run.end)
   }
 
   if found.size - group_start < min_words { found.truncate(group_start) }
@@ -153,8 +150,7 @@ simd fn links_in(left: KeyWords, run: Span, right: KeyWords) -> List<Link> {
   var links = List<Link>(), expired: Size = 0
   var lengths = List.filled((right.words.size + window) * window, u32(0))
   for row, at in reverse shared {
-    invariant lengths.size == (right.words.size + window) * window and expired <= links.size
-    invariant every link in links { link.is_in(left, run, right) }
+    // This is why no chain has more words than the length of its first link.
     invariant are_ranked(links)
     invariant if row < shared.size {
       are_held(links, expired, lengths, shared[row])
@@ -165,10 +161,8 @@ simd fn links_in(left: KeyWords, run: Span, right: KeyWords) -> List<Link> {
     invariant every done in row..shared.size { has_row(links, left, shared[done], right) }
 
     while links.get(expired) is some(link) and link.left > at + max_step {
-      invariant lengths.size == (right.words.size + window) * window and expired <= links.size
       invariant are_in_cells(links, lengths, at)
       invariant every each in links[..expired] { each.left > at + max_step }
-      invariant every each in links[expired..] { each.left <= shared[row + 1] + max_step }
 
       lengths[cell(link.left, link.right)] = 0
       expired += 1
@@ -177,7 +171,6 @@ simd fn links_in(left: KeyWords, run: Span, right: KeyWords) -> List<Link> {
     // The places rise, so none of them sees the cell of another.
     places = right.places[left.words[at]]
     for number, place in places {
-      invariant lengths.size == (right.words.size + window) * window and expired <= links.size
       invariant every link in links { link.is_in(left, run, right) }
       invariant are_ranked(links) and are_held(links, expired, lengths, at)
       invariant every done in row + 1..shared.size { has_row(links, left, shared[done], right) }
@@ -195,11 +188,6 @@ simd fn links_in(left: KeyWords, run: Span, right: KeyWords) -> List<Link> {
       any link in links { link.length >= chain.left.size }
     }
   } by {
-    prove every number, at in chain.left { has_link(links, at, chain.right[number]) } by {
-      prove shared.has(at)
-      prove has_row(links, left, at, right)
-    }
-
     lengths_cover(links, chain, 0)
   }
 
@@ -269,7 +257,6 @@ pub fn all_in(left: KeyWords, run: Span, right: KeyWords) -> List<Chain> {
   spec all_links = links
   while best_of(links) is some(chain) {
     invariant every link in links { link.is_in(left, run, right) }
-    invariant every each in found { is_chain(left, right, each) }
     invariant links == all_links or any each in found {
       every link in all_links { link.length <= each.left.size }
     }

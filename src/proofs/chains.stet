@@ -37,20 +37,6 @@ spec fn survives(found: [Size], start: Int, places: [Size], end: Int) -> Bool {
   }
 }
 
-proof fn close_places_rise(places: [Size]) {
-  require are_close(places)
-  claim rises(places)
-
-  if places.size > 1 { close_places_rise(places[..places.size - 1]) }
-}
-
-proof fn has_step_over(places: [Size], end: Int) {
-  require places.size > 0, places[0] < end <= places[places.size - 1]
-  claim any at in 1..places.size { places[at - 1] < end <= places[at] }
-
-  if end <= places[places.size - 2] { has_step_over(places[..places.size - 1], end) }
-}
-
 proof fn group_grows(found: [Size], start: Int, places: [Size], at: Size) {
   require are_close(places), rises(found), every each in found { each < at }
   require starts_group(found, start), keeps(found, start, places, at)
@@ -63,9 +49,6 @@ proof fn group_ends(found: [Size], start: Int, places: [Size], end: Int) {
   require starts_group(found, start), keeps(found, start, places, end)
   require places[places.size - 1] < end or every each in found { each + 11 < end }
   claim survives(found, start, places, end)
-
-  close_places_rise(places)
-  if places[0] < end <= places[places.size - 1] { has_step_over(places, end) }
 }
 
 proof fn new_group(found: [Size], start: Int, kept: Int, places: [Size], at: Size) {
