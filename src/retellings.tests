@@ -243,3 +243,8 @@ test "it goes by the oldest post that's retold, unless there's a passage" {
   expect note_of(with_two_stories(), "A") == "repeats 2014"
   expect note_of(blog(again, again, [titled("B", "2013-03-04", bees)]), "Draft") == "repeats 2015"
 }
+
+test "a retelling's screens can be drawn at any size" {
+  size = (each(0, 1, 9, 30, 300), each(0, 1, 7, 90))
+  expect frame_after(blog(bees, again), each("", "\r", "\r\r"), size).rows == size.1
+}
