@@ -1,7 +1,7 @@
 # Notes
 
 ## Open questions
-None.
+- **Should the last column of the list of posts still be headed "Passages"?** It now says "retells 2015" too. The heading is kept, since the ticket doesn't name it.
 
 ## Rules that must always hold
 1. What's highlighted as reuse is the same words, in the same order, in both posts, whatever their case and punctuation.

@@ -1,20 +1,30 @@
 # Have I Written This
 
-Browses years of blog posts by shared passages and distinctive words, so that you can see where a new draft repeats old material. It's a full-screen terminal program, which takes a folder of posts and, if you like, a draft.
+Browses years of blog posts by shared passages, retold stories and distinctive words, so that you can see where a new draft repeats old material. It's a full-screen terminal program, which takes a folder of posts and, if you like, a draft.
 
     stet build
     tmp/main sample/posts sample/draft.md
 
-With a draft, it starts at the draft's relatives. Enter goes deeper, Esc goes back, and q quits. Up and Down select, Tab jumps between two lists, and Page Up and Page Down scroll.
+With a draft, it starts at the draft's relatives. Enter goes deeper, Esc goes back, and q quits. Up and Down select, Tab jumps to the next list, and Page Up and Page Down scroll.
 
 | Screen | What it shows | Other keys |
 |-|-|-|
-| Posts | Every post, and whether it repeats an earlier one | `/` word, `t` tag, `y` year, Esc clears those, `d` opens the draft |
-| Relatives | The posts that reuse its passages, and below them those that only share uncommon words | |
-| Side by side | The two posts' paragraphs, lined up at each passage or word | `o` opens the other post |
+| Posts | Every post, and whether it repeats or retells an earlier one | `/` word, `t` tag, `y` year, Esc clears those, `d` opens the draft |
+| Relatives | The posts that reuse its passages, then those that retell it, and then those that only share uncommon words | |
+| Side by side | The two posts' paragraphs, lined up at each passage, retelling or word | `o` opens the other post |
 | First appearance | Each post that has the passage, oldest first, and those that have only part of it | Enter follows a part, `o` opens a post |
+| Earliest telling | Each post that has a chain within the retelling's stretch, oldest first, word-for-word copies included | `o` opens a post |
 
-A passage is eight or more of the same words in a row, whatever their case and punctuation. Passages are yellow and underlined, and uncommon words are cyan. Text that most posts have, such as a sign-off, is dim and doesn't count.
+A passage is eight or more of the same words in a row, whatever their case and punctuation. Passages are yellow and underlined, a retelling's key words are in italics on green, and uncommon words are cyan. Text that most posts have, such as a sign-off, is dim and doesn't count.
+
+## Retellings
+A *key word* isn't an everyday word or a number, isn't in most posts, and isn't used over fifty times in either of the two posts. It needn't be uncommon. A *chain* is eight or more key words, the same in both posts and in the same order, with at most ten words of any kind between one and the next, in each post. A word may recur, and a chain may cross paragraphs. Its *stretch* runs from its first word to its last.
+
+The chain with the most words is taken first. Of equal ones, it's that whose words come earliest in the opened post, and then in the other. The same is done in the opened post's text before that stretch and after it, each against all of the other post, until no chain is left. Each is a *retelling* if, in the opened post, at least four of its words are outside the passages shared with that post.
+
+**A story that's told in a new order, or with few of its old words, is missed.**
+
+A post that shares a passage stays in the first list, and its row counts any retellings too. If a post shares no passage with any other, the list of posts goes by the oldest one under its "Retell it". It says "retells 2015" or "retold later", or "retold" if either is undated. In the sample, the draft retells the flood, and "The new postman" retells the swarm.
 
 ## Your posts
 It reads the `.md`, `.markdown`, `.mdx`, `.html`, `.htm` and `.txt` files in the folder and its subfolders. A post may begin with fields in YAML, in TOML or as bare `Title: …` lines:
@@ -49,18 +59,22 @@ The proofs start from each post's text and date, once its file has been read, an
 - Each passage that's found is the same words, in the same order, in both posts. The stretch of each post's text that's picked out for it runs from the first of those words to the last. It isn't cut short: any words that also match just before or after it are discounted ones.
 - A word is discounted if it's among four in a row that most posts have, or in a shorter run that most posts have as a sentence or an ending. But a short tail of a longer such ending, like "way out", is discounted only at the end of a post or the draft, unless most posts have it as a sentence. No other word is. A passage has at least eight words that aren't discounted in either post.
 - A post is listed as reusing passages if it shares one, and only then, so "None" means that there's none. Every word of every such passage is found, apart from discounted ones. This holds for the draft and for undated posts too.
-- The second list has just the posts that share no passage, but three or more uncommon words, and it gives all of those words. None of them is in most posts. Which words are too everyday to count is taken from src/everyday_words.txt.
-- The list of posts works from the oldest other post that shares a passage with each, and finds one whenever there is one.
+- Each retelling that's found is a chain, so its key words are the same words, in the same order, in both posts, and none is in most posts. At least four of them are outside the passages shared with that post.
+- "Retell it" has just the posts that have a chain but share no passage. No post is listed twice, in one list or in two.
+- The third list has just the posts that share no passage and no chain, but three or more uncommon words, and it gives all of those words. None of them is in most posts. Which words are too everyday to count is taken from src/everyday_words.txt.
+- The list of posts works from the oldest other post that shares a passage with each, and finds one whenever there is one. The same goes for the oldest that has a chain with it.
 - A first appearance is a dated post that contains the passage, and no post with an earlier date contains it. There's one whenever any dated post contains it. It's never a post that was read as unpublished. Each post that has the whole passage is listed at those words, and each part that's listed is a piece of it.
+- Following a retelling back lists the opened post and just the others that have a chain within its stretch, once each, at a chain with as many words as any. The earliest telling is a dated one of those, and none of them has an earlier date. There's one whenever any is dated, and it's never a post that was read as unpublished.
 - The word, tag and year filters list each post that matches, once, and no others.
 
 ## What's only tested
 - Splitting text into words and sentences, and ignoring case and punctuation. Generated blogs are written from known words, and each of their posts is opened and compared with a slow model. They have drafts, undated posts, ties and up to 250 posts.
 - The order of the relatives and of one day's posts, the counts of reused words, the filters' menus, and that each post with part of a passage is listed, with its longest part.
+- Which of a relative's chains are its retellings: the longest first, the ties, those before and after it, and that none is left out. These and their counts are compared with the slow model, on generated blogs that tell a story from memory.
 - That the Markdown, HTML and plain text readers keep the words that a reader would see, apart from web addresses and WordPress's picture markup, and no others. That's tested on generated posts, which have only the kinds of markup that the tests list.
 - Reading front matter, dates and the marks of an unpublished post, on generated fields, paths and pages, which have only the forms that the tests list.
 - Reading files, and that a post which can't be read gets a warning, on a disk that fails. Telling the two encodings apart is tested on generated mixes of them.
-- The screens. On generated blogs, the text that's lit as reuse is compared with what was written, on each screen and on both sides.
-- The built program, on twelve years of weekly posts.
+- The screens. On generated blogs, the text that's lit as reuse or as key words is compared with what was written, on each screen and on both sides.
+- The built program, on twelve years of weekly posts. Its speed is only measured by hand.
 
 It can't change your files. The compiler checks that its code only reads them. The limits in package.stet let it read only what the command line names, which is checked at run time.
