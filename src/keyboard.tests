@@ -60,7 +60,8 @@ pub fn unspaced(text: Str) -> Text { text.words().list().join("") }
 pub fn lit_panes(frame: Frame, is_lit: fn(Style) -> Bool) -> List<Text> {
   var panes = Map<Int, Text>()
   for row in frame.runs() {
-    var pane = 0
+    // They're numbered from the right, since a list on the left has no "│" at its top or bottom.
+    var pane = -row.sum(run => run.text.count("│"))
     for run in row {
       pane += run.text.count("│")
       if is_lit(run.style) { panes.get_or_insert(pane, "").add(unspaced(run.text)) }
