@@ -1,7 +1,7 @@
 # Notes
 
 ## Open questions
-- **Should the last column of the list of posts still be headed "Passages"?** It now says "retells 2015" too. The heading is kept, since the ticket doesn't name it.
+- **Should following a passage back pass over a post that has it only inside ignored text?** If two posts share just the first half of an ignored sign-off, the posts with the whole sign-off contain that passage too. They're listed, and one may be its first appearance, since rule 3 says so. They aren't relatives.
 
 ## Rules that must always hold
 1. What's highlighted as reuse is the same words, in the same order, in both posts, whatever their case and punctuation.
@@ -12,10 +12,16 @@
 6. My posts and my draft are never changed.
 7. A retelling's key words are the same words, in the same order, in both posts, and none is in most posts.
 8. If I've retold a story, the other post is listed, once, and never among those that only share words.
+9. Text that I've asked to ignore never makes two posts related.
+10. Nothing is ignored unless `--ignore` asks for it on that run.
 
 ## Other rules
 - A passage is eight words or more.
-- "Most posts" is more than half of the folder, and at least two. The draft isn't counted. So a sign-off that was used for only four years of twelve does relate its posts.
+- "Most posts" is more than half of the folder, and at least two. The draft isn't counted. So a sign-off that was used for only four years of twelve does relate its posts, unless it's ignored.
+- `--ignore`'s TEXT is read as a plain text post is. So a pasted address in it is left out, and an address alone has no words. Markup in it isn't understood.
+- Ignored text may run across paragraphs, and places that have it may overlap. It isn't looked for in titles. Inside a passage it's lit with the rest, though it isn't among the eight words.
+- The argument after `--ignore` is its TEXT, even if it begins with a dash. Warnings about TEXTs come before those about files, and a TEXT that's given twice gets one.
+- A word that a post has only in ignored text isn't among "Its distinctive words".
 - Any run of four words that most posts have is discounted. So is a shorter one that most posts have as a whole sentence or as their last words ("Love, Maggie"), counting the posts of both kinds together.
 - But of the longest run that most posts end with, a tail of under four words ("way out") is discounted only as the last words of a post or the draft, unless most posts have it as a sentence.
 - An undated post is never a first appearance, and nor is the draft. They're listed after the dated posts.
