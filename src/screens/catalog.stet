@@ -71,7 +71,7 @@ const columns = [
   ui.TableColumn { title: "Date", width: :fixed(10) },
   ui.TableColumn { title: "Title", width: :weighted(2) },
   ui.TableColumn { title: "Tags" },
-  ui.TableColumn { title: "Passages", width: :fixed(12) },
+  ui.TableColumn { title: "Repetition", width: :fixed(12) },
 ]
 
 fn Catalog.show_table(edit self, posts: Archive) {

@@ -44,6 +44,10 @@ test "the list says which posts repeat an earlier one, and which were reused" {
   expect screen_after("").contains("repeats 2012")
 }
 
+test "the last column is headed Repetition" {
+  expect screen_after("").words().list().join(" ").contains("Date Title Tags Repetition │")
+}
+
 test "the draft isn't counted as a post" {
   expect frame_after(with_draft(""), escape).text().contains("6 of 6 posts + draft")
 }
