@@ -76,9 +76,9 @@ spec fn is_in_most_posts(run: [Word], documents: [Document]) -> Bool {
 }
 
 spec fn marks_common_text(text: Document, documents: [Document]) -> Bool {
-  text.is_boilerplate.size == text.words.size and every at in 0..text.words.size - 3 {
+  text.is_discounted.size == text.words.size and every at in 0..text.words.size - 3 {
     if is_in_most_posts(text.words[at..at + 4], documents) {
-      every word in at..at + 4 { text.is_boilerplate[word] }
+      every word in at..at + 4 { text.is_discounted[word] }
     }
   }
 }
@@ -108,7 +108,7 @@ spec fn is_phrase_of_most(run: [Word], documents: [Document]) -> Bool {
   are_most(count, documents) and not is_mere_tail(run, documents)
 }
 
-spec fn is_discounted(text: [Word], start: Int, end: Int, documents: [Document]) -> Bool {
+spec fn is_boilerplate_run(text: [Word], start: Int, end: Int, documents: [Document]) -> Bool {
   require 0 <= start <= end <= text.size
 
   is_phrase_of_most(text[start..end], documents)
@@ -116,10 +116,10 @@ spec fn is_discounted(text: [Word], start: Int, end: Int, documents: [Document])
 }
 
 spec fn marks_just_common_phrases(text: Document, documents: [Document]) -> Bool {
-  every word, is_marked in text.is_boilerplate {
+  every word, is_marked in text.is_discounted {
     is_marked == any start in 0..word + 1 {
       any end in word + 1..text.words.size + 1 {
-        end - start <= 4 and is_discounted(text.words, start, end, documents)
+        end - start <= 4 and is_boilerplate_run(text.words, start, end, documents)
       }
     }
   }

@@ -9,23 +9,23 @@ pub type PostId = Size
 pub type Document {
   pub readonly post: Post,
   pub readonly words: List<Word>,
-  pub readonly is_boilerplate: List<Bool>,
+  pub readonly is_discounted: List<Bool>,
   pub readonly bytes: List<Span>,
   pub readonly sentences: ProofOnly<List<Span>>,
 }
-  claim @is_boilerplate.size == @words.size
+  claim @is_discounted.size == @words.size
 
 pub fn Document.new(take post: Post, wording: Wording, common: Boilerplate) -> Document {
   claim result.post == old post and result.words == wording.words and result.bytes == wording.bytes
   claim result.sentences == wording.sentences
-  claim every word, is_marked in result.is_boilerplate {
+  claim every word, is_marked in result.is_discounted {
     is_marked == common.covers(result.words, word)
   }
 
   Document {
     post,
     words: wording.words,
-    is_boilerplate: common.marks(wording.words),
+    is_discounted: common.marks(wording.words),
     bytes: wording.bytes,
     sentences: proof_only(wording.sentences),
   }
@@ -63,9 +63,9 @@ pub fn Document.uses_of(self, wanted: [Word]) -> List<Span> {
   found
 }
 
-pub fn Document.boilerplate_runs(self) -> List<Span> {
+pub fn Document.discounted_runs(self) -> List<Span> {
   var found = List<Span>(), start: Size = 0
-  for marks in @is_boilerplate.chunks_by(is_marked => is_marked) {
+  for marks in @is_discounted.chunks_by(is_marked => is_marked) {
     if marks[0] { found.push(Span { start, end: start + marks.size }) }
     start += marks.size
   }

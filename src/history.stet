@@ -74,12 +74,12 @@ fn longest_part(posts: Archive, source: Appearance, post: PostId) -> Appearance?
     part.is_in(posts) and runs.contains(source.words_in(posts), part.words_in(posts))
   }
 
-  is_boilerplate = posts.documents[source.post].is_boilerplate
+  is_discounted = posts.documents[source.post].is_discounted
   parts = posts.passages_starting_in(source.post, source.run, post).filter_map(passage => {
     (start, end) =
       (max(passage.left.start, source.run.start), min(passage.left.end, source.run.end))
     if end <= start
-        or is_boilerplate[start..end].count(is_marked => not is_marked) < passages.min_words {
+        or is_discounted[start..end].count(is_marked => not is_marked) < passages.min_words {
       return none
     }
 

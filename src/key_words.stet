@@ -31,7 +31,7 @@ pub spec fn rises(places: [Size]) -> Bool {
   }
 }
 
-spec fn is_ignored(word: Word, documents: [Document], vocabulary: Vocabulary) -> Bool {
+spec fn is_ruled_out(word: Word, documents: [Document], vocabulary: Vocabulary) -> Bool {
   vocabulary.spellings.get(Int(word)) is some(spelling)
     and (uncommon.is_in_most_posts(word, documents)
       or uncommon.everyday.has(spelling)
@@ -45,33 +45,34 @@ pub spec fn KeyWords.are_of(
   vocabulary: Vocabulary,
 ) -> Bool {
   @words == text.words and every word in text.words {
-    @has(word) == (text.words.count_of(word) <= 50 and not is_ignored(word, documents, vocabulary))
+    @has(word)
+      == (text.words.count_of(word) <= 50 and not is_ruled_out(word, documents, vocabulary))
   }
 }
 
-fn KeyWords.new(text: [Word], ignored: Set<Word>) -> KeyWords {
+fn KeyWords.new(text: [Word], ruled_out: Set<Word>) -> KeyWords {
   claim result.words == text
   claim every word in text {
-    result.has(word) == (text.count_of(word) <= 50 and not ignored.has(word))
+    result.has(word) == (text.count_of(word) <= 50 and not ruled_out.has(word))
   }
 
   var places = Map<Word, List<Size>>()
   for at, word in text {
     invariant every each, found in places {
-      not ignored.has(each)
+      not ruled_out.has(each)
         and rises(found)
         and every place in found { place < at and text[place] == each }
     }
 
     invariant every each: Word {
-      ignored.has(each) or (places.get(each)?.size else 0) == text[..at].count_of(each)
+      ruled_out.has(each) or (places.get(each)?.size else 0) == text[..at].count_of(each)
     }
 
     invariant every done in 0..at {
-      ignored.has(text[done]) or (places.get(text[done]) is some(found) and found.has(done))
+      ruled_out.has(text[done]) or (places.get(text[done]) is some(found) and found.has(done))
     }
 
-    if not ignored.has(word) { places.get_or_insert(word, []).push(at) }
+    if not ruled_out.has(word) { places.get_or_insert(word, []).push(at) }
   }
 
   places.retain((_, found) => found.size <= max_uses)
@@ -90,17 +91,17 @@ pub fn of_each(documents: [Document], vocabulary: Vocabulary) -> List<KeyWords> 
 
   counts = uncommon.post_counts(documents)
   post_count = documents.count(text => not text.post.is_draft)
-  var ignored = Set<Word>()
+  var ruled_out = Set<Word>()
   for number, spelling in vocabulary.spellings {
     invariant every each: Word {
-      ignored.has(each) == (Int(each) < number and is_ignored(each, documents, vocabulary))
+      ruled_out.has(each) == (Int(each) < number and is_ruled_out(each, documents, vocabulary))
     }
 
     word = Word(u32(number))
     if uncommon.is_dull(spelling) or boilerplate.is_most(counts.get(word) else 0, post_count) {
-      ignored.add(word)
+      ruled_out.add(word)
     }
   }
 
-  documents.map(text => KeyWords.new(text.words, ignored))
+  documents.map(text => KeyWords.new(text.words, ruled_out))
 }

@@ -5,16 +5,16 @@ part seeds, index, proofs/passages
 import ./document { Document, PostId }
 import ./words { Span, Word }
 
-// A passage has at least this many words that aren't boilerplate.
+// A passage has at least this many words that aren't discounted.
 pub const min_words = 8
 
 // The same words in two posts.
 pub data Passage { left: Span, right: Span }
 
 // Says that neither a word of the left post, nor the word of the right post that's `shift` places
-// later, is boilerplate.
+// later, is discounted.
 pub spec fn is_own(left: Document, right: Document, shift: Int, at: Int) -> Bool {
-  left.is_boilerplate.get(at) == some(false) and right.is_boilerplate.get(at + shift) == some(false)
+  left.is_discounted.get(at) == some(false) and right.is_discounted.get(at + shift) == some(false)
 }
 
 spec fn own_count(left: Document, right: Document, shift: Int, start: Int, end: Int) -> Int {
@@ -28,12 +28,12 @@ spec fn own_count(left: Document, right: Document, shift: Int, start: Int, end: 
 pub spec fn Passage.shift(self) -> Int { @right.start - @left.start }
 
 pub spec fn is_reuse(left: Document, right: Document, passage: Passage) -> Bool {
-  passage.left.end <= min(left.words.size, left.is_boilerplate.size)
-    and passage.right.end <= min(right.words.size, right.is_boilerplate.size)
+  passage.left.end <= min(left.words.size, left.is_discounted.size)
+    and passage.right.end <= min(right.words.size, right.is_discounted.size)
     and left.words[passage.left.start..passage.left.end]
       == right.words[passage.right.start..passage.right.end]
-    and left.is_boilerplate[passage.left.start..passage.left.end].count_of(false) >= 8
-    and right.is_boilerplate[passage.right.start..passage.right.end].count_of(false) >= 8
+    and left.is_discounted[passage.left.start..passage.left.end].count_of(false) >= 8
+    and right.is_discounted[passage.right.start..passage.right.end].count_of(false) >= 8
     and own_count(left, right, passage.shift(), passage.left.start, passage.left.end) >= 8
 }
 
@@ -51,7 +51,7 @@ spec fn goes_no_later(left: Document, right: Document, passage: Passage) -> Bool
   }
 }
 
-// Says that the posts share nothing but boilerplate just before a passage, or just after it.
+// Says that the posts share nothing but discounted words just before a passage, or just after it.
 pub spec fn is_whole(left: Document, right: Document, passage: Passage) -> Bool {
   goes_no_earlier(left, right, passage) and goes_no_later(left, right, passage)
 }
@@ -68,7 +68,7 @@ spec fn covers(found: [Passage], left: Document, right: Document, passage: Passa
   }
 }
 
-// Says that every word which the left post reuses, apart from boilerplate, is in one of `found`.
+// Says that every word which the left post reuses, unless it's discounted, is in one of `found`.
 pub spec fn covers_all_reuse(found: [Passage], left: Document, right: Document) -> Bool {
   every passage: Passage {
     if is_reuse(left, right, passage) { covers(found, left, right, passage) }
@@ -96,10 +96,10 @@ pub spec fn marks_agree_in(
     return true
   }
 
-  every at in start..end { left.is_boilerplate[at] == right.is_boilerplate[at + shift] }
+  every at in start..end { left.is_discounted[at] == right.is_discounted[at + shift] }
 }
 
-// Says that a shared run has the same boilerplate in both posts, unless there's some at an end.
+// Says that a shared run has the same discounted words in both posts, unless one is at an end.
 pub spec fn marks_agree(left: Document, right: Document) -> Bool {
   every start in 0..left.words.size {
     every right_start in 0..right.words.size {
@@ -108,9 +108,9 @@ pub spec fn marks_agree(left: Document, right: Document) -> Bool {
   }
 }
 
-// Returns the longest passage that starts at these two words. Boilerplate doesn't interrupt one,
-// but it doesn't count toward its size, and is left off its end. Otherwise a story that ends with
-// the sign-off couldn't be followed back to a post from before there was a sign-off.
+// Returns the longest passage that starts at these two words. Discounted text doesn't interrupt
+// one, but it doesn't count toward its size, and is left off its end. Otherwise a story that ends
+// with the sign-off couldn't be followed back to a post from before there was a sign-off.
 fn passage_at(left: Document, left_start: Size, right: Document, right_start: Size) -> Passage? {
   claim if result is some(passage) {
     is_reuse(left, right, passage) and passage.left.start == left_start
@@ -130,15 +130,15 @@ fn passage_at(left: Document, left_start: Size, right: Document, right_start: Si
     invariant own_words == own_count(left, right, shift, left_start, left_start + offset)
 
     invariant own_words == 0
-      or (left_start + size <= left.is_boilerplate.size
-        and own_words <= left.is_boilerplate[left_start..left_start + size].count_of(false))
+      or (left_start + size <= left.is_discounted.size
+        and own_words <= left.is_discounted[left_start..left_start + size].count_of(false))
     invariant own_words == 0
-      or (right_start + size <= right.is_boilerplate.size
-        and own_words <= right.is_boilerplate[right_start..right_start + size].count_of(false))
+      or (right_start + size <= right.is_discounted.size
+        and own_words <= right.is_discounted[right_start..right_start + size].count_of(false))
 
     (left_at, right_at) = (left_start + offset, right_start + offset)
     if left.words[left_at] != right.words[right_at] { break }
-    if not left.is_boilerplate[left_at] and not right.is_boilerplate[right_at] {
+    if not left.is_discounted[left_at] and not right.is_discounted[right_at] {
       own_words += 1
       size = offset + 1
     }
@@ -200,7 +200,7 @@ fn extended_back(left: Document, right: Document, passage: Passage) -> Passage {
 
     (left_at, right_at) = (left_start - distance, right_start - distance)
     if left.words[left_at] != right.words[right_at] { break }
-    if not left.is_boilerplate[left_at] and not right.is_boilerplate[right_at] { added = distance }
+    if not left.is_discounted[left_at] and not right.is_discounted[right_at] { added = distance }
   }
 
   proof own_count_grows(left, right, shift, left_start - added, left_start, passage.left.end)
@@ -215,13 +215,13 @@ fn extended_back(left: Document, right: Document, passage: Passage) -> Passage {
 fn first_overlapping_start(text: Document, passage: Span) -> Size {
   require passage.end <= text.words.size
   claim passage.start < result <= passage.end
-  claim text.is_boilerplate[result - 1..passage.end].count_of(false) == 8
+  claim text.is_discounted[result - 1..passage.end].count_of(false) == 8
 
   var own_words = 0
   for at in reverse passage.start..passage.end {
-    invariant own_words == text.is_boilerplate[at..passage.end].count_of(false)
+    invariant own_words == text.is_discounted[at..passage.end].count_of(false)
 
-    if not text.is_boilerplate[at] { own_words += 1 }
+    if not text.is_discounted[at] { own_words += 1 }
     if own_words == min_words { return at + 1 }
   }
 

@@ -118,7 +118,7 @@ fn check_against_model(written: [Known]) {
   keys = List.filled_by(written.size, id => slow.key_words(id))
   for id, text in posts.documents {
     expect posts.vocabulary.spell_all(text.words) == slow.words[id].join(", ")
-    expect text.is_boilerplate == own[id].map(is_own => not is_own)
+    expect text.is_discounted == own[id].map(is_own => not is_own)
     check_relatives(posts, slow, own, keys, id)
   }
 }

@@ -18,7 +18,7 @@ fn fingerprint_of(run: [Word]) -> Fingerprint {
 }
 
 spec fn can_start_at(text: Document, at: Int) -> Bool {
-  0 <= at <= text.words.size - 8 and not text.is_boilerplate[at]
+  0 <= at <= text.words.size - 8 and not text.is_discounted[at]
 }
 
 spec fn is_in_order(seeds: [Seed]) -> Bool {
@@ -39,7 +39,7 @@ fn seeds_of(text: Document) -> List<Seed> {
 
   var seeds = List<Seed>()
   for at in 0..text.words.size - min_words + 1 {
-    if text.is_boilerplate[at] { continue }
+    if text.is_discounted[at] { continue }
     seeds.push(Seed { at, fingerprint: fingerprint_of(text.words[at..at + min_words]) })
   }
 

@@ -46,7 +46,7 @@ proof fn marks_are_right(common: Boilerplate, posts: [Wording], documents: [Docu
   }
 
   require every text in documents {
-    every word, is_marked in text.is_boilerplate { is_marked == common.covers(text.words, word) }
+    every word, is_marked in text.is_discounted { is_marked == common.covers(text.words, word) }
   }
 
   claim every text in documents { marks_just_common_phrases(text, documents) }
@@ -71,10 +71,10 @@ proof fn common_text_is_marked(text: Document, documents: [Document]) {
 
   prove every at in 0..text.words.size - 3 {
     if is_in_most_posts(text.words[at..at + 4], documents) {
-      every word in at..at + 4 { text.is_boilerplate[word] }
+      every word in at..at + 4 { text.is_discounted[word] }
     }
   } by {
-    prove is_discounted(text.words, at, at + 4, documents)
+    prove is_boilerplate_run(text.words, at, at + 4, documents)
   }
 }
 
@@ -91,19 +91,17 @@ proof fn mark_carries_over(
 ) {
   require marks_just_common_phrases(left, documents), marks_just_common_phrases(right, documents)
   require passages.matches(left, right, shift, start, end), start <= word < end
-  require left.is_boilerplate[word],
-    not left.is_boilerplate[start],
-    not left.is_boilerplate[end - 1]
-  claim right.is_boilerplate[word + shift]
+  require left.is_discounted[word], not left.is_discounted[start], not left.is_discounted[end - 1]
+  claim right.is_discounted[word + shift]
 
   prove every first in 0..word + 1 {
     every after in word + 1..left.words.size + 1 {
-      if after - first <= 4 and is_discounted(left.words, first, after, documents) {
-        right.is_boilerplate[word + shift]
+      if after - first <= 4 and is_boilerplate_run(left.words, first, after, documents) {
+        right.is_discounted[word + shift]
       }
     }
   } by {
-    prove is_discounted(right.words, first + shift, after + shift, documents)
+    prove is_boilerplate_run(right.words, first + shift, after + shift, documents)
   }
 }
 
@@ -123,13 +121,13 @@ proof fn marks_agree(documents: [Document], left: Document, right: Document) {
         and passages.is_own(left, right, shift, start)
         and passages.is_own(left, right, shift, end - 1) {
       prove every word in start..end {
-        left.is_boilerplate[word] == right.is_boilerplate[word + shift]
+        left.is_discounted[word] == right.is_discounted[word + shift]
       } by {
-        if left.is_boilerplate[word] {
+        if left.is_discounted[word] {
           mark_carries_over(documents, left, right, shift, start, end, word)
         }
 
-        if right.is_boilerplate[word + shift] {
+        if right.is_discounted[word + shift] {
           mark_carries_over(documents, right, left, -shift, right_start, end + shift, word + shift)
         }
       }

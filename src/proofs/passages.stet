@@ -10,7 +10,7 @@ spec fn is_core(left: Document, right: Document, shift: Int, start: Int, end: In
     and is_own(left, right, shift, start)
     and is_own(left, right, shift, end - 1)
     and own_count(left, right, shift, start, end) == 8
-    and left.is_boilerplate[start..end].count_of(false) == 8
+    and left.is_discounted[start..end].count_of(false) == 8
 }
 
 // Says that no core which starts at these two words is longer than `size`.
@@ -63,11 +63,11 @@ proof fn skipped_cores_are_covered(
 ) {
   require found.has(passage),
     passage.left.start <= start <= last < passage.left.end <= left.words.size
-  require left.is_boilerplate[last..passage.left.end].count_of(false) >= 8
+  require left.is_discounted[last..passage.left.end].count_of(false) >= 8
   claim covers_cores_at(found, left, right, start)
 
   prove every end in passage.left.end + 1..left.words.size + 1 {
-    if not left.is_boilerplate[end - 1] { left.is_boilerplate[start..end].count_of(false) > 8 }
+    if not left.is_discounted[end - 1] { left.is_discounted[start..end].count_of(false) > 8 }
   }
 }
 
@@ -103,12 +103,10 @@ proof fn own_count_where_marks_agree(
   end: Int,
 ) {
   require 0 <= start <= end <= left.words.size
-  require every at in start..end {
-    is_own(left, right, shift, at) == not left.is_boilerplate[at]
-  }
+  require every at in start..end { is_own(left, right, shift, at) == not left.is_discounted[at] }
 
   decreases end - start
-  claim own_count(left, right, shift, start, end) == left.is_boilerplate[start..end].count_of(false)
+  claim own_count(left, right, shift, start, end) == left.is_discounted[start..end].count_of(false)
 
   if start < end {
     own_count_where_marks_agree(left, right, shift, start, end - 1)

@@ -17,7 +17,7 @@ pub fn key_words_at(places: [Size]) -> List<Highlight> {
 }
 
 fn Page.of(text: Document, shown: Span, anchor: Size, highlights: [Highlight]) -> Page {
-  dimmed = text.boilerplate_runs().map(run => Highlight { run, style: styles.muted })
+  dimmed = text.discounted_runs().map(run => Highlight { run, style: styles.muted })
   ranges = (dimmed + highlights).map(highlight => {
     Span { start, end } = text.bytes_of(highlight.run)
     StyledRange { start, end, style: highlight.style }
