@@ -4,6 +4,7 @@ part proofs/archive
 import ./boilerplate { Boilerplate }
 import ./chains { Chain }
 import ./document { Document, PostId }
+import ./ignoring { Ignored }
 import ./key_words { KeyWords }
 import ./passages { Passage }
 import ./post { Post }
@@ -125,7 +126,7 @@ spec fn marks_just_common_phrases(text: Document, documents: [Document]) -> Bool
   }
 }
 
-pub fn Archive.new(take posts: List<Post>) -> Archive {
+pub fn Archive.new(take posts: List<Post>, to_ignore: [Text] = []) -> Archive {
   // No post is lost or changed.
   claim is_permutation(result.documents.map(text => text.post), old posts)
 
@@ -138,7 +139,8 @@ pub fn Archive.new(take posts: List<Post>) -> Archive {
     )
   )
   var vocabulary = Vocabulary.new()
-  documents = documents_of(parse_all(posts, edit vocabulary))
+  ignored = read_ignored(to_ignore, edit vocabulary)
+  documents = documents_of(parse_all(posts, edit vocabulary), ignored)
 
   // The sort is all that moved the posts.
   prove documents.map(text => text.post) == posts
@@ -147,6 +149,15 @@ pub fn Archive.new(take posts: List<Post>) -> Archive {
   uncommon_words = uncommon.words_of(documents, vocabulary)
   keys = key_words.of_each(documents, vocabulary)
   Archive { documents, vocabulary, uncommon_words, key_words: keys, index }
+}
+
+fn read_ignored(texts: [Text], edit vocabulary: Vocabulary) -> List<Ignored> {
+  var ignored = List<Ignored>()
+  for typed in texts {
+    ignored.push(Ignored { typed, words: vocabulary.read(ignoring.prose_of(typed)).words })
+  }
+
+  ignored
 }
 
 data Parsed { post: Post, wording: Wording }
@@ -173,7 +184,7 @@ fn parse_all(posts: [Post], edit vocabulary: Vocabulary) -> List<Parsed> {
   parsed
 }
 
-fn documents_of(parsed: [Parsed]) -> List<Document> {
+fn documents_of(parsed: [Parsed], ignored: [Ignored]) -> List<Document> {
   claim result.size == parsed.size
   claim every id, text in result {
     text.post == parsed[id].post
@@ -189,7 +200,7 @@ fn documents_of(parsed: [Parsed]) -> List<Document> {
   common = Boilerplate.of(published)
   var documents = List<Document>()
   for each in parsed {
-    documents.push(Document.new(each.post, each.wording, common))
+    documents.push(Document.new(each.post, each.wording, common, ignored))
   }
 
   // The posts that were counted are just the documents that aren't the draft.

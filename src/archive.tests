@@ -70,3 +70,19 @@ test "a passage that overlaps the one before is shown from its start" {
   posts = padded_blog(["long ago {second}", "{first} x {second}"])
   expect shared(posts) == [(first, first), (second, second)]
 }
+
+test "ignored text is left off a passage's ends, and doesn't help seven words to be one" {
+  (long, short) = ("{sign_off} {story} {sign_off}", "a b c d {sign_off} e f g")
+  expect shared(padded_blog([long, long], [sign_off])) == [(story, story)]
+  expect shared(padded_blog([short, short], [sign_off])).is_empty()
+}
+
+test "ignored text doesn't cut a passage in two" {
+  text = "a b c d {sign_off} e f g h"
+  expect shared(padded_blog([text, text], [sign_off])) == [(text, text)]
+}
+
+test "ignored text still counts toward what most posts have" {
+  part = sign_off.trim_suffix(" you think.")
+  expect shared(blog([part, part, sign_off, ""], [sign_off])).is_empty()
+}

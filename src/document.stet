@@ -1,5 +1,6 @@
 // A post that's ready to be compared with others.
 import ./boilerplate { Boilerplate }
+import ./ignoring { Ignored }
 import ./post { Post }
 import ./words { Span, Word, Wording }
 
@@ -9,23 +10,34 @@ pub type PostId = Size
 pub type Document {
   pub readonly post: Post,
   pub readonly words: List<Word>,
+  pub readonly is_ignored: List<Bool>,
+  // A word that's ignored or boilerplate doesn't count toward a passage.
   pub readonly is_discounted: List<Bool>,
   pub readonly bytes: List<Span>,
   pub readonly sentences: ProofOnly<List<Span>>,
 }
-  claim @is_discounted.size == @words.size
+  claim @is_ignored.size == @words.size and @is_discounted.size == @words.size
 
-pub fn Document.new(take post: Post, wording: Wording, common: Boilerplate) -> Document {
+pub fn Document.new(
+  take post: Post,
+  wording: Wording,
+  common: Boilerplate,
+  ignored: [Ignored],
+) -> Document {
   claim result.post == old post and result.words == wording.words and result.bytes == wording.bytes
   claim result.sentences == wording.sentences
   claim every word, is_marked in result.is_discounted {
     is_marked == common.covers(result.words, word)
   }
 
+  is_common = common.marks(wording.words)
+  is_ignored = ignoring.marks(ignored, wording.words)
+  is_discounted = List.filled_by(wording.words.size, at => is_common[at] or is_ignored[at])
   Document {
     post,
     words: wording.words,
-    is_discounted: common.marks(wording.words),
+    is_ignored,
+    is_discounted,
     bytes: wording.bytes,
     sentences: proof_only(wording.sentences),
   }

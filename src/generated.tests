@@ -214,4 +214,22 @@ pub fn retold_blog(seed: u64) -> List<Known> {
   })
 }
 
-pub fn archive_of(posts: [Known]) -> Archive { Archive.new(posts.map(each => each.post)) }
+// A text to ignore, and the words that it was written from.
+pub data Unwanted { typed: Text, keys: List<Text> }
+
+// Returns a few runs of the posts' words, each written anew. Some have a slip in them.
+pub fn unwanted_in(posts: [Known], seed: u64) -> List<Unwanted> {
+  var rng = random.new(~seed), found = List<Unwanted>()
+  texts = posts.map(each => each.sentences.flat_map(keys => keys)).filter(text => text.size > 0)
+  for text in rng.sample(texts, min(rng.between(1, 3), texts.size)) {
+    var keys = copy text[rng.below(text.size)..].first_items([1, 2, 3, 5, 9, 14][rng.below(6)])
+    if rng.chance(0.15) { keys[rng.below(keys.size)] = word(rng.below(1000)) }
+    found.push(Unwanted { typed: written(edit rng, in_sentences(edit rng, keys)).0, keys })
+  }
+
+  found
+}
+
+pub fn archive_of(posts: [Known], unwanted: [Unwanted] = []) -> Archive {
+  Archive.new(posts.map(each => each.post), unwanted.map(each => each.typed))
+}

@@ -1,20 +1,30 @@
 // A slow model of the rules in NOTES.md. It calls none of the program's functions, so that one slip
 // can't change both.
-import ./generated { Known, everyday_words }
+import ./generated { Known, Unwanted, everyday_words }
 import ./post { Post }
 import ./words { Span }
 
 // `posts` and `words` are in the order that an archive should have.
-pub data Model { posts: List<Known>, words: List<List<Text>>, ending: List<Text> = [] }
+pub data Model {
+  posts: List<Known>,
+  words: List<List<Text>>,
+  unwanted: List<Unwanted>,
+  ending: List<Text> = [],
+}
 
 fn place_of(post: Post) -> (List<Int>, Text) {
   when = post.published else return ([if post.is_draft { 2 } else { 1 }], post.name)
   ([0, when.date.year, when.date.month, when.date.day, when.ms_since_midnight], post.name)
 }
 
-pub fn Model.new(unsorted: [Known]) -> Model {
+pub fn Model.new(unsorted: [Known], unwanted: [Unwanted] = []) -> Model {
   posts = unsorted.sorted_by(each => place_of(each.post))
-  model = Model { words: posts.map(each => each.sentences.flat_map(sentence => sentence)), posts }
+  model = Model {
+    words: posts.map(each => each.sentences.flat_map(sentence => sentence)),
+    posts,
+    unwanted,
+  }
+
   Model { ..model, ending: model.common_ending() }
 }
 
@@ -43,10 +53,24 @@ pub fn Model.start_of(self, run: [Text], id: Size) -> Size {
   panic("the post has the run")
 }
 
-// Says of each word in a post whether it's outside all of the text that most posts have.
+// Says of each word in a post whether it's outside all of the text that's to be ignored.
+pub fn Model.wanted_words(self, id: Size) -> List<Bool> {
+  text = @words[id]
+  var is_wanted = List.filled(text.size, true)
+  for each in @unwanted {
+    for start in 0..text.size {
+      if text[start..].first_items(each.keys.size) != each.keys { continue }
+      for at in start..start + each.keys.size { is_wanted[at] = false }
+    }
+  }
+
+  is_wanted
+}
+
+// The same, but a word also has to be outside all of the text that most posts have.
 pub fn Model.own_words(self, id: Size) -> List<Bool> {
   text = @words[id]
-  var is_own = List.filled(text.size, true)
+  var is_own = @wanted_words(id)
   for start in 0..text.size {
     for end in start + 1..=text.size {
       run = text[start..end]

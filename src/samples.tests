@@ -18,12 +18,14 @@ pub fn post_on(date: Str, text: Str) -> Post {
 }
 
 // Has a post for each year from 2001, so that a text's position is its id.
-pub fn blog(texts: [Text]) -> Archive {
-  Archive.new(List.filled_by(texts.size, id => post_on("{2001 + id}-01-01", texts[id])))
+pub fn blog(texts: [Text], ignored: [Text] = []) -> Archive {
+  Archive.new(List.filled_by(texts.size, id => post_on("{2001 + id}-01-01", texts[id])), ignored)
 }
 
 // Adds enough empty posts that nothing in these is in most posts.
-pub fn padded_blog(texts: [Text]) -> Archive { blog(texts + List.filled(texts.size, Text())) }
+pub fn padded_blog(texts: [Text], ignored: [Text] = []) -> Archive {
+  blog(texts + List.filled(texts.size, Text()), ignored)
+}
 
 // Returns posts that are pasted together from pieces of one text, so that they often overlap. That
 // text may be very repetitive.
