@@ -18,8 +18,8 @@ spec fn is_pair(left: KeyWords, at: Int, right: KeyWords, place: Int) -> Bool {
   0 <= at < left.words.size
     and 0 <= place < right.words.size
     and left.words[at] == right.words[place]
-    and left.has(left.words[at])
-    and right.has(left.words[at])
+    and left.has_at(at)
+    and right.has_at(place)
 }
 
 spec fn are_close(places: [Size]) -> Bool {
@@ -74,7 +74,7 @@ fn candidates(left: KeyWords, run: Span, right: KeyWords) -> List<Size> {
       if could_chain(left, run, right, places) { keeps(found, group_start, places, at) }
     }
 
-    if not (right.has(left.words[at]) and left.has(left.words[at])) { continue }
+    if not (right.has(left.words[at]) and left.has_at(at)) { continue }
     spec before = found
     spec before_start = group_start
     if found.size > group_start and at > found[found.size - 1] + max_step {

@@ -1,13 +1,14 @@
-import ./generated { archive_of, retold_blog }
+import ./generated { archive_of, retold_blog, unwanted_in }
 import ./model { Model }
 import ./samples { padded_blog }
 
 // Each letter is a key word, and each dot is an everyday word.
-fn chains_of(left: Str, right: Str) -> List<Chain> {
-  texts = [left, right].map(
-    text => text.char_list().map(char => if char == '.' { "so" } else { "key{char}" }).join(" ")
-  )
-  padded_blog(texts).chains(0, 1)
+fn in_words(text: Str) -> Text {
+  text.char_list().map(char => if char == '.' { "so" } else { "key{char}" }).join(" ")
+}
+
+fn chains_of(left: Str, right: Str, ignored: [Str] = []) -> List<Chain> {
+  padded_blog([left, right].map(in_words), ignored.map(in_words)).chains(0, 1)
 }
 
 fn spelled(left: Str, right: Str) -> List<Text> {
@@ -47,9 +48,23 @@ test "a tie goes by all of the left post's words before any of the right one's" 
   expect chains_of("abcdefgh", "aabcddefghh")[0].right == [0, 2, 3, 4, 6, 7, 8, 9]
 }
 
+test "a word that's ignored in either post isn't in their chain" {
+  (left, right) = each(("abcdefghix", "abcdefghi"), ("abcdefghi", "abcdefghix"))
+  expect chains_of(left, right, ["ix"]).map(chain => chain.size()) == [8]
+  expect chains_of(left, right, ["hix"]).is_empty()
+}
+
+test "ignored words are among the ten that may come between two" {
+  gap = each(10, 11)
+  apart = "abcd{"x".repeat(gap)}efgh"
+  (left, right) = each((apart, "abcdefgh"), ("abcdefgh", apart))
+  expect chains_of(left, right, ["x".repeat(gap)]).size == Int(gap == 10)
+}
+
 test "the chains are those that a slow model finds" (seed: u64) {
   written = retold_blog(seed)
-  (posts, slow) = (archive_of(written), Model.new(written))
+  unwanted = each([], unwanted_in(written, seed))
+  (posts, slow) = (archive_of(written, unwanted), Model.new(written, unwanted))
   keys = List.filled_by(written.size, id => slow.key_words(id))
   for left in 0..keys.size {
     for right in 0..keys.size {

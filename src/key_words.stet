@@ -11,18 +11,22 @@ const max_uses = 50
 pub type KeyWords {
   // All of the post's words.
   pub readonly words: List<Word>,
-  // Where each key word is used, in order.
+  is_ignored: List<Bool>,
+  // Where each key word is used outside ignored text, in order.
   pub readonly places: Map<Word, List<Size>>,
   // The keys of `places`, which are several times quicker to look up here.
   numbers: BitSet,
 }
+  claim @is_ignored.size == @words.size
   claim every word: Word { @numbers.has(Int(word)) == @places.has(word) }
   claim every word, found in @places {
-    rises(found) and every at in found { at < @words.size and @words[at] == word }
+    rises(found) and every at in found {
+      at < @words.size and @words[at] == word and not @is_ignored[at]
+    }
   }
 
   claim every at, word in @words {
-    if @places.get(word) is some(found) { found.has(at) }
+    if @places.get(word) is some(found) { @is_ignored[at] or found.has(at) }
   }
 
 pub spec fn rises(places: [Size]) -> Bool {
@@ -44,14 +48,15 @@ pub spec fn KeyWords.are_of(
   documents: [Document],
   vocabulary: Vocabulary,
 ) -> Bool {
-  @words == text.words and every word in text.words {
+  @words == text.words and @is_ignored == text.is_ignored and every word in text.words {
     @has(word)
       == (text.words.count_of(word) <= 50 and not is_ruled_out(word, documents, vocabulary))
   }
 }
 
-fn KeyWords.new(text: [Word], ruled_out: Set<Word>) -> KeyWords {
-  claim result.words == text
+fn KeyWords.new(text: [Word], is_ignored: [Bool], ruled_out: Set<Word>) -> KeyWords {
+  require is_ignored.size == text.size
+  claim result.words == text and result.is_ignored == is_ignored
   claim every word in text {
     result.has(word) == (text.count_of(word) <= 50 and not ruled_out.has(word))
   }
@@ -75,13 +80,18 @@ fn KeyWords.new(text: [Word], ruled_out: Set<Word>) -> KeyWords {
     if not ruled_out.has(word) { places.get_or_insert(word, []).push(at) }
   }
 
+  // Ignored uses count toward the limit, so they're dropped after it.
   places.retain((_, found) => found.size <= max_uses)
+  for _, edit found in places { found.retain(at => not is_ignored[at]) }
+
   var numbers = BitSet.new()
   for word, _ in places { numbers.add(u32(word)) }
-  KeyWords { words: text, places, numbers }
+  KeyWords { words: text, is_ignored, places, numbers }
 }
 
 pub fn KeyWords.has(self, word: Word) -> Bool { @numbers.has(Int(word)) }
+
+pub fn KeyWords.has_at(self, at: Size) -> Bool { @has(@words[at]) and not @is_ignored[at] }
 
 pub fn KeyWords.whole(self) -> Span { Span { start: 0, end: @words.size } }
 
@@ -103,5 +113,5 @@ pub fn of_each(documents: [Document], vocabulary: Vocabulary) -> List<KeyWords> 
     }
   }
 
-  documents.map(text => KeyWords.new(text.words, ruled_out))
+  documents.map(text => KeyWords.new(text.words, text.is_ignored, ruled_out))
 }

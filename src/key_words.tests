@@ -5,8 +5,8 @@ import ./samples { blog, padded_blog, post_on }
 
 fn spelled(posts: Archive, id: Size) -> List<Text?> {
   keys = posts.key_words[id]
-  keys.words.map(word => if keys.has(word) {
-    some(copy posts.vocabulary.spelling(word))
+  List.filled_by(keys.words.size, at => if keys.has_at(at) {
+    some(copy posts.vocabulary.spelling(keys.words[at]))
   } else {
     none
   })
@@ -30,6 +30,15 @@ test "the draft doesn't put a word in most posts" {
 test "a key word may be used fifty times, and no more" {
   posts = padded_blog(["sloe ".repeat(50) + "rowan ".repeat(51)])
   expect in_first(posts) == "sloe ".repeat(50).trim()
+}
+
+test "an ignored word is a key word elsewhere, and its ignored uses are among the fifty" {
+  text = "Sloe gin, rowan gin. {"sloe ".repeat(49)}{"rowan ".repeat(50)}"
+  expect in_first(padded_blog([text], ["sloe gin rowan gin"])) == "sloe ".repeat(49).trim()
+}
+
+test "ignored text can put a word in most posts" {
+  expect in_first(blog(["quince sloe", "sloe gin", ""], ["sloe gin"])) == "quince"
 }
 
 test "the key words are those that a slow model finds" (seed: u64) {

@@ -168,8 +168,11 @@ pub fn Model.uncommon_words(self, id: Size) -> List<Text> {
 
 // Returns each word of a post, or none for one that this post rules out as a key word.
 pub fn Model.key_words(self, id: Size) -> List<Text?> {
-  @words[id].map(word => {
-    is_key = not everyday_words.has(word)
+  is_wanted = @wanted_words(id)
+  List.filled_by(is_wanted.size, at => {
+    word = @words[id][at]
+    is_key = is_wanted[at]
+      and not everyday_words.has(word)
       and word.to_u64() is none
       and not @do_most(post => @words[post].has(word))
       and @words[id].count(other => other == word) <= 50

@@ -1,9 +1,7 @@
 part of chains
 
 spec fn is_shared(left: KeyWords, run: Span, right: KeyWords, at: Int) -> Bool {
-  run.start <= at < min(run.end, left.words.size)
-    and left.has(left.words[at])
-    and right.has(left.words[at])
+  run.start <= at < min(run.end, left.words.size) and left.has_at(at) and right.has(left.words[at])
 }
 
 // Says all that the left post alone shows of a chain.
