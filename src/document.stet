@@ -65,11 +65,21 @@ pub fn Document.quote(self, run: Span) -> Text {
   @post.text[bytes.start..bytes.end].replace("\n", " ")
 }
 
-// Returns each place where one of these words is used.
+// Returns the words that it uses outside ignored text, in the order that they first come.
+pub fn Document.words_used(self) -> Set<Word> {
+  var found = Set<Word>()
+  for at, word in @words {
+    if not @is_ignored[at] { found.add(word) }
+  }
+
+  found
+}
+
+// Returns each place where one of these words is used, outside ignored text.
 pub fn Document.uses_of(self, wanted: [Word]) -> List<Span> {
   var found = List<Span>()
   for at, word in @words {
-    if wanted.has(word) { found.push(Span { start: at, end: at + 1 }) }
+    if wanted.has(word) and not @is_ignored[at] { found.push(Span { start: at, end: at + 1 }) }
   }
 
   found

@@ -1,5 +1,5 @@
 import random
-import ./generated { Known, archive_of, small_blog }
+import ./generated { Known, Unwanted, archive_of, small_blog, unwanted_in }
 import ./model { Model }
 import ./post { Post }
 import ./samples { blog, overlapping_texts, padded_blog, post_on, story }
@@ -88,8 +88,8 @@ test "the longer of two parts that overlap is listed" {
 }
 
 // Follows each passage of the last post.
-fn check_parts(written: [Known]) {
-  (posts, slow) = (archive_of(written), Model.new(written))
+fn check_parts(written: [Known], unwanted: [Unwanted] = []) {
+  (posts, slow) = (archive_of(written, unwanted), Model.new(written, unwanted))
   own = List.filled_by(written.size, id => slow.own_words(id))
   id = written.size - 1
   for other in 0..id {
@@ -107,6 +107,17 @@ fn check_parts(written: [Known]) {
 
 test "each post that has only part of a passage is listed, with its longest part" (seed: u64) {
   check_parts(small_blog(seed))
+}
+
+test "ignored text doesn't count toward a part" (seed: u64) {
+  written = small_blog(seed)
+  check_parts(written, unwanted_in(written, seed))
+}
+
+test "a passage's first appearance may be inside ignored text" {
+  posts = padded_blog(["{story} until the war", story, story], ["{story} until the war"])
+  found = of(posts, Appearance { post: 2, run: posts.shared_passages(2, 1)[0].left })
+  expect found.first == some(0) and found.whole.map(each => each.post) == [0, 1, 2]
 }
 
 test "the longest part is found among several tellings of a story" (seed: u64) {

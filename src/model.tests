@@ -152,9 +152,19 @@ pub fn Model.longest_part(self, own: [List<Bool>], left: Size, run: Span, right:
 
 pub fn Model.posts_with(self, word: Str) -> Int { @count_posts(id => @words[id].has(word)) }
 
+// Returns a post's words without those that are to be ignored.
+pub fn Model.words_left(self, id: Size) -> List<Text> {
+  var left = List<Text>()
+  for at, is_wanted in @wanted_words(id) {
+    if is_wanted { left.push(@words[id][at]) }
+  }
+
+  left
+}
+
 // Returns them with the rarest first.
 pub fn Model.uncommon_words(self, id: Size) -> List<Text> {
-  Set.of(@words[id])
+  Set.of(@words_left(id))
     .keys()
     .filter(word => {
       count = @posts_with(word)

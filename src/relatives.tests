@@ -1,4 +1,4 @@
-import ./generated { Known, archive_of, large_blog, retold_blog, small_blog }
+import ./generated { Known, Unwanted, archive_of, large_blog, retold_blog, small_blog, unwanted_in }
 import ./model { Model }
 import ./post
 import ./samples { blog, overlapping_texts, padded_blog, post_on, story }
@@ -26,6 +26,18 @@ test "posts that reuse passages are apart from those that share words, with the 
 test "two words aren't enough, and numbers and everyday words don't count" {
   expect ids(of(padded_blog(["quince medlar 1987 12 never", "never 12 1987 medlar quince"]), 0))
     == ([], [])
+}
+
+test "a word has to be outside ignored text in both posts to be shared" {
+  texts = ["quince medlar sloe gin", "sloe medlar quince", "sloe gin medlar sloe quince"]
+  posts = padded_blog(texts.map(text => copy text), ["sloe gin"])
+  expect [0, 1, 2].map(id => ids(of(posts, id)).1) == [[], [2], [1]]
+}
+
+test "a word that many posts have in ignored text isn't uncommon" {
+  signed = each(1, 2)
+  texts = List.filled(2, copy "quince medlar sloe") + List.filled(signed, copy "sloe gin")
+  expect of(padded_blog(texts, ["sloe gin"]), 0).alike.size == Int(signed == 1)
 }
 
 test "a word that's in two passages counts once" {
@@ -60,6 +72,29 @@ test "giving most posts a sign-off relates no posts that weren't" (
   }
 }
 
+fn all_ids(found: Relatives) -> List<PostId> {
+  ids(found).0 + found.retelling.map(retold => retold.post) + ids(found).1
+}
+
+test "an ignored sign-off relates no posts that weren't, however many have it" (
+  seed: u64,
+  size: u8,
+  is_signed: [Bool; 8],
+) {
+  // Each post ends with its number, so that the sign-off doesn't change what else is in most posts.
+  texts = overlapping_texts(seed)
+  sign_off = List.filled_by(1 + size % 30, at => "bye{at}").join(" ")
+  plain = List.filled_by(texts.size, id => "{texts[id]}. {id}")
+  signed = List.filled_by(texts.size, id => if is_signed[id] {
+    "{texts[id]}. {sign_off}. {id}"
+  } else {
+    plain[id]
+  })
+
+  (before, after) = (blog(plain), blog(signed, [sign_off]))
+  for id in 0..texts.size { expect all_ids(of(after, id)) == all_ids(of(before, id)) }
+}
+
 // `reused` has the positions of the words that the model finds in the other post too.
 fn check_reuse(slow: Model, id: PostId, reuse: Reuse, reused: Set<Int>) {
   var covered = Set<Int>()
@@ -80,6 +115,7 @@ fn check_relatives(
   slow: Model,
   own: [List<Bool>],
   keys: [List<Text?>],
+  words_left: [List<Text>],
   id: PostId,
 ) {
   found = of(posts, id)
@@ -101,7 +137,7 @@ fn check_relatives(
 
   listed = reusing + retelling
   uncommon = slow.uncommon_words(id)
-  shared = slow.words.map(other => uncommon.filter(word => other.has(word)))
+  shared = words_left.map(other => uncommon.filter(word => other.has(word)))
   alike = slow.ids_where(other => other != id and not listed.has(other) and shared[other].size > 2)
   expect ids(found).1 == alike.sorted_by(other => -shared[other].size)
   for likeness in found.alike {
@@ -110,16 +146,17 @@ fn check_relatives(
 }
 
 // Opens every post, and the draft.
-fn check_against_model(written: [Known]) {
-  (posts, slow) = (archive_of(written), Model.new(written))
+fn check_against_model(written: [Known], unwanted: [Unwanted] = []) {
+  (posts, slow) = (archive_of(written, unwanted), Model.new(written, unwanted))
   expect posts.documents.map(text => text.post) == slow.posts.map(each => each.post)
 
   own = List.filled_by(written.size, id => slow.own_words(id))
   keys = List.filled_by(written.size, id => slow.key_words(id))
+  words_left = List.filled_by(written.size, id => slow.words_left(id))
   for id, text in posts.documents {
     expect posts.vocabulary.spell_all(text.words) == slow.words[id].join(", ")
     expect text.is_discounted == own[id].map(is_own => not is_own)
-    check_relatives(posts, slow, own, keys, id)
+    check_relatives(posts, slow, own, keys, words_left, id)
   }
 }
 
@@ -129,6 +166,12 @@ test "the relatives are those that a slow model finds" (seed: u64) {
 
 test "the model agrees on posts that retell a story" (seed: u64) {
   check_against_model(retold_blog(seed))
+}
+
+test "the model agrees when some text is ignored" (seed: u64) {
+  for written in [small_blog(seed), retold_blog(seed)] {
+    check_against_model(written, unwanted_in(written, seed))
+  }
 }
 
 test "the model agrees on hundreds of posts, where an uncommon word may be in more" (seed: u64) {

@@ -65,7 +65,7 @@ pub fn words_of(documents: [Document], vocabulary: Vocabulary) -> List<List<Word
   counts = post_counts(documents)
   post_count = documents.count(text => not text.post.is_draft)
   documents.map(
-    text => Set.of(text.words)
+    text => text.words_used()
       .keys()
       .filter(
         word => is_uncommon(counts.get(word) else 0, post_count)
