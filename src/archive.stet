@@ -16,6 +16,7 @@ pub type Archive {
   // The dated posts from oldest to newest, then those with no date, and then the draft.
   pub readonly documents: List<Document>,
   pub readonly vocabulary: Vocabulary,
+  pub readonly ignored: List<Ignored>,
   // For each document, with its rarest words first.
   pub readonly uncommon_words: List<List<Word>>,
   pub readonly key_words: List<KeyWords>,
@@ -148,7 +149,7 @@ pub fn Archive.new(take posts: List<Post>, to_ignore: [Text] = []) -> Archive {
   index = passages.Index.new(documents)
   uncommon_words = uncommon.words_of(documents, vocabulary)
   keys = key_words.of_each(documents, vocabulary)
-  Archive { documents, vocabulary, uncommon_words, key_words: keys, index }
+  Archive { documents, vocabulary, ignored, uncommon_words, key_words: keys, index }
 }
 
 fn read_ignored(texts: [Text], edit vocabulary: Vocabulary) -> List<Ignored> {
@@ -216,6 +217,16 @@ fn documents_of(parsed: [Parsed], ignored: [Ignored]) -> List<Document> {
 pub fn Archive.post(self, id: PostId) -> read Post { @documents[id].post }
 
 pub fn Archive.draft(self) -> PostId? { @documents.find_last_where(text => text.post.is_draft) }
+
+// Returns the texts to ignore that no post has, and nor does the draft.
+pub fn Archive.missing_texts(self) -> Set<Text> {
+  var missing = Set<Text>()
+  for each in @ignored {
+    if @documents.all(text => runs.find(text.words, each.words) is none) { missing.add(each.typed) }
+  }
+
+  missing
+}
 
 pub fn Archive.shared_passages(self, left: PostId, right: PostId) -> List<Passage> {
   require left < @documents.size, right < @documents.size

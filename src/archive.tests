@@ -82,6 +82,12 @@ test "ignored text doesn't cut a passage in two" {
   expect shared(padded_blog([text, text], [sign_off])) == [(text, text)]
 }
 
+test "a text to ignore is missing unless a post or the draft has all of it" {
+  written = [post_on("2001-01-01", "Quince jelly"), post_on("draft", "Sloe gin")]
+  posts = Archive.new(written, ["QUINCE!", "Quince jam", "sloe-gin", "jelly sloe", "2001"])
+  expect posts.missing_texts().keys() == ["Quince jam", "jelly sloe", "2001"]
+}
+
 test "ignored text still counts toward what most posts have" {
   part = sign_off.trim_suffix(" you think.")
   expect shared(blog([part, part, sign_off, ""], [sign_off])).is_empty()

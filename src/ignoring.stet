@@ -8,6 +8,8 @@ pub data Ignored { typed: Text, words: List<Word> }
 // Reads what was typed as a post is read. Otherwise no post would have a sign-off with an address.
 pub fn prose_of(typed: Str) -> Text { prose.from_plain_text(typed).paragraphs.join("\n") }
 
+pub fn has_words(typed: Str) -> Bool { not words.tokens(prose_of(typed)).is_empty() }
+
 // Says of each word in a text whether it's in a run that has all of an ignored text's words.
 pub fn marks(ignored: [Ignored], text: [Word]) -> List<Bool> {
   var found = List<Bool>(), marked_until = 0

@@ -1,4 +1,4 @@
-// written FOLDER [DRAFT]
+// written [--ignore TEXT]... FOLDER [DRAFT]
 //
 // Browses a folder of blog posts by the passages and the uncommon words that they share.
 import cli
@@ -9,14 +9,20 @@ import extra/term_ui as ui
 import ./app { App }
 import ./archive { Archive }
 import ./folder
+import ./ignoring
 
 // Shows where your posts, or a new draft, repeat what you've written before.
 data Options {
-  folder: cli.File,  // the posts, as Markdown, HTML or .txt files
-  draft: cli.File?,  // a file to compare with them
+  folder: cli.File,           // the posts, as Markdown, HTML or .txt files
+  draft: cli.File?,           // a file to compare with them
+  ignore: List<cli.AnyText>,  // text that shouldn't relate posts, such as a sign-off
 }
+  where ignore.all(each => ignoring.has_words(each.text())),
+    "--ignore was given a TEXT with no words"
 
-Options is cli.Cli { folder as "FOLDER", draft as "DRAFT" }
+Options is cli.Cli {
+  folder as "FOLDER", draft as "DRAFT", ignore as "--ignore TEXT"
+}
 
 // How long the program has to finish after a signal such as SIGTERM.
 const time_to_stop = 5s
@@ -51,7 +57,10 @@ fn main() -> u8 {
     return io.report(1, "written: no posts (.md, .html or .txt) were found in {options.folder}")
   }
 
-  ending = browse(Archive.new(take contents.posts), contents.warnings) catch e {
+  posts = Archive.new(take contents.posts, options.ignore.map(each => each.text()))
+  mistyped =
+    posts.missing_texts().map(text => "--ignore “{text}” wasn't found, so it may be mistyped")
+  ending = browse(posts, mistyped + contents.warnings) catch e {
     return io.report(1, "written: can't use the terminal: {e}")
   }
 

@@ -54,3 +54,44 @@ test "it says so if the folder has no posts" {
   Fs.files["blog/hive.jpg"] = []
   expect main() == 1 and Log.lines.any(line => line.contains("no posts"))
 }
+
+// Types some keys and then Ctrl-C, and returns all that the program drew.
+fn drawn_with(arguments: [Text], keys: Str = "") -> Text {
+  run_as_written()
+  Env.arguments = arguments
+  if not keys.is_empty() { Stdin.after(1s, keys) }
+  Stdin.after(2s, "\x03")
+  expect main() == 130
+  Stdout.out.utf8_lossy()
+}
+
+test "--ignore may come anywhere, and its text may begin with a dash" {
+  var arguments: List<Text> = ["blog", "draft.md"]
+  at = each(0..3)
+  arguments.insert(at, each(copy story, "--{story}"))
+  arguments.insert(at, "--ignore")
+  expect drawn_with(arguments).contains("Reuse passages (0)")
+}
+
+test "each --ignore counts" {
+  (one, two) = (["--ignore=my", "blog", "draft.md"].map(word => copy word), each(false, true))
+  drawn = drawn_with(if two { one + ["--ignore", "chapel"] } else { one })
+  expect drawn.contains("Reuse passages ({Int(not two)})")
+}
+
+test "a text with no words is refused before the screen opens" {
+  text = each<Text>("", "...", " \n", "https://example.com/shop")
+  Env.arguments = ["blog", "--ignore", story, "--ignore", text]
+  expect main() == 2 and Stdout.out.is_empty()
+  expect Log.lines.any(line => line.contains("--ignore was given a TEXT with no words"))
+}
+
+test "a text that isn't found gets one warning, which quotes it, before those about files" {
+  Fs.files["blog/undated.md"] = []
+  drawn =
+    drawn_with(["blog", "draft.md", "--ignore=Kept her WASPS!", "--ignore=Kept her WASPS!"], "!")
+  expect drawn.contains("Reuse passages (1)") and drawn.contains("! 2 warnings")
+
+  (_, later) = drawn.cut_text("--ignore “Kept her WASPS!” wasn't found")
+  expect later is some(rest) and rest.contains("undated.md has no date")
+}
