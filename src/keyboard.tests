@@ -70,3 +70,28 @@ pub fn lit_panes(frame: Frame, is_lit: fn(Style) -> Bool) -> List<Text> {
 
   panes.entry_list().sorted_by(entry => entry.key).map(entry => entry.value)
 }
+
+pub fn screen(posts: Archive, keys: Str = "") -> Frame { frame_after(posts, keys, (80, 24)) }
+
+// Checks that the screen has each of these, in this order.
+pub fn check_shows(frame: Frame, parts: [Text]) {
+  var rest = frame.text()
+  for part in parts {
+    expect rest.contains(part)
+    rest = copy (rest.cut_text(part).1 else panic("it's there"))
+  }
+}
+
+pub fn check_counts(frame: Frame, reusing: Int, retelling: Int, alike: Int) {
+  check_shows(frame, [
+    "Reuse passages ({reusing})",
+    "Retell it ({retelling})",
+    "Only share uncommon words ({alike})",
+  ])
+}
+
+// Returns the last column of a post's row in the list of posts.
+pub fn note_of(posts: Archive, title: Str) -> Text {
+  (_, rest) = screen(posts, escape).text().cut_text(" {title}  ")
+  (rest else panic("it's listed")).cut_text("│").0.trim()
+}

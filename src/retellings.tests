@@ -2,27 +2,17 @@
 import extra/term_ui as ui
 import extra/tui { Frame }
 import ./archive { Archive }
-import ./keyboard { down, escape, frame_after, lit_panes, text_in, unspaced }
+import ./keyboard {
+  check_counts, check_shows, down, frame_after, lit_panes, note_of, screen, text_in, unspaced,
+}
 import ./post { Post }
-import ./samples { post_on }
+import ./samples { again, bees, fruit, more, post_on, titled }
 import ./screens/styles
-
-const bees: Text =
-  "My grandmother kept her bees behind the chapel at Llanfair, and on the morning my "
-    + "grandfather died she walked up in her slippers and knocked on each hive with the door key."
-
-const again: Text = "My gran kept her bees behind the chapel in Llanfair, and on the morning my "
-  + "grandad died she walked up in her old slippers and knocked on every hive with the door key."
-
-const fruit = "Quince, medlar, damson, sloe, rowan, elder, hazel, walnut."
-const more = "Quince and medlar and damson and sloe and rowan and elder and hazel and walnut."
 
 const bees_words =
   "kept bees behind chapel Llanfair morning died walked slippers knocked hive door key"
 
 const fruit_words = "Quince medlar damson sloe rowan elder hazel walnut"
-
-fn titled(title: Str, date: Str, text: Str) -> Post { Post { ..post_on(date, text), title } }
 
 // Has post A, the draft and any others, with nine unrelated posts that end with `sign_off`.
 fn blog(a: Str, draft: Str, others: [Post] = [], sign_off: Str = "") -> Archive {
@@ -31,25 +21,6 @@ fn blog(a: Str, draft: Str, others: [Post] = [], sign_off: Str = "") -> Archive 
     day => post_on("2020-01-0{day + 1}", "Nothing{day} happened{day}.\n{sign_off}"),
   )
   Archive.new(unrelated + others + [titled("A", "2015-03-04", a), titled("Draft", "draft", draft)])
-}
-
-fn screen(posts: Archive, keys: Str = "") -> Frame { frame_after(posts, keys, (80, 24)) }
-
-// Checks that the screen has each of these, in this order.
-fn check_shows(frame: Frame, parts: [Text]) {
-  var rest = frame.text()
-  for part in parts {
-    expect rest.contains(part)
-    rest = copy (rest.cut_text(part).1 else panic("it's there"))
-  }
-}
-
-fn check_counts(frame: Frame, reusing: Int, retelling: Int, alike: Int) {
-  check_shows(frame, [
-    "Reuse passages ({reusing})",
-    "Retell it ({retelling})",
-    "Only share uncommon words ({alike})",
-  ])
 }
 
 fn picked_out(frame: Frame) -> List<Text> { lit_panes(frame, style => style == styles.key_word) }
@@ -222,12 +193,6 @@ test "the opened post may be the earliest telling" {
 test "the earliest telling is unknown if no dated post has the story" {
   posts = blog("", again, [post_on("undated", bees)])
   check_shows(screen(posts, "\r\r"), ["Earliest telling: unknown", "Tellings (2)"])
-}
-
-// Returns the last column of a post's row in the list of posts.
-fn note_of(posts: Archive, title: Str) -> Text {
-  (_, rest) = screen(posts, escape).text().cut_text(" {title}  ")
-  (rest else panic("it's listed")).cut_text("│").0.trim()
 }
 
 test "the list of posts says which retell an earlier one, and which were retold" {

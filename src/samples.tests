@@ -6,6 +6,17 @@ import ./post { Post }
 
 pub const story = "my grandmother kept her bees behind the old chapel"
 
+pub const bees: Text =
+  "My grandmother kept her bees behind the chapel at Llanfair, and on the morning my "
+    + "grandfather died she walked up in her slippers and knocked on each hive with the door key."
+
+pub const again: Text =
+  "My gran kept her bees behind the chapel in Llanfair, and on the morning my "
+    + "grandad died she walked up in her old slippers and knocked on every hive with the door key."
+
+pub const fruit = "Quince, medlar, damson, sloe, rowan, elder, hazel, walnut."
+pub const more = "Quince and medlar and damson and sloe and rowan and elder and hazel and walnut."
+
 // `date` may also be "undated" or "draft".
 pub fn post_on(date: Str, text: Str) -> Post {
   Post {
@@ -16,6 +27,8 @@ pub fn post_on(date: Str, text: Str) -> Post {
     is_draft: date == "draft",
   }
 }
+
+pub fn titled(title: Str, date: Str, text: Str) -> Post { Post { ..post_on(date, text), title } }
 
 // Has a post for each year from 2001, so that a text's position is its id.
 pub fn blog(texts: [Text], ignored: [Text] = []) -> Archive {
