@@ -38,9 +38,16 @@ pub type Archive {
     words.are_sentences(words.tokens(text.post.text), text.sentences)
   }
 
-  // A word is boilerplate if it's in a phrase that most posts have, or its text ends as they do
-  // from that word on, and only then.
-  claim every text in @documents { marks_just_common_phrases(text, @documents) }
+  // A word is ignored if it's in a run that has all of the words of a text to ignore, and only
+  // then.
+  claim every each in @ignored {
+    @vocabulary.gives(words.tokens(ignoring.prose_of(each.typed)), each.words)
+  }
+  claim every text in @documents { text.ignores_just(@ignored) }
+
+  // A word is discounted if it's ignored, it's in a phrase that most posts have, or its text ends
+  // as they do from that word on, and only then.
+  claim every text in @documents { has_right_discounts(text, @documents) }
 
   // Any four words in a row that most posts have are boilerplate, wherever they are.
   claim every text in @documents { marks_common_text(text, @documents) }
@@ -59,7 +66,9 @@ pub type Archive {
   claim every found in @uncommon_words { uncommon.has_no_repeats(found) }
   claim every id, found in @uncommon_words {
     every word in @documents[id].words {
-      found.has(word) == uncommon.is_uncommon_in(word, @documents, @vocabulary)
+      found.has(word)
+        == (@documents[id].has_unignored(word)
+          and uncommon.is_uncommon_in(word, @documents, @vocabulary))
     }
   }
 
@@ -117,19 +126,21 @@ spec fn is_boilerplate_run(text: [Word], start: Int, end: Int, documents: [Docum
     or (end == text.size and is_ending_of_most(text[start..end], documents))
 }
 
-spec fn marks_just_common_phrases(text: Document, documents: [Document]) -> Bool {
+spec fn has_right_discounts(text: Document, documents: [Document]) -> Bool {
   every word, is_marked in text.is_discounted {
-    is_marked == any start in 0..word + 1 {
-      any end in word + 1..text.words.size + 1 {
-        end - start <= 4 and is_boilerplate_run(text.words, start, end, documents)
-      }
-    }
+    is_marked
+      == (text.is_ignored[word] or any start in 0..word + 1 {
+        any end in word + 1..text.words.size + 1 {
+          end - start <= 4 and is_boilerplate_run(text.words, start, end, documents)
+        }
+      })
   }
 }
 
 pub fn Archive.new(take posts: List<Post>, to_ignore: [Text] = []) -> Archive {
   // No post is lost or changed.
   claim is_permutation(result.documents.map(text => text.post), old posts)
+  claim result.ignored.map(each => each.typed) == to_ignore
 
   posts.sort_by(
     each => (
@@ -153,6 +164,11 @@ pub fn Archive.new(take posts: List<Post>, to_ignore: [Text] = []) -> Archive {
 }
 
 fn read_ignored(texts: [Text], edit vocabulary: Vocabulary) -> List<Ignored> {
+  claim result.map(each => each.typed) == texts
+  claim every each in result {
+    vocabulary.gives(words.tokens(ignoring.prose_of(each.typed)), each.words)
+  }
+
   var ignored = List<Ignored>()
   for typed in texts {
     ignored.push(Ignored { typed, words: vocabulary.read(ignoring.prose_of(typed)).words })
@@ -164,7 +180,7 @@ fn read_ignored(texts: [Text], edit vocabulary: Vocabulary) -> List<Ignored> {
 data Parsed { post: Post, wording: Wording }
 
 fn parse_all(posts: [Post], edit vocabulary: Vocabulary) -> List<Parsed> {
-  claim result.map(each => each.post) == posts
+  claim result.map(each => each.post) == posts and vocabulary.extends(old vocabulary)
   claim every each in result {
     vocabulary.gives(words.tokens(each.post.text), each.wording.words)
   }
@@ -194,7 +210,8 @@ fn documents_of(parsed: [Parsed], ignored: [Ignored]) -> List<Document> {
       and text.sentences == parsed[id].wording.sentences
   }
 
-  claim every text in result { marks_just_common_phrases(text, result) }
+  claim every text in result { text.ignores_just(ignored) }
+  claim every text in result { has_right_discounts(text, result) }
   claim every text in result { marks_common_text(text, result) }
 
   published = parsed.filter(each => not each.post.is_draft).map(each => each.wording)
@@ -220,6 +237,12 @@ pub fn Archive.draft(self) -> PostId? { @documents.find_last_where(text => text.
 
 // Returns the texts to ignore that no post has, and nor does the draft.
 pub fn Archive.missing_texts(self) -> Set<Text> {
+  claim every typed: Text {
+    result.has(typed) == any each in @ignored {
+      each.typed == typed and every text in @documents { not runs.contains(text.words, each.words) }
+    }
+  }
+
   var missing = Set<Text>()
   for each in @ignored {
     if @documents.all(text => runs.find(text.words, each.words) is none) { missing.add(each.typed) }
@@ -239,7 +262,7 @@ pub fn Archive.shared_passages(self, left: PostId, right: PostId) -> List<Passag
     passages.covers_all_reuse(result, @documents[left], @documents[right])
   }
 
-  proof marks_agree(@documents, @documents[left], @documents[right])
+  proof marks_agree(@documents, @ignored, @documents[left], @documents[right])
   @index.between(@documents, left, right)
 }
 
@@ -282,7 +305,7 @@ pub fn Archive.oldest_partner(self, id: PostId) -> PostId? {
   claim passages.is_first_partner(result, @documents, id)
 
   prove every text in @documents { passages.marks_agree(@documents[id], text) } by {
-    marks_agree(@documents, @documents[id], text)
+    marks_agree(@documents, @ignored, @documents[id], text)
   }
 
   @index.first_partner(@documents, id)
@@ -291,8 +314,8 @@ pub fn Archive.oldest_partner(self, id: PostId) -> PostId? {
 pub spec fn Archive.is_distinctive_of_both(self, word: Word, left: PostId, right: PostId) -> Bool {
   left < @documents.size
     and right < @documents.size
-    and @documents[left].words.has(word)
-    and @documents[right].words.has(word)
+    and @documents[left].has_unignored(word)
+    and @documents[right].has_unignored(word)
     and uncommon.is_uncommon_in(word, @documents, @vocabulary)
 }
 
@@ -332,6 +355,31 @@ pub proof fn key_words_are_the_same(posts: Archive, left: PostId, right: PostId,
   claim every at in chain.left {
     not uncommon.is_in_most_posts(posts.documents[left].words[at], posts.documents)
   }
+}
+
+// Wherever a post has all of an ignored text's words in a row, they're ignored. None of them counts
+// toward a passage there, or is in a chain.
+pub proof fn ignored_text_counts_for_nothing(
+  posts: Archive,
+  unwanted: Ignored,
+  id: PostId,
+  run: Span,
+) {
+  require posts.ignored.has(unwanted), id < posts.documents.size
+
+  spec written = words.tokens(posts.documents[id].post.text)
+  spec typed = words.tokens(ignoring.prose_of(unwanted.typed))
+
+  require run.end <= written.size, run.size() == typed.size
+  require every at, token in typed { written[run.start + at].key == token.key }
+
+  claim every at in run.start..run.end {
+    posts.documents[id].is_ignored[at]
+      and posts.documents[id].is_discounted[at]
+      and not posts.key_words[id].has_at(at)
+  }
+
+  prove runs.occurs_at(posts.documents[id].words, unwanted.words, run.start)
 }
 
 pub fn Archive.chains(self, left: PostId, right: PostId) -> List<Chain> {

@@ -18,6 +18,14 @@ pub type Document {
 }
   claim @is_ignored.size == @words.size and @is_discounted.size == @words.size
 
+pub spec fn Document.ignores_just(self, ignored: [Ignored]) -> Bool {
+  every word, is_marked in @is_ignored { is_marked == ignoring.covers(ignored, @words, word) }
+}
+
+pub spec fn Document.has_unignored(self, word: Word) -> Bool {
+  any at, each in @words { each == word and not @is_ignored[at] }
+}
+
 pub fn Document.new(
   take post: Post,
   wording: Wording,
@@ -26,8 +34,9 @@ pub fn Document.new(
 ) -> Document {
   claim result.post == old post and result.words == wording.words and result.bytes == wording.bytes
   claim result.sentences == wording.sentences
+  claim result.ignores_just(ignored)
   claim every word, is_marked in result.is_discounted {
-    is_marked == common.covers(result.words, word)
+    is_marked == (result.is_ignored[word] or common.covers(result.words, word))
   }
 
   is_common = common.marks(wording.words)
@@ -67,6 +76,9 @@ pub fn Document.quote(self, run: Span) -> Text {
 
 // Returns the words that it uses outside ignored text, in the order that they first come.
 pub fn Document.words_used(self) -> Set<Word> {
+  claim every word: Word { result.has(word) == @has_unignored(word) }
+  claim every word in result { @words.has(word) }
+
   var found = Set<Word>()
   for at, word in @words {
     if not @is_ignored[at] { found.add(word) }

@@ -82,7 +82,21 @@ fn KeyWords.new(text: [Word], is_ignored: [Bool], ruled_out: Set<Word>) -> KeyWo
 
   // Ignored uses count toward the limit, so they're dropped after it.
   places.retain((_, found) => found.size <= max_uses)
-  for _, edit found in places { found.retain(at => not is_ignored[at]) }
+  spec all_uses = places
+  for _, edit found in places {
+    invariant every word: Word { places.has(word) == all_uses.has(word) }
+    invariant every word, kept in places {
+      rises(kept) and every at in kept {
+        at < text.size and text[at] == word and (_rest.has(word) or not is_ignored[at])
+      }
+    }
+
+    invariant every at, word in text {
+      if places.get(word) is some(kept) { is_ignored[at] or kept.has(at) }
+    }
+
+    found.retain(at => not is_ignored[at])
+  }
 
   var numbers = BitSet.new()
   for word, _ in places { numbers.add(u32(word)) }

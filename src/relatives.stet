@@ -3,6 +3,7 @@ import cores
 import ./archive { Archive }
 import ./chains { Chain }
 import ./document { PostId }
+import ./ignoring
 import ./passages { Passage }
 import ./uncommon
 import ./words { Word }
@@ -147,6 +148,34 @@ spec fn Relatives.times_listed(self, post: PostId) -> Int {
     + @alike.count(each => each.post == post)
 }
 
+spec fn share_only_ignored_text(posts: Archive, id: PostId, other: PostId) -> Bool {
+  require id < posts.documents.size, other < posts.documents.size
+
+  (left, right) = (posts.documents[id].words, posts.documents[other].words)
+  every at, word in left {
+    every place, each in right {
+      word != each
+        or ignoring.covers(posts.ignored, left, at)
+        or ignoring.covers(posts.ignored, right, place)
+    }
+  }
+}
+
+proof fn ignored_text_relates_no_posts(posts: Archive, id: PostId, other: PostId) {
+  require id < posts.documents.size, other < posts.documents.size
+  require share_only_ignored_text(posts, id, other)
+  claim not passages.share_a_passage(posts.documents[id], posts.documents[other])
+  claim not posts.are_chained(id, other)
+  claim every word: Word { not posts.is_distinctive_of_both(word, id, other) }
+
+  (left, right) = (posts.documents[id], posts.documents[other])
+  prove every passage: Passage { not passages.is_reuse(left, right, passage) } by {
+    if passages.is_reuse(left, right, passage) {
+      passages.has_own_word(left, right, passage.shift(), passage.left.start, passage.left.end)
+    }
+  }
+}
+
 pub fn of(posts: Archive, id: PostId) -> Relatives {
   require id < posts.documents.size
   claim every reuse in result.reusing { reuses_passages(posts, id, reuse) }
@@ -159,6 +188,11 @@ pub fn of(posts: Archive, id: PostId) -> Relatives {
     other == id or result.accounts_for(posts, id, other)
   }
 
+  // Ignored text never makes two posts related.
+  claim every other in 0..posts.documents.size {
+    if share_only_ignored_text(posts, id, other) { result.times_listed(other) == 0 }
+  }
+
   taken = cores.map(
     List.filled_by(posts.documents.size, post => PostId(post)),
     post => posts.chains(id, post),
@@ -167,6 +201,9 @@ pub fn of(posts: Archive, id: PostId) -> Relatives {
   for post in 0..posts.documents.size {
     invariant every other in 0..post { other == id or found.accounts_for(posts, id, other) }
     invariant every other: PostId { found.times_listed(other) <= Int(other < post) }
+    invariant every other in 0..posts.documents.size {
+      if share_only_ignored_text(posts, id, other) { found.times_listed(other) == 0 }
+    }
 
     if post == id { continue }
     reused = posts.shared_passages(id, post)
@@ -175,6 +212,12 @@ pub fn of(posts: Archive, id: PostId) -> Relatives {
     prove reused.is_empty() != passages.share_a_passage(posts.documents[id], posts.documents[post])
     prove are_retellings(posts, id, post, retellings, reused)
     prove if reused.is_empty() { retellings.is_empty() != posts.are_chained(id, post) }
+
+    prove if share_only_ignored_text(posts, id, post) {
+      reused.is_empty() and retellings.is_empty() and shared.is_empty()
+    } by {
+      ignored_text_relates_no_posts(posts, id, post)
+    }
 
     // A list that has three different words has at least three items.
     prove every three: List<Word> {

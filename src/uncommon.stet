@@ -58,7 +58,8 @@ pub fn words_of(documents: [Document], vocabulary: Vocabulary) -> List<List<Word
   claim every found in result { has_no_repeats(found) }
   claim every id, found in result {
     every word in documents[id].words {
-      found.has(word) == is_uncommon_in(word, documents, vocabulary)
+      found.has(word)
+        == (documents[id].has_unignored(word) and is_uncommon_in(word, documents, vocabulary))
     }
   }
 

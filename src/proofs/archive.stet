@@ -46,10 +46,12 @@ proof fn marks_are_right(common: Boilerplate, posts: [Wording], documents: [Docu
   }
 
   require every text in documents {
-    every word, is_marked in text.is_discounted { is_marked == common.covers(text.words, word) }
+    every word, is_marked in text.is_discounted {
+      is_marked == (text.is_ignored[word] or common.covers(text.words, word))
+    }
   }
 
-  claim every text in documents { marks_just_common_phrases(text, documents) }
+  claim every text in documents { has_right_discounts(text, documents) }
 
   prove every run: List<Word> {
     boilerplate.is_ending_of_most(run, posts) == is_ending_of_most(run, documents)
@@ -66,7 +68,7 @@ proof fn marks_are_right(common: Boilerplate, posts: [Wording], documents: [Docu
 
 // A run of four words is never taken for a mere tail, since no longer ending is counted.
 proof fn common_text_is_marked(text: Document, documents: [Document]) {
-  require marks_just_common_phrases(text, documents)
+  require has_right_discounts(text, documents)
   claim marks_common_text(text, documents)
 
   prove every at in 0..text.words.size - 3 {
@@ -79,9 +81,11 @@ proof fn common_text_is_marked(text: Document, documents: [Document]) {
 }
 
 // A phrase that marks a word inside a shared run can't reach past the run's unmarked ends, so it
-// marks that word in the other post too. An ending would reach past them.
+// marks that word in the other post too. An ending would reach past them. Ignored text is
+// like a phrase.
 proof fn mark_carries_over(
   documents: [Document],
+  ignored: [Ignored],
   left: Document,
   right: Document,
   shift: Int,
@@ -89,10 +93,22 @@ proof fn mark_carries_over(
   end: Int,
   word: Int,
 ) {
-  require marks_just_common_phrases(left, documents), marks_just_common_phrases(right, documents)
+  require has_right_discounts(left, documents), has_right_discounts(right, documents)
+  require left.ignores_just(ignored), right.ignores_just(ignored)
   require passages.matches(left, right, shift, start, end), start <= word < end
   require left.is_discounted[word], not left.is_discounted[start], not left.is_discounted[end - 1]
   claim right.is_discounted[word + shift]
+
+  prove every each in ignored {
+    every first in 0..word + 1 {
+      if word < first + each.words.size and runs.occurs_at(left.words, each.words, first) {
+        right.is_ignored[word + shift]
+      }
+    }
+  } by {
+    prove start < first and first + each.words.size < end
+    prove runs.occurs_at(right.words, each.words, first + shift)
+  }
 
   prove every first in 0..word + 1 {
     every after in word + 1..left.words.size + 1 {
@@ -105,8 +121,9 @@ proof fn mark_carries_over(
   }
 }
 
-proof fn marks_agree(documents: [Document], left: Document, right: Document) {
-  require marks_just_common_phrases(left, documents), marks_just_common_phrases(right, documents)
+proof fn marks_agree(documents: [Document], ignored: [Ignored], left: Document, right: Document) {
+  require has_right_discounts(left, documents), has_right_discounts(right, documents)
+  require left.ignores_just(ignored), right.ignores_just(ignored)
   claim passages.marks_agree(left, right)
 
   prove every start in 0..left.words.size {
@@ -124,11 +141,20 @@ proof fn marks_agree(documents: [Document], left: Document, right: Document) {
         left.is_discounted[word] == right.is_discounted[word + shift]
       } by {
         if left.is_discounted[word] {
-          mark_carries_over(documents, left, right, shift, start, end, word)
+          mark_carries_over(documents, ignored, left, right, shift, start, end, word)
         }
 
         if right.is_discounted[word + shift] {
-          mark_carries_over(documents, right, left, -shift, right_start, end + shift, word + shift)
+          mark_carries_over(
+            documents,
+            ignored,
+            right,
+            left,
+            -shift,
+            right_start,
+            end + shift,
+            word + shift,
+          )
         }
       }
     }

@@ -139,7 +139,7 @@ proof fn word_is_covered(
   }
 }
 
-proof fn has_own_word(left: Document, right: Document, shift: Int, start: Int, end: Int) {
+pub proof fn has_own_word(left: Document, right: Document, shift: Int, start: Int, end: Int) {
   require own_count(left, right, shift, start, end) > 0
   decreases end - start
   claim any at in start..end { is_own(left, right, shift, at) }
