@@ -106,7 +106,6 @@ proof fn mark_carries_over(
       }
     }
   } by {
-    prove start < first and first + each.words.size < end
     prove runs.occurs_at(right.words, each.words, first + shift)
   }
 
