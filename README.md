@@ -9,13 +9,26 @@ With a draft, it starts at the draft's relatives. Enter goes deeper, Esc goes ba
 
 | Screen | What it shows | Other keys |
 |-|-|-|
-| Posts | Every post, and whether it repeats or retells an earlier one | `/` word, `t` tag, `y` year, Esc clears those, `d` opens the draft |
+| Posts | Every post, and under "Repetition", whether it repeats or retells an earlier one | `/` word, `t` tag, `y` year, Esc clears those, `d` opens the draft |
 | Relatives | The posts that reuse its passages, then those that retell it, and then those that only share uncommon words | |
 | Side by side | The two posts' paragraphs, lined up at each passage, retelling or word | `o` opens the other post |
 | First appearance | Each post that has the passage, oldest first, and those that have only part of it | Enter follows a part, `o` opens a post |
 | Earliest telling | Each post that has a chain within the retelling's stretch, oldest first, word-for-word copies included | `o` opens a post |
 
 A passage is eight or more of the same words in a row, whatever their case and punctuation. Passages are yellow and underlined, a retelling's key words are in italics on green, and uncommon words are cyan. Text that most posts have, such as a sign-off, is dim and doesn't count.
+
+## Ignoring a sign-off
+A sign-off that isn't in most posts relates all those that have it, unless you ask to ignore it:
+
+    tmp/main posts draft.md --ignore "If you enjoyed this post, please subscribe."
+
+`--ignore TEXT` may come before or after the folder and the draft, and may be given several times. Nothing is saved.
+
+A post or the draft has TEXT wherever it has all of its words in a row, whatever their case and punctuation. Part of it isn't enough. Those words are dim, and a passage treats them as it does text that most posts have: they don't interrupt it, but they aren't among its eight words, and are left off its ends. They aren't key words or uncommon words there, though the same words count as usual elsewhere. "Repetition" goes by the relatives that are left.
+
+Whether a word is uncommon, in most posts or used over fifty times is still judged on the whole text, and ignored words still count among the ten between key words. The filters still find them.
+
+A TEXT with no words is refused, with exit code 2. One that's in no post, nor in the draft, gets a warning, which `!` shows.
 
 ## Retellings
 A *key word* isn't an everyday word or a number, isn't in most posts, and isn't used over fifty times in either of the two posts. It needn't be uncommon. A *chain* is eight or more key words, the same in both posts and in the same order, with at most ten words of any kind between one and the next, in each post. A word may recur, and a chain may cross paragraphs. Its *stretch* runs from its first word to its last.
@@ -55,9 +68,10 @@ It has these limits:
 - A site's index page is read as a post, so it's a relative of each post that it quotes.
 
 ## What's proved
-The proofs start from each post's text and date, once its file has been read, and stop at the lists and the places in that text which the screens are given. They take the program's word for how a text splits into words and sentences, and they don't rule out a crash. "Most posts" means more than half of them, and at least two.
+The proofs start from each post's text and date, once its file has been read, and stop at the lists and the places in that text which the screens are given. They take the program's word for how a text splits into words and sentences, and for which words a TEXT to ignore has, and they don't rule out a crash. "Most posts" means more than half of them, and at least two.
 - Each passage that's found is the same words, in the same order, in both posts. The stretch of each post's text that's picked out for it runs from the first of those words to the last. It isn't cut short: any words that also match just before or after it are discounted ones.
-- A word is discounted if it's among four in a row that most posts have, or in a shorter run that most posts have as a sentence or an ending. But a short tail of a longer such ending, like "way out", is discounted only at the end of a post or the draft, unless most posts have it as a sentence. No other word is. A passage has at least eight words that aren't discounted in either post.
+- A word is ignored if it's in a run that has all of a TEXT's words, and only then. It's never among a passage's eight words or in a chain there, and a shared uncommon word is one that both posts have outside ignored text. So two posts that share only ignored text are in none of each other's lists. The TEXTs that are reported as missing are just those that neither a post nor the draft has.
+- A word is discounted if it's ignored, among four in a row that most posts have, or in a shorter run that most posts have as a sentence or an ending. But a short tail of a longer such ending, like "way out", is discounted only at the end of a post or the draft, unless most posts have it as a sentence. No other word is. A passage has at least eight words that aren't discounted in either post.
 - A post is listed as reusing passages if it shares one, and only then, so "None" means that there's none. Every word of every such passage is found, apart from discounted ones. This holds for the draft and for undated posts too.
 - Each retelling that's found is a chain, so its key words are the same words, in the same order, in both posts, and none is in most posts. At least four of them are outside the passages shared with that post.
 - "Retell it" has just the posts that have a chain but share no passage. No post is listed twice, in one list or in two.
@@ -74,7 +88,8 @@ The proofs start from each post's text and date, once its file has been read, an
 - That the Markdown, HTML and plain text readers keep the words that a reader would see, apart from web addresses and WordPress's picture markup, and no others. That's tested on generated posts, which have only the kinds of markup that the tests list.
 - Reading front matter, dates and the marks of an unpublished post, on generated fields, paths and pages, which have only the forms that the tests list.
 - Reading files, and that a post which can't be read gets a warning, on a disk that fails. Telling the two encodings apart is tested on generated mixes of them.
+- Reading `--ignore` from the command line, refusing a TEXT with no words, the warning, and how ignored text looks on the screens. The relatives are also compared with the slow model when runs of a generated blog are ignored.
 - The screens. On generated blogs, the text that's lit as reuse or as key words is compared with what was written, on each screen and on both sides.
 - The built program, on twelve years of weekly posts. Its speed is only measured by hand.
 
-It can't change your files. The compiler checks that its code only reads them. The limits in package.stet let it read only what the command line names, which is checked at run time.
+It can't change your files. The compiler checks that its code only reads them. The limits in package.stet let it read only the folder and the draft that the command line names, which is checked at run time.
