@@ -75,6 +75,13 @@ pub type Archive {
   claim @key_words.size == @documents.size
   claim every id, keys in @key_words { keys.are_of(@documents[id], @documents, @vocabulary) }
 
+  // A key word counts at each of its uses that isn't ignored.
+  claim every id, keys in @key_words {
+    every at, word in keys.words {
+      keys.has_at(at) == (keys.has(word) and not @documents[id].is_ignored[at])
+    }
+  }
+
 spec fn may_precede(first: Post, second: Post) -> Bool {
   if first.is_draft or second.is_draft { return second.is_draft }
   later = second.published else return true
