@@ -68,22 +68,37 @@ It has these limits:
 - A site's index page is read as a post, so it's a relative of each post that it quotes.
 
 ## What's proved
-The proofs start from each post's text and date, once its file has been read, and stop at the lists and the places in that text which the screens are given. They take the program's word for how a text splits into words and sentences, and for which words a TEXT to ignore has, and they don't rule out a crash. "Most posts" means more than half of them, and at least two.
-- Each passage that's found is the same words, in the same order, in both posts. The stretch of each post's text that's picked out for it runs from the first of those words to the last. It isn't cut short: any words that also match just before or after it are discounted ones.
-- A word is ignored if it's in a run that has all of a TEXT's words, and only then. It's never among a passage's eight words or in a chain there, and a shared uncommon word is one that both posts have outside ignored text. So two posts that share only ignored text are in none of each other's lists. The TEXTs that are reported as missing are just those that neither a post nor the draft has.
-- A word is discounted if it's ignored, among four in a row that most posts have, or in a shorter run that most posts have as a sentence or an ending. But a short tail of a longer such ending, like "way out", is discounted only at the end of a post or the draft, unless most posts have it as a sentence. No other word is. A passage has at least eight words that aren't discounted in either post.
-- A post is listed as reusing passages if it shares one, and only then, so "None" means that there's none. Every word of every such passage is found, apart from discounted ones. This holds for the draft and for undated posts too.
-- Each retelling that's found is a chain, so its key words are the same words, in the same order, in both posts, and none is in most posts. At least four of them are outside the passages shared with that post.
-- "Retell it" has just the posts that have a chain but share no passage. No post is listed twice, in one list or in two.
-- The third list has just the posts that share no passage and no chain, but three or more uncommon words, and it gives all of those words. None of them is in most posts. Which words are too everyday to count is taken from src/everyday_words.txt.
-- The list of posts works from the oldest other post that shares a passage with each, and finds one whenever there is one. The same goes for the oldest that has a chain with it.
-- A first appearance is a dated post that contains the passage, and no post with an earlier date contains it. There's one whenever any dated post contains it. It's never a post that was read as unpublished. Each post that has the whole passage is listed at those words, and each part that's listed is a piece of it.
-- Following a retelling back lists the opened post and just the others that have a chain within its stretch, once each, at a chain with as many words as any. The earliest telling is a dated one of those, and none of them has an earlier date. There's one whenever any is dated, and it's never a post that was read as unpublished.
+The proofs start once each post has been read and split into words and sentences, and stop at the lists and highlights that the screens are given. Reading, splitting (of a TEXT to ignore too) and drawing are only tested, and a crash isn't ruled out. So markup or a field that's misread can still hide a repeat or give the wrong first appearance, with no warning.
+
+"Most posts" means more than half of them, and at least two. The draft isn't counted.
+
+Which words count:
+- A word is *ignored* just where it's in a run that has all of a TEXT's words. There it's never in a chain, and isn't a shared uncommon word. Two posts that share only ignored text aren't related.
+- A TEXT is reported as missing just when neither a post nor the draft has it.
+- A word is *discounted* if it's ignored, among four in a row that most posts have, or in a shorter run that most posts have as a whole sentence or as their last words. No other word is, so a sign-off of under four words can still count if it runs on into a PS.
+- When most posts end with "on your way out", a shorter tail such as "way out" is discounted only at the end of a post or the draft, unless most posts also have it as a sentence.
+
+A post's relatives, including those of the draft and of undated posts:
+- Each passage is the same words, in the same order, in both posts, and at least eight of them are discounted in neither. Its highlight runs from its first word to its last. It isn't cut short, except that discounted words are left off its ends.
+- "Reuse passages" has just the posts that share a passage, so "None" means that there's none. In the opened post, every word of those passages is found, apart from discounted ones. If the other post has a passage twice, only one place may be shown.
+- Each retelling is a chain, so its key words are the same words, in the same order, in both posts, and none is in most posts. In the opened post, at least four of them are outside the passages that the two share.
+- "Retell it" has just the posts that have a chain but share no passage.
+- "Only share uncommon words" has just the posts that share no passage and no chain, but three or more uncommon words, and it gives all of those words. A word is *uncommon* if it's in at most three posts, or one in fifty if that's more, and isn't in most posts, a number or in src/everyday_words.txt.
+- No post is listed twice, in one list or in two.
+
+Following back:
+- A first appearance is the earliest dated post that contains the passage, even inside ignored text. There's one whenever any dated post contains it.
+- Each post that has the whole passage is listed at those words, and each part that's listed is a piece of it.
+- Following a retelling back lists the opened post and just the others that have a chain within its stretch. Each of those is listed once, at its longest such chain. The earliest telling is the earliest dated post in that list, and there's one whenever any is dated.
+- A post that was read as unpublished is never a first appearance or an earliest telling.
+
+The list of posts:
+- For "Repetition", the oldest other post that shares a passage is found whenever there is one, and so is the oldest that has a chain. What the column then says, such as "repeats 2015" or "reused later", is only tested.
 - The word, tag and year filters list each post that matches, once, and no others.
 
 ## What's only tested
 - Splitting text into words and sentences, and ignoring case and punctuation. Generated blogs are written from known words, and each of their posts is opened and compared with a slow model. They have drafts, undated posts, ties and up to 250 posts.
-- The order of the relatives and of one day's posts, the counts of reused words, the filters' menus, and that each post with part of a passage is listed, with its longest part.
+- The order of the relatives and of one day's posts, the counts of reused words, the filters' menus, the line "Part of it is older", and that each post with part of a passage is listed, with its longest part.
 - Which of a relative's chains are its retellings: the longest first, the ties, those before and after it, and that none is left out. These and their counts are compared with the slow model, on generated blogs that tell a story from memory.
 - That the Markdown, HTML and plain text readers keep the words that a reader would see, apart from web addresses and WordPress's picture markup, and no others. That's tested on generated posts, which have only the kinds of markup that the tests list.
 - Reading front matter, dates and the marks of an unpublished post, on generated fields, paths and pages, which have only the forms that the tests list.
