@@ -78,3 +78,76 @@ These can hide a repeat:
 - "1,2,3" doesn't match "1, 2, 3", nor "didn´t" "didn't". A Windows-1252 file whose only accent is in `CAFÉ”` loses that word.
 
 Also, `\[gallery …\]` with the same settings relates two posts, and `tags: bees family` is one tag, so there's no "bees" to filter by.
+
+## 2027-01-08, a second review, at f7e7197
+The code is as it was for the review above, so I looked where that didn't. I ran the built program in a terminal, and found no bug in these:
+- 150 random folders of overlapping and repetitive text, against a brute-force model of the reused-word counts, the order of "Reuse passages", the first appearance and the longest parts. Then 300 random keys in each.
+- Scrolling, 300 warnings, and whether a passage opens in view after a long run of wide, invisible or right-to-left characters.
+- A folder given as a link, as `.` or by a hidden name, a file name that isn't UTF-8, and the arguments swapped.
+- 4,380 daily posts, a 400-word footer in a third of the posts, 208 knitting patterns, and 8 MB pictures inside posts. These start in 4 s or less, and each key took about 0.1 s at most.
+
+The bugs came from some sixty more kinds of markup and fields, and from the tag menu.
+
+### Bugs, worst first
+S, A, the folder and the draft are as above. None of these gives a warning.
+
+1. **An escaped apostrophe in Markdown splits its word, and hides a repeat.**
+   - Input: the draft and the 2019 post are `My grandmother didn't keep her bees behind St Mary's chapel at Llanfair.` A is the same with `didn\'t` and `Mary\'s`, which is how Pandoc writes a straight apostrophe when it converts old posts.
+   - Right: A reuses the passage and is its first appearance, as it is with `didn’t` and `Mary’s`. A reader sees the same words, and SPEC.md ignores punctuation.
+   - Seen: A only shares uncommon words, the first appearance is 2019, and the word filter "didn't" leaves A out. The backslashes are on the screen.
+2. **An unpublished post can be a first appearance, in more ways than bug 5 above.**
+   - Input: A is any of these, and then S:
+     - `Title: Bees\nCover image: a.jpg\nDraft: true\n\n`
+     - `Title: Bees\nSummary: All about\n    my bees\nDraft: true\n\n`
+     - `---\n  title: Bees\n  draft: true\n---\n`
+     - `---\ntitle: Bees\n"draft": true\n---\n`
+   - Right: A is unpublished, and the first appearance is 2019 (rule 3), as it is with `Cover:` for `Cover image:`. The last two are valid YAML.
+   - Seen: A is dated 2015, and is the first appearance.
+3. **A line of prose that begins with a label in brackets can be lost whole.**
+   - Input: A is `[Update]: I "borrowed" this from my sister. ` and then S, on one line.
+   - Right: A is the first appearance, as it is without the quotation marks. The line doesn't define a link, so Markdown shows it, and NOTES.md says that a link that isn't well formed is prose.
+   - Seen: A's text is empty, it isn't a relative, the filter "bees" leaves it out, and the first appearance is 2019. S is also missed after a transcript's `[Maggie]: Well (laughs), you know the story. `.
+4. **A pasted address is compared from its first accented letter on.**
+   - Input: U is `https://fr.wikipedia.org/wiki/Église_Notre-Dame-de-la-Nativité_de_Magny-en-Vexin`. A is `Figs. ` U, the draft is `Rain. ` U, and there's no 2019 post.
+   - Right: no relatives, since NOTES.md says that a pasted address isn't compared.
+   - Seen: A reuses a passage of 10 words, "Église_Notre-Dame-…". And S is missed in a post that has `https://cy.wikipedia.org/wiki/Tŷ_Mawr_Wybrnant` after "her bees".
+5. **Some attribute lists and pictures in Markdown are compared as words.**
+   - Input: A is `![](a.jpg){.alignnone .size-medium width="300" height="200" loading="lazy"}\n\nFigs.`, as Pandoc writes a WordPress picture. The draft is the same with b.jpg and "Rain." There's no 2019 post.
+   - Right: no relatives. NOTES.md says that attribute lists and pictures are left out.
+   - Seen: A reuses a passage of 9 words, which are the attributes. S is also missed with `[her bees](/x){target="_blank"}`, and with `her bees ![hive]` where `[hive]: /a.jpg` is defined. It's found with `{:target="_blank"}` and with `![hive][]`.
+6. **The tag filter misses posts that have the tag** (rule 5).
+   - Input: one post for each of these, and then `t`:
+     - In YAML, `tags:\n  - bees\n  #old\n  - family`, where the comment has a line to itself.
+     - In YAML, `categories:\n- [Diary, Bees]\n- [Life]`, as Hexo nests them.
+     - In TOML, `taxonomies.tags = ["bees"]`.
+     - In TOML, `[taxonomies]\ntags = ["bees"]`.
+   - Right: "bees" has four posts.
+   - Seen: it has one, and the menu also offers "bees #old", "[diary, bees]" and "[life]". Likewise "café" is in the menu twice, with one post each, if one post's accent is a combining mark.
+7. **Text that an HTML page hides can be a first appearance.**
+   - Input: A is an .html file, `<p>Figs.</p><div hidden><p>` S `</p></div>`, or the same with `style="display:none"`.
+   - Right: A isn't related, and the first appearance is 2019. README.md says that just the words that a reader would see are kept.
+   - Seen: A reuses the passage and is its first appearance. And a hidden `<span>` with a word in it, in the middle of S, hides the repeat.
+8. **Code that Jekyll shows as written can hide the prose after it**, much as in bug 7 above.
+   - Input: A is `{% raw %}Type {{ to open.{% endraw %}\n\n`, S and `\n\n{% raw %}And }} to close.{% endraw %}`.
+   - Right: A is the first appearance, as it is with the braces in backticks. S is an ordinary paragraph.
+   - Seen: A isn't a relative at all, and the first appearance is 2019. It's the same if S is between two `{% highlight html %}` blocks, which show `<script src="a.js">` and `</script>`.
+
+### For the owner to decide
+These follow from README.md or NOTES.md, or could be what you want. I saw each.
+
+These can hide a repeat:
+- A word that most posts have as a sentence or a line of its own is discounted everywhere. If the posts are signed "A. Jones", that's every "a", and with a "Home" link at the foot of each, it's every "home". Then "I carried a swarm home in my hat.", in A and the draft, only shares uncommon words.
+- `.mdown` and `.xhtml` posts are passed over with no warning.
+- Obsidian's `[[first-hive|her bees]]` and `![[hive.png]]`, WordPress's `[embed]`, `:bee:` and "bees¹" each break a passage.
+
+These can name the wrong first appearance:
+- A number in a page's name can be taken for its date, ahead of its meta tag. 2019/03/10-things-about-bees.html, from March 1, loses to a post from March 4, which it beats when it's named "ten-things". And d-day-1944-06-06.html, from 2021, first appears in 1944.
+- Hugo's JSON front matter is read as text, so its `"draft": true` is lost.
+
+These can relate posts that have nothing in common:
+- Files with no words count toward "most posts". With nine posts that have a sign-off, and nine that are just a photo, the sign-off relates the draft to all nine. Nine READMEs under `node_modules/` do the same, with warnings only that they have no date.
+- Template tags are left out only of Markdown. Two Jekyll .html posts with `{% include figure.html class="wide" src="/assets/images/posts/…" %}` share a passage of 9 words.
+
+The word filter:
+- "maggie" doesn't find "Maggie's", nor "abeille" "l'abeille", nor "istanbul" "İstanbul". But "shed" finds "She'd".
+- A file's name stands in for a missing title, so "md" lists every such Markdown post.
