@@ -1,7 +1,7 @@
 # Notes
 
 ## Open questions
-- **Should following a passage back pass over a post that has it only inside ignored text?** If two posts share just the first half of an ignored sign-off, the posts with the whole sign-off contain that passage too. They're listed, and one may be its first appearance, since rule 3 says so. They aren't relatives.
+None.
 
 ## Rules that must always hold
 1. What's highlighted as reuse is the same words, in the same order, in both posts, whatever their case and punctuation.
@@ -21,6 +21,7 @@
 - `--ignore`'s TEXT is read as a plain text post is. So a pasted address in it is left out, and an address alone has no words. Markup in it isn't understood.
 - Ignored text may run across paragraphs, and places that have it may overlap. It isn't looked for in titles. Inside a passage it's lit with the rest, though it isn't among the eight words.
 - The argument after `--ignore` is its TEXT, even if it begins with a dash. Warnings about TEXTs come before those about files, and a TEXT that's given twice gets one.
+- A passage's first appearance may be inside ignored text. If two posts share just the first half of an ignored sign-off, the posts with the whole sign-off are listed when it's followed back, though they aren't relatives.
 - A word that a post has only in ignored text isn't among "Its distinctive words".
 - Any run of four words that most posts have is discounted. So is a shorter one that most posts have as a whole sentence or as their last words ("Love, Maggie"), counting the posts of both kinds together.
 - But of the longest run that most posts end with, a tail of under four words ("way out") is discounted only as the last words of a post or the draft, unless most posts have it as a sentence.
