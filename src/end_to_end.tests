@@ -4,7 +4,7 @@ import ./archive { Archive }
 import ./filter { Filter }
 import ./folder
 import ./history { Appearance }
-import ./keyboard { frame_after, text_in }
+import ./keyboard { check_shows, escape, frame_after, screen, text_in }
 import ./relatives
 import ./screens/styles
 
@@ -157,4 +157,38 @@ test "WordPress's picture markup isn't the writer's, but a caption's words are" 
   blog = open_with("Toast.\n\n{gallery("7,9")}\n\n{story}\n\n[laughs]")
   expect blog.relatives() == ["b.md: 1 of 15 words"]
   expect blog.posts.documents.any(text => text.post.text == "[caption this one yourself]")
+}
+
+const kept = "My grandmother kept her bees behind the chapel at Llanfair."
+const name_a = "2015-03-04-a.md"
+const name_b = "2019-03-04-b.md"
+
+// Post B and the draft are both `draft`.
+fn blog_with_a(source: Str, draft: Str = kept) -> Blog {
+  write(name_a, source)
+  write(name_b, draft)
+  open_with(draft)
+}
+
+fn Blog.check_a_is_found(self, word_count: Int = 10) {
+  expect @relatives() == [name_a, name_b].map(name => "{name}: 1 of {word_count} words")
+  expect @timeline()[0] == "{name_a} 2015-03-04 first"
+  expect @warnings.is_empty()
+}
+
+test "an escaped apostrophe doesn't hide a repeat" {
+  draft = "My grandmother didn't keep her bees behind St Mary's chapel at Llanfair."
+  blog = blog_with_a(draft.replace("'", `\'`), draft)
+  blog.check_a_is_found(12)
+  expect blog.posts.post(0).text == draft
+  check_shows(screen(blog.posts, "{escape}/didn't\r"), ["2 of 11 posts", name_b, name_a])
+}
+
+test "Markdown's code, plain text and HTML keep their backslashes" {
+  (name, around) = each(
+    ("2015-03-04.md", each("`@`", "```\n@\n```", "    @")),
+    (each("2015-03-04.txt", "2015-03-04.html"), "@"),
+  )
+  write(name, around.replace("@", `didn\'t`))
+  expect open_with(kept).posts.post(0).text == `didn\'t`
 }
