@@ -197,3 +197,70 @@ test "picture markup is left out where it's indented, but isn't code" {
   around = each("x\n    @", "- x\n\n    @", "- x\n\n  \n    ~\n\n    @", "    x\n@", "x\n\n  @")
   expect words_in(read(around.replace("@", "[gallery a=b]"))) == ["x"]
 }
+
+const punctuation = "!\"#$%&'()*+,-./:;<=>?@[\\]^_`\{|}~"
+
+const like_markup: List<Str> = [
+  "didn't",
+  "é",
+  "1.",
+  "# a",
+  "- a",
+  "> a",
+  "[a](b)",
+  "![a](b)",
+  "[a]: b",
+  "<b>",
+  "<!-- a -->",
+  "&amp;",
+  "```",
+  "*a*",
+  `{{a}}`,
+  `{:a}`,
+  "[gallery a=b]",
+]
+
+// Returns some text that's full of marks, and the same with a backslash before each of them.
+fn marks_and_escapes(choices: [u8]) -> (Text, Text) {
+  parts = punctuation.char_list().map(mark => "{mark}") + like_markup.map(part => "{part}")
+  text = choices.map(choice => parts[choice % parts.size]).join("")
+  escaped =
+    text.char_list().map(char => if punctuation.contains("{char}") { "\\{char}" } else { "{char}" })
+  (text, escaped.join(""))
+}
+
+test "any text is shown as it is, once its marks are escaped" (choices: [u8; 6]) {
+  (text, escaped) = marks_and_escapes(choices)
+  around =
+    each("@", "## @", "@\n===", "- @", "-\n- *@*", "> @", "[@](/no)", "<b>@</b>", "- <br>\n\n    @")
+  found = read(around.replace("@", escaped))
+  expect (found.title else found.paragraphs.join("|")) == text
+}
+
+test "code keeps all of its backslashes" (choices: [u8; 6]) {
+  (_, escaped) = marks_and_escapes(choices)
+
+  // Backticks and asterisks are dropped even from code.
+  code = "a {escaped.replace("\\`", "").replace(`\*`, "")} b\\"
+  around = each("`@`", "```\n@\n```", "> ~~~\n> @\n> ~~~", "    @", "\t@", "    # @", "    - @")
+  found = read(around.replace("@", code))
+  expect (found.title else found.paragraphs.join("|")) == code
+}
+
+test "a backslash that's before no mark is shown, unless it breaks a line" {
+  (source, shown) = each(
+    ("It rained all day\\\nand night", "It rained all day and night"),
+    ("> - It rained all day\\\n>   and night", "It rained all day and night"),
+    ("It rained all day\\\\\nand night", `It rained all day\ and night`),
+    ("It rained `all day\\\nand` night", `It rained all day\ and night`),
+    ("    It rained all day\\\n    and night", `It rained all day\ and night`),
+    ("It rained\\\n\nall day\\", `It rained\|all day\`),
+    ("- It rained\\\n- all day", `It rained\|all day`),
+    (`C:\bees \é \ \’`, `C:\bees \é \ \’`),
+  )
+  expect read(source).paragraphs.join("|") == shown
+}
+
+test "a footnote's later paragraphs are indented, but aren't code" {
+  expect read("[^1]: So.\n\n    I didn\\'t.").paragraphs.last() == "I didn't."
+}
