@@ -34,7 +34,9 @@ None.
 - In Markdown and HTML, `[gallery …]` and `[caption …]` are left out if a `name=value` setting comes straight after the name and the bracket closes in the same paragraph, and so is `[/caption]`. Each separates words. They have to be in lower case, with no space beside the "=". They're kept in Markdown's code, even an indented block, and after a backslash.
 - A caption that's written as a setting, as in `[caption id="1" caption="My first hive"]`, is left out with its bracket.
 - `\[gallery ids="1"\]` is kept in Markdown, since a backslash asks for the bracket to be shown. So the same gallery can relate two such posts.
-- In Markdown, code is compared as prose, and so is a link or a tag that isn't well formed, such as "[laughs](he never did)". Asterisks and backticks don't separate words.
+- In Markdown, code is compared as prose, and so is a link or a tag that isn't well formed, such as "[laughs](he never did)". Asterisks and backticks don't separate words, unless they're escaped.
+- In Markdown, outside code, a backslash before an ASCII punctuation mark isn't shown, and the mark is ordinary text, never markup. Nor is one that breaks a line, though one that ends a paragraph is. Plain text and HTML keep theirs.
+- Markdown's code is what's in backticks, between fences, or indented four spaces outside a list, a footnote or a block quote. <code> and <pre> don't make it code.
 - Text that's in most posts doesn't interrupt a passage, but is left off its ends. A word isn't among its eight if it's part of such text in either post.
 - Where a relative has a passage more than once, the match that goes on furthest is shown, or the first of equal ones. Passages may overlap, and one whose words are all in others may be left out.
 - A word is uncommon if it's in at most one post in fifty, or three posts if that's more, and isn't in most posts, a number or in src/everyday_words.txt. It takes three to relate two posts.

@@ -175,7 +175,8 @@ fn unescaped(source: Str) -> Text {
 
 // `code_size` is how much of the paragraph's start is an indented block of code.
 fn without_markup(paragraph: Str, targets: Set<Text>, code_size: Size = 0) -> Text {
-  source = paragraph[..code_size] + wordpress.without_pictures(paragraph[code_size..])
+  outside_code = wordpress.without_pictures(verbatim.without_escapes(paragraph[code_size..]))
+  source = paragraph[..code_size] + outside_code
 
   // The second pass is for a link around a picture.
   shown = without_tags(without_links(without_links(source, targets), targets))
@@ -212,6 +213,11 @@ fn without_imports(source: Str) -> Str {
 
 fn has_code_indent(line: Str) -> Bool { line.starts_with("    ") or line.starts_with("\t") }
 
+// As in a list's item, the paragraphs that are indented after this aren't code.
+fn starts_footnote(line: Str) -> Bool {
+  line.starts_with("[^") and line.cut(']').1?.get(0) == some(':')
+}
+
 pub fn read(source: Str) -> Prose {
   var visible = verbatim.protect(without_imports(source))
   for (open, close) in hidden { visible = without_enclosed(visible, open, close) }
@@ -229,7 +235,8 @@ pub fn read(source: Str) -> Prose {
   var is_in_list = false, code_size: Size = 0
   for source_line in lines {
     line = classify(source_line, not pending.is_empty() and not is_in_item)
-    if line is :item(_) {
+    is_code = code_size == pending.size and has_code_indent(source_line) and not is_in_list
+    if (line is :item(_) and not is_code) or starts_footnote(source_line) {
       is_in_list = true
     } else if pending.is_empty() and source_line.get(0) is some(first) and not first.is_space() {
       is_in_list = false
@@ -238,7 +245,6 @@ pub fn read(source: Str) -> Prose {
     if line is :continuation(text) {
       // An item's later paragraphs are indented.
       if pending.is_empty() { is_in_item = source_line.get(0) is some(' ' | '\t') }
-      is_code = code_size == pending.size and has_code_indent(source_line) and not is_in_list
       pending.add(" {text}")
       if is_code { code_size = pending.size }
       continue
@@ -246,8 +252,12 @@ pub fn read(source: Str) -> Prose {
 
     finished = without_markup(replace(edit pending, ""), targets, replace(edit code_size, 0))
     if line is :underline { found.add_heading(finished) } else { found.add_paragraph(finished) }
-    if line is :heading(text) { found.add_heading(without_markup(text, targets)) }
+    if line is :heading(text) {
+      found.add_heading(without_markup(text, targets, if is_code { text.size } else { 0 }))
+    }
+
     if line is :item(text) { pending.add(text) }
+    if is_code { code_size = pending.size }
     is_in_item = line is :item(_)
   }
 

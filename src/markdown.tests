@@ -241,7 +241,7 @@ test "code keeps all of its backslashes" (choices: [u8; 6]) {
   (_, escaped) = marks_and_escapes(choices)
 
   // Backticks and asterisks are dropped even from code.
-  code = "a {escaped.replace("\\`", "").replace(`\*`, "")} b\\"
+  code = "a{escaped.replace("\\`", "").replace(`\*`, "")}b\\"
   around = each("`@`", "```\n@\n```", "> ~~~\n> @\n> ~~~", "    @", "\t@", "    # @", "    - @")
   found = read(around.replace("@", code))
   expect (found.title else found.paragraphs.join("|")) == code

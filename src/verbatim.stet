@@ -24,12 +24,15 @@ fn closes(line: Str, opening: Str) -> Bool {
   line.starts_with(opening) and fence_of(line) == some(line)
 }
 
-// Writes the characters that could make some markup as references, which are decoded last.
+// References are decoded last, so they're never markup.
+fn reference(char: Char) -> Text { "&#{Int(char)};" }
+
+// Writes the characters that could make some markup as references.
 fn inert(text: Str) -> Text {
   var done = ""
   for char in text.chars {
-    if char is '&' | '<' | '>' | '[' | ']' | '{' | '}' {
-      done.add("&#{Int(char)};")
+    if char is '&' | '<' | '>' | '[' | ']' | '{' | '}' | '\\' {
+      done.add(reference(char))
     } else {
       done.push_char(char)
     }
@@ -53,23 +56,39 @@ fn code_end(text: Str) -> Size {
 
 const starters = ascii_set("`\\")
 
+fn is_punctuation(byte: u8) -> Bool {
+  byte is '!'..='~' and not byte.is_letter() and not byte.is_digit()
+}
+
+// Protects the code or the backslash that `text` starts with, and also returns its size. A
+// backslash that may not be shown is left for `without_escapes`, as it may be in an indented block.
+fn protect_start(text: Str) -> (Text, Size) {
+  if text[0] == '`' {
+    size = code_end(text)
+    return (inert(text[..size]), size)
+  }
+
+  match text.get(1) {
+    some(mark) if is_punctuation(mark) => ("\\{reference(Char(mark))}", 2)
+    some('\n') => ("\\", 1)
+    else => (reference('\\'), 1)
+  }
+}
+
 fn protect_paragraph(source: Str) -> Text {
   var done = "", rest = source
   while rest.find_in(starters) is some(at) {
-    size = if rest[at] == '`' {
-      code_end(rest[at..])
-    } else if rest.get(at + 1) is some('!'..='~') {
-      2
-    } else {
-      1
-    }
-
-    done.add(rest[..at] + inert(rest[at..at + size]))
+    (protected, size) = protect_start(rest[at..])
+    done.add(rest[..at] + protected)
     rest = rest[at + size..]
   }
 
   done + rest
 }
+
+// Drops the backslashes that aren't shown from a protected paragraph. One at its end breaks no
+// line.
+pub fn without_escapes(paragraph: Str) -> Text { paragraph.replace(`\&`, "&").replace(`\ `, " ") }
 
 // Also turns each fence into a blank line.
 pub fn protect(source: Str) -> Text {
