@@ -4,7 +4,7 @@ import ./archive { Archive }
 import ./filter { Filter }
 import ./folder
 import ./history { Appearance }
-import ./keyboard { check_shows, escape, frame_after, screen, text_in }
+import ./keyboard { check_counts, check_shows, escape, frame_after, screen, text_in }
 import ./relatives
 import ./screens/styles
 
@@ -191,4 +191,29 @@ test "Markdown's code, plain text and HTML keep their backslashes" {
   )
   write(name, around.replace("@", `didn\'t`))
   expect open_with(kept).posts.post(0).text == `didn\'t`
+}
+
+test "a short sign-off relates no posts when a PS is on the next line" {
+  (extension, sign_off) = each(
+    (each("md", "txt"), each("Love, Maggie\n", "Love, Maggie  \n", "Love,\nMaggie\n")),
+    ("md", each("Love, Maggie\\\n", "Love, Maggie<br>")),
+  )
+  end = "\n\n{sign_off}PS "
+  for number in 0..5 {
+    write("2020-01-0{number + 1}.{extension}", "Post{number}.{end}Note{number}.")
+  }
+
+  write("2021-01-01.{extension}", "Figs. More on that next week.{end}Jam.")
+  Fs.files["draft.{extension}"] = copy "Rain. More on that next week.{end}Tea.".bytes
+  frame = screen(Archive.new(folder.load("blog", "draft.{extension}").posts))
+  check_counts(frame, 0, 0, 0)
+  expect text_in(frame, styles.muted).contains("Love, Maggie")
+  expect frame.text().contains("Love, Maggie PS Tea.")
+}
+
+test "a word that ends a line in every post still counts toward a passage" {
+  end = each("Love,\nMaggie", "It rained all that day and all night. The\nbees stayed in.")
+  text = "I love the smell of a warm hive.\n\n{end}"
+  write(name_a, text)
+  expect open_with(text, end).relatives() == ["{name_a}: 1 of 8 words"]
 }
