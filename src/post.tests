@@ -1,5 +1,6 @@
 import random
-import ./generated { pick }
+import ./generated { pick, spelled, word }
+import ./words { Vocabulary }
 
 fn parse(name: Str, source: Str) -> Post { Post.parse(name, :markdown, source) }
 
@@ -117,4 +118,53 @@ test "a post has the first readable date that it states" (seed: u64, stated: [St
   first = stated[..if format is :html { 6 } else { 4 }].find(:readable)
   expect Post.parse("{given[1]}-jam", format, source).date_label()
     == if first is some(at) and not is_unpublished { "201{at}-03-04" } else { "undated" }
+}
+
+fn sentence_sizes(post: Post) -> List<Size> {
+  var vocabulary = Vocabulary.new()
+  vocabulary.read(post.text).sentences.map(sentence => sentence.size())
+}
+
+// In these, "@" stands for a line's words. None of them adds a word or hides a comma.
+const plain_lines: List<Str> = ["@", "  @", "— @", "*@*"]
+
+const markdown_lines: List<Str> =
+  plain_lines + ["_@_", "<b class=no>@</b>", "[@](/no-no-no\n'No no')", "![no no no](no.png)@"]
+
+const plain_breaks: List<Str> = ["\n", "  \n", "\r\n"]
+const markdown_breaks: List<Str> = plain_breaks + ["\\\n", "<br>", "<BR />\n", "\n<br/>", "\n> "]
+
+test "a line ends its sentence just if it has a stop, or is short and has no comma" (seed: u64) {
+  (format, lines, breaks) = each(
+    (Format.plain, plain_lines, plain_breaks),
+    (Format.markdown, markdown_lines, markdown_breaks),
+  )
+  var rng = random.new(seed)
+  var source = "", sizes = List<Size>(), has_ended = true
+  for number in 0..8 {
+    if number > 0 { source.add(pick(edit rng, breaks)) }
+    keys = List.filled_by(rng.between(1, 5), _ => spelled(edit rng, word(rng.below(100))))
+    end = pick(edit rng, ["", "", ",", ".", ";", " —"])
+    source.add(
+      pick(edit rng, lines).replace("@", keys.join(pick(edit rng, [" ", ", ", "-"])) + end)
+    )
+
+    if has_ended { sizes.push(0) }
+    sizes[sizes.size - 1] += keys.size
+    has_ended = end == "." or (keys.size < 4 and end != ",")
+  }
+
+  post = Post.parse("a", format, source)
+  expect sentence_sizes(post) == sizes
+  expect not post.text.has('\n')
+}
+
+test "a line with no words ends a sentence, unless that has just had a comma" {
+  between = each("<br><br>", "\n![](a.jpg)\n", "\nwww.x.example\n")
+  expect sentence_sizes(parse("a.md", "See you next week{between}Maggie")) == [4, 1]
+  expect sentence_sizes(parse("a.md", "Love,{between}Maggie")) == [2]
+}
+
+test "a line break in HTML's source ends no sentence" {
+  expect sentence_sizes(Post.parse("a.html", :html, "<p>Love, Maggie\nPS Jam")) == [4]
 }
