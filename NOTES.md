@@ -25,6 +25,7 @@ None.
 - A word that a post has only in ignored text isn't among "Its distinctive words".
 - Any run of four words that most posts have is discounted. So is a shorter one that most posts have as a whole sentence or as their last words ("Love, Maggie"), counting the posts of both kinds together.
 - But of the longest run that most posts end with, a tail of under four words ("way out") is discounted only as the last words of a post or the draft, unless most posts have it as a sentence.
+- In Markdown and plain text, a line of under four words ends its sentence, unless it ends with a comma, in emphasis or not. In Markdown, <br> ends a line too. Markup and pasted addresses aren't among its words, and a line that has only those ends no sentence after a comma. A paragraph's lines are still shown joined.
 - An undated post is never a first appearance, and nor is the draft. They're listed after the dated posts.
 - `tags: bees family` is one tag.
 - A site's index page is a post like any other.

@@ -17,6 +17,8 @@ With a draft, it starts at the draft's relatives. Enter goes deeper, Esc goes ba
 
 A passage is eight or more of the same words in a row, whatever their case and punctuation. Passages are yellow and underlined, a retelling's key words are in italics on green, and uncommon words are cyan. Text that most posts have, such as a sign-off, is dim and doesn't count.
 
+A sign-off of under four words, such as "Love, Maggie", has to be a sentence of its own or end the post. In Markdown and plain text, a line of under four words ends its sentence, unless it ends with a comma, so a PS may be on the next line. **A short sign-off that shares its line with other words can still count.** So can one that's straight below a longer line with no full stop, since that's read as a wrapped sentence.
+
 ## Ignoring a sign-off
 A sign-off that isn't in most posts relates all those that have it, unless you ask to ignore it:
 
@@ -75,7 +77,7 @@ The proofs start once each post has been read and split into words and sentences
 Which words count:
 - A word is *ignored* just where it's in a run that has all of a TEXT's words. There it's never in a chain, and isn't a shared uncommon word. Two posts that share only ignored text aren't related.
 - A TEXT is reported as missing just when neither a post nor the draft has it.
-- A word is *discounted* if it's ignored, among four in a row that most posts have, or in a shorter run that most posts have as a whole sentence or as their last words. No other word is, so a sign-off of under four words can still count if it runs on into a PS.
+- A word is *discounted* if it's ignored, among four in a row that most posts have, or in a shorter run that most posts have as a whole sentence or as their last words. No other word is, so a sign-off of under four words can still count if it shares its sentence with other words. Where a sentence ends, as at a short line, is only tested.
 - When most posts end with "on your way out", a shorter tail such as "way out" is discounted only at the end of a post or the draft, unless most posts also have it as a sentence.
 
 A post's relatives, including those of the draft and of undated posts:

@@ -68,11 +68,13 @@ pub fn Document.paragraphs_around(self, run: Span) -> Span {
   Span { start, end: bytes.end + @post.text[bytes.end..].find_or_end('\n') }
 }
 
-// Returns a run of words as the writer wrote it.
-pub fn Document.quote(self, run: Span) -> Text {
-  bytes = @bytes_of(run)
-  @post.text[bytes.start..bytes.end].replace("\n", " ")
+// Returns some bytes of the post's text as they're shown. Each keeps its position.
+pub fn Document.shown(self, bytes: Span) -> Text {
+  @post.text[bytes.start..bytes.end].replace(words.sentence_break, " ")
 }
+
+// Returns a run of words as the writer wrote it.
+pub fn Document.quote(self, run: Span) -> Text { @shown(@bytes_of(run)).replace("\n", " ") }
 
 // Returns the words that it uses outside ignored text, in the order that they first come.
 pub fn Document.words_used(self) -> Set<Word> {

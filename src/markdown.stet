@@ -39,10 +39,13 @@ fn target_name(line: Str) -> Str? {
   }
 }
 
+const spaces = ascii_set(" \n")
+
 // An address may have a title after it, but other words make it prose, as in "[sic](or so I say)".
 fn is_address(text: Str) -> Bool {
-  (address, some(rest)) = text.trim().cut(' ') else return true
-  address.get(0) is some('<' | '/') or rest.trim().get(0) is some('"' | '\'' | '(')
+  address = text.trim()
+  rest = address[(address.find_in(spaces) else return true)..]
+  address[0] is '<' | '/' or rest.trim().get(0) is some('"' | '\'' | '(')
 }
 
 // Reads the `[label](address)` or `[label][name]` that `text` starts with, as its label and size.
@@ -52,7 +55,7 @@ fn link(text: Str, targets: Set<Text>, is_picture: Bool) -> (Str, Int)? {
   (label, target) = (text[1..close], text[close + 1..])
 
   // A footnote's mark isn't a word.
-  if label.starts_with("^") and not label.has(' ') { return ("", close + 1) }
+  if label.starts_with("^") and label.find_in(spaces) is none { return ("", close + 1) }
 
   if target.starts_with("(") {
     size = (try find_closing(target, ')')) + 1
@@ -64,7 +67,7 @@ fn link(text: Str, targets: Set<Text>, is_picture: Bool) -> (Str, Int)? {
   }
 
   (name, some(after)) = (try target.strip_prefix("[")).cut(']') else return none
-  if name.is_empty() or targets.has(name.lower_ascii()) {
+  if name.is_empty() or targets.has(name.replace("\n", " ").lower_ascii()) {
     (label, text.size - after.size)
   } else {
     none
@@ -108,7 +111,7 @@ fn without_enclosed(source: Str, open: Str, close: Str, gap: Str = "") -> Text {
 const name_bytes =
   ascii_set_where(byte => byte.is_letter() or byte.is_digit() or byte is '-' | '_' | ':')
 
-const value_bytes = ascii_set_where(byte => byte is not ' ' | '<' | '>')
+const value_bytes = ascii_set_where(byte => byte is not ' ' | '\n' | '<' | '>')
 
 // Returns what follows the attribute that `text` starts with. MDX puts a value in braces.
 fn after_attribute(text: Str) -> Str? {
@@ -145,12 +148,18 @@ fn tag(text: Str) -> (Text, Str)? {
 fn without_tags(source: Str) -> Text {
   var shown = "", rest = source
   while rest.cut('<') is (before, some(inside)) {
-    shown.add(before)
     if tag(inside) is some((element, after)) {
-      if prose.separates_words(element) { shown.push(' ') }
-      rest = after
+      if element == "br" {
+        // With a newline beside it, it still ends only one line.
+        shown.add("{before.trim_end()}\n")
+        rest = after.trim_start()
+      } else {
+        shown.add(before)
+        if prose.separates_words(element) { shown.push(' ') }
+        rest = after
+      }
     } else {
-      shown.push('<')
+      shown.add("{before}<")
       rest = inside
     }
   }
@@ -245,7 +254,7 @@ pub fn read(source: Str) -> Prose {
     if line is :continuation(text) {
       // An item's later paragraphs are indented.
       if pending.is_empty() { is_in_item = source_line.get(0) is some(' ' | '\t') }
-      pending.add(" {text}")
+      pending.add("\n{text}")
       if is_code { code_size = pending.size }
       continue
     }

@@ -2,20 +2,24 @@ import ./markup { Grammar, like_picture_markup, picture_markup, words_in }
 
 test "wrapped lines are joined, and headings and items are paragraphs of their own" {
   expect read("# Jam #\nOne\ntwo\n## Method\n- boil\n  hard\n2. cool\n\n---\n> > said\n> she")
-    == Prose { title: "Jam", paragraphs: ["One two", "Method", "boil hard", "cool", "said she"] }
+    == Prose {
+      title: "Jam",
+      paragraphs: ["One\x0btwo", "Method", "boil\x0bhard", "cool", "said\x0bshe"],
+    }
+
   expect read("Jam\n===\n```sh\nboil\n```") == Prose { title: "Jam", paragraphs: ["boil"] }
 }
 
 test "a link leaves its label, and a picture or a footnote's mark leaves nothing" {
   expect read("Bees[^1] sting.").paragraphs == ["Bees sting."]
   expect read("See [the\nbees](/wiki/Bee_(insect)) and [wasps][1].\n\n[1]: /wasps").paragraphs
-    == ["See the bees and wasps."]
+    == ["See the\x0bbees and wasps."]
   expect read("[![A hive](small.jpg)](large.jpg)").paragraphs.is_empty()
 }
 
 test "emphasis, tags, comments and templates are left out" {
   source = "*Un*til <b class=x>now</b><br>&amp; <!-- a\n\nb --> then " + `{% include x %}{{< y >}}`
-  expect read(source).paragraphs == ["Until now & then"]
+  expect read(source).paragraphs == ["Until now\x0b& then"]
 }
 
 test "what only looks like markup is kept" {
@@ -48,7 +52,7 @@ test "any jumble of markup gives paragraphs of one line each" (choices: List<u8>
 }
 
 test "a number that starts a wrapped line isn't an item's" {
-  expect read("I was\n12. It rained").paragraphs == ["I was 12. It rained"]
+  expect read("I was\n12. It rained").paragraphs == ["I was\x0b12. It rained"]
   expect read("Do\n1. this\n\n   now\n2) that").paragraphs == ["Do", "this", "now", "that"]
 }
 

@@ -12,7 +12,7 @@ pub data Post {
   title: Text,
   published: Published? = none,
   tags: List<Text> = [],
-  // Each paragraph is one line.
+  // Each paragraph is one line, which may have a `words.sentence_break` in place of a space.
   text: Text,
   is_draft: Bool = false,
   // Its fields say that readers never saw it.

@@ -30,7 +30,7 @@ test "a heading that repeats the title isn't part of the text" {
 
 test "lines may end as on any system" {
   post = parse("a.md", "Date: 2015-03-04\n# Jam\nA\nB\n\nC".replace("\n", each("\n", "\r\n", "\r")))
-  expect (post.title, post.date_label(), post.text) == ("Jam", "2015-03-04", "A B\nC")
+  expect (post.title, post.date_label(), post.text) == ("Jam", "2015-03-04", "A\x0bB\nC")
 }
 
 // Writes fields in one of their forms, in any order and letter case, and with any quotes.

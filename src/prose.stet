@@ -2,11 +2,12 @@
 import html
 import unicode
 import ./wordpress
+import ./words
 
 pub data Prose {
   // The heading that the text begins with.
   title: Text? = none,
-  // None of these is empty or has a line break.
+  // None of these is empty or has a line break. A short line leaves a `words.sentence_break`.
   paragraphs: List<Text> = [],
   // What an HTML page has in its article:published_time tag, and in its first <time datetime>.
   published_time: Text? = none,
@@ -46,8 +47,33 @@ fn without_addresses(text: Str) -> Text {
   shown + text[kept_from..]
 }
 
+// A line with fewer words than this wasn't just wrapped. It may be a sign-off, with a PS below it.
+const long_line_words = 4
+
+const emphasis_marks = ascii_set("_*~")
+
+fn ends_with_comma(text: Str) -> Bool {
+  bare = text.trim_chars(emphasis_marks)
+  [",", "，", "、"].any(comma => bare.ends_with(comma))
+}
+
+fn joined_lines(text: Str) -> Text {
+  var joined = "", ends_sentence = false
+  for source_line in text.split('\n') {
+    line = on_one_line(source_line)
+    if not joined.is_empty() and not line.is_empty() {
+      joined.add(if ends_sentence { words.sentence_break } else { " " })
+    }
+
+    joined.add(line)
+    ends_sentence = words.are_fewer_than(long_line_words, line) and not ends_with_comma(joined)
+  }
+
+  joined
+}
+
 pub fn Prose.add_paragraph(edit self, text: Str) {
-  paragraph = on_one_line(without_addresses(text))
+  paragraph = joined_lines(without_addresses(text))
   if not paragraph.is_empty() { @paragraphs.push(paragraph) }
 }
 
@@ -64,7 +90,7 @@ pub fn from_plain_text(source: Str) -> Prose {
   var found = Prose {}
   lines = source.lines()
   for paragraph in lines.split_where(line => line.is_blank()) {
-    found.add_paragraph(paragraph.join(" "))
+    found.add_paragraph(paragraph.join("\n"))
   }
 
   found
@@ -112,8 +138,10 @@ fn Prose.note_date(edit self, tag: html.Tag) {
   }
 }
 
-// Returns the paragraph that's been gathered, and starts the next.
-fn finish(edit pending: Text) -> Text { wordpress.without_pictures(replace(edit pending, "")) }
+// Returns the paragraph that's been gathered, and starts the next. In HTML, a newline is a space.
+fn finish(edit pending: Text) -> Text {
+  wordpress.without_pictures(replace(edit pending, "").replace("\n", " "))
+}
 
 pub fn from_html(source: Str) -> Prose {
   var found = Prose {}, pending = "", rest = source, tokens = html.tokenizer(source)

@@ -3,7 +3,7 @@ import ./words
 
 test "a blank line ends a paragraph of plain text" {
   expect from_plain_text("\nOne\r\n  two\r\n \r\n\r\n# <three>\tfour")
-    == Prose { paragraphs: ["One two", "# <three> four"] }
+    == Prose { paragraphs: ["One\x0btwo", "# <three> four"] }
 }
 
 test "HTML gives its title and what a reader sees" {

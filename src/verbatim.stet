@@ -88,7 +88,9 @@ fn protect_paragraph(source: Str) -> Text {
 
 // Drops the backslashes that aren't shown from a protected paragraph. One at its end breaks no
 // line.
-pub fn without_escapes(paragraph: Str) -> Text { paragraph.replace(`\&`, "&").replace(`\ `, " ") }
+pub fn without_escapes(paragraph: Str) -> Text {
+  paragraph.replace(`\&`, "&").replace("\\\n", "\n")
+}
 
 // Also turns each fence into a blank line.
 pub fn protect(source: Str) -> Text {

@@ -13,6 +13,9 @@ pub data Token {
   starts_sentence: Bool,
 }
 
+// Ends a sentence that has no stop, inside a paragraph. It's one byte, and is shown as a space.
+pub const sentence_break = "\x0b"
+
 // What a character does to the word that's being read.
 type Role =
   | letter
@@ -25,7 +28,7 @@ fn role(char: Char) -> Role {
   match char {
     'a'..='z' | 'A'..='Z' | '0'..='9' => :letter
     '\'' | '’' | '‘' | 'ʼ' => :silent
-    '.' | '!' | '?' | '…' | '。' | '！' | '？' | '\n' => :sentence_end
+    '.' | '!' | '?' | '…' | '。' | '！' | '？' | '\n' | '\x0b' => :sentence_end
     _ if Int(char) < 128 => :separator
     '\u{200b}' => :separator  // A zero-width space.
     _ if unicode.is_default_ignorable(char) => :silent
@@ -101,6 +104,20 @@ pub fn tokens(text: Str) -> List<Token> {
 }
 
 pub fn keys(text: Str) -> List<Text> { tokens(text).map(token => token.key) }
+
+// This reads no further than it has to, so it's much quicker than counting the tokens.
+pub fn are_fewer_than(count: Size, text: Str) -> Bool {
+  var found = 0, end: Size = 0
+  for (start, char) in unicode.char_indices(text) {
+    if found == count { break }
+    if start >= end and role(char) is :letter | :ideograph {
+      end = word_end(text, start)
+      found += 1
+    }
+  }
+
+  found < count
+}
 
 // A word's number in a Vocabulary.
 pub type Word = distinct u32

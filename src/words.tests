@@ -90,3 +90,8 @@ test "a sentence ends at a stop or with its paragraph" {
   wording = vocabulary.read("A heading\nIs it? Yes, it is... Love, Maggie")
   expect wording.sentences.map(sentence => sentence.size()) == [2, 2, 3, 2]
 }
+
+test "the quick count of words agrees with the tokens" (choices: [u8; 12]) {
+  (text, count) = (jumble(choices), each(0..6))
+  expect are_fewer_than(count, text) == (tokens(text).size < count)
+}

@@ -23,7 +23,7 @@ fn Page.of(text: Document, shown: Span, anchor: Size, highlights: [Highlight]) -
     StyledRange { start, end, style: highlight.style }
   })
 
-  runs = tui.styled_runs(text.post.text[shown.start..shown.end], ranges, shown.start)
+  runs = tui.styled_runs(text.shown(shown), ranges, shown.start)
   Page { runs, anchor: anchor - shown.start }
 }
 
