@@ -217,3 +217,34 @@ test "a word that ends a line in every post still counts toward a passage" {
   write(name_a, text)
   expect open_with(text, end).relatives() == ["{name_a}: 1 of 8 words"]
 }
+
+// Each of these has "@" for the value of its draft field.
+const marked_fields: List<Str> = [
+  "Title: Bees\nCover image: a.jpg\nDraft: @\n\n",
+  "Title: Bees\nSummary: All about\n    my bees\nDraft: @\n\n",
+  "---\n  title: Bees\n  draft: @\n---\n",
+  "---\ntitle: Bees\n\"draft\": @\n---\n",
+  "---\ntitle: Bees\nsummary: \"Hives\n\nand swarms\"\ndraft: @\n---\n",
+  "+++\ntitle = \"Bees\"\nsummary = \"\"\"\n[My hive](/x) swarmed.\n\"\"\"\ndraft = @\n+++\n",
+]
+
+test "a file that's marked unpublished in a less usual form isn't the first appearance" {
+  blog = blog_with_a(each(marked_fields).replace("@", "true") + kept)
+  expect blog.timeline() == ["{name_b} 2019-03-04 first", "{name_a} undated", "draft.md draft"]
+  expect blog.warnings == ["{name_a} is unpublished, so it can't be a first appearance"]
+  expect blog.posts.documents.any(text => text.post.name == name_a and text.post.title == "Bees")
+}
+
+test "a published post's fields aren't its text, in any of those forms" {
+  blog = blog_with_a(each(marked_fields).replace("@", "false") + kept)
+  blog.check_a_is_found()
+  expect (blog.posts.post(0).title, blog.posts.post(0).text) == ("Bees", kept)
+}
+
+test "prose after bare fields isn't a field, and nor is a line in quotes" {
+  source = each(
+    "Title: Bees\nGran always said: @\nMe: Why?",
+    "+++\ntitle = \"Bees\"\nsummary = \"\"\"\ndraft = true\n\"\"\"\n+++\n@",
+  )
+  blog_with_a(source.replace("@", kept)).check_a_is_found()
+}
