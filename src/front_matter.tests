@@ -160,3 +160,124 @@ test "whatever a post opens with, all of its story is left" (seed: u64) {
   source = "{top}\n\n{story}"
   expect read(source).body.ends_with(story)
 }
+
+// What a quoted value may have on a line of its own.
+const quoted_lines: List<Str> = [
+  "",
+  "and swarms",
+  "  # no, é",
+  "title: no",
+  "draft: true",
+  "date = 1950-01-01",
+  "published = false",
+  "[My hive](/x) swarmed.",
+  "[photo]",
+  "- no",
+  "...and so",
+  "---",
+  "+++",
+  `Gran's "bees"`,
+  `C:\`,
+]
+
+// Writes some of those lines in one kind of quotes, with whatever escapes it needs.
+fn quoted(edit rng: random.Rng, is_toml: Bool) -> Text {
+  text = List.filled_by(rng.between(1, 4), _ => pick(edit rng, quoted_lines)).join("\n")
+  escaped = text.replace(`\`, `\\`).replace(`"`, `\"`)
+  match (rng.chance(0.5), is_toml) {
+    (true, true) => "'''{text}'''"
+    (false, true) => "\"\"\"{escaped}\"\"\""
+    (true, false) => "'{text.replace("'", "''")}'"
+    (false, false) => "\"{escaped}\""
+  }
+}
+
+// Fields that the program doesn't use. "@" stands for a quoted value.
+const other_yaml: List<Str> = [
+  "summary: @",
+  "'last seen': @ # it's \"old",
+  "excerpt:\n  @",
+  "photo:\n  alt: @\n  \"draft\": true",
+  "comments:\n- @\n- text: @\n  title: no",
+  "aliases: [@, # it's old\n  \{a: @}]",
+  "# note: \"no",
+  "intro: Rock, 'n roll\n  \"and so",
+  "teaser: |\n  'Tis so\n\n  a: \"b",
+  "size: 6\"",
+  "hosts: the Joneses'",
+]
+
+const other_toml: List<Str> = [
+  "summary = @",
+  "  'last seen' = @ # it's \"old",
+  "aliases = [@, # it's old\n  @,\n]",
+  "photo = \{ alt = @ }",
+  "sizes = [\n[1, 2],\n[3]\n]",
+  "# note = \"no",
+  `folder = 'C:\'`,
+]
+
+const other_bare: List<Str> = [
+  "Author: Maggie",
+  "Cover image: a.jpg",
+  "Gran's own photo (2): https://x.example/a.jpg",
+  "Summary: All about\n    my bees\n\tDraft: true",
+  "Last seen: 10:30\n  or so",
+]
+
+test "each field is read, whatever other fields are around it" (seed: u64, is_draft: Bool) {
+  (fence, separator, others) =
+    each(("---\n", ": ", other_yaml), ("+++\n", " = ", other_toml), ("", ": ", other_bare))
+  var rng = random.new(seed)
+  var fields = List<Text>()
+  for other in rng.sample(others, 4) {
+    fields.push(other.replace("@", quoted(edit rng, fence == "+++\n")))
+  }
+
+  for (name, value) in [("title", "'Jam'"), ("date", "2015-03-04"), ("draft", "{is_draft}")] {
+    quote = pick(edit rng, ["", "'", `"`])
+    fields.push("{quote}{name}{quote}{separator}{value}")
+  }
+
+  rng.shuffle(edit fields)
+  fields.push("category{separator}'bees'")
+  indent: Text = if fence.is_empty() { "" } else { pick(edit rng, ["", " ", "    "]) }
+  lines = indent + fields.join("\n").replace("\n", "\n{indent}")
+
+  matter = read("{fence}{lines}\n{fence}Gran said: 'Text\"")
+  expect (matter.get("title"), matter.get("date")) == (some("Jam"), some("2015-03-04"))
+  expect matter.list("category") == ["bees"] and matter.is_unpublished() == is_draft
+  expect matter.body.trim() == "Gran said: 'Text\""
+}
+
+test "a field that the program uses may have a quoted value of several lines" {
+  source = each(
+    "---\ntitle: \"Jam:\n\n# 1 \\\"set\\\"\" # so\ntags:\n- 'home\n- made'\n---",
+    "+++\ntitle = \"\"\"\nJam: # 1\n\"set\"\"\"\" # so\ntags = ['''\nhome\n- made''']\n+++",
+  )
+  expect read(source).get("title") == `Jam: # 1 "set"`
+  expect read(source).list("tags") == ["home - made"]
+}
+
+test "a quote that's never closed hides no field, and none of the story" {
+  opening = each("'Tis the season", `"Bees`, "[Bees", `"Bees" and "wasps`)
+  later = each("", "tags: ['a', \"b\"]\n")
+  story = each("Jam", "The Joneses'\n\nJam\n\n---\n", "It's 6\"\n")
+  matter = read("---\ntitle: {opening}\ndraft: true\n{later}---\n{story}")
+  expect matter.is_unpublished() and matter.body == "\n{story}"
+}
+
+test "after bare fields, a line is prose unless a field that the program uses follows it" {
+  story = each(
+    "Gran said: no",
+    "    Once more",
+    "Gran said: no\nMe: Why?\n    So",
+    "Gran said: no\n\nDate: 2015-03-04",
+    "Gran said: no\nSo it goes\nDate: 2015-03-04",
+    "It rained. Gran said: no\nDate: 2015-03-04",
+    "We met at 10:30\nDate: 2015-03-04",
+    "See it at https://x.example\nDate: 2015-03-04",
+    "\"No\": she said",
+  )
+  expect read("Title: Bees\nAuthor: Maggie\n{story}\n").body == "{story}\n"
+}
