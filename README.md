@@ -50,7 +50,9 @@ It reads the `.md`, `.markdown`, `.mdx`, `.html`, `.htm` and `.txt` files in the
     tags: [bees, family]
     ---
 
-Otherwise its title is its opening heading. Its date is the first of these that can be read:
+YAML may be indented, names may be in quotes, and a quoted value may have several lines. Among bare lines, one such as `Cover image: a.jpg`, or an indented one, is prose unless a field that the program uses comes after it.
+
+With no title field, a post's title is its opening heading. Its date is the first of these that can be read:
 1. Its `date` field.
 2. Its path, as in `2017-06-11-bees.md` or `2017/06/11/bees.html`.
 3. Its `pubDate` field.

@@ -1,7 +1,7 @@
 // Pairs up brackets, for the readers of links and of WordPress's markup.
 
 // Without a limit, each of many unclosed brackets would be followed to the end of the paragraph.
-const max_nesting = 32
+pub const max_nesting = 32
 
 // Finds the bracket that closes the one that `text` starts with, as in "[the [old] chapel]".
 pub fn find_closing(text: Str, close: u8) -> Size? {

@@ -1,18 +1,25 @@
 // Reads the fields at the top of a post: YAML between lines of "---", TOML between lines of "+++",
 // or bare "Name: value" lines. It knows just enough of each for titles, dates, flags and lists of
 // tags.
+import ./field_lines { Syntax, separators, unindented }
 
 pub type FrontMatter { fields: Map<Text, Value>, pub readonly body: Str }
 
 // `items` has those of a YAML list that has a line for each.
 data Value { text: Text, items: List<Text> = [] }
 
-const separators = ascii_set(":=")
+// The fields that the program uses.
+const used_names: List<Str> = [
+  "title", "date", "pubdate", "publishdate", "draft", "published", "tags", "tag", "categories",
+  "category",
+]
+
 const name_bytes = ascii_set_where(byte => byte is 'a'..='z' | 'A'..='Z' | '0'..='9' | '_' | '-')
 
 fn field(line: Str) -> (Text, Str)? {
   at = try line.find_in(separators)
-  name = line[..at].trim_end()
+  written = line[..at].trim_end()
+  name = if written.get(0) is some('"' | '\'') { unquoted(written) } else { copy written }
   if name.is_empty() or name.skip(0, name_bytes) < name.size { return none }
   (name.lower_ascii(), line[at + 1..].trim())
 }
@@ -92,7 +99,7 @@ fn own_toml(lines: [Str]) -> List<Str> {
   for indented in lines {
     line = indented.trim()
     if line.starts_with("[") {
-      is_own = line is "[taxonomies]" | "[params]" | "[extra]"
+      is_own = line.replace(`"`, "").replace("'", "") is "[taxonomies]" | "[params]" | "[extra]"
     } else if is_own {
       own.push(line)
     }
@@ -113,12 +120,18 @@ fn lines_while(source: Str, belongs: fn(Str) -> Bool) -> (List<Str>, Str) {
 }
 
 // Returns the lines from an opening fence to a closing one, and the text after that.
-fn between_fences(source: Str, opening: Str, closings: [Str]) -> (List<Str>, Str)? {
+fn between_fences(source: Str, syntax: Syntax) -> (List<Text>, Str)? {
   (first_line, some(inside)) = source.cut('\n') else return none
-  if first_line.trim() != opening { return none }
-  (lines, rest) = lines_while(inside, line => not closings.any(fence => line.starts_with(fence)))
-  closing = try closings.first_where(fence => rest.starts_with(fence))
-  (lines, rest[closing.size..])
+  if first_line.trim() != syntax.fence { return none }
+  (lines, rest) = field_lines.before_fence(inside, syntax)
+  if syntax.after_fence(rest) is some(body)
+      and (syntax is :toml or not has_prose(unindented(lines))) {
+    return (lines, body)
+  }
+
+  // A quote that was left open may have been paired with one in the story.
+  (as_written, fence) = lines_while(inside, line => syntax.after_fence(line) is none)
+  (as_written.map(line => copy line), try syntax.after_fence(fence))
 }
 
 // After a blank line, YAML has only a field, an item, a comment, an indent or the end of a value.
@@ -130,7 +143,8 @@ fn has_prose(lines: [Str]) -> Bool {
 }
 
 fn yaml_fields(source: Str) -> FrontMatter? {
-  (lines, body) = try between_fences(source, "---", ["---", "..."])
+  (indented, body) = try between_fences(source, :yaml)
+  lines = unindented(indented)
   fields = fields_of(lines.map(line => without_comment(line)))
 
   // A line of dashes is also a rule between two parts of a story.
@@ -138,15 +152,38 @@ fn yaml_fields(source: Str) -> FrontMatter? {
 }
 
 fn toml_fields(source: Str) -> FrontMatter? {
-  (lines, body) = try between_fences(source, "+++", ["+++"])
+  (lines, body) = try between_fences(source, :toml)
   FrontMatter { fields: fields_of(own_toml(lines.map(line => without_comment(line)))), body }
 }
 
 // With no fences, it takes one of these to tell fields from prose such as "Note: it rained".
 const telling_names: List<Str> = ["title", "date", "pubdate", "publishdate", "tags"]
 
+// Takes a name such as "Cover image", but not a sentence, nor the colon in a time or an address.
+fn has_long_name(line: Str) -> Bool {
+  at = line.find_in(separators) else return false
+  (name, value) = (line[..at], line[at + 1..])
+  is_time = name.bytes.last() is some('0'..='9') and value.get(0) is some('0'..='9')
+  starts_field(line)
+    and name.bytes.all(byte => name_bytes.has(byte) or byte >= 128 or " .'\"()/&".has(byte))
+    and not (name.contains(". ") or is_time or value.starts_with("//"))
+}
+
+// Any of these may be prose too, so it takes a field that the program uses, later on, to tell.
+fn may_be_field(line: Str) -> Bool {
+  has_long_name(line) or (line.get(0) is some(' ' | '\t') and not line.is_blank())
+}
+
+fn is_plain_field(line: Str) -> Bool { field(line) is not none and line[0] is not '"' | '\'' }
+
 fn bare_fields(source: Str) -> FrontMatter? {
-  (lines, body) = lines_while(source, line => field(line) is not none)
+  (possible, _) = lines_while(source, line => field(line) is not none or may_be_field(line))
+  last_used =
+    possible.find_last_where(line => field(line) is some((name, _)) and used_names.has(name))
+  certain = possible[..(try last_used) + 1]
+  (more, body) =
+    lines_while(source[certain.sum(line => line.size + 1)..], line => is_plain_field(line))
+  lines = certain + more
   matter = FrontMatter { fields: fields_of(lines), body }
   if telling_names.any(name => matter.fields.has(name)) or matter.is_unpublished() {
     matter
@@ -170,15 +207,21 @@ fn unquoted(value: Str) -> Text {
   text
 }
 
-// Returns none if the field is missing or empty. `name` has to be in lower case.
+fn FrontMatter.value(self, name: Str) -> read Value? {
+  require used_names.has(name)
+
+  @fields.get(name)
+}
+
+// Returns none if the field is missing or empty. `name` has to be one of `used_names`.
 pub fn FrontMatter.get(self, name: Str) -> Text? {
-  value = unquoted((try @fields.get(name)).text)
+  value = unquoted((try @value(name)).text)
   if value.is_empty() { none } else { value }
 }
 
 // Here a comment needs no space after its "#", which can't be part of "true" or "false".
 fn FrontMatter.says(self, name: Str, flag: Str) -> Bool {
-  @fields.get(name) is some(value) and unquoted(value.text.cut('#').0).equals_no_case_ascii(flag)
+  @value(name) is some(value) and unquoted(value.text.cut('#').0).equals_no_case_ascii(flag)
 }
 
 pub fn FrontMatter.is_unpublished(self) -> Bool {
@@ -188,7 +231,7 @@ pub fn FrontMatter.is_unpublished(self) -> Bool {
 const brackets = ascii_set("[] ")
 
 pub fn FrontMatter.list(self, name: Str) -> List<Text> {
-  value = @fields.get(name) else return []
+  value = @value(name) else return []
   items = split_unquoted(value.text.trim_chars(brackets), ",").map(unquoted)
   (items + value.items.map(item => unquoted(item))).filter(item => not item.is_empty())
 }
