@@ -248,3 +248,21 @@ test "prose after bare fields isn't a field, and nor is a line in quotes" {
   )
   blog_with_a(source.replace("@", kept)).check_a_is_found()
 }
+
+test "a picture's settings relate no posts" {
+  picture = `![](@.jpg){.alignnone .size-medium width="300" height="200" loading="lazy"}`.replace(
+    " width",
+    each(" width", "\nwidth"),
+  )
+  write(name_a, "{picture.replace("@", "a")}\n\nFigs.")
+  check_counts(screen(open_with("{picture.replace("@", "b")}\n\nRain.").posts), 0, 0, 0)
+}
+
+test "a link's settings and a named picture don't hide a repeat, and words in braces count" {
+  source = each(
+    kept.replace("her bees", `[her bees](/x){target="_blank"}`),
+    kept.replace("her bees", "her bees ![hive]") + "\n\n[hive]: /a.jpg",
+    kept.replace("her bees behind", `[her](/x){bees behind}`),
+  )
+  blog_with_a(source).check_a_is_found()
+}
