@@ -1,3 +1,5 @@
+import random
+import ./generated { pick }
 import ./markup { Grammar, like_picture_markup, picture_markup, words_in }
 
 test "wrapped lines are joined, and headings and items are paragraphs of their own" {
@@ -267,4 +269,62 @@ test "a backslash that's before no mark is shown, unless it breaks a line" {
 
 test "a footnote's later paragraphs are indented, but aren't code" {
   expect read("[^1]: So.\n\n    I didn\\'t.").paragraphs.last() == "I didn't."
+}
+
+const links_and_pictures: List<Str> = [
+  "[@](/no)",
+  "[@][Named Link]",
+  "[Named\nlink][]",
+  "[named link]",
+  "![no](no.png)",
+  "![no][named link]",
+  "![Named Link]",
+  "[![no](no.png)\{.no}](/no)",
+  "[![named link]](/no)",
+]
+
+const settings: List<Str> = [
+  ".no",
+  ".no-no_2",
+  "#no",
+  "no=no",
+  "width=50%",
+  `data-no="no } [no](no) 'no'"`,
+  "no='no,\nno'",
+  `no=""`,
+  `no="no \" no"`,
+]
+
+fn some_settings(edit rng: random.Rng, extra: [Str] = []) -> Text {
+  var parts = rng.sample(settings, rng.between(1, 4)) + extra
+  rng.shuffle(edit parts)
+  padding = pick(edit rng, ["", " "])
+  "\{{padding}{parts.join(pick(edit rng, [" ", "\t", "\n", "  \n  "]))}{padding}}"
+}
+
+fn shown(source: Str) -> Text { read("{source}\n\n[named link]: /no").paragraphs.join("|") }
+
+test "settings after any link or picture change nothing that's shown" (seed: u64) {
+  var rng = random.new(seed)
+  (link, indent) = (each(links_and_pictures), each("", "> "))
+  source = "And so it goes {link}{some_settings(edit rng)} on".replace("\n", "\n{indent}")
+  expect shown("{indent}{source}") == shown("And so it goes {link} on")
+  expect shown("{link} on").find_in(ascii_set("[]!\{")) is none
+}
+
+test "braces stay if they have other words, follow no link, or are in code" (seed: u64) {
+  var rng = random.new(seed)
+  other = pick(edit rng, ["bees", "...", "#", "=no", "a = b", "no,"])
+  source = each(
+    "[a](/no){some_settings(edit rng, [".kept", other])}",
+    each("[a](/no) ", "[a]", "![a]", "a", "[^1]", `[a](/no)\`) + `{.kept}`,
+    "[a](/no)\{.kept\n\n.no}",
+    each("`@`", "```\n@\n```", "    @").replace("@", each(`[a](/no){.kept}`, `![named link].kept`)),
+  )
+  expect shown(source).contains(".kept")
+  expect shown(source).contains("named link") == source.contains("![named link]")
+}
+
+test "a number in brackets isn't run into the word before it, even if it names a link" {
+  expect read("Bees[1] sting.\n\n[1]: /no").paragraphs == ["Bees[1] sting."]
 }
