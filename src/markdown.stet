@@ -2,7 +2,9 @@
 // see them, and they would break up a passage or pass for uncommon words. What only looks like one
 // of those is kept, since a word that's dropped here can never be found.
 import html
+import unicode
 import ./brackets { find_closing }
+import ./link_settings
 import ./prose { Prose }
 import ./verbatim
 import ./wordpress
@@ -48,39 +50,50 @@ fn is_address(text: Str) -> Bool {
   address[0] is '<' | '/' or rest.trim().get(0) is some('"' | '\'' | '(')
 }
 
-// Reads the `[label](address)` or `[label][name]` that `text` starts with, as its label and size.
-// `targets` has the names that the post defines, in lower case.
-fn link(text: Str, targets: Set<Text>, is_picture: Bool) -> (Str, Int)? {
+fn name_key(name: Str) -> Text { unicode.lower(name.words().list().join(" ")) }
+
+// Returns the size of the `(address)` or `[name]` that `text` starts with.
+fn target_size(text: Str, targets: Set<Text>, is_picture: Bool) -> Size? {
+  if text.starts_with("(") {
+    size = (try find_closing(text, ')')) + 1
+    return if is_picture or is_address(text[1..size - 1]) { size } else { none }
+  }
+
+  (name, some(_)) = (try text.strip_prefix("[")).cut(']') else return none
+  if name.is_empty() or targets.has(name_key(name)) { name.size + 2 } else { none }
+}
+
+// Reads the link that `text` starts with, as its label and size. `targets` has the `name_key` of
+// each name that the post defines. In an indented block of code, a link needs an address or a
+// second pair of brackets, and has no settings.
+fn link(text: Str, targets: Set<Text>, is_picture: Bool, is_code: Bool) -> (Str, Int)? {
   close = try find_closing(text, ']')
   (label, target) = (text[1..close], text[close + 1..])
 
   // A footnote's mark isn't a word.
   if label.starts_with("^") and label.find_in(spaces) is none { return ("", close + 1) }
 
-  if target.starts_with("(") {
-    size = (try find_closing(target, ')')) + 1
-    return if is_picture or is_address(target[1..size - 1]) {
-      (label, close + 1 + size)
-    } else {
-      none
+  var size = close + 1
+  if target_size(target, targets, is_picture) is some(more) {
+    size += more
+  } else {
+    // Without its brackets, the number in "bees[1]" would change the word.
+    is_citation = label.to_u64() is not none and not is_picture
+    if is_code or is_citation or target.starts_with("[") or not targets.has(name_key(label)) {
+      return none
     }
   }
 
-  (name, some(after)) = (try target.strip_prefix("[")).cut(']') else return none
-  if name.is_empty() or targets.has(name.replace("\n", " ").lower_ascii()) {
-    (label, text.size - after.size)
-  } else {
-    none
-  }
+  (label, if is_code { size } else { size + link_settings.size_in(text[size..]) })
 }
 
 // Replaces each link with its label, and each picture with a space.
-fn without_links(source: Str, targets: Set<Text>) -> Text {
+fn without_outer_links(source: Str, targets: Set<Text>, is_code: Bool) -> Text {
   var shown = "", rest = source
   while rest.find('[') is some(at) {
     before = rest[..at]
     is_picture = before.ends_with("!") and not rest[at..].starts_with("[^")
-    if link(rest[at..], targets, is_picture) is some((label, size)) {
+    if link(rest[at..], targets, is_picture, is_code) is some((label, size)) {
       shown.add(if is_picture { before.trim_suffix("!") + " " } else { before + label })
       rest = rest[at + size..]
     } else {
@@ -90,6 +103,11 @@ fn without_links(source: Str, targets: Set<Text>) -> Text {
   }
 
   shown + rest
+}
+
+// The second pass is for a link around a picture.
+fn without_links(source: Str, targets: Set<Text>, is_code: Bool) -> Text {
+  without_outer_links(without_outer_links(source, targets, is_code), targets, is_code)
 }
 
 // Puts `gap` in place of everything from each `open` to the next `close`. One that isn't closed
@@ -185,10 +203,8 @@ fn unescaped(source: Str) -> Text {
 // `code_size` is how much of the paragraph's start is an indented block of code.
 fn without_markup(paragraph: Str, targets: Set<Text>, code_size: Size = 0) -> Text {
   outside_code = wordpress.without_pictures(verbatim.without_escapes(paragraph[code_size..]))
-  source = paragraph[..code_size] + outside_code
-
-  // The second pass is for a link around a picture.
-  shown = without_tags(without_links(without_links(source, targets), targets))
+  code = without_links(paragraph[..code_size], targets, is_code: true)
+  shown = without_tags(code + without_links(outside_code, targets, is_code: false))
 
   // Jekyll puts a link's or a picture's attributes after it, as in {:target="_blank"}.
   unescaped(without_enclosed(shown, `{:`, `}`).replace("*", "").replace("`", ""))
@@ -237,7 +253,7 @@ pub fn read(source: Str) -> Prose {
   lines = visible.lines()
   var targets = Set<Text>()
   for line in lines {
-    if classify(line, false) is :link_target(name) { targets.add(name.lower_ascii()) }
+    if classify(line, false) is :link_target(name) { targets.add(name_key(name)) }
   }
 
   var found = Prose {}, pending = "", is_in_item = false
