@@ -266,3 +266,26 @@ test "a link's settings and a named picture don't hide a repeat, and words in br
   )
   blog_with_a(source).check_a_is_found()
 }
+
+test "a link inside a passage doesn't hide it" {
+  (link, definition) = each(
+    (
+      "[her bees][1]",
+      each(
+        `[1]: {% post_url 2014-04-06-first-hive %}`,
+        `[1]: {{< ref "first-hive.md" >}}`,
+        "[1]:\n  /first-hive",
+      ),
+    ),
+    (`[her bees](/first-hive "Happy :) days")`, ""),
+  )
+  blog = blog_with_a("{kept.replace("her bees", link)}\n\n{definition}")
+  blog.check_a_is_found()
+  expect blog.posts.post(0).text == kept
+}
+
+test "a link whose label looks like a gallery is a link" {
+  write(name_a, kept.replace("her bees", "her bees [gallery size=large](/photos)"))
+  blog = open_with(kept.replace("her bees", "her bees gallery size large"))
+  expect blog.relatives() == ["{name_a}: 1 of 13 words"]
+}
