@@ -328,3 +328,62 @@ test "braces stay if they have other words, follow no link, or are in code" (see
 test "a number in brackets isn't run into the word before it, even if it names a link" {
   expect read("Bees[1] sting.\n\n[1]: /no").paragraphs == ["Bees[1] sting."]
 }
+
+const labels: List<Str> = [
+  "her bees",
+  "her [old] bees",
+  "gallery size=large",
+  `caption id="1"`,
+  "é",
+]
+
+const addresses: List<Str> = [
+  "/no",
+  "no.html#no",
+  "https://no.example/no_(no)",
+  `/no\)`,
+  "<no no)>",
+  `{% post_url 2014-04-06-no %}`,
+  `{{< ref "no (no.md" >}}`,
+  `{{ site.url }}{% link no.md %}#no`,
+  `/no/{{ no }}`,
+]
+
+const titles: List<Str> = [
+  `"No no"`,
+  `"No :) no"`,
+  `'No :( no'`,
+  `"No ] no"`,
+  `'No [ "no"'`,
+  `"No \") no"`,
+  "(No no)",
+  "\"No\nno :)\"",
+]
+
+test "a link is read as just its label, whatever its address and title" (seed: u64) {
+  var rng = random.new(seed)
+  var target = pick(edit rng, addresses)
+  if rng.chance(0.7) {
+    target.add(pick(edit rng, [" ", "\t", "\n  "]) + pick(edit rng, titles))
+  }
+
+  label = pick(edit rng, labels)
+  (link, seen) = each(("[{label}]@", label), ("![{label}]@", ""), ("[![no]@ {label}]@", label))
+  source = each(
+    "So it goes on {link.replace("@", "({target})")} and on",
+    "So it goes on {link.replace("@", "[Nö 1]")} and on\n\n[nÖ  1]:{each("", " ", "\n", " \n  ")}{target}",
+  )
+  indent = each("", "> ")
+  expect read("{indent}{source.replace("\n", "\n{indent}")}\n\nThe end").paragraphs
+    == ["So it goes on {seen} and on".replace("  ", " "), "The end"]
+}
+
+test "prose below a name in brackets, or below a link's definition, is kept" {
+  (above, line) = each(
+    ("[Update]:", each(`I "borrowed" this`, "Well (laughs), you know", "/me too", "\nNo", "> No")),
+    (each("[1]: /no", `[1]: {% no %}`), each("No", `"No," she said`, "(No) she said", "\n\"No\"")),
+    (`[1]: /no "No"`, `"No no"`),
+    ("    [a]:", "    b"),
+  )
+  expect read("{above}\n{line}").paragraphs.join("|").ends_with(line.trim().trim_prefix("> "))
+}
