@@ -32,6 +32,8 @@ None.
 - Apostrophes and the comma in "1,000" are dropped, and other punctuation separates words. Accents matter. Each Chinese character or hiragana is a word.
 - A passage may run across paragraphs. Titles, link addresses, pictures and tags aren't compared, and nor is a pasted address that begins with http://, https:// or www. An opening heading is, if the post's fields give it another title, or its page has a <title>.
 - Comments, scripts, styles and the text inside a frame or a player are left out. So are an HTML page's menus, and Markdown's template tags, attribute lists and opening imports. A menu that's never closed ends with the element that it's in.
+- A well-formed Markdown link is read as just its label. Its address may be a template tag, or be on the line after `[name]:`, and its title may have a bracket or be on the line after the address. So one word alone below `[Mum]:` is an address, as it is to Markdown.
+- `[gallery size=large](/photos)` is a link and no gallery, and so is such a `[caption …]`. But `[/caption]` always ends a caption, so the word in `[/caption](Figs)` is kept.
 - In Markdown, outside code, braces are left out if they come straight after a link or a picture and hold only `.class`, `#id` and `name=value` settings, even over several lines of one paragraph. Braces with other words stay.
 - Outside code, `![name]` is a picture and `[name]` is a link, if the post defines that name. But a number keeps its brackets, so that "bees[1]" still has the word "bees".
 - In Markdown and HTML, `[gallery …]` and `[caption …]` are left out if a `name=value` setting comes straight after the name and the bracket closes in the same paragraph, and so is `[/caption]`. Each separates words. They have to be in lower case, with no space beside the "=". They're kept in Markdown's code, even an indented block, and after a backslash.

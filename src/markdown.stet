@@ -5,6 +5,7 @@ import html
 import unicode
 import ./brackets { find_closing }
 import ./link_settings
+import ./link_targets
 import ./prose { Prose }
 import ./verbatim
 import ./wordpress
@@ -54,6 +55,9 @@ fn name_key(name: Str) -> Text { unicode.lower(name.words().list().join(" ")) }
 
 // Returns the size of the `(address)` or `[name]` that `text` starts with.
 fn target_size(text: Str, targets: Set<Text>, is_picture: Bool) -> Size? {
+  if link_targets.inline_size(text) is some(size) { return size }
+
+  // Some that aren't well formed are plain enough, such as a picture with a space in its address.
   if text.starts_with("(") {
     size = (try find_closing(text, ')')) + 1
     return if is_picture or is_address(text[1..size - 1]) { size } else { none }
@@ -85,6 +89,12 @@ fn link(text: Str, targets: Set<Text>, is_picture: Bool, is_code: Bool) -> (Str,
   }
 
   (label, if is_code { size } else { size + link_settings.size_in(text[size..]) })
+}
+
+// In "[caption id=1][](/a.jpg)", the empty brackets belong to the link after the caption.
+fn starts_link(text: Str, targets: Set<Text>) -> Bool {
+  (label, size) = link(text, targets, is_picture: false, is_code: false) else return false
+  not text[label.size + 2..size].starts_with("[]") or targets.has(name_key(label))
 }
 
 // Replaces each link with its label, and each picture with a space.
@@ -202,7 +212,10 @@ fn unescaped(source: Str) -> Text {
 
 // `code_size` is how much of the paragraph's start is an indented block of code.
 fn without_markup(paragraph: Str, targets: Set<Text>, code_size: Size = 0) -> Text {
-  outside_code = wordpress.without_pictures(verbatim.without_escapes(paragraph[code_size..]))
+  outside_code = wordpress.without_pictures(
+    verbatim.without_escapes(paragraph[code_size..]),
+    text => starts_link(text, targets),
+  )
   code = without_links(paragraph[..code_size], targets, is_code: true)
   shown = without_tags(code + without_links(outside_code, targets, is_code: false))
 
@@ -236,15 +249,13 @@ fn without_imports(source: Str) -> Str {
   rest
 }
 
-fn has_code_indent(line: Str) -> Bool { line.starts_with("    ") or line.starts_with("\t") }
-
 // As in a list's item, the paragraphs that are indented after this aren't code.
 fn starts_footnote(line: Str) -> Bool {
   line.starts_with("[^") and line.cut(']').1?.get(0) == some(':')
 }
 
 pub fn read(source: Str) -> Prose {
-  var visible = verbatim.protect(without_imports(source))
+  var visible = link_targets.unwrap_definitions(verbatim.protect(without_imports(source)))
   for (open, close) in hidden { visible = without_enclosed(visible, open, close) }
   for name in players {
     visible = without_enclosed(visible, "<{name}", "</{name}>", gap: " ")
@@ -260,7 +271,7 @@ pub fn read(source: Str) -> Prose {
   var is_in_list = false, code_size: Size = 0
   for source_line in lines {
     line = classify(source_line, not pending.is_empty() and not is_in_item)
-    is_code = code_size == pending.size and has_code_indent(source_line) and not is_in_list
+    is_code = code_size == pending.size and verbatim.has_code_indent(source_line) and not is_in_list
     if (line is :item(_) and not is_code) or starts_footnote(source_line) {
       is_in_list = true
     } else if pending.is_empty() and source_line.get(0) is some(first) and not first.is_space() {

@@ -114,6 +114,7 @@ const inline_markup: List<Str> = [
   "@<video src=no><source src=no>No, no.</video>@",
   "@<audio>no</audio>@",
   "@[caption id=no][![no](no.png)](/no)@[/caption]@",
+  "@[caption id=no][](/no)@[/caption]@",
   "@<iframe src=no><a href=no>no</a></iframe>@",
 ]
 

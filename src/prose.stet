@@ -140,7 +140,7 @@ fn Prose.note_date(edit self, tag: html.Tag) {
 
 // Returns the paragraph that's been gathered, and starts the next. In HTML, a newline is a space.
 fn finish(edit pending: Text) -> Text {
-  wordpress.without_pictures(replace(edit pending, "").replace("\n", " "))
+  wordpress.without_pictures(replace(edit pending, "").replace("\n", " "), _ => false)
 }
 
 pub fn from_html(source: Str) -> Prose {

@@ -8,6 +8,8 @@ pub fn unquoted(source: Str) -> Str {
   line
 }
 
+pub fn has_code_indent(line: Str) -> Bool { line.starts_with("    ") or line.starts_with("\t") }
+
 // Returns the backticks or tildes of a line that opens or closes a block of code. A line such as
 // "~~~ The end ~~~" does neither.
 fn fence_of(line: Str) -> Str? {

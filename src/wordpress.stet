@@ -19,17 +19,19 @@ fn starts_settings(text: Str) -> Bool {
 }
 
 // Returns the size of the markup that `text` starts with.
-fn markup_size(text: Str) -> Size? {
+fn markup_size(text: Str, starts_link: fn(Str) -> Bool) -> Size? {
   if text.starts_with(caption_end) { return caption_end.size }
   after_name = text.strip_prefix("[gallery") else try text.strip_prefix("[caption")
-  if starts_settings(after_name) { (try find_closing(text, ']')) + 1 } else { none }
+  if not starts_settings(after_name) or starts_link(text) { return none }
+  (try find_closing(text, ']')) + 1
 }
 
-// Puts a space in place of each [gallery …], [caption …] and [/caption].
-pub fn without_pictures(paragraph: Str) -> Text {
+// Puts a space in place of each [gallery …], [caption …] and [/caption]. In Markdown, the first two
+// may be a link's label instead, which `starts_link` tells from the text that begins there.
+pub fn without_pictures(paragraph: Str, starts_link: fn(Str) -> Bool) -> Text {
   var shown = "", rest = paragraph
   while rest.find('[') is some(at) {
-    if markup_size(rest[at..]) is some(size) {
+    if markup_size(rest[at..], starts_link) is some(size) {
       shown.add("{rest[..at]} ")
       rest = rest[at + size..]
     } else {
