@@ -289,3 +289,11 @@ test "a link whose label looks like a gallery is a link" {
   blog = open_with(kept.replace("her bees", "her bees gallery size large"))
   expect blog.relatives() == ["{name_a}: 1 of 13 words"]
 }
+
+test "a pasted address ends at the bracket around it, and not at one of its own" {
+  source = each(
+    kept.replace("her bees", "her bees https://x.example/Bee_(insect)_facts"),
+    "(www.x.example){kept}",
+  )
+  blog_with_a(source).check_a_is_found()
+}
