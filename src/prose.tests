@@ -1,3 +1,5 @@
+import random
+import ./generated { pick }
 import ./markup { Grammar, like_picture_markup, picture_markup, words_in }
 import ./words
 
@@ -112,4 +114,15 @@ test "what only looks like WordPress's picture markup is kept, and so is any in 
   text = each(like_picture_markup)
   expect from_html("<p>{text}<p>Jam]").paragraphs == [text, "Jam]"]
   expect from_plain_text("[gallery a=b][/caption]").paragraphs == ["[gallery a=b][/caption]"]
+}
+
+test "an address has all of the brackets that it opens, and ends at any other" (seed: u64) {
+  var rng = random.new(seed)
+  paths = ["/no", "_(no)", "[no]", `{no}`, "((no)no)", "([no])", "?no=1"]
+  address = pick(edit rng, ["www.no.example", "https://no.example"])
+    + List.filled_by(rng.below(4), _ => pick(edit rng, paths)).join("")
+  around = each("one(@)two", "one[@]two", `one{@}two`, "(one [@])two", "one @.)two", "(@)one(@)two")
+  source = around.replace("@", address)
+  found = each(from_plain_text(source), from_html(source))
+  expect words_in(found) == ["one", "two"]
 }
