@@ -31,6 +31,7 @@ None.
 - A site's index page is a post like any other.
 - Apostrophes and the comma in "1,000" are dropped, and other punctuation separates words. Accents matter. Each Chinese character or hiragana is a word.
 - A passage may run across paragraphs. Titles, link addresses, pictures and tags aren't compared, and nor is a pasted address that begins with http://, https:// or www. An opening heading is, if the post's fields give it another title, or its page has a <title>.
+- A pasted address ends at a closing bracket that it didn't open, whether round, square or curly, so `(www.x.example)My` keeps "My".
 - Comments, scripts, styles and the text inside a frame or a player are left out. So are an HTML page's menus, and Markdown's template tags, attribute lists and opening imports. A menu that's never closed ends with the element that it's in.
 - A well-formed Markdown link is read as just its label. Its address may be a template tag, or be on the line after `[name]:`, and its title may have a bracket or be on the line after the address. So one word alone below `[Mum]:` is an address, as it is to Markdown.
 - `[gallery size=large](/photos)` is a link and no gallery, and so is such a `[caption …]`. But `[/caption]` always ends a caption, so the word in `[/caption](Figs)` is kept.

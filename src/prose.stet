@@ -31,6 +31,22 @@ fn starts_address(text: Str, at: Size) -> Bool {
   )
 }
 
+// Returns the size of the address that `text` starts with. It ends at a bracket that it didn't
+// open.
+fn address_size(text: Str) -> Size {
+  var open_counts = [0; 3]
+  for at, byte in text.bytes {
+    if not address_bytes.has(byte) { return at }
+    if "([\{".find(byte) is some(kind) { open_counts[kind] += 1 }
+    if ")]}".find(byte) is some(kind) {
+      if open_counts[kind] == 0 { return at }
+      open_counts[kind] -= 1
+    }
+  }
+
+  text.size
+}
+
 // One web address has enough words to pass for a passage. The punctuation after it is kept.
 fn without_addresses(text: Str) -> Text {
   var shown = "", kept_from: Size = 0
@@ -40,7 +56,7 @@ fn without_addresses(text: Str) -> Text {
     }
 
     shown.add(text[kept_from..at])
-    kept_from = text.skip(at, address_bytes)
+    kept_from = at + address_size(text[at..])
     while closing_marks.has(text[kept_from - 1]) { kept_from -= 1 }
   }
 
