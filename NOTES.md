@@ -57,7 +57,7 @@ None.
 - YAML fields end at "---" or "...". If they never do, or a paragraph of prose comes first, they're just part of the text.
 - YAML may be indented throughout, and a field's name may be in quotes.
 - A quoted value in YAML or TOML runs to its closing quote, and nothing inside it is a field, a table or the closing line. Its lines are joined with spaces. The same goes for a list in brackets. If more than a comment follows that quote or bracket, or there's none, the value is read a line at a time, so `title: 'Tis the season` hides nothing.
-- Among bare fields, a line whose name has several words or is in quotes, or an indented line, belongs to them if a field that the program uses follows it, with only such lines or other fields between. Otherwise it's prose. A name has no comma, stop or markup, and the colon in 10:30 or https:// doesn't end one.
+- Among bare fields, a line whose name has several words, an accent or quotes, or an indented line, belongs to them if a field that the program uses follows it, with only such lines or other fields between. Otherwise it's prose. A name has no comma, stop or markup, and the colon in 10:30 or https:// doesn't end one.
 - The fields that the program uses are title, date, pubDate, publishDate, draft, published, tags, tag, categories and category.
 - In front matter, a comment after a value begins with " # ", so "Issue #4" keeps its number. Tags are split at commas, except in quotes or in a YAML list's item. Of TOML's tables, only taxonomies, params and extra are read.
 - The word filter needs every typed word, whole, in a post's text or title. Categories count as tags, and a tag's case is ignored.

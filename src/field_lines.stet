@@ -90,6 +90,9 @@ const indent_bytes = ascii_set(" \t")
 fn enclosed_line(text: Str, start: Size, syntax: Syntax) -> (Text, Str)? {
   (value, after) = quoted(text[start..], syntax) else try bracketed(text[start..], syntax)
   (line_end, rest) = after.cut('\n')
+
+  // In YAML, a comment needs a space first, so the quote in `color: "#fff"` closes nothing.
+  if syntax is :yaml and line_end.starts_with("#") { return none }
   if is_blank_or_comment(line_end) { (text[..start] + value, try rest) } else { none }
 }
 

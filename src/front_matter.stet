@@ -165,6 +165,7 @@ fn has_long_name(line: Str) -> Bool {
   (name, value) = (line[..at], line[at + 1..])
   is_time = name.bytes.last() is some('0'..='9') and value.get(0) is some('0'..='9')
   starts_field(line)
+    and not name.is_empty()
     and name.bytes.all(byte => name_bytes.has(byte) or byte >= 128 or " .'\"()/&".has(byte))
     and not (name.contains(". ") or is_time or value.starts_with("//"))
 }

@@ -261,7 +261,7 @@ test "a field that the program uses may have a quoted value of several lines" {
 
 test "a quote that's never closed hides no field, and none of the story" {
   opening = each("'Tis the season", `"Bees`, "[Bees", `"Bees" and "wasps`)
-  later = each("", "tags: ['a', \"b\"]\n")
+  later = each("", "tags: ['a', \"b\"]\n", "color: '#fff'\nink: \"#000\"\n")
   story = each("Jam", "The Joneses'\n\nJam\n\n---\n", "It's 6\"\n")
   matter = read("---\ntitle: {opening}\ndraft: true\n{later}---\n{story}")
   expect matter.is_unpublished() and matter.body == "\n{story}"
@@ -275,6 +275,7 @@ test "after bare fields, a line is prose unless a field that the program uses fo
     "Gran said: no\n\nDate: 2015-03-04",
     "Gran said: no\nSo it goes\nDate: 2015-03-04",
     "It rained. Gran said: no\nDate: 2015-03-04",
+    "=)\nDate: 2015-03-04",
     "We met at 10:30\nDate: 2015-03-04",
     "See it at https://x.example\nDate: 2015-03-04",
     "\"No\": she said",
