@@ -62,6 +62,8 @@ With no title field, a post's title is its opening heading. Its date is the firs
 
 A post whose fields say `draft: true` or `published: false`, in any letter case, is unpublished. It's compared and listed, but it's undated whatever else its file says, and it isn't "the draft".
 
+In Markdown, a link is read as just its label. Pictures are left out, and so are settings such as `{.wide width="300"}` after either. Outside code, `didn\'t` is read as "didn't".
+
 In Markdown and HTML, WordPress's `[gallery …]`, `[caption …]` and `[/caption]` are left out, and a caption's own words are kept.
 
 Each well-formed UTF-8 character is read as UTF-8, and each other byte as Windows-1252. If a post has no date, is unpublished, mixes those two or can't be read, the bottom row says so, and `!` gives the details.
@@ -105,6 +107,7 @@ The list of posts:
 - The order of the relatives and of one day's posts, the counts of reused words, the filters' menus, the line "Part of it is older", and that each post with part of a passage is listed, with its longest part.
 - Which of a relative's chains are its retellings: the longest first, the ties, those before and after it, and that none is left out. These and their counts are compared with the slow model, on generated blogs that tell a story from memory.
 - That the Markdown, HTML and plain text readers keep the words that a reader would see, apart from web addresses and WordPress's picture markup, and no others. That's tested on generated posts, which have only the kinds of markup that the tests list.
+- Markdown's escapes, links and their settings, where a pasted address ends, and which lines end a sentence. Each is tested on generated text, against what a reader would see.
 - Reading front matter, dates and the marks of an unpublished post, on generated fields, paths and pages, which have only the forms that the tests list.
 - Reading files, and that a post which can't be read gets a warning, on a disk that fails. Telling the two encodings apart is tested on generated mixes of them.
 - Reading `--ignore` from the command line, refusing a TEXT with no words, the warning, and how ignored text looks on the screens. The relatives are also compared with the slow model when runs of a generated blog are ignored.
