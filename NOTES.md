@@ -34,14 +34,14 @@
 - A pasted address ends at a closing bracket that it didn't open, whether round, square or curly, so `(www.x.example)My` keeps "My".
 - Comments, scripts, styles and the text inside a frame or a player are left out. So are an HTML page's menus, and Markdown's template tags, attribute lists and opening imports. A menu that's never closed ends with the element that it's in.
 - A well-formed Markdown link is read as just its label. Its address may be a template tag, or be on the line after `[name]:`, and its title may have a bracket or be on the line after the address. So one word alone below `[Mum]:` is an address, as it is to Markdown.
-- `[gallery size=large](/photos)` is a link and no gallery, and so is such a `[caption …]`. But `[/caption]` always ends a caption, so the word in `[/caption](Figs)` is kept.
+- `[gallery size=large](/photos)` is a link and no gallery, and so is such a `[caption …]`, unless its paragraph has a `[/caption]` after it. That always ends a caption, so the word in `[/caption](Figs)` is kept.
 - In Markdown, outside code, braces are left out if they come straight after a link or a picture and hold only `.class`, `#id` and `name=value` settings, even over several lines of one paragraph. Braces with other words stay.
 - Outside code, `![name]` is a picture and `[name]` is a link, if the post defines that name. But a number keeps its brackets, so that "bees[1]" still has the word "bees".
 - In Markdown and HTML, `[gallery …]` and `[caption …]` are left out if a `name=value` setting comes straight after the name and the bracket closes in the same paragraph, and so is `[/caption]`. Each separates words. They have to be in lower case, with no space beside the "=". They're kept in Markdown's code, even an indented block, and after a backslash.
 - A caption that's written as a setting, as in `[caption id="1" caption="My first hive"]`, is left out with its bracket.
 - `\[gallery ids="1"\]` is kept in Markdown, since a backslash asks for the bracket to be shown. So the same gallery can relate two such posts.
 - In Markdown, code is compared as prose, and so is a link or a tag that isn't well formed, such as "[laughs](he never did)". Asterisks and backticks don't separate words, unless they're escaped.
-- In Markdown, outside code, a backslash before an ASCII punctuation mark isn't shown, and the mark is ordinary text, never markup. Nor is one that breaks a line, though one that ends a paragraph is. Plain text and HTML keep theirs.
+- In Markdown, outside code, a backslash before an ASCII punctuation mark isn't shown, and the mark is ordinary text, never markup. A backslash that breaks a line isn't shown either, though one that ends a paragraph is. Plain text and HTML keep theirs.
 - Markdown's code is what's in backticks, between fences, or indented four spaces outside a list, a footnote or a block quote. <code> and <pre> don't make it code.
 - Text that's in most posts doesn't interrupt a passage, but is left off its ends. A word isn't among its eight if it's part of such text in either post.
 - Where a relative has a passage more than once, the match that goes on furthest is shown, or the first of equal ones. Passages may overlap, and one whose words are all in others may be left out.

@@ -388,3 +388,7 @@ test "prose below a name in brackets, or below a link's definition, is kept" {
   )
   expect read("{above}\n{line}").paragraphs.join("|").ends_with(line.trim().trim_prefix("> "))
 }
+
+test "a caption whose one word is in round brackets isn't a link" {
+  expect read(`[caption id="no" width=640](Figs)[/caption]`).paragraphs == ["(Figs)"]
+}

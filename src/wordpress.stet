@@ -22,7 +22,13 @@ fn starts_settings(text: Str) -> Bool {
 fn markup_size(text: Str, starts_link: fn(Str) -> Bool) -> Size? {
   if text.starts_with(caption_end) { return caption_end.size }
   after_name = text.strip_prefix("[gallery") else try text.strip_prefix("[caption")
-  if not starts_settings(after_name) or starts_link(text) { return none }
+  if not starts_settings(after_name) { return none }
+
+  // A caption's words may be in round brackets, so one that's closed is no link.
+  if starts_link(text) and not (text.starts_with("[caption") and text.contains(caption_end)) {
+    return none
+  }
+
   (try find_closing(text, ']')) + 1
 }
 
