@@ -1,11 +1,8 @@
 # Notes
 
-## Open questions
-- **Should a short sign-off begin a sentence, when the line above it is long and has no stop?** Today it doesn't, since longer lines are read as wrapped. So if most posts have "…see you next week", "Love, Maggie" and a PS on three lines in a row, the sign-off can still count, against rule 2. A stop or a blank line before it is enough. Starting a sentence at every short line would also discount the "The" of a wrapped "…all night. The", and hide repeats.
-
 ## Rules that must always hold
 1. What's highlighted as reuse is the same words, in the same order, in both posts, whatever their case and punctuation.
-2. Text that's in most of my posts, such as my sign-off, never makes two posts related, even with a PS after it or on the next line.
+2. Text that's in most of my posts, such as my sign-off, never makes two posts related, even with a PS after it or on the next line. The exception is a short sign-off that isn't a sentence of its own, which README.md gives as a limit.
 3. A passage's first appearance is the earliest dated post that contains it, and never a file marked unpublished.
 4. If I've reused a passage, the other post is listed, and never among those that only share words. Markup alone never relates two posts.
 5. A filter shows all the posts that match it, and no others.
