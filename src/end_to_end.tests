@@ -1,58 +1,16 @@
 // Goes from a folder of files to what the screens show.
 import system { FakeDisk }
-import ./archive { Archive }
 import ./filter { Filter }
-import ./folder
-import ./history { Appearance }
 import ./keyboard { check_counts, check_shows, escape, frame_after, screen, text_in }
-import ./relatives
+import ./on_disk { blog_with_a, name_a, name_b, open, open_with, write_post }
+import ./samples { gate, kept }
 import ./screens/styles
 
 with Fs, Disk, FileInfo, FileControl = FakeDisk.new()
 
-fn write(name: Str, bytes: [u8]) { Fs.files["blog/{name}"] = copy bytes }
-
-data Blog { posts: Archive, warnings: List<Text> }
-
-// Adds nine unrelated posts, which end with `sign_off`, to those that the test has written.
-fn open_with(draft: Str, sign_off: Str = "") -> Blog {
-  for day in 1..=9 {
-    write("2020-01-0{day}.md", "Nothing{day} happened{day}.\n\n{sign_off}")
-  }
-
-  Fs.files["draft.md"] = copy draft.bytes
-  contents = folder.load("blog", "draft.md")
-  Blog { posts: Archive.new(contents.posts), warnings: contents.warnings }
-}
-
-// Describes each of the draft's relatives, in both lists.
-fn Blog.relatives(self) -> List<Text> {
-  found = relatives.of(@posts, @posts.draft() else panic("there's a draft"))
-  found.reusing.map(
-    reuse => "{@posts.post(reuse.post).name}: {reuse.passages.size} of {reuse.word_count()} words"
-  ) + found.alike.map(likeness => "{@posts.post(likeness.post).name}: alike")
-}
-
-fn Blog.reuses_anything(self) -> Bool {
-  List.filled_by(@posts.documents.size, id => @posts.oldest_partner(id)).any(id => id is not none)
-}
-
-// Follows the draft's first passage back, and lists the posts that have it.
-fn Blog.timeline(self) -> List<Text> {
-  draft = @posts.draft() else panic("there's a draft")
-  run = relatives.of(@posts, draft).reusing[0].passages[0].left
-  found = history.of(@posts, Appearance { post: draft, run })
-  found.whole.map(each => {
-    post = @posts.post(each.post)
-    "{post.name} {post.date_label()}{if found.first == some(each.post) { " first" } else { "" }}"
-  })
-}
-
-const gate = "Thanks for reading, and mind the gate on your way out."
-
 test "the sign-off's last word doesn't hide a repeat that has that word" {
   cat = "The cat would not come out until Tuesday"
-  write("a.md", "{cat}.\n\n{gate}")
+  write_post("a.md", "{cat}.\n\n{gate}")
   blog = open_with("{cat}.\n\n{gate}", gate)
   expect blog.relatives() == ["a.md: 1 of 8 words"]
 
@@ -64,7 +22,7 @@ test "the sign-off's last word doesn't hide a repeat that has that word" {
 test "the sign-off's last word isn't left off the ends of a passage" {
   (told, love) =
     ("You never know what a hive of bees will do to you", "As ever, my love to all of you.")
-  write("a.md", "{told}. Ours stung.\n\n{love}")
+  write_post("a.md", "{told}. Ours stung.\n\n{love}")
   blog = open_with("{told}. Mine swarmed.\n\n{love}", love)
   expect blog.relatives() == ["a.md: 1 of 12 words"]
   expect text_in(frame_after(blog.posts, ""), styles.reuse) == told
@@ -73,13 +31,13 @@ test "the sign-off's last word isn't left off the ends of a passage" {
 test "a sign-off with a PS after it doesn't make a passage of seven words" {
   sign_off = each(gate, "Love, Maggie")
   text = "Six jars of jelly set overnight.\n\n{sign_off}\n\nPS"
-  write("a.md", "{text} plums")
+  write_post("a.md", "{text} plums")
   expect not open_with("{text} pears", sign_off).reuses_anything()
 }
 
 test "the sign-off's last word is discounted where it ends a post" {
   text = "Seven jars of quince jelly set overnight, Maggie"
-  write("a.md", text)
+  write_post("a.md", text)
   expect not open_with(text, "Love, Maggie").reuses_anything()
 }
 
@@ -87,8 +45,8 @@ const will = "She didn’t know the bees weren’t hers until Gran’s will was 
 
 // Checks that `old_post` is read as the story of the will, and its cost.
 fn warnings_about(old_post: [u8]) -> List<Text> {
-  write("2015-03-04.md", old_post)
-  write("2018-03-04.md", will)
+  write_post("2015-03-04.md", old_post)
+  write_post("2018-03-04.md", will)
   blog = open_with(will)
   expect blog.relatives() == ["2015-03-04.md: 1 of 12 words", "2018-03-04.md: 1 of 12 words"]
   expect blog.timeline()[0] == "2015-03-04.md 2015-03-04 first"
@@ -106,15 +64,13 @@ test "a post that's wholly in Windows-1252 gets no warning" {
   expect warnings_about(concat([encoded, "\n\nIt cost ", [0xa3], "5."])).is_empty()
 }
 
-const story = "My grandmother kept her bees behind the old chapel at Llanfair until the war"
-
-fn write_story(name: Str, fields: Str) { write(name, "---\n{fields}\n---\n{story}") }
+fn write_story(name: Str, fields: Str) { write_post(name, "---\n{fields}\n---\n{kept}") }
 
 test "a file that was never published is listed as undated, and isn't the first appearance" {
   write_story("early.md", "date: 2012-01-01\ndraft: true")
   write_story("2013-01-01-bees.md", "published: false")
   write_story("real.md", "date: 2016-03-04\ndraft: false")
-  blog = open_with(each("", "---\ndraft: true\n---\n") + story)
+  blog = open_with(each("", "---\ndraft: true\n---\n") + kept)
   expect blog.timeline() == [
     "real.md 2016-03-04 first",
     "2013-01-01-bees.md undated",
@@ -132,10 +88,10 @@ test "a post may state its date in a pubDate field, a meta tag or a time element
   write_story("a.md", "pubDate: 2015-03-04")
   write_story("b.md", "date: 2018-03-04\npubDate: 2010-01-01")
   meta = `<meta property="article:published_time" content="2014-03-04T10:00:00+00:00">`
-  write("c.html", meta + `<time datetime="2001-01-01"></time><p>` + story)
+  write_post("c.html", meta + `<time datetime="2001-01-01"></time><p>` + kept)
   menu = `<nav><time datetime="2002-01-01"></time></nav>`
-  write("d.html", menu + `<time datetime="2013-03-04"></time><p>` + story)
-  blog = open_with(story)
+  write_post("d.html", menu + `<time datetime="2013-03-04"></time><p>` + kept)
+  blog = open_with(kept)
   expect blog.timeline() == [
     "d.html 2013-03-04 first",
     "c.html 2014-03-04",
@@ -151,29 +107,12 @@ fn gallery(ids: Str) -> Text {
 }
 
 test "WordPress's picture markup isn't the writer's, but a caption's words are" {
-  write("a.html", "Jam. {gallery("1,2")}")
-  write("b.md", `[caption id="attachment_2" width="640"]` + "{story}[/caption] [laughs]")
-  write("c.md", "[caption this one yourself]")
-  blog = open_with("Toast.\n\n{gallery("7,9")}\n\n{story}\n\n[laughs]")
-  expect blog.relatives() == ["b.md: 1 of 15 words"]
+  write_post("a.html", "Jam. {gallery("1,2")}")
+  write_post("b.md", `[caption id="attachment_2" width="640"]` + "{kept}[/caption] [laughs]")
+  write_post("c.md", "[caption this one yourself]")
+  blog = open_with("Toast.\n\n{gallery("7,9")}\n\n{kept}\n\n[laughs]")
+  expect blog.relatives() == ["b.md: 1 of 11 words"]
   expect blog.posts.documents.any(text => text.post.text == "[caption this one yourself]")
-}
-
-const kept = "My grandmother kept her bees behind the chapel at Llanfair."
-const name_a = "2015-03-04-a.md"
-const name_b = "2019-03-04-b.md"
-
-// Post B and the draft are both `draft`.
-fn blog_with_a(source: Str, draft: Str = kept) -> Blog {
-  write(name_a, source)
-  write(name_b, draft)
-  open_with(draft)
-}
-
-fn Blog.check_a_is_found(self, word_count: Int = 10) {
-  expect @relatives() == [name_a, name_b].map(name => "{name}: 1 of {word_count} words")
-  expect @timeline()[0] == "{name_a} 2015-03-04 first"
-  expect @warnings.is_empty()
 }
 
 test "an escaped apostrophe doesn't hide a repeat" {
@@ -189,7 +128,7 @@ test "Markdown's code, plain text and HTML keep their backslashes" {
     ("2015-03-04.md", each("`@`", "```\n@\n```", "    @")),
     (each("2015-03-04.txt", "2015-03-04.html"), "@"),
   )
-  write(name, around.replace("@", `didn\'t`))
+  write_post(name, around.replace("@", `didn\'t`))
   expect open_with(kept).posts.post(0).text == `didn\'t`
 }
 
@@ -200,12 +139,11 @@ test "a short sign-off relates no posts when a PS is on the next line" {
   )
   end = "\n\n{sign_off}PS "
   for number in 0..5 {
-    write("2020-01-0{number + 1}.{extension}", "Post{number}.{end}Note{number}.")
+    write_post("2020-01-0{number + 1}.{extension}", "Post{number}.{end}Note{number}.")
   }
 
-  write("2021-01-01.{extension}", "Figs. More on that next week.{end}Jam.")
-  Fs.files["draft.{extension}"] = copy "Rain. More on that next week.{end}Tea.".bytes
-  frame = screen(Archive.new(folder.load("blog", "draft.{extension}").posts))
+  write_post("2021-01-01.{extension}", "Figs. More on that next week.{end}Jam.")
+  frame = screen(open("Rain. More on that next week.{end}Tea.", "draft.{extension}").posts)
   check_counts(frame, 0, 0, 0)
   expect text_in(frame, styles.muted).contains("Love, Maggie")
   expect frame.text().contains("Love, Maggie PS Tea.")
@@ -214,7 +152,7 @@ test "a short sign-off relates no posts when a PS is on the next line" {
 test "a word that ends a line in every post still counts toward a passage" {
   end = each("Love,\nMaggie", "It rained all that day and all night. The\nbees stayed in.")
   text = "I love the smell of a warm hive.\n\n{end}"
-  write(name_a, text)
+  write_post(name_a, text)
   expect open_with(text, end).relatives() == ["{name_a}: 1 of 8 words"]
 }
 
@@ -254,7 +192,7 @@ test "a picture's settings relate no posts" {
     " width",
     each(" width", "\nwidth"),
   )
-  write(name_a, "{picture.replace("@", "a")}\n\nFigs.")
+  write_post(name_a, "{picture.replace("@", "a")}\n\nFigs.")
   check_counts(screen(open_with("{picture.replace("@", "b")}\n\nRain.").posts), 0, 0, 0)
 }
 
@@ -285,7 +223,7 @@ test "a link inside a passage doesn't hide it" {
 }
 
 test "a link whose label looks like a gallery is a link" {
-  write(name_a, kept.replace("her bees", "her bees [gallery size=large](/photos)"))
+  write_post(name_a, kept.replace("her bees", "her bees [gallery size=large](/photos)"))
   blog = open_with(kept.replace("her bees", "her bees gallery size large"))
   expect blog.relatives() == ["{name_a}: 1 of 13 words"]
 }

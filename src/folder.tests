@@ -1,9 +1,8 @@
 import file_details
 import system { FakeDisk }
+import ./on_disk { write }
 
 with Fs, Disk, FileInfo, FileControl = FakeDisk.new()
-
-fn write(path: Str, bytes: [u8]) { Fs.files[path] = copy bytes }
 
 fn names(contents: Contents) -> List<Text> { contents.posts.map(found => found.name) }
 

@@ -3,9 +3,15 @@ import ./model { Model }
 import ./post
 import ./samples { blog, overlapping_texts, padded_blog, post_on, story }
 
-// Returns the posts that reuse passages, and those that only share words.
-fn ids(found: Relatives) -> (List<PostId>, List<PostId>) {
-  (found.reusing.map(reuse => reuse.post), found.alike.map(likeness => likeness.post))
+// The posts in each of the three lists.
+data Ids { reusing: List<PostId> = [], retelling: List<PostId> = [], alike: List<PostId> = [] }
+
+fn ids(found: Relatives) -> Ids {
+  Ids {
+    reusing: found.reusing.map(reuse => reuse.post),
+    retelling: found.retelling.map(retold => retold.post),
+    alike: found.alike.map(likeness => likeness.post),
+  }
 }
 
 test "posts that reuse passages are apart from those that share words, with the closest first" {
@@ -17,7 +23,7 @@ test "posts that reuse passages are apart from those that share words, with the 
     "sloe damson medlar quince",
   ])
   found = of(posts, 0)
-  expect ids(found) == ([2, 1], [4, 3])
+  expect ids(found) == Ids { reusing: [2, 1], alike: [4, 3] }
   expect found.reusing.map(reuse => reuse.word_count()) == [10, 9]
   expect found.alike[0].words.map(word => posts.vocabulary.spelling(word))
     == ["quince", "medlar", "damson", "sloe"]
@@ -25,13 +31,13 @@ test "posts that reuse passages are apart from those that share words, with the 
 
 test "two words aren't enough, and numbers and everyday words don't count" {
   expect ids(of(padded_blog(["quince medlar 1987 12 never", "never 12 1987 medlar quince"]), 0))
-    == ([], [])
+    == Ids {}
 }
 
 test "a word has to be outside ignored text in both posts to be shared" {
   texts = ["quince medlar sloe gin", "sloe medlar quince", "sloe gin medlar sloe quince"]
   posts = padded_blog(texts.map(text => copy text), ["sloe gin"])
-  expect [0, 1, 2].map(id => ids(of(posts, id)).1) == [[], [2], [1]]
+  expect [0, 1, 2].map(id => ids(of(posts, id))) == [Ids {}, Ids { alike: [2] }, Ids { alike: [1] }]
 }
 
 test "a word that many posts have in ignored text isn't uncommon" {
@@ -63,17 +69,12 @@ test "giving most posts a sign-off relates no posts that weren't" (
 
   (before, after) = (blog(List.filled_by(texts.size, id => "{texts[id]} {id}")), blog(signed))
   for id in 0..texts.size {
-    (reusing, alike) = ids(of(before, id))
+    Ids { reusing, retelling, alike } = ids(of(before, id))
     found = of(after, id)
     expect found.reusing.all(reuse => reusing.has(reuse.post))
-    retelling = of(before, id).retelling.map(retold => retold.post)
     expect found.retelling.all(retold => (reusing + retelling).has(retold.post))
     expect found.alike.all(likeness => (reusing + alike).has(likeness.post))
   }
-}
-
-fn all_ids(found: Relatives) -> List<PostId> {
-  ids(found).0 + found.retelling.map(retold => retold.post) + ids(found).1
 }
 
 test "an ignored sign-off relates no posts that weren't, however many have it" (
@@ -92,7 +93,7 @@ test "an ignored sign-off relates no posts that weren't, however many have it" (
   })
 
   (before, after) = (blog(plain), blog(signed, [sign_off]))
-  for id in 0..texts.size { expect all_ids(of(after, id)) == all_ids(of(before, id)) }
+  for id in 0..texts.size { expect ids(of(after, id)) == ids(of(before, id)) }
 }
 
 // `reused` has the positions of the words that the model finds in the other post too.
@@ -121,7 +122,7 @@ fn check_relatives(
   found = of(posts, id)
   reused = List.filled_by(own.size, other => slow.reused_words(own, id, other))
   reusing = slow.ids_where(other => other != id and not reused[other].is_empty())
-  expect ids(found).0.sorted() == reusing and posts.oldest_partner(id) == reusing.min()
+  expect ids(found).reusing.sorted() == reusing and posts.oldest_partner(id) == reusing.min()
   expect found.reusing.map(reuse => (-reuse.word_count(), reuse.post)).is_sorted()
   for reuse in found.reusing { check_reuse(slow, id, reuse, reused[reuse.post]) }
 
@@ -130,7 +131,7 @@ fn check_relatives(
 
   retelling =
     slow.ids_where(other => other != id and not reusing.has(other) and not retold[other].is_empty())
-  expect found.retelling.map(each => each.post)
+  expect ids(found).retelling
     == retelling.sorted_by(other => -retold[other].sum(chain => chain.0.size))
   for each in found.retelling { expect places(each.retellings) == retold[each.post] }
   if reusing.is_empty() { expect posts.oldest_chained(id) == retelling.min() }
@@ -139,7 +140,7 @@ fn check_relatives(
   uncommon = slow.uncommon_words(id)
   shared = words_left.map(other => uncommon.filter(word => other.has(word)))
   alike = slow.ids_where(other => other != id and not listed.has(other) and shared[other].size > 2)
-  expect ids(found).1 == alike.sorted_by(other => -shared[other].size)
+  expect ids(found).alike == alike.sorted_by(other => -shared[other].size)
   for likeness in found.alike {
     expect posts.vocabulary.spell_all(likeness.words) == shared[likeness.post].join(", ")
   }
@@ -201,5 +202,5 @@ test "two posts don't reuse a passage by linking to or embedding the same thing"
   )
   format = post.format_of(name) else panic("it's a post")
   texts = ["Jam", "Fog"].map(subject => post.Post.parse(name, format, "{markup}\n\n{subject}").text)
-  expect ids(of(padded_blog(texts), 0)) == ([], [])
+  expect ids(of(padded_blog(texts), 0)) == Ids {}
 }

@@ -6,7 +6,7 @@ import ./keyboard {
   check_counts, check_shows, down, frame_after, lit_panes, note_of, screen, text_in, unspaced,
 }
 import ./post { Post }
-import ./samples { again, bees, fruit, more, post_on, titled }
+import ./samples { again, bees, fruit, more, post_on, titled, unrelated_posts }
 import ./screens/styles
 
 const bees_words =
@@ -16,10 +16,7 @@ const fruit_words = "Quince medlar damson sloe rowan elder hazel walnut"
 
 // Has post A, the draft and any others, with nine unrelated posts that end with `sign_off`.
 fn blog(a: Str, draft: Str, others: [Post] = [], sign_off: Str = "") -> Archive {
-  unrelated = List.filled_by(
-    9,
-    day => post_on("2020-01-0{day + 1}", "Nothing{day} happened{day}.\n{sign_off}"),
-  )
+  unrelated = unrelated_posts("\n{sign_off}")
   Archive.new(unrelated + others + [titled("A", "2015-03-04", a), titled("Draft", "draft", draft)])
 }
 

@@ -6,6 +6,9 @@ import ./post { Post }
 
 pub const story = "my grandmother kept her bees behind the old chapel"
 
+pub const kept = "My grandmother kept her bees behind the chapel at Llanfair."
+pub const gate = "Thanks for reading, and mind the gate on your way out."
+
 pub const bees: Text =
   "My grandmother kept her bees behind the chapel at Llanfair, and on the morning my "
     + "grandfather died she walked up in her slippers and knocked on each hive with the door key."
@@ -29,6 +32,14 @@ pub fn post_on(date: Str, text: Str) -> Post {
 }
 
 pub fn titled(title: Str, date: Str, text: Str) -> Post { Post { ..post_on(date, text), title } }
+
+// Returns nine posts from 2020 that share no word, apart from `ending`.
+pub fn unrelated_posts(ending: Str = "") -> List<Post> {
+  List.filled_by(
+    9,
+    day => titled("U{day}", "2020-01-0{day + 1}", "Nothing{day} happened{day}.{ending}"),
+  )
+}
 
 // Has a post for each year from 2001, so that a text's position is its id.
 pub fn blog(texts: [Text], ignored: [Text] = []) -> Archive {

@@ -5,23 +5,20 @@ import ./keyboard {
   check_counts, check_shows, down, escape, lit_panes, note_of, screen, text_in, unspaced,
 }
 import ./post { Post }
-import ./samples { again, bees, fruit, more, titled }
+import ./samples { again, bees, fruit, gate, more, titled, unrelated_posts }
 import ./screens/styles
 
 const opening = "If you enjoyed this post, please subscribe to my weekly newsletter"
 const plug: Text = "{opening}, follow me on Mastodon, or buy a jar of honey from the farm shop."
-const gate = "Thanks for reading, and mind the gate on your way out."
 
 // Has nine unrelated posts, three that end with the plug, the draft and any others.
 fn blog(draft: Str, ignored: [Text], others: [Post] = []) -> Archive {
-  unrelated =
-    List.filled_by(9, day => titled("U{day}", "2020-01-0{day + 1}", "Nothing{day} happened{day}."))
   plugged = [
     titled("S1", "2022-03-04", "Jam.\n{plug}"),
     titled("S2", "2023-03-04", "Tea.\n{plug}"),
     titled("S3", "2024-03-04", "Eggs.\n{plug}"),
   ]
-  Archive.new(unrelated + plugged + others + [titled("Draft", "draft", draft)], ignored)
+  Archive.new(unrelated_posts() + plugged + others + [titled("Draft", "draft", draft)], ignored)
 }
 
 fn post_a(text: Str) -> Post { titled("A", "2015-03-04", text) }
