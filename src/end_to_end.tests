@@ -1,45 +1,11 @@
-// Goes from a folder of files to what the screens show.
+// Goes from a folder of files, with their encodings, fields and markup, to what the screens show.
 import system { FakeDisk }
 import ./filter { Filter }
-import ./keyboard { check_counts, check_shows, escape, frame_after, screen, text_in }
-import ./on_disk { blog_with_a, name_a, name_b, open, open_with, write_post }
-import ./samples { gate, kept }
-import ./screens/styles
+import ./keyboard { check_counts, check_shows, escape, screen }
+import ./on_disk { blog_with_a, name_a, name_b, open_with, write_post }
+import ./samples { kept }
 
 with Fs, Disk, FileInfo, FileControl = FakeDisk.new()
-
-test "the sign-off's last word doesn't hide a repeat that has that word" {
-  cat = "The cat would not come out until Tuesday"
-  write_post("a.md", "{cat}.\n\n{gate}")
-  blog = open_with("{cat}.\n\n{gate}", gate)
-  expect blog.relatives() == ["a.md: 1 of 8 words"]
-
-  frame = frame_after(blog.posts, "")
-  expect text_in(frame, styles.reuse) == cat
-  expect text_in(frame, styles.muted).contains(gate.trim_suffix("."))
-}
-
-test "the sign-off's last word isn't left off the ends of a passage" {
-  (told, love) =
-    ("You never know what a hive of bees will do to you", "As ever, my love to all of you.")
-  write_post("a.md", "{told}. Ours stung.\n\n{love}")
-  blog = open_with("{told}. Mine swarmed.\n\n{love}", love)
-  expect blog.relatives() == ["a.md: 1 of 12 words"]
-  expect text_in(frame_after(blog.posts, ""), styles.reuse) == told
-}
-
-test "a sign-off with a PS after it doesn't make a passage of seven words" {
-  sign_off = each(gate, "Love, Maggie")
-  text = "Six jars of jelly set overnight.\n\n{sign_off}\n\nPS"
-  write_post("a.md", "{text} plums")
-  expect not open_with("{text} pears", sign_off).reuses_anything()
-}
-
-test "the sign-off's last word is discounted where it ends a post" {
-  text = "Seven jars of quince jelly set overnight, Maggie"
-  write_post("a.md", text)
-  expect not open_with(text, "Love, Maggie").reuses_anything()
-}
 
 const will = "She didn’t know the bees weren’t hers until Gran’s will was read."
 
@@ -130,30 +96,6 @@ test "Markdown's code, plain text and HTML keep their backslashes" {
   )
   write_post(name, around.replace("@", `didn\'t`))
   expect open_with(kept).posts.post(0).text == `didn\'t`
-}
-
-test "a short sign-off relates no posts when a PS is on the next line" {
-  (extension, sign_off) = each(
-    (each("md", "txt"), each("Love, Maggie\n", "Love, Maggie  \n", "Love,\nMaggie\n")),
-    ("md", each("Love, Maggie\\\n", "Love, Maggie<br>")),
-  )
-  end = "\n\n{sign_off}PS "
-  for number in 0..5 {
-    write_post("2020-01-0{number + 1}.{extension}", "Post{number}.{end}Note{number}.")
-  }
-
-  write_post("2021-01-01.{extension}", "Figs. More on that next week.{end}Jam.")
-  frame = screen(open("Rain. More on that next week.{end}Tea.", "draft.{extension}").posts)
-  check_counts(frame, 0, 0, 0)
-  expect text_in(frame, styles.muted).contains("Love, Maggie")
-  expect frame.text().contains("Love, Maggie PS Tea.")
-}
-
-test "a word that ends a line in every post still counts toward a passage" {
-  end = each("Love,\nMaggie", "It rained all that day and all night. The\nbees stayed in.")
-  text = "I love the smell of a warm hive.\n\n{end}"
-  write_post(name_a, text)
-  expect open_with(text, end).relatives() == ["{name_a}: 1 of 8 words"]
 }
 
 // Each of these has "@" for the value of its draft field.

@@ -1,18 +1,81 @@
-// Goes from a blog whose sign-off isn't in most posts to what the screens show, at 80x24.
+// Goes from a blog with a sign-off to what the screens show. The first tests are of one that most
+// posts have, and the rest of one that takes --ignore.
+import system { FakeDisk }
 import extra/tui { Frame }
 import ./archive { Archive }
 import ./keyboard {
-  check_counts, check_shows, down, escape, lit_panes, note_of, screen, text_in, unspaced,
+  check_counts, check_shows, down, escape, frame_after, lit_panes, note_of, screen, text_in,
+  unspaced,
 }
+import ./on_disk { name_a, open, open_with, write_post }
 import ./post { Post }
 import ./samples { again, bees, fruit, gate, more, titled, unrelated_posts }
 import ./screens/styles
+
+with Fs, Disk, FileInfo, FileControl = FakeDisk.new()
+
+test "the sign-off's last word doesn't hide a repeat that has that word" {
+  cat = "The cat would not come out until Tuesday"
+  write_post("a.md", "{cat}.\n\n{gate}")
+  blog = open_with("{cat}.\n\n{gate}", gate)
+  expect blog.relatives() == ["a.md: 1 of 8 words"]
+
+  frame = frame_after(blog.posts, "")
+  expect text_in(frame, styles.reuse) == cat
+  expect text_in(frame, styles.muted).contains(gate.trim_suffix("."))
+}
+
+test "the sign-off's last word isn't left off the ends of a passage" {
+  (told, love) =
+    ("You never know what a hive of bees will do to you", "As ever, my love to all of you.")
+  write_post("a.md", "{told}. Ours stung.\n\n{love}")
+  blog = open_with("{told}. Mine swarmed.\n\n{love}", love)
+  expect blog.relatives() == ["a.md: 1 of 12 words"]
+  expect text_in(frame_after(blog.posts, ""), styles.reuse) == told
+}
+
+test "a sign-off with a PS after it doesn't make a passage of seven words" {
+  sign_off = each(gate, "Love, Maggie")
+  text = "Six jars of jelly set overnight.\n\n{sign_off}\n\nPS"
+  write_post("a.md", "{text} plums")
+  expect not open_with("{text} pears", sign_off).reuses_anything()
+}
+
+test "the sign-off's last word is discounted where it ends a post" {
+  text = "Seven jars of quince jelly set overnight, Maggie"
+  write_post("a.md", text)
+  expect not open_with(text, "Love, Maggie").reuses_anything()
+}
+
+test "a short sign-off relates no posts when a PS is on the next line" {
+  (extension, sign_off) = each(
+    (each("md", "txt"), each("Love, Maggie\n", "Love, Maggie  \n", "Love,\nMaggie\n")),
+    ("md", each("Love, Maggie\\\n", "Love, Maggie<br>")),
+  )
+  end = "\n\n{sign_off}PS "
+  for number in 0..5 {
+    write_post("2020-01-0{number + 1}.{extension}", "Post{number}.{end}Note{number}.")
+  }
+
+  write_post("2021-01-01.{extension}", "Figs. More on that next week.{end}Jam.")
+  frame = screen(open("Rain. More on that next week.{end}Tea.", "draft.{extension}").posts)
+  check_counts(frame, 0, 0, 0)
+  expect text_in(frame, styles.muted).contains("Love, Maggie")
+  expect frame.text().contains("Love, Maggie PS Tea.")
+}
+
+test "a word that ends a line in every post still counts toward a passage" {
+  end = each("Love,\nMaggie", "It rained all that day and all night. The\nbees stayed in.")
+  text = "I love the smell of a warm hive.\n\n{end}"
+  write_post(name_a, text)
+  expect open_with(text, end).relatives() == ["{name_a}: 1 of 8 words"]
+}
 
 const opening = "If you enjoyed this post, please subscribe to my weekly newsletter"
 const plug: Text = "{opening}, follow me on Mastodon, or buy a jar of honey from the farm shop."
 
 // Has nine unrelated posts, three that end with the plug, the draft and any others.
-fn blog(draft: Str, ignored: [Text], others: [Post] = []) -> Archive {
+fn plugged_blog(draft: Str, ignored: [Text], others: [Post] = []) -> Archive {
   plugged = [
     titled("S1", "2022-03-04", "Jam.\n{plug}"),
     titled("S2", "2023-03-04", "Tea.\n{plug}"),
@@ -30,7 +93,7 @@ fn check_dim(frame: Frame, text: Str) {
 
 test "a sign-off that isn't in most posts relates them, unless it's ignored just as it is" {
   ignored = each<List<Text>>([], [plug.replace("honey", "jam")])
-  posts = blog("Rain.\n{plug}", ignored)
+  posts = plugged_blog("Rain.\n{plug}", ignored)
   check_counts(screen(posts), 3, 0, 0)
   check_shows(screen(posts), [
     "S1",
@@ -45,7 +108,9 @@ test "a sign-off that isn't in most posts relates them, unless it's ignored just
 }
 
 test "an ignored sign-off is dim and relates nothing, but the word filter still finds it" {
-  posts = blog("Rain.\n{plug}", [each(plug, plug.upper_ascii().replace(",", "").replace(".", ""))])
+  posts = plugged_blog("Rain.\n{plug}", [
+    each(plug, plug.upper_ascii().replace(",", "").replace(".", "")),
+  ])
   check_counts(screen(posts), 0, 0, 0)
   check_dim(screen(posts), plug)
   expect lit_panes(screen(posts), style => style.underline).is_empty()
@@ -61,14 +126,14 @@ test "an ignored sign-off is dim and relates nothing, but the word filter still 
 }
 
 test "a retelling is all that's left once the sign-off is ignored" {
-  posts = blog("{again}\n{plug}", [plug], [post_a(bees)])
+  posts = plugged_blog("{again}\n{plug}", [plug], [post_a(bees)])
   check_counts(screen(posts), 0, 1, 0)
   check_shows(screen(posts), ["2015-03-04  A", "1 retelling, 13 key words"])
   expect note_of(posts, "Draft") == "retells 2015"
 }
 
 test "posts with only part of the sign-off are related to each other, and to no others" {
-  posts = blog(
+  posts = plugged_blog(
     "Rain.\n{plug}",
     [plug],
     [titled("P", "2016-03-04", "{opening}."), titled("Q", "2017-03-04", "{opening}.")],
@@ -82,14 +147,14 @@ test "posts with only part of the sign-off are related to each other, and to no 
 
 test "two sign-offs may be ignored" {
   (draft, others) = ("{gate}\n{plug}", [post_a("Figs.\n{gate}")])
-  frame = screen(blog(draft, [plug], others))
+  frame = screen(plugged_blog(draft, [plug], others))
   check_counts(frame, 1, 0, 0)
   check_shows(frame, ["2015-03-04  A", "1 passage, 11 words"])
-  check_counts(screen(blog(draft, [plug, gate], others)), 0, 0, 0)
+  check_counts(screen(plugged_blog(draft, [plug, gate], others)), 0, 0, 0)
 }
 
 test "a key word is picked out in the story, and dim in ignored text" {
-  posts = blog("{more}\nQuince jelly for sale.", ["Quince jelly for sale"], [post_a(fruit)])
+  posts = plugged_blog("{more}\nQuince jelly for sale.", ["Quince jelly for sale"], [post_a(fruit)])
   frame = screen(posts)
   check_shows(frame, ["Retell it (1)", "2015-03-04  A", "1 retelling, 8 key words"])
   expect text_in(frame, styles.key_word) == "Quince medlar damson sloe rowan elder hazel walnut"
@@ -99,7 +164,7 @@ test "a key word is picked out in the story, and dim in ignored text" {
 
 test "an uncommon word isn't lit in ignored text, and the posts aren't lined up there" {
   sale = "QUINCE jelly for sale."
-  posts = blog("{sale}\nQuince, sloe, medlar.", [sale], [post_a("{sale}\n{fruit}")])
+  posts = plugged_blog("{sale}\nQuince, sloe, medlar.", [sale], [post_a("{sale}\n{fruit}")])
   check_counts(screen(posts), 0, 0, 1)
   expect text_in(screen(posts), styles.uncommon_word) == "Quince sloe medlar"
   check_dim(screen(posts), sale)
