@@ -1,8 +1,8 @@
 // Goes from a folder of files, with their encodings, fields and markup, to what the screens show.
 import system { FakeDisk }
 import ./filter { Filter }
-import ./keyboard { check_counts, check_shows, escape, screen }
-import ./on_disk { blog_with_a, name_a, name_b, open_with, write_post }
+import ./keyboard { check_counts, check_shows, end_key, escape, frame_after, home_key, screen }
+import ./on_disk { blog_with_a, name_a, name_b, open, open_with, write_post, write_unrelated_posts }
 import ./samples { kept }
 
 with Fs, Disk, FileInfo, FileControl = FakeDisk.new()
@@ -176,4 +176,61 @@ test "a pasted address ends at the bracket around it, and not at one of its own"
     "(www.x.example){kept}",
   )
   blog_with_a(source).check_a_is_found()
+}
+
+test "an address may have spaces if it begins with a slash" {
+  source = each(
+    kept.replace("her bees", "[her bees](/my first hive)"),
+    kept.replace("her bees", "[her bees][1]") + "\n\n[1]: /my first hive",
+  )
+  blog_with_a(source).check_a_is_found()
+}
+
+test "other words in round brackets after a label are prose" {
+  blog = blog_with_a(kept.replace("her bees", "[her bees](my first hive)"))
+  expect blog.relatives() == ["{name_b}: 1 of 10 words", "{name_a}: alike"]
+  expect blog.timeline()[0] == "{name_b} 2019-03-04 first"
+}
+
+test "a code tag doesn't make code in Markdown, and nor does an indent in a quote or a list" {
+  (around, shown) = each(
+    (each("<code>@</code>", "<pre>@</pre>", ">     @"), "didn't"),
+    ("- Jam\n\n        @", "Jam\ndidn't"),
+    ("Jam\n\n    @", "Jam\ndidn\\'t"),
+  )
+  expect blog_with_a(around.replace("@", `didn\'t`)).posts.post(0).text == shown
+}
+
+test "a space doesn't separate tags, and a draft field of yes is no mark" {
+  blog = blog_with_a("---\ntags: bees family\ndraft: yes\n---\n{kept}")
+  blog.check_a_is_found()
+  expect blog.posts.post(0).tags == ["bees family"]
+}
+
+test "an unpublished post counts among most posts" {
+  write_post(name_a, kept)
+  write_post("c.md", "---\ndraft: true\n---\n{kept}")
+  write_post("2020-01-01.md", "Jam.")
+  expect open(kept).relatives().is_empty()
+
+  write_post("2020-01-02.md", "Figs.")
+  expect open(kept).relatives() == ["{name_a}: 1 of 10 words", "c.md: 1 of 10 words"]
+}
+
+test "End and Home select the last and the first relative, whichever lists they're in" {
+  write_post("2016-03-04.md", "Llanfair, chapel, grandmother.")
+  posts = blog_with_a(kept).posts
+  check_shows(screen(posts, "{end_key}\r"), ["Side by side", "draft.md", "2016-03-04.md"])
+  check_shows(screen(posts, "{end_key}{home_key}\r"), ["Side by side", "draft.md", name_a])
+}
+
+test "a draft with an unknown extension, or none, is plain text" {
+  write_post(name_a, kept)
+  write_unrelated_posts()
+  linked = kept.replace("her bees", "[her bees](/x)")
+  expect open(linked, "draft.md").relatives() == ["{name_a}: 1 of 10 words"]
+
+  blog = open(linked, each("draft.doc", "draft"))
+  expect blog.relatives() == ["{name_a}: alike"]
+  check_shows(frame_after(blog.posts, ""), ["[her bees](/x)"])
 }

@@ -8,6 +8,8 @@ import ./samples { post_on, story }
 
 pub const up = "\x1b[A"
 pub const down = "\x1b[B"
+pub const home_key = "\x1b[H"
+pub const end_key = "\x1b[F"
 pub const page_up = "\x1b[5~"
 pub const page_down = "\x1b[6~"
 pub const escape = "\x1b"
@@ -73,9 +75,11 @@ pub fn lit_panes(frame: Frame, is_lit: fn(Style) -> Bool) -> List<Text> {
 
 pub fn screen(posts: Archive, keys: Str = "") -> Frame { frame_after(posts, keys, (80, 24)) }
 
-// Checks that the screen has each of these, in this order.
-pub fn check_shows(frame: Frame, parts: [Text]) {
-  var rest = frame.text()
+pub fn check_shows(frame: Frame, parts: [Text]) { check_in_order(frame.text(), parts) }
+
+// Checks that the text has each of these, in this order.
+pub fn check_in_order(text: Str, parts: [Text]) {
+  var rest: Text = text
   for part in parts {
     expect rest.contains(part)
     rest = copy (rest.cut_text(part).1 else panic("it's there"))

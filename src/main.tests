@@ -2,7 +2,9 @@
 import sockets { FakeSignals }
 import system { FakeDisk, FakeEnv, FakeLog, FakeStdin, FakeStdout }
 import unix { FakeTerminal }
-import ./samples { story }
+import ./keyboard { check_in_order }
+import ./on_disk { name_a, name_b, write, write_post, write_unrelated_posts }
+import ./samples { kept, story }
 
 fn disk() -> FakeDisk {
   var files = FakeDisk.new()
@@ -94,4 +96,22 @@ test "a text that isn't found gets one warning, which quotes it, before those ab
 
   (_, later) = drawn.cut_text("--ignore “Kept her WASPS!” wasn't found")
   expect later is some(rest) and rest.contains("undated.md has no date")
+}
+
+test "a text that's only in a title isn't found, and hides no repeat" {
+  Fs.files.clear()
+  write_post(name_a, "---\ntitle: Buy my honey\n---\n{kept}")
+  write_post(name_b, kept)
+  write_unrelated_posts()
+  write("draft.md", kept)
+  drawn = drawn_with(["blog", "draft.md", "--ignore", "Buy my honey"], "!")
+  check_in_order(drawn, [
+    "Reuse passages (2)",
+    "2015-03-04  Buy my honey",
+    "1 passage, 10 words",
+    name_b,
+    "1 passage, 10 words",
+    "! 1 warning",
+    "--ignore “Buy my honey” wasn't found",
+  ])
 }

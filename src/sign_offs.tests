@@ -64,6 +64,18 @@ test "a short sign-off relates no posts when a PS is on the next line" {
   expect frame.text().contains("Love, Maggie PS Tea.")
 }
 
+test "a short sign-off still counts straight below a long line, unless that has a stop" {
+  stop = each("", ".")
+  end = "{stop}\nLove, Maggie\nPS "
+  for day in 0..5 {
+    write_post("2020-01-0{day + 1}.md", "It was day {day}{end}Note{day}.")
+  }
+
+  write_post(name_a, "Figs. More on that next week{end}Jam.")
+  expect open("Rain. More on that next week{end}Tea.").relatives().join("|")
+    == if stop.is_empty() { "{name_a}: 1 of 8 words" } else { "" }
+}
+
 test "a word that ends a line in every post still counts toward a passage" {
   end = each("Love,\nMaggie", "It rained all that day and all night. The\nbees stayed in.")
   text = "I love the smell of a warm hive.\n\n{end}"
