@@ -1,13 +1,14 @@
 // Finds the prose in Markdown. Addresses, pictures and tags are left out, since a reader doesn't
 // see them, and they would break up a passage or pass for uncommon words. What only looks like one
 // of those is kept, since a word that's dropped here can never be found.
-import html
 import unicode
 import ./brackets { find_closing }
-import ./link_settings
-import ./link_targets
+import ./markdown/hidden
+import ./markdown/tags
+import ./markdown/link_settings
+import ./markdown/link_targets
 import ./prose { Prose }
-import ./verbatim
+import ./markdown/verbatim
 import ./wordpress
 
 type Line = blank | link_target(Str) | underline | heading(Str) | item(Str) | continuation(Str)
@@ -120,96 +121,6 @@ fn without_links(source: Str, targets: Set<Text>, is_code: Bool) -> Text {
   without_outer_links(without_outer_links(source, targets, is_code), targets, is_code)
 }
 
-// Puts `gap` in place of everything from each `open` to the next `close`. One that isn't closed
-// before the next `open` is just text.
-fn without_enclosed(source: Str, open: Str, close: Str, gap: Str = "") -> Text {
-  (before, some(rest)) = source.cut_text(open) else return source
-  var shown: Text = before
-  for part in rest.split_text(open) {
-    if part.cut_text(close) is (_, some(after)) {
-      shown.add(gap + after)
-    } else {
-      shown.add(open + part)
-    }
-  }
-
-  shown
-}
-
-const name_bytes =
-  ascii_set_where(byte => byte.is_letter() or byte.is_digit() or byte is '-' | '_' | ':')
-
-const value_bytes = ascii_set_where(byte => byte is not ' ' | '\n' | '<' | '>')
-
-// Returns what follows the attribute that `text` starts with. MDX puts a value in braces.
-fn after_attribute(text: Str) -> Str? {
-  if not (try text.get(0)).is_letter() { return none }
-  rest = text[text.skip(0, name_bytes)..].trim_start()
-  value = (rest.strip_prefix("=") else return rest).trim_start()
-  match value.get(0) {
-    some('"') => value[1..].cut('"').1
-    some('\'') => value[1..].cut('\'').1
-    some('{') => value.cut('}').1
-    else => value[value.skip(0, value_bytes)..]
-  }
-}
-
-// Reads the tag or the address that follows a "<", as its element's name and the text after it.
-fn tag(text: Str) -> (Text, Str)? {
-  inside = text.trim_prefix("/")
-  if not (try inside.get(0)).is_letter() { return none }
-
-  word = inside[..inside.skip(0, value_bytes)]
-  if (word.has(':') or word.has('@')) and inside[word.size..].strip_prefix(">") is some(after) {
-    return ("", after)
-  }
-
-  name = inside[..inside.skip(0, name_bytes)]
-  var rest = inside[name.size..].trim_start()
-  loop {
-    if rest.trim_prefix("/").strip_prefix(">") is some(after) { return (name.lower_ascii(), after) }
-    rest = (try after_attribute(rest)).trim_start()
-  }
-}
-
-// An HTML tokenizer would take all of "x<y, but z>y" for a tag.
-fn without_tags(source: Str) -> Text {
-  var shown = "", rest = source
-  while rest.cut('<') is (before, some(inside)) {
-    if tag(inside) is some((element, after)) {
-      if element == "br" {
-        // With a newline beside it, it still ends only one line.
-        shown.add("{before.trim_end()}\n")
-        rest = after.trim_start()
-      } else {
-        shown.add(before)
-        if prose.separates_words(element) { shown.push(' ') }
-        rest = after
-      }
-    } else {
-      shown.add("{before}<")
-      rest = inside
-    }
-  }
-
-  shown + rest
-}
-
-// Unlike HTML, Markdown needs a reference's semicolon, so "this&not that" has none.
-fn unescaped(source: Str) -> Text {
-  (before, some(rest)) = source.cut('&') else return source
-  parts = rest.split('&').map(part => {
-    name = part.trim_prefix("#")
-    if name.get(name.skip(0, name_bytes)) == some(';') {
-      html.unescape("&{part}")
-    } else {
-      "&{part}"
-    }
-  })
-
-  before + parts.join("")
-}
-
 // `code_size` is how much of the paragraph's start is an indented block of code.
 fn without_markup(paragraph: Str, targets: Set<Text>, code_size: Size = 0) -> Text {
   outside_code = wordpress.without_pictures(
@@ -217,36 +128,10 @@ fn without_markup(paragraph: Str, targets: Set<Text>, code_size: Size = 0) -> Te
     text => starts_link(text, targets),
   )
   code = without_links(paragraph[..code_size], targets, is_code: true)
-  shown = without_tags(code + without_links(outside_code, targets, is_code: false))
+  shown = tags.without_tags(code + without_links(outside_code, targets, is_code: false))
 
   // Jekyll puts a link's or a picture's attributes after it, as in {:target="_blank"}.
-  unescaped(without_enclosed(shown, `{:`, `}`).replace("*", "").replace("`", ""))
-}
-
-// Comments, the template tags of Jekyll and Hugo, and embedded scripts and styles.
-const hidden: List<(Str, Str)> = [
-  ("<!--", "-->"),
-  (`{/*`, `*/}`),
-  (`{{`, `}}`),
-  (`{%`, `%}`),
-  ("<script", "</script>"),
-  ("<SCRIPT", "</SCRIPT>"),
-  ("<style", "</style>"),
-  ("<STYLE", "</STYLE>"),
-]
-
-const players: [Str; 3] = ["iframe", "video", "audio"]
-
-fn is_import(line: Str) -> Bool {
-  (_, some(path)) = line.cut_text(" from ") else return false
-  line.starts_with("import ") and path.get(0) is some('"' | '\'') and not path.trim().has(' ')
-}
-
-// MDX may begin with lines such as `import Figure from "./figure"`.
-fn without_imports(source: Str) -> Str {
-  var rest = source
-  while rest.trim_start().cut('\n') is (line, some(after)) and is_import(line) { rest = after }
-  rest
+  verbatim.decoded(hidden.without_enclosed(shown, `{:`, `}`).replace("*", "").replace("`", ""))
 }
 
 // As in a list's item, the paragraphs that are indented after this aren't code.
@@ -255,12 +140,8 @@ fn starts_footnote(line: Str) -> Bool {
 }
 
 pub fn read(source: Str) -> Prose {
-  var visible = link_targets.unwrap_definitions(verbatim.protect(without_imports(source)))
-  for (open, close) in hidden { visible = without_enclosed(visible, open, close) }
-  for name in players {
-    visible = without_enclosed(visible, "<{name}", "</{name}>", gap: " ")
-  }
-
+  protected = verbatim.protect(hidden.without_imports(source))
+  visible = hidden.visible_part(link_targets.unwrap_definitions(protected))
   lines = visible.lines()
   var targets = Set<Text>()
   for line in lines {

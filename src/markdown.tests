@@ -179,8 +179,8 @@ test "code that has the end of a template or a comment doesn't close a stray sta
 
 test "nothing is hidden unless both of its marks are outside code" {
   (open, close) = each(
-    hidden.map(((start, end)) => ("{start}", "{end}"))
-      + players.map(name => ("<{name}", "</{name}>"))
+    hidden.marks.map(((start, end)) => ("{start}", "{end}"))
+      + hidden.players.map(name => ("<{name}", "</{name}>"))
   )
   code = each("`@`", "`` @ ``", "```\n@\n```", "> ~~~\n> @\n> ~~~")
   (before, after) = each((code.replace("@", open), close), (open, code.replace("@", close)))

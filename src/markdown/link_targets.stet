@@ -1,6 +1,6 @@
 // Reads the address and the title of a well-formed Markdown link, which may be wrapped and may hold
 // any bracket. It's strict, since prose that passed for either would be lost.
-import ./brackets { max_nesting }
+import ../brackets { max_nesting }
 import ./verbatim
 
 const angle_ends = ascii_set("<>\n")

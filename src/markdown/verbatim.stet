@@ -1,5 +1,11 @@
 // Protects the parts of Markdown that are shown as they're written: code, and what follows a
 // backslash. Otherwise a "<!--" that's quoted there would hide the prose up to the next comment.
+//
+// `protect` writes their marks as references, such as "&#60;", which no later pass takes for
+// markup. What it writes isn't fit to show until `without_escapes` has taken out the backslashes,
+// and `decoded` the references.
+import html
+import ./tags
 
 // Returns a line without its indent, or the marks of a block quote.
 pub fn unquoted(source: Str) -> Str {
@@ -26,7 +32,6 @@ fn closes(line: Str, opening: Str) -> Bool {
   line.starts_with(opening) and fence_of(line) == some(line)
 }
 
-// References are decoded last, so they're never markup.
 fn reference(char: Char) -> Text { "&#{Int(char)};" }
 
 // Writes the characters that could make some markup as references.
@@ -118,4 +123,20 @@ pub fn protect(source: Str) -> Text {
   }
 
   done + protect_paragraph(paragraph)
+}
+
+// Decodes the references that `protect` wrote, and the writer's own. Unlike HTML, Markdown needs a
+// reference's semicolon, so "this&not that" has none.
+pub fn decoded(source: Str) -> Text {
+  (before, some(rest)) = source.cut('&') else return source
+  parts = rest.split('&').map(part => {
+    name = part.trim_prefix("#")
+    if name.get(name.skip(0, tags.name_bytes)) == some(';') {
+      html.unescape("&{part}")
+    } else {
+      "&{part}"
+    }
+  })
+
+  before + parts.join("")
 }
