@@ -3,6 +3,7 @@
 // of those is kept, since a word that's dropped here can never be found.
 import unicode
 import ./brackets { find_closing }
+import ./markdown/blocks { Block }
 import ./markdown/hidden
 import ./markdown/tags
 import ./markdown/link_settings
@@ -11,29 +12,8 @@ import ./prose { Prose }
 import ./markdown/verbatim
 import ./wordpress
 
-type Line = blank | link_target(Str) | underline | heading(Str) | item(Str) | continuation(Str)
-
-// `is_in_paragraph` says that the line before was part of a paragraph, and not of a list.
-fn classify(source: Str, is_in_paragraph: Bool) -> Line {
-  line = verbatim.unquoted(source)
-  if target_name(line) is some(name) { return :link_target(name) }
-  if line.bytes.all(byte => byte is '-' | '*' | '_' | ' ') { return :blank }
-  if line.bytes.all(byte => byte == '=') { return :underline }
-
-  (marker, some(text)) = line.cut(' ') else return :continuation(line)
-  if marker.bytes.all(byte => byte == '#') { return :heading(text.trim_suffix(" {marker}")) }
-  if is_list_marker(marker, is_in_paragraph) { :item(text) } else { :continuation(line) }
-}
-
-// A wrapped line that begins "12. " or "1984. " has the end of a sentence there.
-fn is_list_marker(marker: Str, is_in_paragraph: Bool) -> Bool {
-  if marker is "-" | "*" | "+" { return true }
-  number = marker.strip_suffix(".") else marker.strip_suffix(")") else return false
-  if is_in_paragraph { number == "1" } else { number.size <= 2 and number.to_u64() is not none }
-}
-
 // Returns the name in a line such as `[name]: address`.
-fn target_name(line: Str) -> Str? {
+pub fn target_name(line: Str) -> Str? {
   (name, rest) = (try line.strip_prefix("[")).cut(']')
   address = try rest?.strip_prefix(":")
   if is_address(address) and not address.is_blank() and not name.starts_with("^") {
@@ -121,22 +101,16 @@ fn without_links(source: Str, targets: Set<Text>, is_code: Bool) -> Text {
   without_outer_links(without_outer_links(source, targets, is_code), targets, is_code)
 }
 
-// `code_size` is how much of the paragraph's start is an indented block of code.
-fn without_markup(paragraph: Str, targets: Set<Text>, code_size: Size = 0) -> Text {
+fn shown_text(block: Block, targets: Set<Text>) -> Text {
   outside_code = wordpress.without_pictures(
-    verbatim.without_escapes(paragraph[code_size..]),
+    verbatim.without_escapes(block.prose),
     text => starts_link(text, targets),
   )
-  code = without_links(paragraph[..code_size], targets, is_code: true)
+  code = without_links(block.code, targets, is_code: true)
   shown = tags.without_tags(code + without_links(outside_code, targets, is_code: false))
 
   // Jekyll puts a link's or a picture's attributes after it, as in {:target="_blank"}.
   verbatim.decoded(hidden.without_enclosed(shown, `{:`, `}`).replace("*", "").replace("`", ""))
-}
-
-// As in a list's item, the paragraphs that are indented after this aren't code.
-fn starts_footnote(line: Str) -> Bool {
-  line.starts_with("[^") and line.cut(']').1?.get(0) == some(':')
 }
 
 pub fn read(source: Str) -> Prose {
@@ -145,39 +119,14 @@ pub fn read(source: Str) -> Prose {
   lines = visible.lines()
   var targets = Set<Text>()
   for line in lines {
-    if classify(line, false) is :link_target(name) { targets.add(name_key(name)) }
+    if target_name(verbatim.unquoted(line)) is some(name) { targets.add(name_key(name)) }
   }
 
-  var found = Prose {}, pending = "", is_in_item = false
-  var is_in_list = false, code_size: Size = 0
-  for source_line in lines {
-    line = classify(source_line, not pending.is_empty() and not is_in_item)
-    is_code = code_size == pending.size and verbatim.has_code_indent(source_line) and not is_in_list
-    if (line is :item(_) and not is_code) or starts_footnote(source_line) {
-      is_in_list = true
-    } else if pending.is_empty() and source_line.get(0) is some(first) and not first.is_space() {
-      is_in_list = false
-    }
-
-    if line is :continuation(text) {
-      // An item's later paragraphs are indented.
-      if pending.is_empty() { is_in_item = source_line.get(0) is some(' ' | '\t') }
-      pending.add("\n{text}")
-      if is_code { code_size = pending.size }
-      continue
-    }
-
-    finished = without_markup(replace(edit pending, ""), targets, replace(edit code_size, 0))
-    if line is :underline { found.add_heading(finished) } else { found.add_paragraph(finished) }
-    if line is :heading(text) {
-      found.add_heading(without_markup(text, targets, if is_code { text.size } else { 0 }))
-    }
-
-    if line is :item(text) { pending.add(text) }
-    if is_code { code_size = pending.size }
-    is_in_item = line is :item(_)
+  var found = Prose {}
+  for block in blocks.split(lines) {
+    text = shown_text(block, targets)
+    if block.is_heading { found.add_heading(text) } else { found.add_paragraph(text) }
   }
 
-  found.add_paragraph(without_markup(pending, targets, code_size))
   found
 }

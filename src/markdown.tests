@@ -143,7 +143,7 @@ const lookalikes: List<Str> = [
   "`\{\{ @ }}`",
 ]
 
-const blocks: List<Str> = [
+const block_markup: List<Str> = [
   "§",
   "§\n§",
   "# @ @",
@@ -166,7 +166,7 @@ const blocks: List<Str> = [
 
 test "Markdown keeps every word that a reader sees, in order, and no other" (seed: u64) {
   inline = inline_markup + picture_markup + lookalikes
-  sample = Grammar { inline, blocks, between_blocks: "\n\n" }.sample(seed)
+  sample = Grammar { inline, blocks: block_markup, between_blocks: "\n\n" }.sample(seed)
   imports = each("", "\nimport \{ No } from 'no:no';\nimport No from \"../no\"\n\n")
   source = "{imports}{sample.source}\n\n[named link]: /no".replace("\n", each("\n", "\r\n"))
   expect words_in(read(source)) == sample.words
