@@ -1,5 +1,5 @@
 // Splits Markdown into headings and paragraphs, and says which of their lines are indented code.
-import /src/markdown
+import ./link_targets
 import ./verbatim
 
 // Each item of a list is a block too. A line of code may have other lines straight below it, but
@@ -18,7 +18,7 @@ type Line = gap | underline | heading(Str) | item(Str) | continuation(Str)
 // `is_in_paragraph` says that the line before was part of a paragraph, and not of a list.
 fn classify(source: Str, is_in_paragraph: Bool) -> Line {
   line = verbatim.unquoted(source)
-  if markdown.target_name(line) is not none { return :gap }
+  if link_targets.defined_name(line) is not none { return :gap }
   if line.bytes.all(byte => byte is '-' | '*' | '_' | ' ') { return :gap }
   if line.bytes.all(byte => byte == '=') { return :underline }
 

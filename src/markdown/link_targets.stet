@@ -1,6 +1,6 @@
 // Reads the address and the title of a well-formed Markdown link, which may be wrapped and may hold
 // any bracket. It's strict, since prose that passed for either would be lost.
-import ../brackets { max_nesting }
+import ../brackets { find_closing, max_nesting }
 import ./verbatim
 
 const angle_ends = ascii_set("<>\n")
@@ -53,11 +53,39 @@ fn after_closing(text: Str) -> Str? {
 
 // Returns the size of the `(address "title")` that `text` starts with. The address may be gone, if
 // it was a template tag.
-pub fn inline_size(text: Str) -> Size? {
+fn well_formed_size(text: Str) -> Size? {
   inside = try text.strip_prefix("(")
   address = inside.trim_start()
   after = after_closing(inside) else try after_closing(address[(try address_size(address))..])
   text.size - after.size
+}
+
+// Returns the name in a line such as `[name]: address`.
+pub fn defined_name(line: Str) -> Str? {
+  (name, rest) = (try line.strip_prefix("[")).cut(']')
+  address = try rest?.strip_prefix(":")
+  if is_address(address) and not address.is_blank() and not name.starts_with("^") {
+    name
+  } else {
+    none
+  }
+}
+
+const spaces = ascii_set(" \n")
+
+// An address may have a title after it, but other words make it prose, as in "[sic](or so I say)".
+fn is_address(text: Str) -> Bool {
+  address = text.trim()
+  rest = address[(address.find_in(spaces) else return true)..]
+  address[0] is '<' | '/' or rest.trim().get(0) is some('"' | '\'' | '(')
+}
+
+pub fn inline_size(text: Str, is_picture: Bool) -> Size? {
+  if well_formed_size(text) is some(size) { return size }
+
+  // Some that aren't well formed are plain enough, such as a picture with a space in its address.
+  size = (try find_closing(text, ')')) + 1
+  if is_picture or is_address(text[1..size - 1]) { size } else { none }
 }
 
 const blanks = ascii_set(" \t")
