@@ -392,3 +392,12 @@ test "prose below a name in brackets, or below a link's definition, is kept" {
 test "a caption whose one word is in round brackets isn't a link" {
   expect read(`[caption id="no" width=640](Figs)[/caption]`).paragraphs == ["(Figs)"]
 }
+
+test "a line defines a name just if it still does once hidden text is gone" {
+  (definition, expected) = each(
+    (each("[a]: /no <!-- no -->", "<!-- no -->[a]: /no", `[a]: {{ no }}`), "Bees"),
+    ("<!--\n[a]: /no\n-->", "[Bees][a]"),
+    (each("[a]: <!-- no -->", "[a]:\n<!-- no -->"), "[Bees][a]|[a]:"),
+  )
+  expect shown("[Bees][a]\n\n{definition}") == expected
+}

@@ -1,7 +1,38 @@
-// Reads the address and the title of a well-formed Markdown link, which may be wrapped and may hold
-// any bracket. It's strict, since prose that passed for either would be lost.
-import ../brackets { find_closing, max_nesting }
+// Decides what's a link's target, and so is left out, and what's prose that looks like one.
+// `inline_size` decides for `[label](target)`, and `defined_name` for a line `[name]: target`.
+import /src/brackets { find_closing, max_nesting }
 import ./verbatim
+
+// Returns the size of the `(target)` that `text` starts with. A well-formed one always counts. Any
+// other ends at its closing bracket, and counts if it's a picture's or passes for a target.
+pub fn inline_size(text: Str, is_picture: Bool) -> Size? {
+  if well_formed_size(text) is some(size) { return size }
+  size = (try find_closing(text, ')')) + 1
+  if is_picture or passes_for_target(text[1..size - 1]) { size } else { none }
+}
+
+// Returns the name that a line defines. It's asked once hidden text is gone, since a comment may
+// follow a definition, hide it or stand where its address would be.
+pub fn defined_name(line: Str) -> Str? {
+  (name, target) = try cut_name(line)
+  if not target.is_blank() and passes_for_target(target) { name } else { none }
+}
+
+// Splits a line that begins `[name]:`, unless it's a footnote's.
+fn cut_name(line: Str) -> (Str, Str)? {
+  (name, rest) = (try verbatim.unquoted(line).strip_prefix("[")).cut(']')
+  if name.starts_with("^") { none } else { (name, try rest?.strip_prefix(":")) }
+}
+
+const spaces = ascii_set(" \n")
+
+// Takes one word, a word and a title, or anything that begins as an address does, such as
+// "/my first hive". Other words are prose, as in "[sic](or so I say)".
+fn passes_for_target(text: Str) -> Bool {
+  target = text.trim()
+  rest = target[(target.find_in(spaces) else return true)..]
+  target[0] is '<' | '/' or rest.trim().get(0) is some('"' | '\'' | '(')
+}
 
 const angle_ends = ascii_set("<>\n")
 
@@ -51,41 +82,13 @@ fn after_closing(text: Str) -> Str? {
   rest[size..].trim_start().strip_prefix(")")
 }
 
-// Returns the size of the `(address "title")` that `text` starts with. The address may be gone, if
-// it was a template tag.
+// Returns the size of the well-formed `(address "title")` that `text` starts with, which may be
+// wrapped and may hold any bracket. The address may be gone, if it was a template tag.
 fn well_formed_size(text: Str) -> Size? {
   inside = try text.strip_prefix("(")
   address = inside.trim_start()
   after = after_closing(inside) else try after_closing(address[(try address_size(address))..])
   text.size - after.size
-}
-
-// Returns the name in a line such as `[name]: address`.
-pub fn defined_name(line: Str) -> Str? {
-  (name, rest) = (try line.strip_prefix("[")).cut(']')
-  address = try rest?.strip_prefix(":")
-  if is_address(address) and not address.is_blank() and not name.starts_with("^") {
-    name
-  } else {
-    none
-  }
-}
-
-const spaces = ascii_set(" \n")
-
-// An address may have a title after it, but other words make it prose, as in "[sic](or so I say)".
-fn is_address(text: Str) -> Bool {
-  address = text.trim()
-  rest = address[(address.find_in(spaces) else return true)..]
-  address[0] is '<' | '/' or rest.trim().get(0) is some('"' | '\'' | '(')
-}
-
-pub fn inline_size(text: Str, is_picture: Bool) -> Size? {
-  if well_formed_size(text) is some(size) { return size }
-
-  // Some that aren't well formed are plain enough, such as a picture with a space in its address.
-  size = (try find_closing(text, ')')) + 1
-  if is_picture or is_address(text[1..size - 1]) { size } else { none }
 }
 
 const blanks = ascii_set(" \t")
@@ -103,11 +106,17 @@ fn after_line_end(text: Str) -> Str? { text[text.skip(0, blanks)..].strip_prefix
 // Below "[name]:", a line of these is a heading's or a rule's, and no address.
 const block_marks = ascii_set("-=*_#")
 
-// Reads the `[name]: address "title"` that `text` starts with, as one line and its size in `text`.
-fn definition(text: Str) -> (Text, Size)? {
+// A tag such as {% post_url … %} is about to be hidden, and "[name]:" alone defines nothing. So the
+// address gets the start of the path that the tag stands for.
+fn kept_from_vanishing(address: Str) -> Text {
+  if address.starts_with("\{") { "/{address}" } else { address }
+}
+
+// Returns the well-formed `[name]: address "title"` that `text` starts with, on one line, and the
+// text below it. This has to be strict, since prose that was joined to the line would be lost.
+fn joined_definition(text: Str) -> (Text, Str)? {
   line = text.cut('\n').0
-  (name, rest) = (try verbatim.unquoted(line).strip_prefix("[")).cut(']')
-  if rest?.get(0) != some(':') or name.starts_with("^") { return none }
+  if cut_name(line) is none { return none }
 
   head = line[..line.find_or_end(']') + 2]
   is_quoted = head.trim_start().starts_with(">")
@@ -115,25 +124,27 @@ fn definition(text: Str) -> (Text, Size)? {
   address = from_address[..try address_size(from_address)]
   if address.starts_with(">") or address.trim_chars(block_marks).is_empty() { return none }
 
-  // The slash is what's left of the address once its template tags are gone.
-  start = "{head} {if address.starts_with("\{") { "/" } else { "" }}{address}"
+  start = "{head} {kept_from_vanishing(address)}"
   from_title = after_gap(from_address[address.size..], is_quoted)
-  if title_size(from_title) is some(size) and after_line_end(from_title[size..]) is some(after) {
-    return ("{start} {from_title[..size].replace("\n", " ")}", text.size - after.size)
+  if title_size(from_title) is some(size) and after_line_end(from_title[size..]) is some(below) {
+    return ("{start} {from_title[..size].replace("\n", " ")}", below)
   }
 
-  (start, text.size - (try after_line_end(from_address[address.size..])).size)
+  (start, try after_line_end(from_address[address.size..]))
 }
 
-// Puts each definition on one line.
+// Puts each definition on one line, for `defined_name`, which reads a line at a time. This only
+// finds which lines belong together. It defines no name, and leaves out no word.
 pub fn unwrap_definitions(source: Str) -> Text {
   var done = "", rest = source
   while rest.find('\n') is some(end) {
     line = rest[..end]
+
+    // A line of indented code is never joined to the next.
     scope = if verbatim.has_code_indent(line) { rest[..end + 1] } else { rest }
-    (unwrapped, size) = definition(scope) else (line, end + 1)
+    (unwrapped, below) = joined_definition(scope) else (line, scope[end + 1..])
     done.add("{unwrapped}\n")
-    rest = rest[size..]
+    rest = rest[scope.size - below.size..]
   }
 
   done + rest

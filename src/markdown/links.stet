@@ -3,7 +3,6 @@ import unicode
 import /src/brackets { find_closing }
 import ./link_settings
 import ./link_targets
-import ./verbatim
 
 // The names that a post defines, in lines such as `[name]: address`.
 pub type Names { keys: Set<Text> }
@@ -13,7 +12,7 @@ fn key_of(name: Str) -> Text { unicode.lower(name.words().list().join(" ")) }
 pub fn Names.defined_in(lines: [Str]) -> Names {
   var keys = Set<Text>()
   for line in lines {
-    if link_targets.defined_name(verbatim.unquoted(line)) is some(name) { keys.add(key_of(name)) }
+    if link_targets.defined_name(line) is some(name) { keys.add(key_of(name)) }
   }
 
   Names { keys }
