@@ -1,4 +1,4 @@
-// Pairs up brackets, for the readers of links and of WordPress's markup.
+// Pairs up brackets and quotes, for the readers of links and of WordPress's markup.
 
 // Without a limit, each of many unclosed brackets would be followed to the end of the paragraph.
 pub const max_nesting = 32
@@ -15,3 +15,7 @@ pub fn find_closing(text: Str, close: u8) -> Size? {
 
   none
 }
+
+// Returns what follows the closing quote, given text that starts with an opening one. Markup has no
+// escapes inside quotes, unlike front matter.
+pub fn after_quotes(text: Str) -> Str? { text[(try text.bytes[1..].find(text[0])) + 2..] }

@@ -2,6 +2,7 @@
 // or bare "Name: value" lines. It knows just enough of each for titles, dates, flags and lists of
 // tags.
 import ./field_lines { Syntax, separators, unindented }
+import ./name_bytes
 
 pub type FrontMatter { fields: Map<Text, Value>, pub readonly body: Str }
 
@@ -14,17 +15,17 @@ const used_names: List<Str> = [
   "category",
 ]
 
-const name_bytes = ascii_set_where(byte => byte is 'a'..='z' | 'A'..='Z' | '0'..='9' | '_' | '-')
-
 fn field(line: Str) -> (Text, Str)? {
   at = try line.find_in(separators)
   written = line[..at].trim_end()
   name = if written.get(0) is some('"' | '\'') { unquoted(written) } else { copy written }
-  if name.is_empty() or name.skip(0, name_bytes) < name.size { return none }
+  if name.is_empty() or name.skip(0, name_bytes.plain) < name.size { return none }
   (name.lower_ascii(), line[at + 1..].trim())
 }
 
-fn is_in_word(text: Str, at: Int) -> Bool { text.get(at) is some(byte) and name_bytes.has(byte) }
+fn is_in_word(text: Str, at: Int) -> Bool {
+  text.get(at) is some(byte) and name_bytes.plain.has(byte)
+}
 
 // Returns the end of the quoted text that starts at this byte. "Gran's" and "'90s" have none.
 fn quote_end(text: Str, start: Size) -> Size? {
@@ -166,7 +167,7 @@ fn has_long_name(line: Str) -> Bool {
   is_time = name.bytes.last() is some('0'..='9') and value.get(0) is some('0'..='9')
   starts_field(line)
     and not name.is_empty()
-    and name.bytes.all(byte => name_bytes.has(byte) or byte >= 128 or " .'\"()/&".has(byte))
+    and name.bytes.all(byte => name_bytes.plain.has(byte) or byte >= 128 or " .'\"()/&".has(byte))
     and not (name.contains(". ") or is_time or value.starts_with("//"))
 }
 

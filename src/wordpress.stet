@@ -1,15 +1,14 @@
 // Leaves out the markup that WordPress puts around pictures, which isn't the writer's.
 import unicode
 import ./brackets { find_closing }
+import ./name_bytes
 
 const caption_end = "[/caption]"
-
-const name_bytes = ascii_set_where(byte => byte.is_letter() or byte.is_digit() or byte is '-' | '_')
 
 // A space and then `name=value` tell markup from prose such as "[caption this one yourself]".
 fn starts_settings(text: Str) -> Bool {
   (spaces, settings) = unicode.split_prefix_where(text, char => char.is_space())
-  name_size = settings.skip(0, name_bytes)
+  name_size = settings.skip(0, name_bytes.plain)
   value = settings[name_size..].strip_prefix("=") else return false
   spaces.size > 0
     and name_size > 0

@@ -1,6 +1,6 @@
 // Decides what's a link's target, and so is left out, and what's prose that looks like one.
 // `inline_size` decides for `[label](target)`, and `defined_name` for a line `[name]: target`.
-import /src/brackets { find_closing, max_nesting }
+import /src/brackets { after_quotes, find_closing, max_nesting }
 import ./verbatim
 
 // Returns the size of the `(target)` that `text` starts with. A well-formed one always counts. Any
@@ -63,16 +63,15 @@ const round_brackets = ascii_set("()")
 
 // Returns the size of the title that `text` starts with, in quotes or in round brackets.
 fn title_size(text: Str) -> Size? {
-  end = match text.get(0) {
-    some('"') => try text[1..].find('"')
-    some('\'') => try text[1..].find('\'')
-    some('(') => try text[1..].find_in(round_brackets)
+  size = match text.get(0) {
+    some('"' | '\'') => text.size - (try after_quotes(text)).size
+    some('(') => (try text[1..].find_in(round_brackets)) + 2
     else => return none
   }
 
-  title = text[..end + 2]
+  title = text[..size]
   is_cut = title.ends_with("(") or title.split('\n').any(line => verbatim.unquoted(line).is_empty())
-  if is_cut { none } else { title.size }
+  if is_cut { none } else { size }
 }
 
 // Returns what follows the ")" that `text` has next, with or without a space and a title first.

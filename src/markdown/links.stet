@@ -1,7 +1,7 @@
 // Replaces each link in a block of Markdown with its label, and each picture with a space.
 import unicode
 import /src/brackets { find_closing }
-import ./link_settings
+import ./attributes
 import ./link_targets
 
 // The names that a post defines, in lines such as `[name]: address`.
@@ -62,7 +62,7 @@ fn link_in_prose(text: Str, is_picture: Bool, names: Names) -> Link? {
   target = target_size(after, is_picture, names)
   if target is none and not names_its_target(start.label, after, is_picture, names) { return none }
   size = start.size + (target else 0)
-  Link { ..start, size: size + link_settings.size_in(text[size..]) }
+  Link { ..start, size: size + attributes.settings_size(text[size..]) }
 }
 
 // An indented block may be prose that the writer indented, so its links are read too. But in code

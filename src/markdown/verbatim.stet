@@ -5,7 +5,7 @@
 // markup. What it writes isn't fit to show until `without_escapes` has taken out the backslashes,
 // and `decoded` the references.
 import html
-import ./tags
+import /src/name_bytes
 
 // Returns a line without its indent, or the marks of a block quote.
 pub fn unquoted(source: Str) -> Str {
@@ -131,7 +131,7 @@ pub fn decoded(source: Str) -> Text {
   (before, some(rest)) = source.cut('&') else return source
   parts = rest.split('&').map(part => {
     name = part.trim_prefix("#")
-    if name.get(name.skip(0, tags.name_bytes)) == some(';') {
+    if name.get(name.skip(0, name_bytes.in_tag)) == some(';') {
       html.unescape("&{part}")
     } else {
       "&{part}"
