@@ -1,5 +1,5 @@
 // Finds the text that the writer has asked to ignore, such as a sign-off that isn't in most posts.
-import ./prose
+import ./plain_text
 import ./runs
 import ./words { Word }
 
@@ -7,7 +7,7 @@ import ./words { Word }
 pub data Ignored { typed: Text, words: List<Word> }
 
 // Reads what was typed as a post is read. Otherwise no post would have a sign-off with an address.
-pub fn prose_of(typed: Str) -> Text { prose.from_plain_text(typed).paragraphs.join("\n") }
+pub fn prose_of(typed: Str) -> Text { plain_text.read(typed).paragraphs.join("\n") }
 
 pub fn has_words(typed: Str) -> Bool { not words.tokens(prose_of(typed)).is_empty() }
 

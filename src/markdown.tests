@@ -1,4 +1,5 @@
 import random
+import ./elements
 import ./generated { pick }
 import ./markup { Grammar, like_picture_markup, picture_markup, words_in }
 
@@ -180,7 +181,7 @@ test "code that has the end of a template or a comment doesn't close a stray sta
 test "nothing is hidden unless both of its marks are outside code" {
   (open, close) = each(
     hidden.marks.map(((start, end)) => ("{start}", "{end}"))
-      + hidden.players.map(name => ("<{name}", "</{name}>"))
+      + elements.players.map(name => ("<{name}", "</{name}>"))
   )
   code = each("`@`", "`` @ ``", "```\n@\n```", "> ~~~\n> @\n> ~~~")
   (before, after) = each((code.replace("@", open), close), (open, code.replace("@", close)))

@@ -3,7 +3,9 @@ import unicode
 import ./dates { Published }
 import ./front_matter { FrontMatter }
 import ./markdown
+import ./plain_text
 import ./prose { Prose }
+import ./web_page
 import ./words
 
 pub data Post {
@@ -49,8 +51,8 @@ pub fn Post.parse(name: Str, format: Format, source: Str) -> Post {
   matter = front_matter.read(lines)
   var content = match format {
     :markdown => markdown.read(matter.body)
-    :html => prose.from_html(matter.body)
-    :plain => prose.from_plain_text(matter.body)
+    :html => web_page.read(matter.body)
+    :plain => plain_text.read(matter.body)
   }
 
   // If the fields give another title, the opening heading is part of the text.

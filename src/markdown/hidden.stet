@@ -1,4 +1,5 @@
 // Leaves out the parts of Markdown that a reader never sees, and that may span several blocks.
+import /src/elements
 
 fn is_import(line: Str) -> Bool {
   (_, some(path)) = line.cut_text(" from ") else return false
@@ -40,11 +41,9 @@ pub const marks: List<(Str, Str)> = [
   ("<STYLE", "</STYLE>"),
 ]
 
-pub const players: [Str; 3] = ["iframe", "video", "audio"]
-
 pub fn visible_part(take text: Text) -> Text {
   for (open, close) in marks { text = without_enclosed(text, open, close) }
-  for name in players {
+  for name in elements.players {
     text = without_enclosed(text, "<{name}", "</{name}>", gap: " ")
   }
 

@@ -1,6 +1,6 @@
 // Leaves out the HTML and MDX tags in a block of Markdown, and addresses in angle brackets.
+import /src/elements
 import /src/name_bytes
-import /src/prose
 import ./attributes
 
 // Reads the tag or the address that follows a "<", as its element's name and the text after it.
@@ -32,7 +32,7 @@ pub fn without_tags(source: Str) -> Text {
         rest = after.trim_start()
       } else {
         shown.add(before)
-        if prose.separates_words(element) { shown.push(' ') }
+        if elements.separates_words(element) { shown.push(' ') }
         rest = after
       }
     } else {
