@@ -14,7 +14,8 @@ pub data Token {
 }
 
 // Ends a sentence that has no stop, inside a paragraph. It's one byte, and is shown as a space.
-pub const sentence_break = "\x0b"
+const sentence_break_char: Char = '\x0b'
+pub const sentence_break: Text = "{sentence_break_char}"
 
 // What a character does to the word that's being read.
 type Role =
@@ -28,7 +29,7 @@ fn role(char: Char) -> Role {
   match char {
     'a'..='z' | 'A'..='Z' | '0'..='9' => :letter
     '\'' | '’' | '‘' | 'ʼ' => :silent
-    '.' | '!' | '?' | '…' | '。' | '！' | '？' | '\n' | '\x0b' => :sentence_end
+    '.' | '!' | '?' | '…' | '。' | '！' | '？' | '\n' | words.sentence_break_char => :sentence_end
     _ if Int(char) < 128 => :separator
     '\u{200b}' => :separator  // A zero-width space.
     _ if unicode.is_default_ignorable(char) => :silent

@@ -17,7 +17,7 @@ type Line = gap | underline | heading(Str) | item(Str) | continuation(Str)
 
 // `is_in_paragraph` says that the line before was part of a paragraph, and not of a list.
 fn classify(source: Str, is_in_paragraph: Bool) -> Line {
-  line = verbatim.unquoted(source)
+  line = verbatim.line_content(source)
   if link_targets.defined_name(line) is not none { return :gap }
   if line.bytes.all(byte => byte is '-' | '*' | '_' | ' ') { return :gap }
   if line.bytes.all(byte => byte == '=') { return :underline }

@@ -20,7 +20,7 @@ pub fn defined_name(line: Str) -> Str? {
 
 // Splits a line that begins `[name]:`, unless it's a footnote's.
 fn cut_name(line: Str) -> (Str, Str)? {
-  (name, rest) = (try verbatim.unquoted(line).strip_prefix("[")).cut(']')
+  (name, rest) = (try verbatim.line_content(line).strip_prefix("[")).cut(']')
   if name.starts_with("^") { none } else { (name, try rest?.strip_prefix(":")) }
 }
 
@@ -70,7 +70,8 @@ fn title_size(text: Str) -> Size? {
   }
 
   title = text[..size]
-  is_cut = title.ends_with("(") or title.split('\n').any(line => verbatim.unquoted(line).is_empty())
+  is_cut =
+    title.ends_with("(") or title.split('\n').any(line => verbatim.line_content(line).is_empty())
   if is_cut { none } else { size }
 }
 

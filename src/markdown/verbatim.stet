@@ -8,7 +8,7 @@ import html
 import /src/name_bytes
 
 // Returns a line without its indent, or the marks of a block quote.
-pub fn unquoted(source: Str) -> Str {
+pub fn line_content(source: Str) -> Str {
   var line = source.trim()
   while line.strip_prefix(">") is some(quoted) { line = quoted.trim() }
   line
@@ -104,7 +104,7 @@ pub fn protect(source: Str) -> Text {
   var done = "", paragraph = "", open_fence: Str? = none
   lines = source.lines()
   for at, source_line in lines {
-    line = unquoted(source_line)
+    line = line_content(source_line)
     fence = fence_of(line)
     if open_fence is some(opening) {
       if closes(line, opening) { open_fence = none } else { done.add(inert(line)) }
@@ -116,7 +116,8 @@ pub fn protect(source: Str) -> Text {
       done.add("{protect_paragraph(replace(edit paragraph, ""))}\n")
 
       // A fence that's never closed is more likely an ornament between two parts of the post.
-      if fence is some(opening) and lines[at + 1..].any(later => closes(unquoted(later), opening)) {
+      if fence is some(opening)
+          and lines[at + 1..].any(later => closes(line_content(later), opening)) {
         open_fence = fence
       }
     }
