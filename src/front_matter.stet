@@ -1,7 +1,10 @@
 // Reads the fields at the top of a post: YAML between lines of "---", TOML between lines of "+++",
 // or bare "Name: value" lines. It knows just enough of each for titles, dates, flags and lists of
 // tags.
-import ./field_lines { Syntax, separators, unindented }
+import ./front_matter/comments
+import ./front_matter/field_lines { separators, unindented }
+import ./front_matter/quotes { unquoted }
+import ./front_matter/syntax { Syntax }
 import ./name_bytes
 
 pub type FrontMatter { fields: Map<Text, Value>, pub readonly body: Str }
@@ -18,55 +21,15 @@ const used_names: List<Str> = [
 fn field(line: Str) -> (Text, Str)? {
   at = try line.find_in(separators)
   written = line[..at].trim_end()
-  name = if written.get(0) is some('"' | '\'') { unquoted(written) } else { copy written }
+  name = if quotes.is_opened(written) { unquoted(written) } else { copy written }
   if name.is_empty() or name.skip(0, name_bytes.plain) < name.size { return none }
   (name.lower_ascii(), line[at + 1..].trim())
-}
-
-fn is_in_word(text: Str, at: Int) -> Bool {
-  text.get(at) is some(byte) and name_bytes.plain.has(byte)
-}
-
-// Returns the end of the quoted text that starts at this byte. "Gran's" and "'90s" have none.
-fn quote_end(text: Str, start: Size) -> Size? {
-  if text[start] is not '"' | '\'' or is_in_word(text, start - 1) { return none }
-  for at in start + 1..text.size {
-    if text[at] == text[start] and text[at - 1] != '\\' and not is_in_word(text, at + 1) {
-      return at + 1
-    }
-  }
-
-  none
-}
-
-// Splits at each `mark` that isn't in quotes.
-fn split_unquoted(text: Str, mark: Str) -> List<Str> {
-  var parts = List<Str>(), start: Size = 0, at: Size = 0
-  while at < text.size {
-    if text.bytes[at..].starts_with(mark) {
-      parts.push(text[start..at])
-      at += mark.size
-      start = at
-    } else {
-      at = quote_end(text, at) else (at + 1)
-    }
-  }
-
-  parts.push(text[start..])
-  parts
-}
-
-// A "#" needs a space after it, or "Issue #4" would lose its number.
-fn without_comment(line: Str) -> Str {
-  start = line.trim_start().first_bytes(2)
-  if line.starts_with("#") or start is "#" | "# " | "#-" { return "" }
-  split_unquoted(line, " # ")[0].trim_end()
 }
 
 // Unlike `field`, this takes any name, such as "last modified" or "image.alt".
 fn starts_field(line: Str) -> Bool {
   line.get(0) is not some(' ' | '\t' | '-')
-    and [":", "="].any(mark => split_unquoted(line, mark).size > 1)
+    and [":", "="].any(mark => quotes.split_outside(line, mark).size > 1)
 }
 
 // A value may go on over several lines. If a name comes again, the first wins.
@@ -146,7 +109,7 @@ fn has_prose(lines: [Str]) -> Bool {
 fn yaml_fields(source: Str) -> FrontMatter? {
   (indented, body) = try between_fences(source, :yaml)
   lines = unindented(indented)
-  fields = fields_of(lines.map(line => without_comment(line)))
+  fields = fields_of(lines.map(line => comments.removed_from_line(line)))
 
   // A line of dashes is also a rule between two parts of a story.
   if fields.is_empty() or has_prose(lines) { none } else { FrontMatter { fields, body } }
@@ -154,7 +117,10 @@ fn yaml_fields(source: Str) -> FrontMatter? {
 
 fn toml_fields(source: Str) -> FrontMatter? {
   (lines, body) = try between_fences(source, :toml)
-  FrontMatter { fields: fields_of(own_toml(lines.map(line => without_comment(line)))), body }
+  FrontMatter {
+    fields: fields_of(own_toml(lines.map(line => comments.removed_from_line(line)))),
+    body,
+  }
 }
 
 // With no fences, it takes one of these to tell fields from prose such as "Note: it rained".
@@ -176,7 +142,7 @@ fn may_be_field(line: Str) -> Bool {
   has_long_name(line) or (line.get(0) is some(' ' | '\t') and not line.is_blank())
 }
 
-fn is_plain_field(line: Str) -> Bool { field(line) is not none and line[0] is not '"' | '\'' }
+fn is_plain_field(line: Str) -> Bool { field(line) is not none and not quotes.is_opened(line) }
 
 fn bare_fields(source: Str) -> FrontMatter? {
   (possible, _) = lines_while(source, line => field(line) is not none or may_be_field(line))
@@ -202,13 +168,6 @@ pub fn read(source: Str) -> FrontMatter {
     else FrontMatter { fields: Map(), body: source }
 }
 
-fn unquoted(value: Str) -> Text {
-  text = value.trim()
-  if text.strip_prefix(`"`)?.strip_suffix(`"`) is some(inside) { return inside.replace(`\"`, `"`) }
-  if text.strip_prefix("'")?.strip_suffix("'") is some(inside) { return inside.replace("''", "'") }
-  text
-}
-
 fn FrontMatter.value(self, name: Str) -> read Value? {
   require used_names.has(name)
 
@@ -221,9 +180,9 @@ pub fn FrontMatter.get(self, name: Str) -> Text? {
   if value.is_empty() { none } else { value }
 }
 
-// Here a comment needs no space after its "#", which can't be part of "true" or "false".
 fn FrontMatter.says(self, name: Str, flag: Str) -> Bool {
-  @value(name) is some(value) and unquoted(value.text.cut('#').0).equals_no_case_ascii(flag)
+  @value(name) is some(value)
+    and unquoted(comments.removed_from_flag(value.text)).equals_no_case_ascii(flag)
 }
 
 pub fn FrontMatter.is_unpublished(self) -> Bool {
@@ -234,6 +193,6 @@ const brackets = ascii_set("[] ")
 
 pub fn FrontMatter.list(self, name: Str) -> List<Text> {
   value = @value(name) else return []
-  items = split_unquoted(value.text.trim_chars(brackets), ",").map(unquoted)
+  items = quotes.split_outside(value.text.trim_chars(brackets), ",").map(unquoted)
   (items + value.items.map(item => unquoted(item))).filter(item => not item.is_empty())
 }

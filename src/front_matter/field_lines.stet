@@ -1,59 +1,14 @@
 // Splits YAML or TOML into lines. A value in quotes or brackets is put on one line, so that no part
 // of it can be taken for a field, a table or the closing fence.
-import ./brackets { max_nesting }
-
-pub table Syntax | fence: Str {
-  yaml           | "---"
-  toml           | "+++"
-}
-
-// Returns what follows the closing fence that `text` starts with.
-pub fn Syntax.after_fence(self, text: Str) -> Str? {
-  if self is :yaml and text.starts_with("...") { text[3..] } else { text.strip_prefix(@fence) }
-}
-
-fn on_one_line(text: Str) -> Text {
-  if not text.has('\n') { return text }
-  text.split('\n').map(line => line.trim()).filter(line => not line.is_empty()).join(" ")
-}
-
-// Reads the quoted text that `text` starts with, and also returns what follows. TOML's triple
-// quotes become ordinary ones.
-fn quoted(text: Str, syntax: Syntax) -> (Text, Str)? {
-  if text.get(0) is not some('"' | '\'') { return none }
-  is_triple = syntax is :toml and text.starts_with(text[..1].repeat(3))
-  quote = text[..if is_triple { 3 } else { 1 }]
-  var at = quote.size
-  while at < text.size {
-    rest = text.bytes[at..]
-    is_escape = if quote[0] == '"' {
-      rest[0] == '\\'
-    } else {
-      syntax is :yaml and rest.starts_with("''")
-    }
-
-    if is_escape {
-      at += 2
-    } else if not rest.starts_with(quote) or (is_triple and rest[1..].starts_with(quote)) {
-      at += 1
-    } else {
-      inside = on_one_line(text[quote.size..at])
-      value = if is_triple {
-        "\"{inside.replace(`\"`, `"`).replace(`"`, `\"`)}\""
-      } else {
-        "{quote}{inside}{quote}"
-      }
-
-      return (value, text[at + quote.size..])
-    }
-  }
-
-  none
-}
+import /src/brackets { max_nesting }
+import ./comments { is_blank_or_comment }
+import ./quotes
+import ./syntax { Syntax }
 
 const list_marks = ascii_set("[]\{}\"'#\n")
 
-// The same for a list in brackets or a table in braces, which loses its comments.
+// Reads the list in brackets or the table in braces that `text` starts with, as one line with no
+// comments, and also returns what follows.
 fn bracketed(text: Str, syntax: Syntax) -> (Text, Str)? {
   if text.get(0) is not some('[' | '{') { return none }
   var value = "", rest = text, depth = 0
@@ -61,10 +16,10 @@ fn bracketed(text: Str, syntax: Syntax) -> (Text, Str)? {
     value.add(rest[..at])
     rest = rest[at..]
     starts_item = value.trim_end().bytes.last() is some('[' | '{' | ',' | ':' | '=')
-    if starts_item and quoted(rest, syntax) is some((item, after)) {
+    if starts_item and quotes.cut_value(rest, syntax) is some((item, after)) {
       value.add(item)
       rest = after
-    } else if rest[0] == '#' and value.ends_with(" ") {
+    } else if comments.starts_in_list(value, rest) {
       rest = rest[rest.find_or_end('\n')..]
     } else if rest[0] == '\n' {
       value.push(' ')
@@ -81,19 +36,14 @@ fn bracketed(text: Str, syntax: Syntax) -> (Text, Str)? {
   none
 }
 
-fn is_blank_or_comment(text: Str) -> Bool { text.trim_start().get(0) is none | some('#') }
-
 const indent_bytes = ascii_set(" \t")
 
 // Reads a line whose value, from `start` on, is in quotes or brackets. Only a comment may follow
 // that, or "title: 'Tis the season" would run on to the next apostrophe.
 fn enclosed_line(text: Str, start: Size, syntax: Syntax) -> (Text, Str)? {
-  (value, after) = quoted(text[start..], syntax) else try bracketed(text[start..], syntax)
+  (value, after) = quotes.cut_value(text[start..], syntax) else try bracketed(text[start..], syntax)
   (line_end, rest) = after.cut('\n')
-
-  // In YAML, a comment needs a space first, so the quote in `color: "#fff"` closes nothing.
-  if syntax is :yaml and line_end.starts_with("#") { return none }
-  if is_blank_or_comment(line_end) { (text[..start] + value, try rest) } else { none }
+  if comments.may_follow_value(line_end, syntax) { (text[..start] + value, try rest) } else { none }
 }
 
 const lead_bytes = ascii_set(" \t-")
@@ -102,7 +52,7 @@ pub const separators = ascii_set(":=")
 
 // Returns where the value is in a line that has a name at `start`.
 fn after_name(line: Str, start: Size, syntax: Syntax) -> Size? {
-  rest = quoted(line[start..], syntax)?.1 else line[start..]
+  rest = quotes.cut_value(line[start..], syntax)?.1 else line[start..]
   line.skip(line.size - rest.size + (try rest.find_in(separators)) + 1, indent_bytes)
 }
 
