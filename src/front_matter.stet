@@ -1,45 +1,26 @@
 // Reads the fields at the top of a post: YAML between lines of "---", TOML between lines of "+++",
 // or bare "Name: value" lines. It knows just enough of each for titles, dates, flags and lists of
 // tags.
+import ./front_matter/bare_lines
 import ./front_matter/comments
-import ./front_matter/field_lines { separators, unindented }
+import ./front_matter/field_lines { unindented }
+import ./front_matter/field_names { Field, cut_simple_name, has_any_name }
 import ./front_matter/quotes { unquoted }
 import ./front_matter/syntax { Syntax }
-import ./name_bytes
 
 pub type FrontMatter { fields: Map<Text, Value>, pub readonly body: Str }
 
 // `items` has those of a YAML list that has a line for each.
 data Value { text: Text, items: List<Text> = [] }
 
-// The fields that the program uses.
-const used_names: List<Str> = [
-  "title", "date", "pubdate", "publishdate", "draft", "published", "tags", "tag", "categories",
-  "category",
-]
-
-fn field(line: Str) -> (Text, Str)? {
-  at = try line.find_in(separators)
-  written = line[..at].trim_end()
-  name = if quotes.is_opened(written) { unquoted(written) } else { copy written }
-  if name.is_empty() or name.skip(0, name_bytes.plain) < name.size { return none }
-  (name.lower_ascii(), line[at + 1..].trim())
-}
-
-// Unlike `field`, this takes any name, such as "last modified" or "image.alt".
-fn starts_field(line: Str) -> Bool {
-  line.get(0) is not some(' ' | '\t' | '-')
-    and [":", "="].any(mark => quotes.split_outside(line, mark).size > 1)
-}
-
 // A value may go on over several lines. If a name comes again, the first wins.
 fn fields_of(lines: [Str]) -> Map<Text, Value> {
   var fields = Map<Text, Value>(), current: Text? = none
   for line in lines {
-    if field(line) is some((name, text)) and not fields.has(name) {
+    if cut_simple_name(line) is some((name, text)) and not fields.has(name) {
       fields[name] = Value { text: if text is ">" | ">-" | "|" | "|-" { "" } else { text } }
       current = name
-    } else if starts_field(line) {
+    } else if has_any_name(line) {
       current = none
     } else if current is some(name) and edit fields.get(name) is some(value) {
       more = line.trim()
@@ -102,7 +83,7 @@ fn between_fences(source: Str, syntax: Syntax) -> (List<Text>, Str)? {
 fn has_prose(lines: [Str]) -> Bool {
   lines.split_where(line => line.is_blank()).any(paragraph => {
     line = paragraph.first() else return false
-    line[0] is not ' ' | '\t' | '-' | '#' and line.trim().size > 1 and not starts_field(line)
+    line[0] is not ' ' | '\t' | '-' | '#' and line.trim().size > 1 and not has_any_name(line)
   })
 }
 
@@ -123,41 +104,11 @@ fn toml_fields(source: Str) -> FrontMatter? {
   }
 }
 
-// With no fences, it takes one of these to tell fields from prose such as "Note: it rained".
-const telling_names: List<Str> = ["title", "date", "pubdate", "publishdate", "tags"]
-
-// Takes a name such as "Cover image", but not a sentence, nor the colon in a time or an address.
-fn has_long_name(line: Str) -> Bool {
-  at = line.find_in(separators) else return false
-  (name, value) = (line[..at], line[at + 1..])
-  is_time = name.bytes.last() is some('0'..='9') and value.get(0) is some('0'..='9')
-  starts_field(line)
-    and not name.is_empty()
-    and name.bytes.all(byte => name_bytes.plain.has(byte) or byte >= 128 or " .'\"()/&".has(byte))
-    and not (name.contains(". ") or is_time or value.starts_with("//"))
-}
-
-// Any of these may be prose too, so it takes a field that the program uses, later on, to tell.
-fn may_be_field(line: Str) -> Bool {
-  has_long_name(line) or (line.get(0) is some(' ' | '\t') and not line.is_blank())
-}
-
-fn is_plain_field(line: Str) -> Bool { field(line) is not none and not quotes.is_opened(line) }
-
 fn bare_fields(source: Str) -> FrontMatter? {
-  (possible, _) = lines_while(source, line => field(line) is not none or may_be_field(line))
-  last_used =
-    possible.find_last_where(line => field(line) is some((name, _)) and used_names.has(name))
-  certain = possible[..(try last_used) + 1]
-  (more, body) =
-    lines_while(source[certain.sum(line => line.size + 1)..], line => is_plain_field(line))
-  lines = certain + more
+  (lines, body) = bare_lines.cut(source)
   matter = FrontMatter { fields: fields_of(lines), body }
-  if telling_names.any(name => matter.fields.has(name)) or matter.is_unpublished() {
-    matter
-  } else {
-    none
-  }
+  is_told = Field.all.any(field => field.tells_bare_lines and matter.value(field) is not none)
+  if is_told or matter.is_unpublished() { matter } else { none }
 }
 
 pub fn read(source: Str) -> FrontMatter {
@@ -168,31 +119,31 @@ pub fn read(source: Str) -> FrontMatter {
     else FrontMatter { fields: Map(), body: source }
 }
 
-fn FrontMatter.value(self, name: Str) -> read Value? {
-  require used_names.has(name)
+fn FrontMatter.value(self, field: Field) -> read Value? { @fields.get(field.name) }
 
-  @fields.get(name)
-}
-
-// Returns none if the field is missing or empty. `name` has to be one of `used_names`.
-pub fn FrontMatter.get(self, name: Str) -> Text? {
-  value = unquoted((try @value(name)).text)
+// Returns none if the field is missing or empty.
+pub fn FrontMatter.get(self, field: Field) -> Text? {
+  value = unquoted((try @value(field)).text)
   if value.is_empty() { none } else { value }
 }
 
-fn FrontMatter.says(self, name: Str, flag: Str) -> Bool {
-  @value(name) is some(value)
+fn FrontMatter.says(self, field: Field, flag: Str) -> Bool {
+  @value(field) is some(value)
     and unquoted(comments.removed_from_flag(value.text)).equals_no_case_ascii(flag)
 }
 
 pub fn FrontMatter.is_unpublished(self) -> Bool {
-  @says("draft", "true") or @says("published", "false")
+  @says(:draft, "true") or @says(:published, "false")
 }
 
 const brackets = ascii_set("[] ")
 
-pub fn FrontMatter.list(self, name: Str) -> List<Text> {
-  value = @value(name) else return []
+fn FrontMatter.list(self, field: Field) -> List<Text> {
+  value = @value(field) else return []
   items = quotes.split_outside(value.text.trim_chars(brackets), ",").map(unquoted)
   (items + value.items.map(item => unquoted(item))).filter(item => not item.is_empty())
+}
+
+pub fn FrontMatter.tags(self) -> List<Text> {
+  Field.all.filter(field => field.holds_tags).flat_map(field => @list(field))
 }

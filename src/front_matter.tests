@@ -11,8 +11,8 @@ test "YAML, TOML and bare fields say the same" {
     "Title: Jam: it's set\nTags: plums, home made\nText",
   )
   matter = read(source)
-  expect matter.get("title") == "Jam: it's set" and matter.get("date") is none
-  expect matter.list("tags") == ["plums", "home made"]
+  expect matter.get(:title) == "Jam: it's set" and matter.get(:date) is none
+  expect matter.list(:tags) == ["plums", "home made"]
   expect matter.body.trim() == "Text"
 }
 
@@ -27,8 +27,8 @@ test "text that only looks like front matter stays in the post" {
 }
 
 test "a comment, or a field that isn't the post's, doesn't change its date" {
-  expect read("---\ndate: \"2015-03-04\" # first\n---").get("date") == "2015-03-04"
-  expect read("+++\ntitle = 'Jam'\n[photo]\ndate = 1950-01-01\n+++").get("date") is none
+  expect read("---\ndate: \"2015-03-04\" # first\n---").get(:date) == "2015-03-04"
+  expect read("+++\ntitle = 'Jam'\n[photo]\ndate = 1950-01-01\n+++").get(:date) is none
 }
 
 test "what comes after the tags isn't part of the last one" {
@@ -37,11 +37,11 @@ test "what comes after the tags isn't part of the last one" {
     "---\ntags: bees\nlast modified: 2020\n---",
     "+++\ntags = ['bees']\n[author]\n  name = 'Maggie'\n+++",
   )
-  expect read(source).list("tags") == ["bees"]
+  expect read(source).list(:tags) == ["bees"]
 }
 
 test "a tag in quotes may have a comma" {
-  expect read("---\ntags: ['food, drink']\n---").list("tags") == ["food, drink"]
+  expect read("---\ntags: ['food, drink']\n---").list(:tags) == ["food, drink"]
 }
 
 // Ways to write the same title, date and tags, and other lines that mustn't change them.
@@ -117,19 +117,19 @@ test "a post has just the title, date and tags that it was given" (seed: u64, gi
   rng.shuffle(edit lines)
 
   matter = read("{dialect.fence}\n{lines.join("\n")}\n{pick(edit rng, dialect.endings)}\nText")
-  expect matter.get("title") == if given[0] { some("Gran's #1 jam") } else { none }
-  expect matter.get("date") == if given[1] { some("2015-03-04") } else { none }
-  expect matter.list("tags").join("|") == if given[2] { "c#|food, drink" } else { "" }
+  expect matter.get(:title) == if given[0] { some("Gran's #1 jam") } else { none }
+  expect matter.get(:date) == if given[1] { some("2015-03-04") } else { none }
+  expect matter.list(:tags).join("|") == if given[2] { "c#|food, drink" } else { "" }
 }
 
 test "the tables in which Zola and Hugo keep a post's own fields are read" {
   source =
     "+++\n[photo]\ntags = ['no']\n[{each("taxonomies", "params", "extra")}]\ntags = ['bees']\n+++"
-  expect read(source).list("tags") == ["bees"]
+  expect read(source).list(:tags) == ["bees"]
 }
 
 test "a dash in a folded title isn't a list's" {
-  expect read("---\ntitle: Jam\n  - a sequel\n---").get("title") == "Jam - a sequel"
+  expect read("---\ntitle: Jam\n  - a sequel\n---").get(:title) == "Jam - a sequel"
 }
 
 test "TOML with none of the post's fields still isn't prose" {
@@ -245,8 +245,8 @@ test "each field is read, whatever other fields are around it" (seed: u64, is_dr
   lines = indent + fields.join("\n").replace("\n", "\n{indent}")
 
   matter = read("{fence}{lines}\n{fence}Gran said: 'Text\"")
-  expect (matter.get("title"), matter.get("date")) == (some("Jam"), some("2015-03-04"))
-  expect matter.list("category") == ["bees"] and matter.is_unpublished() == is_draft
+  expect (matter.get(:title), matter.get(:date)) == (some("Jam"), some("2015-03-04"))
+  expect matter.list(:category) == ["bees"] and matter.is_unpublished() == is_draft
   expect matter.body.trim() == "Gran said: 'Text\""
 }
 
@@ -255,8 +255,8 @@ test "a field that the program uses may have a quoted value of several lines" {
     "---\ntitle: \"Jam:\n\n# 1 \\\"set\\\"\" # so\ntags:\n- 'home\n- made'\n---",
     "+++\ntitle = \"\"\"\nJam: # 1\n\"set\"\"\"\" # so\ntags = ['''\nhome\n- made''']\n+++",
   )
-  expect read(source).get("title") == `Jam: # 1 "set"`
-  expect read(source).list("tags") == ["home - made"]
+  expect read(source).get(:title) == `Jam: # 1 "set"`
+  expect read(source).list(:tags) == ["home - made"]
 }
 
 test "a quote that's never closed hides no field, and none of the story" {

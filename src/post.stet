@@ -33,13 +33,11 @@ pub fn format_of(name: Str) -> Format? {
   }
 }
 
-const tag_fields: [Str; 4] = ["tags", "tag", "categories", "category"]
-
 fn date_of(name: Str, matter: FrontMatter, content: Prose) -> Published? {
-  date_in(matter.get("date"))
+  date_in(matter.get(:date))
     else dates.from_path(name)
-    else date_in(matter.get("pubdate"))
-    else date_in(matter.get("publishdate"))
+    else date_in(matter.get(:pubdate))
+    else date_in(matter.get(:publishdate))
     else date_in(content.published_time)
     else date_in(content.first_datetime)
 }
@@ -56,13 +54,13 @@ pub fn Post.parse(name: Str, format: Format, source: Str) -> Post {
   }
 
   // If the fields give another title, the opening heading is part of the text.
-  title: Text = matter.get("title") else content.title else name
+  title: Text = matter.get(:title) else content.title else name
   if content.title is some(heading) and words.keys(heading) != words.keys(title) {
     content.paragraphs.insert(0, heading)
   }
 
   is_unpublished = matter.is_unpublished()
-  tags = tag_fields.flat_map(field => matter.list(field)).map(tag => unicode.lower(tag))
+  tags = matter.tags().map(tag => unicode.lower(tag))
   Post {
     name,
     title,

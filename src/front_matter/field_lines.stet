@@ -2,6 +2,7 @@
 // of it can be taken for a field, a table or the closing fence.
 import /src/brackets { max_nesting }
 import ./comments { is_blank_or_comment }
+import ./field_names { separators }
 import ./quotes
 import ./syntax { Syntax }
 
@@ -47,8 +48,6 @@ fn enclosed_line(text: Str, start: Size, syntax: Syntax) -> (Text, Str)? {
 }
 
 const lead_bytes = ascii_set(" \t-")
-
-pub const separators = ascii_set(":=")
 
 // Returns where the value is in a line that has a name at `start`.
 fn after_name(line: Str, start: Size, syntax: Syntax) -> Size? {
