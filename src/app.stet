@@ -5,11 +5,10 @@ import ./screens/catalog { Catalog }
 import ./screens/comparison { Comparison }
 import ./screens/destination { Destination }
 import ./screens/opened { Opened }
-import ./screens/story { Story }
 import ./screens/styles
 import ./screens/timeline { Timeline }
 
-type Screen = opened(Opened) | comparison(Comparison) | timeline(Timeline) | story(Story)
+type Screen = opened(Opened) | comparison(Comparison) | timeline(Timeline)
 
 pub type App {
   catalog: Catalog,
@@ -28,8 +27,8 @@ fn App.go_to(edit self, posts: Archive, next: Destination) {
   @trail.push(match next {
     :post(id) => :opened(Opened.new(posts, id))
     :comparison(post, relative) => :comparison(Comparison { post, relative })
-    :timeline(source) => :timeline(Timeline.new(posts, source))
-    :story(source) => :story(Story.new(posts, source))
+    :passage(source) => :timeline(Timeline.of_passage(posts, source))
+    :retelling(source) => :timeline(Timeline.of_retelling(posts, source))
   })
 }
 
@@ -39,7 +38,6 @@ fn App.show_screen(edit self, posts: Archive) -> Destination? {
     :opened(current) => current.show(posts)
     :comparison(current) => current.show(posts)
     :timeline(current) => current.show(posts)
-    :story(current) => current.show(posts)
   }
 }
 

@@ -82,11 +82,11 @@ pub fn Comparison.show(edit self, posts: Archive) -> Destination? {
   })
 
   if rows[@selected] is :passage(passage) and ui.is_pressed(:enter, help: "follow back") {
-    return :timeline(Appearance { post: left, run: passage.left })
+    return :passage(Appearance { post: left, run: passage.left })
   }
 
   if rows[@selected] is :retelling(chain) and ui.is_pressed(:enter, help: "follow back") {
-    return :story(Telling { post: left, places: chain.left })
+    return :retelling(Telling { post: left, places: chain.left })
   }
 
   if ui.is_pressed(:char('o'), help: "open the other") { return :post(right) }
