@@ -93,7 +93,10 @@ const batch_rows = 8
 fn Catalog.note_at(edit self, posts: Archive, row: Size) -> Text {
   offset = row % batch_rows
   batch = @listed[row - offset..].first_items(batch_rows)
-  @notes.get_or_insert_by(row - offset, () => cores.map(batch, id => reuse_note(posts, id)))[offset]
+  @notes.get_or_insert_by(
+    row - offset,
+    () => cores.map(batch, id => repetition_note(posts, id)),
+  )[offset]
 }
 
 table Tie   | to_older: Str | to_newer: Str  | undated: Str {
@@ -101,7 +104,7 @@ table Tie   | to_older: Str | to_newer: Str  | undated: Str {
   retelling | "retells"     | "retold later" | "retold"
 }
 
-fn reuse_note(posts: Archive, id: PostId) -> Text {
+fn repetition_note(posts: Archive, id: PostId) -> Text {
   if posts.oldest_partner(id) is some(partner) { return note(:passage, posts, id, partner) }
 
   // This post shares no passage, so each of its chains is a retelling.

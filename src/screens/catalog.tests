@@ -38,7 +38,7 @@ test "the list says which posts repeat an earlier one, and which were reused" {
     published_posts()
       + [post_on("2022-01-01", ""), post_on("undated", story), post_on("draft", story)]
   )
-  notes = List.filled_by(posts.documents.size, id => reuse_note(posts, id))
+  notes = List.filled_by(posts.documents.size, id => repetition_note(posts, id))
   expect notes
     == ["reused later", "repeats 2012", "", "", "repeats 2012", "", "", "shared", "repeats 2012"]
   expect screen_after("").contains("repeats 2012")
