@@ -35,6 +35,39 @@ pub fn History.older_part(self) -> Appearance? {
   if oldest.post < (try @first) { oldest } else { none }
 }
 
+spec fn is_earliest(first: PostId?, ids: [PostId], documents: [Document]) -> Bool {
+  id = first else return every each in ids {
+    documents.get(each) is some(text) and text.post.published is none
+  }
+
+  id < documents.size
+    and ids.has(id)
+    and not documents[id].post.is_unpublished
+    and documents[id].post.published is some(earliest)
+    and every each in ids {
+      if documents.get(each) is some(text) and text.post.published is some(other) {
+        not other.is_before(earliest)
+      }
+    }
+}
+
+// Returns the earliest of these posts that's dated, or the first of equal ones.
+fn earliest_of(ids: [PostId], documents: [Document]) -> PostId? {
+  claim is_earliest(result, ids, documents)
+
+  var first: (PostId, Published)? = none
+  for at, each in ids {
+    invariant is_earliest(first?.0, ids[..at], documents)
+    invariant if first is some((id, earliest)) { documents[id].post.published == some(earliest) }
+
+    published = documents[each].post.published else continue
+    if first is some((_, earliest)) and not published.is_before(earliest) { continue }
+    first = (each, published)
+  }
+
+  first?.0
+}
+
 spec fn is_first_appearance(first: PostId?, documents: [Document], passage: [Word]) -> Bool {
   id = first else return every text in documents {
     text.post.published is none or not runs.contains(text.words, passage)
@@ -50,22 +83,15 @@ spec fn is_first_appearance(first: PostId?, documents: [Document], passage: [Wor
     }
 }
 
-pub fn first_appearance(documents: [Document], passage: [Word]) -> PostId? {
-  claim is_first_appearance(result, documents, passage)
-
-  var first: PostId? = none
-  for id, text in documents {
-    published = text.post.published else continue
-    if first is some(best)
-        and documents[best].post.published is some(earliest)
-        and not published.is_before(earliest) {
-      continue
-    }
-
-    if runs.find(text.words, passage) is not none { first = id }
+// `whole` has the posts that contain the passage.
+fn first_appearance(whole: [Appearance], documents: [Document], passage: [Word]) -> PostId? {
+  proved require every id, text in documents {
+    runs.contains(text.words, passage) == any each in whole { each.post == id }
   }
 
-  first
+  claim is_first_appearance(result, documents, passage)
+
+  earliest_of(whole.map(each => each.post), documents)
 }
 
 fn longest_part(posts: Archive, source: Appearance, post: PostId) -> Appearance? {
@@ -122,7 +148,7 @@ pub fn of(posts: Archive, source: Appearance) -> History {
     }
   }
 
-  History { first: first_appearance(posts.documents, passage), whole, parts }
+  History { first: first_appearance(whole, posts.documents, passage), whole, parts }
 }
 
 // Where a story's key words are in one post.
@@ -147,38 +173,6 @@ spec fn is_in_order(all: [Telling]) -> Bool {
   }
 }
 
-spec fn is_earliest(first: PostId?, all: [Telling], documents: [Document]) -> Bool {
-  id = first else return every each in all {
-    documents.get(each.post) is some(text) and text.post.published is none
-  }
-
-  id < documents.size
-    and (any each in all { each.post == id })
-    and not documents[id].post.is_unpublished
-    and documents[id].post.published is some(earliest)
-    and every each in all {
-      if documents.get(each.post) is some(text) and text.post.published is some(other) {
-        not other.is_before(earliest)
-      }
-    }
-}
-
-fn earliest_of(all: [Telling], documents: [Document]) -> PostId? {
-  claim is_earliest(result, all, documents)
-
-  var first: (PostId, Published)? = none
-  for at, each in all {
-    invariant is_earliest(first?.0, all[..at], documents)
-    invariant if first is some((id, earliest)) { documents[id].post.published == some(earliest) }
-
-    published = documents[each.post].post.published else continue
-    if first is some((_, earliest)) and not published.is_before(earliest) { continue }
-    first = (each.post, published)
-  }
-
-  first?.0
-}
-
 // Returns the source, and the best chain that each other post has within its stretch.
 pub fn tellings_of(posts: Archive, source: Telling) -> Tellings {
   require source.post < posts.documents.size, source.places.size > 0
@@ -201,7 +195,8 @@ pub fn tellings_of(posts: Archive, source: Telling) -> Tellings {
       })
   }
 
-  claim is_in_order(result.all) and is_earliest(result.earliest, result.all, posts.documents)
+  claim is_in_order(result.all)
+    and is_earliest(result.earliest, result.all.map(each => each.post), posts.documents)
 
   run = chains.stretch(source.places)
   var all = List<Telling>()
@@ -213,5 +208,5 @@ pub fn tellings_of(posts: Archive, source: Telling) -> Tellings {
     }
   }
 
-  Tellings { earliest: earliest_of(all, posts.documents), all }
+  Tellings { earliest: earliest_of(all.map(each => each.post), posts.documents), all }
 }
