@@ -2,7 +2,7 @@
 
 ## Rules that must always hold
 1. What's highlighted as reuse is the same words, in the same order, in both posts, whatever their case and punctuation.
-2. Text that's in most of my posts, such as my sign-off, never makes two posts related, even with a PS after it or on the next line. The exception is a short sign-off that isn't a sentence of its own, which README.md gives as a limit.
+2. Text that's in most of my posts, such as my sign-off, never makes two posts related, even with a PS after it or on the next line.
 3. A passage's first appearance is the earliest dated post that contains it, and never a file marked unpublished.
 4. If I've reused a passage, the other post is listed, and never among those that only share words. Markup alone never relates two posts.
 5. A filter shows all the posts that match it, and no others.
@@ -12,54 +12,49 @@
 9. Text that I've asked to ignore never makes two posts related.
 10. Nothing is ignored unless `--ignore` asks for it on that run.
 
+README.md's limits say where the program falls short of these.
+
 ## Other rules
-- A passage is eight words or more.
-- "Most posts" is more than half of the folder, and at least two. The draft isn't counted. So a sign-off that was used for only four years of twelve does relate its posts, unless it's ignored.
-- `--ignore`'s TEXT is read as a plain text post is. So a pasted address in it is left out, and an address alone has no words. Markup in it isn't understood.
-- Ignored text may run across paragraphs, and places that have it may overlap. It isn't looked for in titles. Inside a passage it's lit with the rest, though it isn't among the eight words.
-- The argument after `--ignore` is its TEXT, even if it begins with a dash. Warnings about TEXTs come before those about files, and a TEXT that's given twice gets one.
-- A passage's first appearance may be inside ignored text. If two posts share just the first half of an ignored sign-off, the posts with the whole sign-off are listed when it's followed back, though they aren't relatives.
-- A word that a post has only in ignored text isn't among "Its distinctive words".
-- Any run of four words that most posts have is discounted. So is a shorter one that most posts have as a whole sentence or as their last words ("Love, Maggie"), counting the posts of both kinds together.
-- But of the longest run that most posts end with, a tail of under four words ("way out") is discounted only as the last words of a post or the draft, unless most posts have it as a sentence.
-- In Markdown and plain text, a line of under four words ends its sentence, unless it ends with a comma, in emphasis or not. In Markdown, <br> ends a line too. Markup and pasted addresses aren't among its words, and a line that has only those ends no sentence after a comma. A paragraph's lines are still shown joined.
-- An undated post is never a first appearance, and nor is the draft. They're listed after the dated posts.
-- `tags: bees family` is one tag.
-- A site's index page is a post like any other.
-- Apostrophes and the comma in "1,000" are dropped, and other punctuation separates words. Accents matter. Each Chinese character or hiragana is a word.
-- A passage may run across paragraphs. Titles, link addresses, pictures and tags aren't compared, and nor is a pasted address that begins with http://, https:// or www. An opening heading is, if the post's fields give it another title, or its page has a <title>.
-- A pasted address ends at a closing bracket that it didn't open, whether round, square or curly, so `(www.x.example)My` keeps "My".
-- Comments, scripts, styles and the text inside a frame or a player are left out. So are an HTML page's menus, and Markdown's template tags, attribute lists and opening imports. A menu that's never closed ends with the element that it's in.
-- A well-formed Markdown link is read as just its label. Its address may be a template tag, or be on the line after `[name]:`, and its title may have a bracket or be on the line after the address. So one word alone below `[Mum]:` is an address, as it is to Markdown.
-- `[gallery size=large](/photos)` is a link and no gallery, and so is such a `[caption …]`, unless its paragraph has a `[/caption]` after it. That always ends a caption, so the word in `[/caption](Figs)` is kept.
-- In Markdown, outside code, braces are left out if they come straight after a link or a picture and hold only `.class`, `#id` and `name=value` settings, even over several lines of one paragraph. Braces with other words stay.
-- Outside code, `![name]` is a picture and `[name]` is a link, if the post defines that name. But a number keeps its brackets, so that "bees[1]" still has the word "bees".
-- In Markdown and HTML, `[gallery …]` and `[caption …]` are left out if a `name=value` setting comes straight after the name and the bracket closes in the same paragraph, and so is `[/caption]`. Each separates words. They have to be in lower case, with no space beside the "=". They're kept in Markdown's code, even an indented block, and after a backslash.
-- A caption that's written as a setting, as in `[caption id="1" caption="My first hive"]`, is left out with its bracket.
-- `\[gallery ids="1"\]` is kept in Markdown, since a backslash asks for the bracket to be shown. So the same gallery can relate two such posts.
-- In Markdown, code is compared as prose, and so is a link or a tag that isn't well formed, such as "[laughs](he never did)". Asterisks and backticks don't separate words, unless they're escaped.
-- In Markdown, outside code, a backslash before an ASCII punctuation mark isn't shown, and the mark is ordinary text, never markup. A backslash that breaks a line isn't shown either, though one that ends a paragraph is. Plain text and HTML keep theirs.
-- Markdown's code is what's in backticks, between fences, or indented four spaces outside a list, a footnote or a block quote. <code> and <pre> don't make it code.
-- Text that's in most posts doesn't interrupt a passage, but is left off its ends. A word isn't among its eight if it's part of such text in either post.
-- Where a relative has a passage more than once, the match that goes on furthest is shown, or the first of equal ones. Passages may overlap, and one whose words are all in others may be left out.
-- A word is uncommon if it's in at most one post in fifty, or three posts if that's more, and isn't in most posts, a number or in src/everyday_words.txt. It takes three to relate two posts.
-- Key words go by the same everyday words, numbers and "most posts". A number is all digits, so "3rd" can be a key word. The fifty uses are counted over a whole post, even when only a stretch of it is followed back.
-- Relatives that share the most words come first, and then the oldest. Retellings don't affect the order of the first list.
+Words and sentences:
+- Apostrophes and the comma in "1,000" are dropped, and other punctuation separates words. Accents matter. Each Chinese character or hiragana is a word. A number is all digits, so "3rd" isn't one.
+- In Markdown and plain text, a line of under four words ends its sentence, unless it ends with a comma, in emphasis or not. In Markdown, `<br>` ends a line too. Markup and pasted addresses aren't among its words, and a line that has only those ends no sentence after a comma. A paragraph's lines are shown joined.
+
+Text that doesn't count:
+- Any run of four words that most posts have is discounted. So is a shorter one that most posts have as a whole sentence or as their last words, counting both kinds together. But of the longest run that most posts end with, a tail of under four words ("way out") is discounted only at the end of a post or the draft, unless most posts have it as a sentence. Unpublished posts count among "most posts".
+- Discounted and ignored words don't interrupt a passage, and are lit inside it, but are left off its ends. A word isn't among the eight if it's such a word in either post.
+- `--ignore` may come before or after the folder and the draft. The next argument is its TEXT, even if that begins with a dash, and is read as a plain text post is. A TEXT with no words is refused, with exit code 2. Warnings about TEXTs come before those about files, and one that's given twice gets one.
+- Ignored text may run across paragraphs, and its places may overlap, but it isn't looked for in titles. There a word isn't a key word, an uncommon word or among "Its distinctive words", though the filters find it and it's among the ten between key words. Whether a word is uncommon, in most posts or used over fifty times is judged on the whole text.
+
+Relatives and following back:
+- A passage or a chain may run across paragraphs. Where a relative has a passage more than once, the match that goes on furthest is shown, or the first of equal ones. Passages may overlap, and one whose words are all in others may be left out.
+- A word may recur in a chain, whose *stretch* runs from its first word to its last. The chain with the most words is taken first. Of equal ones, it's that whose words come earliest in the opened post, and then in the other. The same is done before and after that stretch in the opened post, each against all of the other post, until no chain is left. A retelling's four words outside the passages are counted in the opened post.
+- Relatives that share the most words come first, and then the oldest. A post that shares a passage is in the first list, where its row counts any retellings too, though they don't affect its place.
 - On the relatives screen, a passage that's shared with any post hides the key words in it. Side by side, all of the selected retelling's key words are picked out, even inside a passage, whose other words stay underlined.
-- When a retelling is followed back, the opened post is shown at that retelling's key words, and may itself be the earliest telling. An undated or unpublished post never is, and nor is the draft.
-- Posts of one day are ordered by the time that their date gives, and then by path. No time counts as midnight, and time zones are ignored.
-- A date field may be 2015-03-04, 2015/3/4, "March 4, 2015" or "Wed, 4 Mar 2015", with a time such as 21:30 or 9:30 pm. 03/04/2015 is ambiguous, so the next place that has a date is used.
-- A page's meta tag may be named by `property` or `name`, and only the first is read. If its first <time datetime> isn't a date, later ones aren't tried. Neither is read in Markdown.
-- A file's own date wins over its folder's. But after a date that begins a name, or folders such as 2015/03/04, one in the middle of a name is part of the title.
-- YAML fields end at "---" or "...". If they never do, or a paragraph of prose comes first, they're just part of the text.
-- YAML may be indented throughout, and a field's name may be in quotes.
-- A quoted value in YAML or TOML runs to its closing quote, and nothing inside it is a field, a table or the closing line. Its lines are joined with spaces. The same goes for a list in brackets. If more than a comment follows that quote or bracket, or there's none, the value is read a line at a time, so `title: 'Tis the season` hides nothing.
-- Among bare fields, a line whose name has several words, an accent or quotes, or an indented line, belongs to them if a field that the program uses follows it, with only such lines or other fields between. Otherwise it's prose. A name has no comma, stop or markup, and the colon in 10:30 or https:// doesn't end one.
-- The fields that the program uses are title, date, pubDate, publishDate, draft, published, tags, tag, categories and category.
-- In front matter, a comment after a value begins with " # ", so "Issue #4" keeps its number. Tags are split at commas, except in quotes or in a YAML list's item. Of TOML's tables, only taxonomies, params and extra are read.
+- Following back lists posts oldest first, then undated ones, and then the draft. Neither of those is ever a first appearance or an earliest telling. Posts of one day are ordered by the time that their date gives, with none as midnight, and then by path.
+- Following a retelling back shows the opened post at that retelling, and each other post at its longest chain within the stretch, word-for-word copies included. The opened post may itself be the earliest. The fifty uses are counted over a whole post.
+- "Repetition" goes by the oldest post that shares a passage, and says "repeats 2015", "reused later", or "shared" if either is undated. Failing that, it goes by the oldest under "Retell it", and says "retells 2015", "retold later" or "retold".
 - The word filter needs every typed word, whole, in a post's text or title. Categories count as tags, and a tag's case is ignored.
-- An unpublished post counts among "most posts". Its mark may be in quotes, but `draft: yes` isn't one. A bare `Draft: true` or `Published: false` line at the top is a field even with no other.
+
+Markup:
+- A post's title and tags aren't compared, but an opening heading is, if the post's fields give it another title, or its page has a `<title>`.
+- A pasted address begins with http://, https:// or www., and ends at a closing bracket that it didn't open, whether round, square or curly.
+- Comments, scripts, styles and the text inside a frame or a player are left out. So are an HTML page's menus, and Markdown's template tags, attribute lists and opening imports. A menu that's never closed ends with the element that it's in.
+- A Markdown link is read as just its label. Its address may be a template tag, have spaces if it begins with a slash, or be on the line after `[name]:`, even as one ordinary word. Its title may have a bracket, or be on the next line. Outside code, `[name]` and `![name]` are a link and a picture if the post defines that name, though a number keeps its brackets, as in "bees[1]". There, braces straight after a link or a picture are left out if they hold only `.class`, `#id` and `name=value` settings, even over several lines of one paragraph. Any other link or tag that isn't well formed is prose, as "[laughs](he never did)" is.
+- In Markdown and HTML, WordPress's `[gallery …]`, `[caption …]` and `[/caption]` are left out and separate words, and the words between a caption's two marks are kept. They have to be in lower case. The first two need a `name=value` straight after the name, with no space beside the "=", and have to close in the same paragraph. In Markdown, they're kept in code and after a backslash, and `[gallery size=large](/photos)` is a link. So is such a `[caption …]`, unless a `[/caption]` follows in its paragraph. That's never a link, so the word in `[/caption](Figs)` is kept.
+- Markdown's code is what's in backticks, between fences, or indented four spaces outside a list, a footnote or a block quote, and not what's in `<code>` or `<pre>`. It's compared as prose. Asterisks and backticks don't separate words, unless they're escaped.
+- In Markdown, outside code, a backslash before an ASCII punctuation mark isn't shown, and the mark is ordinary text. A backslash that breaks a line isn't shown either, though one that ends a paragraph is. Plain text and HTML keep theirs.
+
+Fields and dates:
+- The fields that are used are title, date, pubDate, publishDate, draft, published, tags, tag, categories and category. A name may be in quotes, and so may the mark of an unpublished post, which may be in any letter case. Of TOML's tables, only taxonomies, params and extra are read.
+- YAML may be indented throughout, and ends at "---" or "...". If it never does, or a paragraph of prose comes first, it's part of the text.
+- A value in quotes or brackets runs to its closing mark, with its lines joined by spaces, and nothing inside it is a field, a table or the closing line. If more than a comment follows that mark, or there's none, it's read a line at a time, so `title: 'Tis the season` hides nothing. A comment after a value begins with " # ", so "Issue #4" keeps its number. Tags are split at commas, except in quotes or in a YAML list's item.
+- Among bare fields, a line that's indented, or whose name has several words, an accent or quotes, is prose unless a field that's used follows it, with only such lines or other fields between. A name has no comma, stop or markup, and the colon in 10:30 or https:// doesn't end one. `Draft: true` or `Published: false` at the top is a field even with no other.
+- A date field may be 2015-03-04, 2015/3/4, "March 4, 2015" or "Wed, 4 Mar 2015", with a time such as 21:30 or 9:30 pm. If it can't be read, or is ambiguous as 03/04/2015 is, the next place that has a date is used.
+- A file's own date wins over its folder's. But after a date that begins a name, or folders such as 2015/03/04, one in the middle of a name is part of the title.
+- Only a page's first meta tag is tried, named by `property` or `name`, and only its first `<time datetime>` outside the parts that are left out. Neither is read in Markdown.
+
+Files:
 - The draft has no date, whatever its file says. If it's inside the folder, it isn't also a post. With an unknown extension it's plain text.
-- Hidden files and other kinds of file are passed over. Links aren't followed, and get a warning. A file that has a zero byte is unreadable.
-- A post or draft that mixes UTF-8 with Windows-1252 gets one warning for that, besides any about its date. A byte-order mark counts as UTF-8.
+- Hidden files are passed over. Links aren't followed, and get a warning. A file that has a zero byte is unreadable.
+- Each well-formed UTF-8 character, and a byte-order mark, is read as UTF-8, and each other byte as Windows-1252. A post or draft that mixes them gets one warning for that, besides any about its date.
 - The program exits with 1 if the folder or the draft can't be read, there are no posts, or there's no terminal.
