@@ -77,12 +77,10 @@ test "giving most posts a sign-off relates no posts that weren't" (
   }
 }
 
-test "an ignored sign-off relates no posts that weren't, however many have it" (
-  seed: u64,
-  size: u8,
-  is_signed: [Bool; 8],
-) {
-  // Each post ends with its number, so that the sign-off doesn't change what else is in most posts.
+fn Ids.all(self) -> List<PostId> { @reusing + @retelling + @alike }
+
+fn check_ignored_sign_off(seed: u64, size: u8, is_signed: [Bool]) {
+  // Each post ends with its number, so that the sign-off doesn't change how most posts end.
   texts = overlapping_texts(seed)
   sign_off = List.filled_by(1 + size % 30, at => "bye{at}").join(" ")
   plain = List.filled_by(texts.size, id => "{texts[id]}. {id}")
@@ -92,8 +90,35 @@ test "an ignored sign-off relates no posts that weren't, however many have it" (
     plain[id]
   })
 
+  // If most posts have the same word before it, that word may be among four in a row that they
+  // all have. It's then discounted too, which can cost a passage.
+  leads = List.filled_by(texts.size, id => if is_signed[id] {
+    texts[id].words().list().last()
+  } else {
+    none
+  })
+
+  has_common_lead =
+    leads.any(lead => lead is not none and 2 * leads.count(each => each == lead) > texts.size)
+
   (before, after) = (blog(plain), blog(signed, [sign_off]))
-  for id in 0..texts.size { expect ids(of(after, id)) == ids(of(before, id)) }
+  for id in 0..texts.size {
+    (had, has) = (ids(of(before, id)), ids(of(after, id)))
+    expect has == had or (has_common_lead and has.all().all(other => had.all().has(other)))
+  }
+}
+
+test "an ignored sign-off relates no posts that weren't, however many have it" (
+  seed: u64,
+  size: u8,
+  is_signed: [Bool; 8],
+) {
+  check_ignored_sign_off(seed, size, is_signed)
+}
+
+test "nor does it when most posts have the same word before it" {
+  check_ignored_sign_off(8757307664274984124, 2, [true, false, true, true, false, true, false])
+  check_ignored_sign_off(15556327029701121366, 2, [false, true, false, true, true, false, true])
 }
 
 // `reused` has the positions of the words that the model finds in the other post too.
